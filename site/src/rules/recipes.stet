@@ -1,0 +1,78 @@
+// What each product is made of, and how that has changed.
+import time
+import ./units { Amount, Day, DutyRate, MaterialId, Name }
+
+pub data Material { name: Name, unit: Name, duty_rate: DutyRate }
+
+pub type PerPiece = Amount where 0 < it <= 100_000, "Enter more than 0, up to 100,000."
+
+// How much of each imported material is inside one finished piece.
+pub type Recipe = Map<MaterialId, PerPiece>
+
+pub data Change { changed_on: Day, recipe: Recipe }
+
+// The changes are in the order of their dates, and no two have the same one.
+pub type Product {
+  pub name: Name,
+  pub readonly original: Recipe,
+  pub readonly changes: List<Change>,
+}
+  claim every later in 0..@changes.size {
+    every earlier in 0..later { @changes[earlier].changed_on < @changes[later].changed_on }
+  }
+
+pub fn Product.new(take name: Name, take original: Recipe) -> Product {
+  Product { name, original, changes: [] }
+}
+
+// Finds the change that's in force for goods made on this day, or none if that's the original.
+pub fn Product.version_for(self, made_on: time.Date) -> Int? {
+  claim match result {
+    some(found) => 0 <= found < @changes.size
+      and @changes[found].changed_on < made_on
+      and every later in found + 1..@changes.size { @changes[later].changed_on >= made_on }
+    none => every change in @changes { change.changed_on >= made_on }
+  }
+
+  @changes.find_last_where(change => change.changed_on < made_on)
+}
+
+pub fn Product.recipe_for(self, made_on: time.Date) -> read Recipe {
+  if @version_for(made_on) is some(found) { @changes[found].recipe } else { @original }
+}
+
+// The recipe of the goods that are still to be made.
+pub fn Product.latest_recipe(self) -> read Recipe {
+  if @changes.last() is some(change) { change.recipe } else { @original }
+}
+
+pub fn Product.has_used(self, material: MaterialId) -> Bool {
+  @original.has(material) or @changes.any(change => change.recipe.has(material))
+}
+
+// A second change on one day takes the place of the first.
+pub fn Product.change_recipe(edit self, take change: Change) {
+  // Goods that were made up to the day of the change keep the recipe that they had.
+  claim every made_on: time.Date {
+    if made_on <= change.changed_on { @recipe_for(made_on) == (old self).recipe_for(made_on) }
+  }
+
+  // Goods that are made after it get the new one, until the next change.
+  claim every made_on: time.Date {
+    if change.changed_on < made_on
+        and not (old @changes).any(next => change.changed_on < next.changed_on < made_on) {
+      @recipe_for(made_on) == change.recipe
+    }
+  }
+
+  match @changes.find_where(other => other.changed_on >= change.changed_on) {
+    some(at) if @changes[at].changed_on == change.changed_on => @changes[at] = change
+    some(at) => @changes.insert(at, change)
+    none => @changes.push(change)
+  }
+}
+
+pub fn Product.withdraw_change(edit self, changed_on: time.Date) {
+  at = @changes.find_where(change => change.changed_on == changed_on) else return
+  _ = @changes.remove(at)
+}
