@@ -1,0 +1,26 @@
+// What the clerk logs: materials that arrive, and whatever takes them away again.
+import ./units { Count, CustomsValue, Day, DutyRate, LotId, MaterialId, Name, ProductId, Quantity }
+
+// Each arrival is one lot. It keeps the duty rate that it came in under.
+pub data Arrival {
+  reference: Name,
+  date: Day,
+  material: MaterialId,
+  quantity: Quantity,
+  value: CustomsValue,
+  duty_rate: DutyRate,
+  // A deadline that customs has set for this lot alone, such as an extension.
+  own_deadline: Day? = none,
+}
+
+pub type Fate = exported | scrapped | sold
+
+pub data Goods { product: ProductId, count: Count, made_on: Day }
+
+// Material that leaves as it came. If it names a lot, it's taken from that one alone.
+pub data Loose { material: MaterialId, quantity: Quantity, lot: LotId? = none }
+
+pub type Contents = goods(Goods) | loose(Loose)
+
+// An export, a scrapping or a local sale.
+pub data Outflow { reference: Name, date: Day, fate: Fate, contents: Contents }
