@@ -1,7 +1,56 @@
 // Helpers that the tests of the rules share.
 import time
-import ./units { Day }
+import ./book { Book }
+import ./entries { Arrival, Fate, Goods, Loose, Outflow }
+import ./permit { Permit }
+import ./recipes { Material, PerPiece, Recipe }
+import ./units { Count, CustomsValue, Day, LotId, MaterialId, OutflowId, ProductId, Quantity }
+
+pub const steel = MaterialId(1)
+pub const wheels = MaterialId(2)
+pub const cart = ProductId(3)
 
 pub fn day(text: Str) -> Day {
   Day.of(time.Date.parse(text) else panic("not a date")) else panic("not a Day")
+}
+
+pub fn far_future() -> Day { day("2199-12-31") }
+
+pub fn cart_recipe(kilos: PerPiece) -> Recipe { Map.of_pairs([(steel, kilos), (wheels, 4)]) }
+
+// A six-month permit, under which a cart takes 2.5 kg of steel and four wheels.
+pub fn workshop() -> Book {
+  var book = Book()
+  book.permit = Permit { months: 6 }
+  book.save_material(none, Material { name: "Steel", unit: "kg", duty_rate: 10 })
+  book.save_material(none, Material { name: "Wheels", unit: "pcs", duty_rate: 5 })
+  book.save_product(none, "Cart", cart_recipe(2.5))
+  book
+}
+
+pub fn arrival(
+  date: Str,
+  material: MaterialId,
+  quantity: Quantity,
+  value: CustomsValue = 1000,
+) -> Arrival {
+  Arrival { reference: "IM {date}", date: day(date), material, quantity, value, duty_rate: 10 }
+}
+
+pub fn carts(date: Str, count: Count, made_on: Str? = none, fate: Fate = :exported) -> Outflow {
+  goods = Goods { product: cart, count, made_on: day(made_on else date) }
+  Outflow { reference: "EX {date}", date: day(date), fate, contents: :goods(goods) }
+}
+
+pub fn loose_steel(date: Str, fate: Fate, quantity: Quantity, lot: LotId? = none) -> Outflow {
+  loose = Loose { material: steel, quantity, lot }
+  Outflow { reference: "OUT {date}", date: day(date), fate, contents: :loose(loose) }
+}
+
+pub fn receive(edit book: Book, take entry: Arrival) -> ignorable LotId {
+  book.save_arrival(none, entry, far_future())
+}
+
+pub fn send(edit book: Book, take entry: Outflow) -> ignorable OutflowId {
+  book.save_outflow(none, entry, far_future())
 }

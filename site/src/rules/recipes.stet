@@ -1,4 +1,5 @@
 // What each product is made of, and how that has changed.
+import json { Json }
 import time
 import ./units { Amount, Day, DutyRate, MaterialId, Name }
 
@@ -17,9 +18,12 @@ pub type Product {
   pub readonly original: Recipe,
   pub readonly changes: List<Change>,
 }
+  // allow(slow-guard): A recipe only changes a few times a year.
   claim every later in 0..@changes.size {
     every earlier in 0..later { @changes[earlier].changed_on < @changes[later].changed_on }
   }
+
+pub Product is Json
 
 pub fn Product.new(take name: Name, take original: Recipe) -> Product {
   Product { name, original, changes: [] }

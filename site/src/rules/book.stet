@@ -1,0 +1,209 @@
+// The book holds all that the clerk has entered for one permit. Everything else that the page shows
+// is worked out from it, so correcting an entry corrects all that follows.
+import json { Json }
+import time
+import unicode
+import ./entries { Arrival, Outflow }
+import ./permit { Permit }
+import ./recipes { Change, Material, Product, Recipe }
+import ./refusal { Refusal }
+import ./units { LotId, MaterialId, Name, OutflowId, ProductId }
+
+pub type Book {
+  pub permit: Permit = Permit {},
+  pub is_example: Bool = false,
+  pub readonly materials: Map<MaterialId, Material>,
+  pub readonly products: Map<ProductId, Product>,
+  pub readonly arrivals: Map<LotId, Arrival>,
+  pub readonly outflows: Map<OutflowId, Outflow>,
+  next_id: Int,
+}
+  // A new record never takes the id of one that's there.
+  claim every id, _ in @materials { Int(id) < @next_id }
+  claim every id, _ in @products { Int(id) < @next_id }
+  claim every id, _ in @arrivals { Int(id) < @next_id }
+  claim every id, _ in @outflows { Int(id) < @next_id }
+  // Nothing refers to a material, a product or a lot that isn't in the book.
+  claim every _, arrival in @arrivals { @materials.has(arrival.material) }
+  // allow(slow-guard): The inner loops read each product's own recipes, once.
+  claim every _, product in @products {
+    knows_all(@materials, product.original)
+      and every change in product.changes { knows_all(@materials, change.recipe) }
+  }
+  claim every _, outflow in @outflows {
+    match outflow.contents {
+      :goods(goods) => @products.has(goods.product)
+      :loose(loose) => @materials.has(loose.material)
+        and if loose.lot is some(lot) { @arrivals.has(lot) }
+    }
+  }
+
+pub Book is Json
+
+fn knows_all(materials: Map<MaterialId, Material>, recipe: Recipe) -> Bool {
+  recipe.all((material, _) => materials.has(material))
+}
+
+fn is_same_name(a: Str, b: Str) -> Bool { unicode.name_key(a) == unicode.name_key(b) }
+
+pub fn Book.new() -> Book {
+  Book { materials: Map(), products: Map(), arrivals: Map(), outflows: Map(), next_id: 1 }
+}
+
+fn Book.new_id(edit self) -> Int {
+  @next_id += 1
+  @next_id - 1
+}
+
+pub fn Book.deadline(self, arrival: Arrival) -> time.Date {
+  arrival.own_deadline else @permit.deadline(arrival.date)
+}
+
+// Each `save` method adds a record if it's given no id, and otherwise replaces that one.
+pub fn Book.save_material(
+  edit self,
+  id: MaterialId?,
+  take material: Material,
+) -> ignorable MaterialId {
+  if id is some(known) and not @materials.has(known) { fail Refusal.gone }
+  if @materials.any(
+    (other_id, other) => some(other_id) != id and is_same_name(other.name, material.name)
+  ) {
+    fail Refusal.name_taken
+  }
+
+  saved_id = id else MaterialId(@new_id())
+  @materials[saved_id] = material
+  saved_id
+}
+
+pub fn Book.remove_material(edit self, id: MaterialId) {
+  if @products.any((_, product) => product.has_used(id))
+      or @arrivals.any((_, arrival) => arrival.material == id)
+      or @outflows.any((_, outflow) => outflow.contents is :loose(loose) and loose.material == id) {
+    fail Refusal.material_in_use
+  }
+
+  @materials.swap_remove(id)
+}
+
+pub fn Book.has_logged(self, product: ProductId) -> Bool {
+  @outflows.any((_, outflow) => outflow.contents is :goods(goods) and goods.product == product)
+}
+
+fn Book.check_product_name(self, id: ProductId?, name: Str) {
+  if @products.any((other_id, other) => some(other_id) != id and is_same_name(other.name, name)) {
+    fail Refusal.name_taken
+  }
+}
+
+// Once goods have been logged, a product can't be replaced, and only a dated change alters its
+// recipe.
+pub fn Book.save_product(
+  edit self,
+  id: ProductId?,
+  name: Name,
+  take recipe: Recipe,
+) -> ignorable ProductId {
+  claim if id is some(known) and (old self).has_logged(known) { fails }
+
+  if id is some(known) and not @products.has(known) { fail Refusal.gone }
+  if id is some(known) and @has_logged(known) { fail Refusal.product_in_use }
+  if not knows_all(@materials, recipe) { fail Refusal.gone }
+  @check_product_name(id, name)
+
+  saved_id = id else ProductId(@new_id())
+  @products[saved_id] = Product(name, recipe)
+  saved_id
+}
+
+pub fn Book.rename_product(edit self, id: ProductId, name: Name) {
+  if not @products.has(id) { fail Refusal.gone }
+  @check_product_name(id, name)
+  @products[id].name = name
+}
+
+pub fn Book.change_recipe(edit self, id: ProductId, take change: Change, today: time.Date) {
+  if not @products.has(id) or not knows_all(@materials, change.recipe) { fail Refusal.gone }
+  if change.changed_on > today { fail Refusal.after_today }
+  @products[id].change_recipe(change)
+}
+
+pub fn Book.withdraw_change(edit self, id: ProductId, changed_on: time.Date) {
+  if not @products.has(id) { fail Refusal.gone }
+  @products[id].withdraw_change(changed_on)
+}
+
+pub fn Book.remove_product(edit self, id: ProductId) {
+  if @has_logged(id) { fail Refusal.product_in_use }
+  @products.swap_remove(id)
+}
+
+fn Book.is_named(self, lot: LotId) -> Bool {
+  @outflows.any((_, outflow) => outflow.contents is :loose(loose) and loose.lot == some(lot))
+}
+
+pub fn Book.save_arrival(
+  edit self,
+  id: LotId?,
+  take arrival: Arrival,
+  today: time.Date,
+) -> ignorable LotId {
+  if not @materials.has(arrival.material) { fail Refusal.gone }
+  if id is some(known) {
+    before = @arrivals.get(known) else fail Refusal.gone
+    if before.material != arrival.material and @is_named(known) { fail Refusal.lot_is_named }
+  }
+
+  if arrival.date > today { fail Refusal.after_today }
+  if @permit.ends is some(end) and arrival.date > end { fail Refusal.after_permit }
+  if @deadline(arrival) < arrival.date { fail Refusal.deadline_too_early }
+  if @arrivals.any((other_id, other) => some(other_id) != id and other == arrival) {
+    fail Refusal.logged_already
+  }
+
+  saved_id = id else LotId(@new_id())
+  @arrivals[saved_id] = arrival
+  saved_id
+}
+
+pub fn Book.remove_arrival(edit self, id: LotId) {
+  if @is_named(id) { fail Refusal.lot_is_named }
+  @arrivals.swap_remove(id)
+}
+
+fn Book.check_contents(self, outflow: Outflow) {
+  match outflow.contents {
+    :goods(goods) => {
+      if not @products.has(goods.product) { fail Refusal.gone }
+      if goods.made_on > outflow.date { fail Refusal.made_after_leaving }
+    }
+    :loose(loose) => {
+      if not @materials.has(loose.material) { fail Refusal.gone }
+      if loose.lot is some(lot) and @arrivals.get(lot)?.material != some(loose.material) {
+        fail Refusal.wrong_lot
+      }
+    }
+  }
+}
+
+// An outflow is taken even if the lots can't cover it, since goods may hold local material too.
+pub fn Book.save_outflow(
+  edit self,
+  id: OutflowId?,
+  take outflow: Outflow,
+  today: time.Date,
+) -> ignorable OutflowId {
+  if id is some(known) and not @outflows.has(known) { fail Refusal.gone }
+  if outflow.date > today { fail Refusal.after_today }
+  @check_contents(outflow)
+  if @outflows.any((other_id, other) => some(other_id) != id and other == outflow) {
+    fail Refusal.logged_already
+  }
+
+  saved_id = id else OutflowId(@new_id())
+  @outflows[saved_id] = outflow
+  saved_id
+}
+
+pub fn Book.remove_outflow(edit self, id: OutflowId) { @outflows.swap_remove(id) }
