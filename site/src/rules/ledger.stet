@@ -1,0 +1,117 @@
+// Replays the book in the order of its dates, to find which lots each outflow drew on.
+import ./book { Book }
+import ./entries { Outflow }
+import ./lots { Lot, Need, draw_down }
+import ./units { Amount, LotId, OutflowId }
+
+// The part of a need that no eligible lot could meet.
+pub data Shortfall { need: Need, amount: Amount }
+
+// The lots are in the order in which they're drawn on, which is by their deadlines.
+pub data Ledger { lots: List<Lot>, shortfalls: List<Shortfall> }
+
+// Whether a need says just what its entry in the log does. Goods need what their recipe called for
+// on the day that they were made.
+spec fn is_as_logged(book: Book, need: Need) -> Bool {
+  outflow = book.outflows.get(need.outflow) else return false
+  need.fate == outflow.fate and need.date == outflow.date and match outflow.contents {
+    :goods(goods) => need.used_on == goods.made_on
+      and book.products[goods.product].recipe_for(goods.made_on).get(need.material)
+        is some(per_piece)
+      and need.amount == per_piece * goods.count
+    :loose(loose) => need.material == loose.material
+      and need.amount == loose.quantity
+      and need.named_lot == loose.lot
+  }
+}
+
+spec fn is_as_imported(book: Book, lot: Lot) -> Bool {
+  book.arrivals.get(lot.id) == lot.arrival and lot.deadline == book.deadline(lot.arrival)
+}
+
+pub fn needs_of(book: Book, id: OutflowId) -> List<Need> {
+  require book.outflows.has(id)
+  claim every need in result { is_as_logged(book, need) }
+
+  Outflow { date, fate, contents, .. } = book.outflows[id]
+  match contents {
+    :goods(goods) => {
+      recipe = book.products[goods.product].recipe_for(goods.made_on)
+      recipe.map((material, per_piece) => {
+        amount = per_piece * goods.count
+        Need { outflow: id, fate, date, used_on: goods.made_on, material, amount }
+      })
+    }
+    :loose(loose) => {
+      (material, amount, named_lot) = (loose.material, loose.quantity, loose.lot)
+      [Need { outflow: id, fate, date, used_on: date, material, amount, named_lot }]
+    }
+  }
+}
+
+// Outflows of one day are taken in the order in which they were logged.
+fn needs_in_order(book: Book) -> List<Need> {
+  claim every need in result { is_as_logged(book, need) }
+
+  ids = book.outflows.keys().sorted_by(id => (book.outflows[id].date.day_number(), Int(id)))
+  ids.flat_map(id => needs_of(book, id))
+}
+
+fn untouched_lots(book: Book) -> List<Lot> {
+  claim result.size == book.arrivals.size
+  claim every id, _ in book.arrivals {
+    any lot in result { lot.id == id }
+  }
+
+  claim every lot in result { is_as_imported(book, lot) and lot.draws.is_empty() }
+
+  var lots = book.arrivals.map((id, arrival) => Lot(id, arrival, book.deadline(arrival)))
+  lots.sort_by(lot => (lot.deadline.day_number(), lot.arrival.date.day_number(), Int(lot.id)))
+  lots
+}
+
+pub fn replay(book: Book) -> Ledger {
+  // Every arrival is one lot, and every draw is for an entry in the log. So the claims on Lot are
+  // about the dates and the quantities that the clerk entered.
+  claim result.lots.size == book.arrivals.size
+  claim every id, _ in book.arrivals {
+    any lot in result.lots { lot.id == id }
+  }
+
+  claim every lot in result.lots {
+    is_as_imported(book, lot) and every draw in lot.draws { is_as_logged(book, draw.need) }
+  }
+
+  var lots = untouched_lots(book), shortfalls = List<Shortfall>()
+  for need in needs_in_order(book) {
+    amount = draw_down(edit lots, need)
+    if amount > 0 { shortfalls.push(Shortfall { need, amount }) }
+  }
+
+  Ledger { lots, shortfalls }
+}
+
+// This is the brief's first rule, in terms of the log alone.
+pub proof fn exports_only_draw_on_lots_in_time(book: Book) {
+  claim every lot in replay(book).lots {
+    every draw in lot.draws {
+      book.arrivals.get(lot.id) is some(arrival)
+        and book.outflows.get(draw.need.outflow) is some(outflow)
+        and if outflow.fate == :exported { arrival.date <= outflow.date <= book.deadline(arrival) }
+    }
+  }
+}
+
+// What one outflow took from one lot.
+pub data Match { lot: LotId, amount: Amount }
+
+pub fn Ledger.matches(self) -> Map<OutflowId, List<Match>> {
+  var found = Map<OutflowId, List<Match>>()
+  for lot in @lots {
+    for draw in lot.draws {
+      found.get_or_insert(draw.need.outflow, []).push(Match { lot: lot.id, amount: draw.amount })
+    }
+  }
+
+  found
+}

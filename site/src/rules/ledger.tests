@@ -1,0 +1,112 @@
+import time
+import ./entries { Arrival, Fate }
+import ./fixtures {
+  arrival, cart, cart_recipe, carts, day, far_future, loose_steel, receive, send, steel, workshop,
+}
+import ./recipes { Change }
+
+fn remaining(book: Book) -> List<Amount> { replay(book).lots.map(lot => lot.remaining) }
+
+fn steel_shortfalls(book: Book) -> List<Amount> {
+  replay(book).shortfalls.filter(short => short.need.material == steel).map(short => short.amount)
+}
+
+test "entries count by their dates, and not by when they were typed" {
+  var book = workshop()
+  late = send(edit book, carts("2026-03-01", 30))
+  early = send(edit book, carts("2026-02-01", 20))
+  lot = receive(edit book, arrival("2026-01-10", steel, 100))
+  matches = replay(book).matches()
+  expect matches[early] == [Match { lot, amount: 50 }]
+  expect matches[late] == [Match { lot, amount: 50 }]
+  expect steel_shortfalls(book) == [25]
+}
+
+test "a lot whose deadline was extended waits behind one that's due sooner" {
+  var book = workshop()
+  receive(edit book, Arrival {
+    ..arrival("2026-01-10", steel, 100),
+    own_deadline: day("2026-12-31"),
+  })
+
+  sooner = receive(edit book, arrival("2026-02-10", steel, 100))
+  id = send(edit book, carts("2026-03-01", 10))
+  expect replay(book).matches()[id] == [Match { lot: sooner, amount: 25 }]
+}
+
+test "goods that were made before a change keep the old recipe, even if they leave after it" {
+  var book = workshop()
+  receive(edit book, arrival("2026-01-10", steel, 1000))
+  send(edit book, carts("2026-04-01", 10, made_on: "2026-03-01"))
+  send(edit book, carts("2026-04-01", 100, made_on: "2026-03-02"))
+  change = Change { changed_on: day("2026-03-01"), recipe: cart_recipe(2) }
+  book.change_recipe(cart, change, far_future())
+  expect remaining(book) == [775]
+}
+
+// The rest compares the ledger with a model that follows each half kilo by itself. Days are counted
+// from the start of 2026, and are few, so that ties and deadlines are often hit.
+type Offset = Int where 0 <= it <= 12
+type Few = Int where 1 <= it <= 12
+
+data Arrived { on: Offset, stay: Offset, kilos: Few }
+data Left { made: Offset, wait: Offset, fate: Fate, count: Few, is_goods: Bool }
+data HalfKilo { lot: LotId, arrived: Int, deadline: Int, fate: Fate? = none }
+
+fn date_at(offset: Int) -> Text { "{day("2026-01-01").plus_days(offset) else panic("a date")}" }
+
+fn model(book_lots: [(LotId, Arrived)], left: [Left], changed: Offset) -> List<HalfKilo> {
+  var pieces = List<HalfKilo>()
+  for (lot, it) in book_lots {
+    for _ in 0..it.kilos * 2 {
+      pieces.push(HalfKilo { lot, arrived: it.on, deadline: it.on + it.stay })
+    }
+  }
+
+  pieces.sort_by(piece => (piece.deadline, piece.arrived))
+  for it in left.sorted_by(it => it.made + it.wait) {
+    date = it.made + it.wait
+    used_on = if it.is_goods { it.made } else { date }
+    var wanted = it.count * (if not it.is_goods { 2 } else if it.made > changed { 3 } else { 5 })
+    for edit piece in pieces {
+      is_expired = it.fate == :exported and date > piece.deadline
+      if wanted > 0 and piece.fate is none and piece.arrived <= used_on and not is_expired {
+        piece.fate = it.fate
+        wanted -= 1
+      }
+    }
+  }
+
+  pieces
+}
+
+test "the ledger agrees with a model" (arrived: List<Arrived>, left: List<Left>, changed: Offset) {
+  var book = workshop(), book_lots = List<(LotId, Arrived)>()
+  change = Change { changed_on: day(date_at(changed)), recipe: cart_recipe(1.5) }
+  book.change_recipe(cart, change, far_future())
+  for i, it in arrived {
+    entry = arrival(date_at(it.on), steel, Amount(it.kilos))
+    own_deadline = day(date_at(it.on + it.stay))
+    book_lots.push((receive(edit book, Arrival { ..entry, reference: "IM {i}", own_deadline }), it))
+  }
+
+  for i, it in left {
+    date = date_at(it.made + it.wait)
+    entry = if it.is_goods {
+      carts(date, it.count, made_on: date_at(it.made), fate: it.fate)
+    } else {
+      loose_steel(date, it.fate, Amount(it.count))
+    }
+
+    send(edit book, Outflow { ..entry, reference: "OUT {i}" })
+  }
+
+  pieces = model(book_lots, left, changed)
+  for lot in replay(book).lots {
+    expect lot.remaining * 2 == Amount(pieces.count(p => p.lot == lot.id and p.fate is none))
+    for fate in Fate.all {
+      expect lot.drawn(fate) * 2
+        == Amount(pieces.count(p => p.lot == lot.id and p.fate == some(fate)))
+    }
+  }
+}
