@@ -1,4 +1,3 @@
-import time
 import ./entries { Arrival, Fate }
 import ./fixtures {
   arrival, cart, cart_recipe, carts, day, far_future, loose_steel, receive, send, steel, workshop,
