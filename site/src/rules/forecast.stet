@@ -1,0 +1,128 @@
+// Puts the ledger, the pace and the duty together, to say where each lot is heading.
+import time
+import ./book { Book }
+import ./duty { Duty, split_duty }
+import ./lots { Lot }
+import ./pace { Pace, Percent, Rate }
+import ./projection { Projection, Waiting, pieces_holding, project }
+import ./units { Amount, MaterialId, ProductId }
+
+pub table Status | label: Str {
+  overdue        | "Overdue"
+  at_risk        | "At risk"
+  on_track       | "On track"
+  closed         | "Closed"
+}
+
+pub data Outlook {
+  lot: Lot,
+  status: Status,
+  // It's 0 on the day of the deadline.
+  days_left: Int,
+  projection: Projection,
+  // The day on which the pace empties the lot, if it's on track.
+  clears_on: time.Date?,
+  duty: Duty,
+}
+
+table status_of(is_empty: Bool, is_expired: Bool, overstays: Bool) -> Status {
+  true | _    | _    => :closed
+  _    | true | _    => :overdue
+  _    | _    | true => :at_risk
+  _    | _    | _    => :on_track
+}
+
+fn outlook(book: Book, lot: Lot, projected: Projection, rate: Rate, today: time.Date) -> Outlook {
+  is_expired = lot.deadline < today
+  projection = if is_expired {
+    Projection { ..projected, overstays: lot.remaining }
+  } else {
+    projected
+  }
+
+  status = status_of(lot.remaining == 0, is_expired, projection.overstays > 0)
+  days_to_empty = if status == :on_track {
+    rate.days_for(projection.ahead + lot.remaining)
+  } else {
+    none
+  }
+
+  Outlook {
+    lot,
+    status,
+    days_left: time.days_between(today, lot.deadline),
+    projection,
+    clears_on: if days_to_empty is some(days) { today.plus_days(days) } else { none },
+    duty: split_duty(lot, book.permit.scrap_allowance, projection.overstays, is_expired),
+  }
+}
+
+// The lots are of one material, and in the ledger's order. An expired one can't be exported, so it
+// waits in the queue with nothing to offer.
+fn forecast_material(book: Book, lots: [Lot], rate: Rate, today: time.Date) -> List<Outlook> {
+  queue = lots.map(lot => Waiting {
+    remaining: if lot.deadline < today { 0 } else { lot.remaining },
+    reach: rate.reach(time.days_between(today, lot.deadline)),
+  })
+
+  projections = project(queue)
+  List.filled_by(lots.size, i => outlook(book, lots[i], projections[i], rate, today))
+}
+
+// Gives an outlook for each of the ledger's lots, the soonest deadline first.
+pub fn forecast(
+  book: Book,
+  lots: [Lot],
+  pace: Pace,
+  percent: Percent,
+  today: time.Date,
+) -> List<Outlook> {
+  var outlooks = List<Outlook>()
+  for material, _ in book.materials {
+    own = lots.filter(lot => lot.arrival.material == material)
+    outlooks += forecast_material(book, own, pace.rate(book, material, percent), today)
+  }
+
+  outlooks.sort_by(it => it.days_left)
+  outlooks
+}
+
+pub fn total_duty(outlooks: [Outlook]) -> Duty {
+  var sum = Duty {}
+  for it in outlooks { sum = sum.plus(it.duty) }
+  sum
+}
+
+// One way to clear a lot, by exporting a single product.
+pub data Remedy {
+  product: ProductId,
+  per_piece: Amount,
+  // The pieces that are needed on top of the pace.
+  extra: Int,
+  // The pieces that would empty the lot today, with the unexpired lots that are ahead of it.
+  outright: Int,
+}
+
+// Lists the products whose latest recipes use a lot's material, the most exported first.
+pub fn remedies(book: Book, outlooks: [Outlook], wanted: Outlook, pace: Pace) -> List<Remedy> {
+  if wanted.status is :overdue | :closed { return [] }
+  material = wanted.lot.arrival.material
+  stock = stock_through(outlooks, material, wanted.lot)
+  found = book.products.filter_map((id, product) => {
+    per_piece = try product.latest_recipe().get(material)
+    extra = pieces_holding(wanted.projection.to_clear, per_piece)
+    some(Remedy { product: id, per_piece, extra, outright: pieces_holding(stock, per_piece) })
+  })
+
+  found.sorted_by(remedy => -(pace.pieces.get(remedy.product) else 0))
+}
+
+fn stock_through(outlooks: [Outlook], material: MaterialId, last: Lot) -> Amount {
+  var stock: Amount = 0
+  for it in outlooks {
+    if it.lot.arrival.material == material and it.status != :overdue { stock += it.lot.remaining }
+    if it.lot.id == last.id { break }
+  }
+
+  stock
+}
