@@ -1,0 +1,64 @@
+// A small book for the page tests, whose figures have been worked out by hand. A test's clock
+// starts on March 1, 2027.
+import json
+import test_tabs { BrowserTab, css, open_tab }
+import ./rules/book { Book }
+import ./rules/entries { Arrival, Outflow }
+import ./rules/fixtures { arrival, carts, loose_steel, receive, send, steel, wheels, workshop }
+
+// The pace is two carts a day, which is 5 kg of steel. 5% of a lot may be scrapped free of duty.
+//
+//   Lot   Id  Duty a unit  Deadline     So far                       Left
+//   IM-A  4   $1           28 days ago  10 kg sold                   90 kg
+//   IM-B  5   $2           in 10 days   450 kg exported              150 kg
+//   IM-C  6   $3           in 40 days   20 kg scrapped, 15 are free  280 kg
+//   IM-D  7   $4           in 130 days                               200 kg
+//   IM-W  8   $0.50        in 92 days   720 wheels exported          none
+pub fn cart_works() -> Book {
+  var book = workshop()
+  book.permit.holder = "Cart Works"
+  book.permit.scrap_allowance = 5
+  receive(edit book, Arrival {
+    ..arrival("2026-08-01", steel, 100, value: 1000),
+    reference: "IM-A",
+  })
+
+  receive(edit book, Arrival {
+    ..arrival("2026-09-11", steel, 600, value: 12_000),
+    reference: "IM-B",
+  })
+
+  c = receive(edit book, Arrival {
+    ..arrival("2026-10-10", steel, 300, value: 9000),
+    reference: "IM-C",
+  })
+
+  receive(edit book, Arrival {
+    ..arrival("2027-01-09", steel, 200, value: 8000),
+    reference: "IM-D",
+  })
+
+  receive(edit book, Arrival {
+    ..arrival("2026-12-01", wheels, 720, value: 3600),
+    reference: "IM-W",
+  })
+
+  send(edit book, Outflow { ..carts("2027-02-14", 180, made_on: "2027-02-10"), reference: "EX-1" })
+  send(edit book, Outflow { ..loose_steel("2027-02-15", :scrapped, 20, lot: c), reference: "SC-1" })
+  send(edit book, Outflow { ..loose_steel("2027-02-16", :sold, 10), reference: "INV-1" })
+  book
+}
+
+pub fn open_book(book: Book, address: Str = "/") -> BrowserTab {
+  tab = open_tab("/")
+  tab.store(:unsent, "book", json.encode(book))
+  tab.visit(address)
+  tab
+}
+
+// The duty that's at risk, overdue, payable, on track and cleared, as the overview shows it.
+pub fn totals(tab: BrowserTab) -> List<Text> { tab.texts(css(".totals dt + dd")) }
+
+pub fn column(tab: BrowserTab, number: Int) -> List<Text> {
+  tab.texts(css("main tbody tr > :nth-child({number})"))
+}

@@ -1,0 +1,62 @@
+// The first screen, which says how the permit stands today.
+import locale
+import ../desk
+import ../shell { Shell }
+import ../words
+import ../rules/forecast { Outlook, Status, total_duty }
+import ./lots_table { LotsTable }
+
+view Overview() at "/" in Shell {
+  permit = desk.book.permit
+
+  <title>"Drawdown"</title>
+  <header>
+    <hgroup>
+      <h1>
+        {if permit.holder.is_blank() { "Your permit" } else { permit.holder }}
+      </h1>
+      <p>
+        if not permit.number.is_blank() { "Permit {permit.number} · " }
+        "{permit.months.with_noun("month", "months")} to export · {locale.date(desk.today, :long)}"
+      </p>
+    </hgroup>
+  </header>
+  <Totals outlooks={desk.outlooks}/>
+  <LotsTable outlooks={desk.outlooks}/>
+}
+
+fn lots_that_are(status: Status, outlooks: [Outlook]) -> Text {
+  outlooks.count(it => it.status == status).with_noun("lot", "lots")
+}
+
+view Totals(outlooks: List<Outlook>) {
+  live duty = total_duty(outlooks)
+
+  <dl class="totals">
+    <div class="at-risk" class.is-zero={@duty.at_risk == 0}>
+      <dt>"Duty at risk"</dt>
+      <dd>{words.money(@duty.at_risk)}</dd>
+      <dd>"{lots_that_are(:at_risk, outlooks)} heading past the deadline"</dd>
+    </div>
+    <div class="overdue" class.is-zero={@duty.overdue == 0}>
+      <dt>"Overdue"</dt>
+      <dd>{words.money(@duty.overdue)}</dd>
+      <dd>"{lots_that_are(:overdue, outlooks)} past it already"</dd>
+    </div>
+    <div>
+      <dt>"Payable"</dt>
+      <dd>{words.money(@duty.payable)}</dd>
+      <dd>"on local sales and scrap"</dd>
+    </div>
+    <div>
+      <dt>"On track"</dt>
+      <dd>{words.money(@duty.on_track)}</dd>
+      <dd>"on stock that leaves in time"</dd>
+    </div>
+    <div>
+      <dt>"Cleared"</dt>
+      <dd>{words.money(@duty.cleared)}</dd>
+      <dd>"by exports and allowed scrap"</dd>
+    </div>
+  </dl>
+}
