@@ -18,6 +18,7 @@
 h1, h2, .brand { font-family: var(--font-heading) }
 h1 { font-size: 1.9rem }
 h2 { font-size: 1.25rem }
+.history { --gap: 0 }
 
 .part-exported { --part: var(--exported) }
 .part-scrapped { --part: var(--scrapped) }

@@ -2,10 +2,14 @@
 import locale
 import storage
 import time
+import extra/undo
+import widgets/toasts
+import ./rules/book { Book }
 import ./rules/example { example_book }
 import ./rules/forecast { forecast }
 import ./rules/ledger { replay }
 import ./rules/pace { recent_pace }
+import ./rules/refusal { Refusal }
 
 fn local_today() -> time.Date { locale.local_date(Clock.now()) else time.date(Clock.now()) }
 
@@ -20,9 +24,41 @@ task follow_the_date {
 }
 
 live example = example_book(@today)
-live store = storage.slot("book", @example, area: :unsent)
+
+// Each step of the history is a whole book, so undoing one would erase what another tab has saved.
+var history = undo.History<Book>.new(max_steps: 50)
+live store = storage.slot("book", @example, area: :unsent, on.outside_change: @history.clear())
 
 pub live book = @store.value
 pub live ledger = replay(@book)
 pub live pace = recent_pace(@book, @today)
 pub live outlooks = forecast(@book, @ledger.lots, @pace, 100, @today)
+pub live can_undo = @history.can_undo()
+pub live can_redo = @history.can_redo()
+
+// Makes a change and saves it, as one step that can be undone.
+pub fn change(make_change: pure fn(edit Book) fails Refusal) {
+  (before, is_changed) = @store.change(saved => {
+    before = copy saved
+    make_change(edit saved)
+    (before, saved != before)
+  })
+
+  if is_changed { @history.record(before) }
+}
+
+// The same for a button that has no form to show a refusal in.
+pub fn change_or_explain(done: Str, make_change: pure fn(edit Book) fails Refusal) {
+  change(make_change) catch refusal { return toasts.show(refusal.message, kind: :error) }
+  toasts.show(done)
+}
+
+pub fn go_back() {
+  var shown = copy @book
+  if @history.undo(edit shown) { @store.set(shown) }
+}
+
+pub fn go_forward() {
+  var shown = copy @book
+  if @history.redo(edit shown) { @store.set(shown) }
+}

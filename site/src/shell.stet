@@ -1,7 +1,9 @@
 // The frame round every screen.
 import icons { Icon }
 import router
+import widgets/toasts
 import widgets/tooltips
+import ./desk
 
 pub view Shell(children: view()) {
   <div class="shell">
@@ -9,10 +11,32 @@ pub view Shell(children: view()) {
       <a class="brand" href="/"><Icon name={icons.stamp}/>"Drawdown"</a>
       <nav>
         <a href="/" aria-current={current("")}><Icon name={icons.gauge}/>"Overview"</a>
+        <a href="/log" aria-current={current("log")}><Icon name={icons.scroll_text}/>"Log"</a>
       </nav>
+      <div class="row history">
+        <button
+          class="ghost icon"
+          aria-label="Undo"
+          data-tip="Undo"
+          disabled={not desk.can_undo}
+          on.click={desk.go_back()}
+        >
+          <Icon name={icons.undo_2}/>
+        </button>
+        <button
+          class="ghost icon"
+          aria-label="Redo"
+          data-tip="Redo"
+          disabled={not desk.can_redo}
+          on.click={desk.go_forward()}
+        >
+          <Icon name={icons.redo_2}/>
+        </button>
+      </div>
     </header>
     <main class="flow">children()</main>
   </div>
+  <toasts.ToastList/>
   <tooltips.Tooltips/>
 }
 

@@ -1,14 +1,28 @@
 // How the book's figures are written on the page.
 import locale
 import ./desk
+import ./rules/entries { Contents }
 import ./rules/forecast { Remedy }
-import ./rules/units { Amount, MaterialId, Money }
+import ./rules/units { Amount, DutyRate, MaterialId, Money }
 
 pub fn number(amount: Amount) -> Text { locale.number(amount, max_decimals: 4) }
 
 pub fn quantity(amount: Amount, material: MaterialId) -> Text {
   "{number(amount)} {desk.book.materials[material].unit}"
 }
+
+pub fn stock(amount: Amount, material: MaterialId) -> Text {
+  "{quantity(amount, material)} of {desk.book.materials[material].name}"
+}
+
+pub fn contents(what: Contents) -> Text {
+  match what {
+    :goods(goods) => "{locale.number(goods.count)} × {desk.book.products[goods.product].name}"
+    :loose(loose) => stock(loose.quantity, loose.material)
+  }
+}
+
+pub fn rate(percent: DutyRate) -> Text { "{locale.number(percent, max_decimals: 2)}%" }
 
 pub fn money(sum: Money) -> Text { locale.money(sum, desk.book.permit.currency, decimals: 2) }
 

@@ -176,7 +176,9 @@ fn Book.check_contents(self, outflow: Outflow) {
   match outflow.contents {
     :goods(goods) => {
       if not @products.has(goods.product) { fail Refusal.gone }
-      if goods.made_on > outflow.date { fail Refusal.made_after_leaving }
+      if goods.made_on is some(made_on) and made_on > outflow.date {
+        fail Refusal.made_after_leaving
+      }
     }
     :loose(loose) => {
       if not @materials.has(loose.material) { fail Refusal.gone }

@@ -15,7 +15,8 @@ pub data Arrival {
 
 pub type Fate = exported | scrapped | sold
 
-pub data Goods { product: ProductId, count: Count, made_on: Day }
+// Goods with no `made_on` count as made on the day that they left.
+pub data Goods { product: ProductId, count: Count, made_on: Day? = none }
 
 // Material that leaves as it came. If it names a lot, it's taken from that one alone.
 pub data Loose { material: MaterialId, quantity: Quantity, lot: LotId? = none }

@@ -38,7 +38,7 @@ pub fn arrival(
 }
 
 pub fn carts(date: Str, count: Count, made_on: Str? = none, fate: Fate = :exported) -> Outflow {
-  goods = Goods { product: cart, count, made_on: day(made_on else date) }
+  goods = Goods { product: cart, count, made_on: made_on.map(text => day(text)) }
   Outflow { reference: "EX {date}", date: day(date), fate, contents: :goods(goods) }
 }
 

@@ -15,8 +15,8 @@ pub data Ledger { lots: List<Lot>, shortfalls: List<Shortfall> }
 spec fn is_as_logged(book: Book, need: Need) -> Bool {
   outflow = book.outflows.get(need.outflow) else return false
   need.fate == outflow.fate and need.date == outflow.date and match outflow.contents {
-    :goods(goods) => need.used_on == goods.made_on
-      and book.products[goods.product].recipe_for(goods.made_on).get(need.material)
+    :goods(goods) => need.used_on == (goods.made_on else outflow.date)
+      and book.products[goods.product].recipe_for(need.used_on).get(need.material)
         is some(per_piece)
       and need.amount == per_piece * goods.count
     :loose(loose) => need.material == loose.material
@@ -36,10 +36,11 @@ pub fn needs_of(book: Book, id: OutflowId) -> List<Need> {
   Outflow { date, fate, contents, .. } = book.outflows[id]
   match contents {
     :goods(goods) => {
-      recipe = book.products[goods.product].recipe_for(goods.made_on)
+      used_on = goods.made_on else date
+      recipe = book.products[goods.product].recipe_for(used_on)
       recipe.map((material, per_piece) => {
         amount = per_piece * goods.count
-        Need { outflow: id, fate, date, used_on: goods.made_on, material, amount }
+        Need { outflow: id, fate, date, used_on, material, amount }
       })
     }
     :loose(loose) => {
@@ -114,4 +115,8 @@ pub fn Ledger.matches(self) -> Map<OutflowId, List<Match>> {
   }
 
   found
+}
+
+pub fn Ledger.shortfalls_of(self, id: OutflowId) -> List<Shortfall> {
+  @shortfalls.filter(short => short.need.outflow == id)
 }
