@@ -67,3 +67,32 @@ h2 { font-size: 1.25rem }
 
   & small { color: var(--muted-foreground); font-weight: normal }
 }
+
+.add-buttons { --gap: 0.5rem }
+
+/* The dialog hangs from the top, so that its fields stay put as the preview grows. */
+.form-dialog { width: 36rem; margin-block-start: 6vh; max-height: 88vh }
+
+.fields {
+  display: grid;
+  grid-template-columns: repeat(auto-fit, minmax(13rem, 1fr));
+  align-items: start;
+  gap: 0.9rem 1rem;
+
+  & .whole-row { grid-column: 1 / -1 }
+}
+
+.preview {
+  display: grid;
+  gap: 0.35rem;
+  margin: 0;
+  padding: 0.75rem 1rem;
+  border-radius: var(--radius);
+  background: var(--secondary);
+  font-size: 0.9rem;
+
+  &:empty { display: none }
+  & > div { display: flex; justify-content: space-between; gap: 1rem }
+  & dt { color: var(--muted-foreground); font-weight: normal }
+  & dd { margin: 0; font-weight: 600; font-variant-numeric: tabular-nums; text-align: end }
+}

@@ -4,6 +4,7 @@ import router
 import widgets/toasts
 import widgets/tooltips
 import ./desk
+import ./forms/entry_dialog { EntryDialog }
 
 pub view Shell(children: view()) {
   <div class="shell">
@@ -36,6 +37,7 @@ pub view Shell(children: view()) {
     </header>
     <main class="flow">children()</main>
   </div>
+  <EntryDialog/>
   <toasts.ToastList/>
   <tooltips.Tooltips/>
 }

@@ -5,6 +5,7 @@ import locale
 import time
 import extra/data_table { DataTable, FilterOption }
 import ../desk
+import ../forms/entry_dialog { AddButtons, correct_entry }
 import ../shell { Shell }
 import ../words
 import ../rules/journal { Entry, EntryId, Kind, newest_first }
@@ -59,6 +60,7 @@ view Log() at "/log" in Shell {
       <h1>"Log"</h1>
       <p>"Entries count by their dates, so a late or corrected one redraws all that follow it."</p>
     </hgroup>
+    <AddButtons/>
   </header>
   <DataTable table={@table} label="Log" empty="Nothing has been logged yet.">
     view cell(row, field) {
@@ -129,6 +131,14 @@ view EntryButtons(entry: Entry) {
     })
   }
 
+  <button
+    class="ghost icon small"
+    aria-label="Correct {entry.reference}"
+    data-tip="Correct"
+    on.click={correct_entry(entry.kind, entry.id)}
+  >
+    <Icon name={icons.pencil}/>
+  </button>
   <button
     class="ghost icon small"
     aria-label="Remove {entry.reference}"

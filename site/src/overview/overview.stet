@@ -1,6 +1,7 @@
 // The first screen, which says how the permit stands today.
 import locale
 import ../desk
+import ../forms/entry_dialog { AddButtons }
 import ../shell { Shell }
 import ../words
 import ../rules/forecast { Outlook, Status, total_duty }
@@ -20,6 +21,7 @@ view Overview() at "/" in Shell {
         "{permit.months.with_noun("month", "months")} to export · {locale.date(desk.today, :long)}"
       </p>
     </hgroup>
+    <AddButtons/>
   </header>
   <Totals outlooks={desk.outlooks}/>
   <LotsTable outlooks={desk.outlooks}/>

@@ -2,7 +2,7 @@
 import ./entries { Arrival }
 import ./lots { Lot }
 import ./permit { Allowance }
-import ./units { Amount, Money }
+import ./units { Amount, CustomsValue, DutyRate, Money }
 
 pub data Duty {
   // On exports, and on scrap within the allowance.
@@ -25,10 +25,12 @@ pub fn Duty.plus(self, other: Duty) -> Duty {
   }
 }
 
-pub fn suspended(arrival: Arrival) -> Money {
+pub fn duty_on(value: CustomsValue, rate: DutyRate) -> Money {
   // The rate is in hundredths of a percent.
-  arrival.value.mul_div(arrival.duty_rate.units, 10_000, :half_up) else panic("both have limits")
+  value.mul_div(rate.units, 10_000, :half_up) else panic("both have limits")
 }
+
+pub fn suspended(arrival: Arrival) -> Money { duty_on(arrival.value, arrival.duty_rate) }
 
 // Scrapping a lot after its deadline doesn't undo the duty that has fallen due.
 pub fn free_scrap(lot: Lot, allowance: Allowance) -> Amount {

@@ -1,0 +1,86 @@
+// The form that logs an arrival, or corrects one.
+import editing { Draft }
+import locale
+import ../desk
+import ../words
+import ../rules/duty { duty_on }
+import ../rules/entries { Arrival }
+import ../rules/units { Day, LotId }
+import ./form_parts { FormButtons, MaterialOptions, submit }
+
+pub view ArrivalForm(id: LotId?, on.close) {
+  live saved = if id is some(known) { desk.book.arrivals.get(known) } else { none }
+  var draft = Draft.of(@saved).preset((edit new) => {
+    if @saved is none and Day.of(desk.today) is some(today) { new.date.set(today) }
+  })
+
+  live material = if @draft.material.value() is some(chosen) {
+    desk.book.materials.get(chosen)
+  } else {
+    none
+  }
+
+  fn save(arrival: Arrival) {
+    (lot, today) = (id, desk.today)
+    submit(book => book.save_arrival(lot, arrival, today))
+    on.close()
+  }
+
+  <form edits={edit @draft} key="arrival" on.submit={save(form)}>
+    <div class="fields">
+      <label>
+        "Declaration number" <input autofocus autocomplete="off" value={edit @draft.reference}/>
+      </label>
+      <label>"Arrived on" <input type="date" value={edit @draft.date}/></label>
+      <label>
+        "Material"
+        <select
+          value={edit @draft.material}
+          on.change={if @material is some(chosen) { @draft.duty_rate.set(chosen.duty_rate) }}
+        >
+          <MaterialOptions/>
+        </select>
+      </label>
+      <label>
+        "Quantity"
+        <span class="input">
+          <input aria-label="Quantity" inputmode="decimal" value={edit @draft.quantity}/>
+          {@material?.unit else ""}
+        </span>
+      </label>
+      <label>
+        "Customs value"
+        <span class="input">
+          <input aria-label="Customs value" inputmode="decimal" value={edit @draft.value}/>
+          {desk.book.permit.currency}
+        </span>
+      </label>
+      <label>
+        "Duty rate"
+        <span class="input">
+          <input aria-label="Duty rate" inputmode="decimal" value={edit @draft.duty_rate}/>"%"
+        </span>
+      </label>
+      <label class="whole-row">
+        "Special deadline"
+        <input type="date" aria-label="Special deadline" value={edit @draft.own_deadline}/>
+        <small>"Only if customs has set one for this lot, as with an extension."</small>
+      </label>
+    </div>
+    <dl class="preview">
+      if @draft.date.value() is some(date) {
+        <div>
+          <dt>"Must be exported by"</dt>
+          <dd>{locale.date(@draft.own_deadline.value() else desk.book.permit.deadline(date))}</dd>
+        </div>
+      }
+      if @draft.value.value() is some(customs_value) and @draft.duty_rate.value() is some(rate) {
+        <div><dt>"Duty suspended"</dt><dd>{words.money(duty_on(customs_value, rate))}</dd></div>
+      }
+    </dl>
+    <FormButtons
+      accept={if id is none { "Log arrival" } else { "Save changes" }}
+      on.cancel={on.close()}
+    />
+  </form>
+}

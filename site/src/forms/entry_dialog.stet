@@ -1,0 +1,39 @@
+// The dialog in which entries are logged and corrected, which any screen can open.
+import icons { Icon }
+import ../desk
+import ../rules/journal { EntryId, Kind }
+import ./arrival_form { ArrivalForm }
+import ./form_parts { FormDialog }
+
+data Opened { kind: Kind, id: EntryId? = none }
+
+var opened: Opened? = none
+
+pub fn add_entry(kind: Kind) { @opened = Opened { kind } }
+pub fn correct_entry(kind: Kind, id: EntryId) { @opened = Opened { kind, id } }
+
+fn close() { @opened = none }
+
+pub view EntryDialog() {
+  Opened { kind, id } = @opened else return
+
+  <FormDialog
+    title="{if id is none { "New" } else { "Correct this" }} {kind.noun}"
+    on.close={close()}
+  >
+    if desk.book.materials.is_empty() {
+      <p>"There's nothing to log until the permit has a material."</p>
+      <footer>
+        <a class="button primary" href="/recipes" on.click={close()}>"Add materials"</a>
+      </footer>
+    } else {
+      <ArrivalForm id={if id is some(:arrival(lot)) { lot } else { none }} on.close={close()}/>
+    }
+  </FormDialog>
+}
+
+pub view AddButtons() {
+  <div class="row add-buttons">
+    <button on.click={add_entry(:arrival)}><Icon name={icons.package_plus}/>"Arrival"</button>
+  </div>
+}

@@ -1,0 +1,35 @@
+// What the page's forms have in common.
+import calls
+import widgets/dialog
+import ../desk
+import ../rules/book { Book }
+import ../rules/refusal { Refusal }
+
+// Makes a change for a form, which shows a refusal beside the field that caused it.
+pub fn submit(make_change: pure fn(edit Book) fails Refusal) {
+  desk.change(make_change) catch refusal {
+    fail calls.invalid(refusal.message, field: refusal.field)
+  }
+}
+
+// A click outside leaves it open, so that a slip of the mouse doesn't lose a half-filled form.
+pub view FormDialog(title: Str, on.close, children: view()) {
+  <dialog.AlertDialog class="form-dialog" role="dialog" aria-label={title} on.close={on.close()}>
+    <h2>{title}</h2>
+    children()
+  </dialog.AlertDialog>
+}
+
+pub view FormButtons(accept: Str, on.cancel) {
+  <footer>
+    <button type="button" on.click={on.cancel()}>"Cancel"</button>
+    <button class="primary">{accept}</button>
+  </footer>
+}
+
+pub view MaterialOptions() {
+  <option value="">"Choose…"</option>
+  for id, material in desk.book.materials key id {
+    <option value="{Int(id)}">{material.name}</option>
+  }
+}
