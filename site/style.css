@@ -95,4 +95,5 @@ h2 { font-size: 1.25rem }
   & > div { display: flex; justify-content: space-between; gap: 1rem }
   & dt { color: var(--muted-foreground); font-weight: normal }
   & dd { margin: 0; font-weight: 600; font-variant-numeric: tabular-nums; text-align: end }
+  & .is-short > * { color: var(--warning) }
 }

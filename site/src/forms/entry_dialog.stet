@@ -4,6 +4,7 @@ import ../desk
 import ../rules/journal { EntryId, Kind }
 import ./arrival_form { ArrivalForm }
 import ./form_parts { FormDialog }
+import ./outflow_form { OutflowForm }
 
 data Opened { kind: Kind, id: EntryId? = none }
 
@@ -26,6 +27,12 @@ pub view EntryDialog() {
       <footer>
         <a class="button primary" href="/recipes" on.click={close()}>"Add materials"</a>
       </footer>
+    } else if kind.fate is some(fate) {
+      <OutflowForm
+        fate={fate}
+        id={if id is some(:outflow(outflow)) { outflow } else { none }}
+        on.close={close()}
+      />
     } else {
       <ArrivalForm id={if id is some(:arrival(lot)) { lot } else { none }} on.close={close()}/>
     }
@@ -35,5 +42,10 @@ pub view EntryDialog() {
 pub view AddButtons() {
   <div class="row add-buttons">
     <button on.click={add_entry(:arrival)}><Icon name={icons.package_plus}/>"Arrival"</button>
+    <button on.click={add_entry(:scrapped)}><Icon name={icons.recycle}/>"Scrap"</button>
+    <button on.click={add_entry(:sold)}><Icon name={icons.store}/>"Local sale"</button>
+    <button class="primary" on.click={add_entry(:exported)}>
+      <Icon name={icons.ship}/>"Export"
+    </button>
   </div>
 }
