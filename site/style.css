@@ -68,6 +68,7 @@ h2 { font-size: 1.25rem }
   & small { color: var(--muted-foreground); font-weight: normal }
 }
 
+.row-buttons { display: inline-flex }
 .add-buttons { --gap: 0.5rem }
 
 /* The dialog hangs from the top, so that its fields stay put as the preview grows. */

@@ -1,5 +1,6 @@
 // The page is made of these screens.
 import calls { CallError }
+import ./catalog/catalog
 import ./log/log
 import ./overview/overview
 import ./shell { Shell }

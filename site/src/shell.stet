@@ -13,6 +13,7 @@ pub view Shell(children: view()) {
       <nav>
         <a href="/" aria-current={current("")}><Icon name={icons.gauge}/>"Overview"</a>
         <a href="/log" aria-current={current("log")}><Icon name={icons.scroll_text}/>"Log"</a>
+        <a href="/recipes" aria-current={current("recipes")}><Icon name={icons.boxes}/>"Recipes"</a>
       </nav>
       <div class="row history">
         <button

@@ -11,6 +11,12 @@ pub fn quantity(amount: Amount, material: MaterialId) -> Text {
   "{number(amount)} {desk.book.materials[material].unit}"
 }
 
+// A projected amount, whose last decimals would only be noise.
+pub fn estimate(amount: Amount, material: MaterialId) -> Text {
+  places = if amount < 10 { 4 } else { 1 }
+  "{locale.number(amount, max_decimals: places)} {desk.book.materials[material].unit}"
+}
+
 pub fn stock(amount: Amount, material: MaterialId) -> Text {
   "{quantity(amount, material)} of {desk.book.materials[material].name}"
 }

@@ -48,7 +48,7 @@ test "a form that's canceled logs nothing, and starts afresh" {
 
 test "an extension brings an overdue lot back into the forecast" {
   tab = open_book(cart_works(), "/log")
-  tab.click("Correct IM-A")
+  tab.click("Edit IM-A")
   tab.type("Special deadline", "2027-12-01")
   tab.click("Save changes")
   tab.click("Overview")
@@ -60,7 +60,7 @@ test "an extension brings an overdue lot back into the forecast" {
 
 test "an arrival that another tab has removed isn't saved over" {
   tab = open_book(cart_works(), "/log")
-  tab.click("Correct IM-D")
+  tab.click("Edit IM-D")
   tab.type("Quantity", "7")
   open_tab("/log").click("Remove IM-D")
   tab.click("Save changes")

@@ -11,17 +11,14 @@ data Opened { kind: Kind, id: EntryId? = none }
 var opened: Opened? = none
 
 pub fn add_entry(kind: Kind) { @opened = Opened { kind } }
-pub fn correct_entry(kind: Kind, id: EntryId) { @opened = Opened { kind, id } }
+pub fn edit_entry(kind: Kind, id: EntryId) { @opened = Opened { kind, id } }
 
 fn close() { @opened = none }
 
 pub view EntryDialog() {
   Opened { kind, id } = @opened else return
 
-  <FormDialog
-    title="{if id is none { "New" } else { "Correct this" }} {kind.noun}"
-    on.close={close()}
-  >
+  <FormDialog title="{if id is none { "New" } else { "Edit this" }} {kind.noun}" on.close={close()}>
     if desk.book.materials.is_empty() {
       <p>"There's nothing to log until the permit has a material."</p>
       <footer>

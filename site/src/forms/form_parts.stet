@@ -1,5 +1,6 @@
 // What the page's forms have in common.
 import calls
+import icons { Icon }
 import widgets/dialog
 import ../desk
 import ../rules/book { Book }
@@ -32,4 +33,20 @@ pub view MaterialOptions() {
   for id, material in desk.book.materials key id {
     <option value="{Int(id)}">{material.name}</option>
   }
+}
+
+pub view RowButtons(name: Str, on.edit, on.remove) {
+  <span class="row-buttons">
+    <button class="ghost icon small" aria-label="Edit {name}" data-tip="Edit" on.click={on.edit()}>
+      <Icon name={icons.pencil}/>
+    </button>
+    <button
+      class="ghost icon small"
+      aria-label="Remove {name}"
+      data-tip="Remove"
+      on.click={on.remove()}
+    >
+      <Icon name={icons.trash_2}/>
+    </button>
+  </span>
 }

@@ -80,7 +80,7 @@ test "scrap comes from the lot that it names, which is forgotten if the material
 
 test "a corrected export doesn't compete with its old self" {
   tab = open_book(cart_works(), "/log")
-  tab.click("Correct EX-1")
+  tab.click("Edit EX-1")
   expect tab.value("Made on") == "2027-02-10"
   tab.type("Pieces", "100")
   expect previewed(tab) == ["From IM-B: 250 kg of Steel", "From IM-W: 400 pcs of Wheels"]

@@ -1,11 +1,11 @@
 // The running log, with the lots that each entry drew on.
 import fields
-import icons { Icon }
 import locale
 import time
 import extra/data_table { DataTable, FilterOption }
 import ../desk
-import ../forms/entry_dialog { AddButtons, correct_entry }
+import ../forms/entry_dialog { AddButtons, edit_entry }
+import ../forms/form_parts { RowButtons }
 import ../shell { Shell }
 import ../words
 import ../rules/journal { Entry, EntryId, Kind, newest_first }
@@ -72,7 +72,11 @@ view Log() at "/log" in Shell {
         </span>
         "contents" => <EntryContents entry={entry}/>
         "lots" => <EntryLots id={entry.id}/>
-        "actions" => <EntryButtons entry={entry}/>
+        "actions" => <RowButtons
+          name={entry.reference}
+          on.edit={edit_entry(entry.kind, entry.id)}
+          on.remove={remove(entry.id, entry.reference)}
+        />
         else => "{@table.cell_text(row, field)}"
       }
     }
@@ -122,29 +126,9 @@ view EntryLots(id: EntryId) {
   </span>
 }
 
-view EntryButtons(entry: Entry) {
-  fn remove() {
-    (id, done) = (entry.id, "Removed {entry.reference}.")
-    desk.change_or_explain(done, book => match id {
-      :arrival(lot) => book.remove_arrival(lot)
-      :outflow(outflow) => book.remove_outflow(outflow)
-    })
-  }
-
-  <button
-    class="ghost icon small"
-    aria-label="Correct {entry.reference}"
-    data-tip="Correct"
-    on.click={correct_entry(entry.kind, entry.id)}
-  >
-    <Icon name={icons.pencil}/>
-  </button>
-  <button
-    class="ghost icon small"
-    aria-label="Remove {entry.reference}"
-    data-tip="Remove"
-    on.click={remove()}
-  >
-    <Icon name={icons.trash_2}/>
-  </button>
+fn remove(id: EntryId, reference: Str) {
+  desk.change_or_explain("Removed {reference}.", book => match id {
+    :arrival(lot) => book.remove_arrival(lot)
+    :outflow(outflow) => book.remove_outflow(outflow)
+  })
 }

@@ -1,0 +1,115 @@
+// The materials that the permit covers.
+import editing { Draft }
+import fields
+import icons { Icon }
+import extra/data_table
+import ../desk
+import ../words
+import ../forms/form_parts { FormButtons, FormDialog, RowButtons, submit }
+import ../rules/recipes { Material }
+import ../rules/units { Amount, DutyRate, MaterialId }
+
+data Row { id: Int, name: Text, duty_rate: DutyRate, stock: Amount, monthly: Amount }
+Row is fields.Fields
+
+fn row_of(id: MaterialId, material: Material) -> Row {
+  Row {
+    id: Int(id),
+    name: material.name,
+    duty_rate: material.duty_rate,
+    stock: desk.ledger.lots.sum(lot => if lot.arrival.material == id { lot.remaining } else { 0 }),
+    monthly: desk.pace.rate(desk.book, id, 100).reach(30),
+  }
+}
+
+type Task = adding | editing(MaterialId)
+
+pub view Materials() {
+  var task: Task? = none
+
+  live rows = desk.book.materials.map(row_of)
+  live columns = [
+    data_table.column("name", "Material"),
+    data_table.column("duty_rate", "Duty rate"),
+    data_table.column("stock", "In stock"),
+    data_table.column("monthly", "Exported in 30 days, at the pace"),
+    data_table.actions_column("Actions", width: 96),
+  ]
+  live table = data_table.table(@rows, row => "{row.id}", @columns, default_sort: "name")
+
+  <section>
+    <header>
+      <h2>"Materials"</h2>
+      <button on.click={@task = :adding}><Icon name={icons.plus}/>"Add a material"</button>
+    </header>
+    <data_table.Table
+      table={@table}
+      label="Materials"
+      empty="Add each material that the permit lets in."
+    >
+      view cell(row, field) {
+        id = MaterialId(row.id)
+        match field {
+          "name" => "{row.name}"
+          "duty_rate" => "{words.rate(row.duty_rate)}"
+          "stock" => "{words.quantity(row.stock, id)}"
+          "monthly" => "{words.estimate(row.monthly, id)}"
+          else => <RowButtons
+            name={row.name}
+            on.edit={@task = :editing(id)}
+            on.remove={remove(id, row.name)}
+          />
+        }
+      }
+    </data_table.Table>
+    if @table.page_count > 1 { <data_table.Footer table={@table}/> }
+  </section>
+  match @task {
+    some(:adding) => <MaterialDialog id={none} on.close={@task = none}/>
+    some(:editing(id)) => <MaterialDialog id={id} on.close={@task = none}/>
+    none => {}
+  }
+}
+
+fn remove(id: MaterialId, name: Str) {
+  desk.change_or_explain("Removed {name}.", book => book.remove_material(id))
+}
+
+view MaterialDialog(id: MaterialId?, on.close) {
+  live saved = if id is some(known) { desk.book.materials.get(known) } else { none }
+  var draft = Draft.of(@saved)
+
+  fn save(material: Material) {
+    known = id
+    submit(book => book.save_material(known, material))
+    on.close()
+  }
+
+  <FormDialog
+    title={if id is none { "New material" } else { "Edit this material" }}
+    on.close={on.close()}
+  >
+    <form edits={edit @draft} key="material" on.submit={save(form)}>
+      <div class="fields">
+        <label class="whole-row">
+          "Name" <input autofocus autocomplete="off" value={edit @draft.name}/>
+        </label>
+        <label>
+          "Unit"
+          <input aria-label="Unit" value={edit @draft.unit}/>
+          <small>
+            if id is none { "Such as kg, m or pcs." } else { "Changing it converts nothing." }
+          </small>
+        </label>
+        <label>
+          "Duty rate"
+          <span class="input">
+            <input aria-label="Duty rate" inputmode="decimal" value={edit @draft.duty_rate}/>"%"
+          </span>
+          <small>"New arrivals start with this rate."</small>
+        </label>
+      </div>
+      <FormButtons accept="Save material" on.cancel={on.close()}/>
+    </form>
+  </FormDialog>
+}
