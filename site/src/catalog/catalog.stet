@@ -1,6 +1,7 @@
 // The screen for the permit's materials, and the products that they go into.
 import ../shell { Shell }
 import ./materials { Materials }
+import ./products { Products }
 
 view Catalog() at "/recipes" in Shell {
   <title>"Recipes · Drawdown"</title>
@@ -11,4 +12,5 @@ view Catalog() at "/recipes" in Shell {
     </hgroup>
   </header>
   <Materials/>
+  <Products/>
 }

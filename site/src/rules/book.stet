@@ -87,8 +87,13 @@ pub fn Book.remove_material(edit self, id: MaterialId) {
   @materials.swap_remove(id)
 }
 
-pub fn Book.has_logged(self, product: ProductId) -> Bool {
+fn Book.has_logged(self, product: ProductId) -> Bool {
   @outflows.any((_, outflow) => outflow.contents is :goods(goods) and goods.product == product)
+}
+
+// Whether goods have been logged, or a change of recipe, that rewriting a product would falsify.
+pub fn Book.has_history(self, id: ProductId) -> Bool {
+  @has_logged(id) or (@products.get(id) is some(product) and not product.changes.is_empty())
 }
 
 fn Book.check_product_name(self, id: ProductId?, name: Str) {
@@ -108,7 +113,7 @@ pub fn Book.save_product(
   claim if id is some(known) and (old self).has_logged(known) { fails }
 
   if id is some(known) and not @products.has(known) { fail Refusal.gone }
-  if id is some(known) and @has_logged(known) { fail Refusal.product_in_use }
+  if id is some(known) and @has_history(known) { fail Refusal.product_in_use }
   if not knows_all(@materials, recipe) { fail Refusal.gone }
   @check_product_name(id, name)
 

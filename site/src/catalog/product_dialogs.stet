@@ -1,0 +1,99 @@
+// The dialogs that add a product, edit one, and record a change to its recipe.
+import editing { Draft }
+import locale
+import ../desk
+import ../forms/form_parts { FormButtons, FormDialog, submit }
+import ../rules/recipes { Change }
+import ../rules/units { Day, Name, ProductId }
+import ./recipe_lines { Line, RecipeLines, lines_of, recipe_of }
+
+data TypedProduct { name: Name, lines: List<Line> }
+
+pub view ProductDialog(id: ProductId?, on.close) {
+  live product = if id is some(known) { desk.book.products.get(known) } else { none }
+  live saved = @product.map(it => TypedProduct { name: it.name, lines: lines_of(it.original) })
+  live is_settled = id is some(known) and desk.book.has_history(known)
+  var draft = Draft.of(@saved).preset((edit new) => if @saved is none { new.lines.add().id.set(0) })
+
+  fn save(typed: TypedProduct) {
+    (known, recipe) = (id, recipe_of(typed.lines))
+    if known is some(renamed) and @is_settled {
+      submit(book => book.rename_product(renamed, typed.name))
+    } else {
+      submit(book => book.save_product(known, typed.name, recipe))
+    }
+
+    on.close()
+  }
+
+  <FormDialog
+    title={if id is none { "New product" } else { "Edit this product" }}
+    on.close={on.close()}
+  >
+    <form edits={edit @draft} key="product" on.submit={save(form)}>
+      <label>"Name" <input autofocus autocomplete="off" value={edit @draft.name}/></label>
+      if @is_settled {
+        <p class="muted">
+          "This product has a history, so its recipe can only be changed from a date. To mend a mistake in it, date the change before the first goods were made."
+        </p>
+      } else {
+        <RecipeLines lines={edit @draft.lines}/>
+      }
+      <FormButtons accept="Save product" on.cancel={on.close()}/>
+    </form>
+  </FormDialog>
+}
+
+data TypedChange { date: Day, lines: List<Line> }
+
+pub view ChangeDialog(id: ProductId, on.close) {
+  live latest = desk.book.products.get(id).map(it => lines_of(it.latest_recipe())) else []
+  var draft = Draft<TypedChange>.blank().preset((edit new) => {
+    if Day.of(desk.today) is some(today) { new.date.set(today) }
+    new.lines.set(@latest)
+  })
+
+  fn save(typed: TypedChange) {
+    (product, today) = (id, desk.today)
+    change = Change { changed_on: typed.date, recipe: recipe_of(typed.lines) }
+    submit(book => book.change_recipe(product, change, today))
+    on.close()
+  }
+
+  <FormDialog
+    title="Change the recipe for {desk.book.products.get(id)?.name else "this product"}"
+    on.close={on.close()}
+  >
+    <form edits={edit @draft} key="change" on.submit={save(form)}>
+      <label>"Changed on" <input type="date" value={edit @draft.date}/></label>
+      <RecipeLines lines={edit @draft.lines}/>
+      if @draft.date.value() is some(date) { <ChangeEffect id={id} date={date}/> }
+      <FormButtons accept="Save the change" on.cancel={on.close()}/>
+    </form>
+  </FormDialog>
+}
+
+view ChangeEffect(id: ProductId, date: Day) {
+  product = desk.book.products.get(id) else return
+  next = product.changes.first_where(change => change.changed_on > date)?.changed_on
+  redrawn = desk.book.outflows.count((_, outflow) => {
+    :goods(goods) = outflow.contents else return false
+    made_on = goods.made_on else outflow.date
+    goods.product == id and date < made_on <= (next else made_on)
+  })
+
+  <dl class="preview">
+    <div>
+      <dt>"Applies to goods made"</dt>
+      <dd>
+        "after {locale.date(date)}" if next is some(last) { ", until {locale.date(last)}" }
+      </dd>
+    </div>
+    <div class.is-short={redrawn > 0}>
+      <dt>"Logged entries that it redraws"</dt><dd>"{redrawn}"</dd>
+    </div>
+    if product.changes.any(change => change.changed_on == date) {
+      <div class="is-short"><dt>"Replaces"</dt><dd>"that day's change"</dd></div>
+    }
+  </dl>
+}

@@ -1,0 +1,88 @@
+import test_tabs { BrowserTab, css }
+import ../helpers { cart_works, open_book }
+
+with test_tabs
+
+fn change_steel(tab: BrowserTab, date: Str, kilos: Str) {
+  tab.click("Change the recipe for Cart")
+  tab.type("Changed on", date)
+  tab.type("Amount 1", kilos)
+}
+
+fn steel_drawn(tab: BrowserTab) -> Text {
+  tab.click("Log")
+  drawn = tab.texts(css(".chip"))[2]
+  tab.click("Recipes")
+  drawn
+}
+
+test "a product is added, and can be rewritten while it has no history" {
+  tab = open_book(cart_works(), "/recipes")
+  tab.click("Add a product")
+  tab.type("Name", "Barrow")
+  tab.type("Material 1", "Steel")
+  tab.type("Amount 1", "0.125")
+  tab.click("Add a line")
+  tab.type("Material 2", "Steel")
+  tab.type("Amount 2", "1")
+  tab.click("Save product")
+  expect tab.texts(css(".field-error")) == ["This material is listed twice."]
+  tab.type("Material 2", "Wheels")
+  tab.click("Save product")
+  expect tab.texts(css(".product:last-child li")) == ["Steel 0.125 kg", "Wheels 1 pcs"]
+  expect tab.texts(css(".product hgroup p"))
+    == ["180 exported in the last 90 days", "0 exported in the last 90 days"]
+
+  tab.click("Edit Barrow")
+  tab.click("Remove line 1")
+  tab.click("Save product")
+  expect tab.texts(css(".product:last-child li")) == ["Wheels 1 pcs"]
+  tab.click("Remove Barrow")
+  expect tab.texts(css(".product h3")) == ["Cart"]
+}
+
+test "a product that has been exported can be renamed, but not rewritten or removed" {
+  tab = open_book(cart_works(), "/recipes")
+  tab.click("Edit Cart")
+  expect tab.count(css(".recipe-lines")) == 0
+  tab.type("Name", "Trolley")
+  tab.click("Save product")
+  tab.click("Remove Trolley")
+  expect tab.is_visible("A log entry still uses this product.")
+  expect tab.texts(css(".product li")) == ["Steel 2.5 kg", "Wheels 4 pcs"]
+}
+
+// EX-1's 180 carts were made on February 10, and left on the 14th.
+test "a change leaves alone the goods that were made by then, though they left later" {
+  tab = open_book(cart_works(), "/recipes")
+  change_steel(tab, "2027-02-10", "2")
+  expect tab.texts(css(".preview dd")) == ["after Feb 10, 2027", "0"]
+  tab.click("Save the change")
+  expect tab.texts(css(".version h4 span"))
+    == ["Made after Feb 10, 2027", "Made up to Feb 10, 2027"]
+  expect tab.texts(css(".version li:first-child")) == ["Steel 2 kg", "Steel 2.5 kg"]
+  expect steel_drawn(tab) == "IM-B 450 kg"
+}
+
+test "a change from before goods were made redraws them, until it's withdrawn" {
+  tab = open_book(cart_works(), "/recipes")
+  change_steel(tab, "2027-02-09", "2")
+  expect tab.texts(css(".preview dd")) == ["after Feb 9, 2027", "1"]
+  tab.click("Save the change")
+  expect steel_drawn(tab) == "IM-B 360 kg"
+  tab.click("Withdraw the change of Feb 9, 2027 to Cart")
+  expect steel_drawn(tab) == "IM-B 450 kg"
+}
+
+test "an export's preview says which recipe its goods were made by" {
+  tab = open_book(cart_works(), "/recipes")
+  change_steel(tab, "2027-02-20", "2")
+  tab.click("Save the change")
+  tab.click("Log")
+  tab.click("Export")
+  tab.type("Product", "Cart")
+  tab.type("Pieces", "10")
+  expect tab.texts(css(".preview dd"))[..2] == ["As changed on Feb 20, 2027", "20 kg of Steel"]
+  tab.type("Made on", "2027-02-20")
+  expect tab.texts(css(".preview dd"))[..2] == ["As it was until Feb 20, 2027", "25 kg of Steel"]
+}

@@ -1,0 +1,68 @@
+// The part of a form in which a recipe is typed, one material to a line.
+import calls
+import editing { Draft }
+import icons { Icon }
+import ../desk
+import ../forms/form_parts { MaterialOptions }
+import ../rules/recipes { PerPiece, Recipe }
+import ../rules/units { MaterialId }
+
+pub data Line { key id: Int, material: MaterialId, per_piece: PerPiece }
+
+pub fn lines_of(recipe: Recipe) -> List<Line> {
+  recipe.map((material, per_piece) => Line { id: Int(material), material, per_piece })
+}
+
+pub fn recipe_of(lines: [Line]) -> Recipe {
+  var recipe: Recipe = Map()
+  for i, line in lines {
+    if recipe.has(line.material) {
+      fail calls.invalid("This material is listed twice.", field: "lines[{i}].material")
+    }
+
+    recipe[line.material] = line.per_piece
+  }
+
+  recipe
+}
+
+pub view RecipeLines(edit lines: Draft<List<Line>>) {
+  <fieldset class="recipe-lines">
+    <legend>"Imported materials in one piece"</legend>
+    for i, line in @lines {
+      unit = if line.material.value() is some(id) {
+        desk.book.materials.get(id)?.unit else ""
+      } else {
+        ""
+      }
+      <div class="line">
+        <div>
+          <select aria-label="Material {i + 1}" value={edit @lines[i].material}>
+            <MaterialOptions/>
+          </select>
+        </div>
+        <div>
+          <span class="input">
+            <input
+              aria-label="Amount {i + 1}"
+              inputmode="decimal"
+              value={edit @lines[i].per_piece}
+            />
+            {unit}
+          </span>
+        </div>
+        <button
+          type="button"
+          class="ghost icon"
+          aria-label="Remove line {i + 1}"
+          on.click={_ = @lines.remove(i)}
+        >
+          <Icon name={icons.x}/>
+        </button>
+      </div>
+    }
+    <button type="button" class="small" on.click={@lines.add().id.set(Random.below(1 << 50))}>
+      <Icon name={icons.plus}/>"Add a line"
+    </button>
+  </fieldset>
+}
