@@ -98,3 +98,18 @@ h2 { font-size: 1.25rem }
   & dd { margin: 0; font-weight: 600; font-variant-numeric: tabular-nums; text-align: end }
   & .is-short > * { color: var(--warning) }
 }
+
+.notice {
+  display: flex;
+  flex-wrap: wrap;
+  align-items: center;
+  justify-content: space-between;
+  gap: 0.5rem 1rem;
+  max-width: none;
+  padding: 0.5rem 0.5rem 0.5rem 1rem;
+  border-radius: var(--radius);
+  background: var(--selected);
+  font-size: 0.9rem;
+
+  &.unreadable { background: var(--destructive-soft); color: var(--destructive) }
+}

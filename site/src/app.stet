@@ -3,6 +3,7 @@ import calls { CallError }
 import ./catalog/catalog
 import ./log/log
 import ./overview/overview
+import ./permit/terms
 import ./shell { Shell }
 
 view NotFound(error: CallError) at else in Shell {

@@ -1,6 +1,59 @@
 import test_tabs { css, open_tab }
+import ./helpers { column, totals }
 
-test "a first visit opens on the example" with test_tabs {
+with test_tabs
+
+test "someone leaves the example, sets up a permit and logs a first export" {
   tab = open_tab("/")
   expect tab.texts(css("h1")) == ["Harbor Cycle Works"]
+  tab.click("Start your own book")
+  tab.click("Log an arrival")
+  tab.click("Add materials")
+  tab.click("Add a material")
+  tab.type("Name", "Linen")
+  tab.type("Unit", "m")
+  tab.type("Duty rate", "8")
+  tab.click("Save material")
+  tab.click("Add a product")
+  tab.type("Name", "Shirt")
+  tab.type("Material 1", "Linen")
+  tab.type("Amount 1", "1.5")
+  tab.click("Save product")
+
+  tab.click("Overview")
+  expect tab.count(css(".steps .is-done")) == 1
+  tab.click("Log an arrival")
+  tab.type("Declaration number", "IM-1")
+  tab.type("Material", "Linen")
+  tab.type("Quantity", "1000")
+  tab.type("Customs value", "12500")
+  tab.click("Log arrival")
+  expect totals(tab) == ["$1,000.00", "$0.00", "$0.00", "$0.00", "$0.00"]
+
+  tab.click("Export")
+  tab.type("Reference", "EX-1")
+  tab.type("Product", "Shirt")
+  tab.type("Pieces", "20")
+  tab.click("Log export")
+  tab.reload()
+
+  // 30 m over 30 days is a meter a day, for the 366 days that are left.
+  expect totals(tab) == ["$604.00", "$0.00", "$0.00", "$366.00", "$30.00"]
+  expect column(tab, 7) == ["Needs 403 more × Shirt"]
+  expect not tab.is_visible("Start your own book")
+}
+
+test "a saved book that can't be read is reported, and isn't taken for the example" {
+  tab = open_tab("/")
+  expect tab.count(css(".unreadable")) == 0
+  tab.store(:unsent, "book", "\{broken")
+  tab.reload()
+  tab.click("Download what was saved")
+  expect tab.downloads()[0].text() == "\{broken"
+}
+
+test "an address that doesn't exist leads back to the overview" {
+  tab = open_tab("/nowhere")
+  tab.click("Go to the overview")
+  expect tab.address() == "/"
 }

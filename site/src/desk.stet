@@ -11,6 +11,8 @@ import ./rules/ledger { replay }
 import ./rules/pace { recent_pace }
 import ./rules/refusal { Refusal }
 
+const storage_key = "book"
+
 fn local_today() -> time.Date { locale.local_date(Clock.now()) else time.date(Clock.now()) }
 
 pub var today = local_today()
@@ -23,16 +25,17 @@ task follow_the_date {
   }
 }
 
-live example = example_book(@today)
+pub live example = example_book(@today)
 
 // Each step of the history is a whole book, so undoing one would erase what another tab has saved.
 var history = undo.History<Book>.new(max_steps: 50)
-live store = storage.slot("book", @example, area: :unsent, on.outside_change: @history.clear())
+live store = storage.slot(storage_key, @example, area: :unsent, on.outside_change: @history.clear())
 
 pub live book = @store.value
 pub live ledger = replay(@book)
 pub live pace = recent_pace(@book, @today)
 pub live outlooks = forecast(@book, @ledger.lots, @pace, 100, @today)
+pub live is_unreadable = @store.is_unreadable
 pub live can_undo = @history.can_undo()
 pub live can_redo = @history.can_redo()
 
@@ -62,3 +65,5 @@ pub fn go_forward() {
   var shown = copy @book
   if @history.redo(edit shown) { @store.set(shown) }
 }
+
+pub fn saved_text() -> Text { Storage.get(:unsent, storage_key) else "" }

@@ -1,10 +1,13 @@
 // The frame round every screen.
+import browser
 import icons { Icon }
 import router
+import widgets/dialog
 import widgets/toasts
 import widgets/tooltips
 import ./desk
 import ./forms/entry_dialog { EntryDialog }
+import ./permit/book_files
 
 pub view Shell(children: view()) {
   <div class="shell">
@@ -14,6 +17,9 @@ pub view Shell(children: view()) {
         <a href="/" aria-current={current("")}><Icon name={icons.gauge}/>"Overview"</a>
         <a href="/log" aria-current={current("log")}><Icon name={icons.scroll_text}/>"Log"</a>
         <a href="/recipes" aria-current={current("recipes")}><Icon name={icons.boxes}/>"Recipes"</a>
+        <a href="/permit" aria-current={current("permit")}>
+          <Icon name={icons.file_badge}/>"Permit"
+        </a>
       </nav>
       <div class="row history">
         <button
@@ -36,13 +42,36 @@ pub view Shell(children: view()) {
         </button>
       </div>
     </header>
-    <main class="flow">children()</main>
+    <main class="flow">
+      <BookNotice/>
+      children()
+    </main>
   </div>
   <EntryDialog/>
+  <dialog.ConfirmDialog/>
   <toasts.ToastList/>
   <tooltips.Tooltips/>
 }
 
 fn current(screen: Str) -> Literal? {
   if (router.segments().first() else "") == screen { "page" } else { none }
+}
+
+view BookNotice() {
+  if desk.is_unreadable {
+    <p class="notice unreadable" role="alert">
+      "The book that was saved here can't be read, so this is the example. Download it before you change anything."
+      <button
+        class="small"
+        on.click={Files.download(File([desk.saved_text()], "drawdown-damaged.json"))}
+      >
+        "Download what was saved"
+      </button>
+    </p>
+  } else if desk.book.is_example {
+    <p class="notice">
+      "This is an example: a bicycle maker that imports parts free of duty, and has to export them in time. Try logging an export."
+      <button class="small" on.click={book_files.start_new_book()}>"Start your own book"</button>
+    </p>
+  }
 }

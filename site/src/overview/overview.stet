@@ -5,6 +5,7 @@ import ../forms/entry_dialog { AddButtons }
 import ../shell { Shell }
 import ../words
 import ../rules/forecast { Outlook, Status, total_duty }
+import ./first_steps { FirstSteps }
 import ./lots_table { LotsTable }
 
 view Overview() at "/" in Shell {
@@ -23,8 +24,12 @@ view Overview() at "/" in Shell {
     </hgroup>
     <AddButtons/>
   </header>
-  <Totals outlooks={desk.outlooks}/>
-  <LotsTable outlooks={desk.outlooks}/>
+  if desk.book.arrivals.is_empty() {
+    <FirstSteps/>
+  } else {
+    <Totals outlooks={desk.outlooks}/>
+    <LotsTable outlooks={desk.outlooks}/>
+  }
 }
 
 fn lots_that_are(status: Status, outlooks: [Outlook]) -> Text {

@@ -1,0 +1,82 @@
+// Backing the book up, and putting another in its place.
+import browser
+import icons { Icon }
+import json
+import router
+import uploads
+import widgets/dialog
+import widgets/toasts
+import ../desk
+import ../rules/book { Book }
+
+// Nobody is asked about a book that has none of their work in it.
+fn replace_book(next: Book, question: Str) -> Bool {
+  if desk.book != desk.example and desk.book != Book() {
+    detail = "It takes the place of the book that's open. Download a backup first if you'll need that again."
+    if not await dialog.confirm(
+      question,
+      detail: detail,
+      accept: "Replace the book",
+      is_destructive: true,
+    ) {
+      return false
+    }
+  }
+
+  desk.change_or_explain(
+    "Replaced the book. Undo brings the last one back.",
+    book => book = copy next,
+  )
+  true
+}
+
+pub action start_new_book() {
+  skip if running
+
+  if await replace_book(Book(), "Start an empty book?") { router.push("/") }
+}
+
+action open_example() {
+  skip if running
+
+  if await replace_book(copy desk.example, "Open the example?") { router.push("/") }
+}
+
+action restore(file: File) {
+  skip if running
+
+  text = await Files.read_text(file) else ""
+  backup = json.try_decode<Book>(text) else return toasts.show(
+    "That file isn't a backup from this page, or it's damaged.",
+    kind: :error,
+  )
+
+  if await replace_book(backup, "Open this backup?") { router.push("/") }
+}
+
+fn download_backup() {
+  Files.download(File([json.encode(desk.book)], "drawdown-{desk.today}.json"))
+}
+
+pub view BookFiles() {
+  <section>
+    <h2>"Your book"</h2>
+    <p class="muted">
+      "The book is kept in this browser alone, and is lost if the browser's data is cleared. Keep a backup, and use one for each permit."
+    </p>
+    <div class="stack">
+      <button on.click={download_backup()}><Icon name={icons.download}/>"Download a backup"</button>
+      <uploads.FileButton
+        accept=".json"
+        multiple={false}
+        on.files={for file in value { restore(file) }}
+      >
+        <Icon name={icons.upload}/>"Open a backup"
+      </uploads.FileButton>
+      <button on.click={start_new_book()}>
+        <Icon name={icons.file_plus}/>"Start an empty book"
+      </button>
+      <button on.click={open_example()}><Icon name={icons.bike}/>"Open the example"</button>
+    </div>
+  </section>
+}

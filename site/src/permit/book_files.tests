@@ -1,0 +1,37 @@
+import test_tabs { BrowserTab, css, open_tab }
+import ../helpers { cart_works, open_book, totals }
+
+with test_tabs
+
+fn open_file(tab: BrowserTab, contents: [u8]) {
+  tab.add_file("backup.json", "application/json", contents)
+  tab.type(css("input[type=file]"), "backup.json")
+}
+
+test "a backup opens in another browser with the same figures" {
+  tab = open_book(cart_works(), "/permit")
+  tab.click("Download a backup")
+  expect tab.downloads()[0].name == "drawdown-2027-03-01.json"
+  other = open_tab("/permit", browser: "laptop")
+  open_file(other, tab.downloads()[0].body)
+  expect totals(other) == ["$590.00", "$90.00", "$25.00", "$1,350.00", "$1,305.00"]
+}
+
+test "a file that isn't a backup changes nothing" {
+  tab = open_book(cart_works(), "/permit")
+  open_file(tab, "\{}".bytes)
+  expect tab.is_visible("That file isn't a backup from this page, or it's damaged.")
+  expect tab.is_disabled("Undo")
+}
+
+test "a book with work in it is only replaced on request, and Undo brings it back" {
+  tab = open_book(cart_works(), "/permit")
+  tab.click("Start an empty book")
+  tab.press("escape")
+  expect tab.value("Holder") == "Cart Works"
+  tab.click("Open the example")
+  tab.click("Replace the book")
+  expect tab.texts(css("h1")) == ["Harbor Cycle Works"]
+  tab.click("Undo")
+  expect tab.texts(css("h1")) == ["Cart Works"]
+}
