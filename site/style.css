@@ -113,3 +113,7 @@ h2 { font-size: 1.25rem }
 
   &.unreadable { background: var(--destructive-soft); color: var(--destructive) }
 }
+
+@media print {
+  .notice, .history, .add-buttons { display: none }
+}

@@ -2,6 +2,7 @@
 import calls { CallError }
 import ./catalog/catalog
 import ./log/log
+import ./lot/lot_screen
 import ./overview/overview
 import ./permit/terms
 import ./shell { Shell }

@@ -3,16 +3,17 @@ import editing { Draft }
 import locale
 import ../desk
 import ../words
-import ../rules/entries { Fate, Goods, Loose, Outflow }
+import ../rules/entries { Contents, Fate, Goods, Loose, Outflow }
 import ../rules/journal { kind_of }
 import ../rules/units { Day, MaterialId, OutflowId, ProductId }
 import ./draw_preview { DrawPreview }
 import ./form_parts { FormButtons, MaterialOptions, submit }
 
 // A new entry is for today.
-fn suggest(edit new: Draft<Outflow?>, fate: Fate) {
+fn suggest(edit new: Draft<Outflow?>, fate: Fate, contents: Contents?) {
   new.fate.set(fate)
   if Day.of(desk.today) is some(today) { new.date.set(today) }
+  if contents is some(given) { return new.contents.set(given) }
 
   // Code can only choose a case by giving it a whole value, so that's given and then cleared.
   if fate == :exported and not desk.book.products.is_empty() {
@@ -24,9 +25,10 @@ fn suggest(edit new: Draft<Outflow?>, fate: Fate) {
   }
 }
 
-pub view OutflowForm(fate: Fate, id: OutflowId?, on.close) {
+pub view OutflowForm(fate: Fate, id: OutflowId?, suggested: Contents?, on.close) {
   live saved = if id is some(known) { desk.book.outflows.get(known) } else { none }
-  var draft = Draft.of(@saved).preset((edit new) => if @saved is none { suggest(edit new, fate) })
+  var draft =
+    Draft.of(@saved).preset((edit new) => if @saved is none { suggest(edit new, fate, suggested) })
 
   fn save(outflow: Outflow) {
     (known, today) = (id, desk.today)

@@ -1,5 +1,7 @@
 // Every lot, with where it's heading.
+import browser
 import fields
+import icons { Icon }
 import locale
 import time
 import extra/data_table { DataTable, FilterOption }
@@ -7,6 +9,7 @@ import ../desk
 import ../lot_parts { Legend, LotBar, Part, StatusBadge }
 import ../words
 import ../rules/forecast { Outlook, Status, remedies }
+import ../rules/statement { statements_csv }
 import ../rules/units { Amount, Money }
 
 // The fields that the table sorts and searches by. `position` finds the rest in the outlooks.
@@ -63,6 +66,11 @@ pub view LotsTable(outlooks: List<Outlook>) {
           <input type="checkbox" checked={edit @shows_closed}/>"Show closed lots ({@closed})"
         </label>
       }
+      view buttons() {
+        <button class="ghost" on.click={download_statements()}>
+          <Icon name={icons.download}/>"Download statements"
+        </button>
+      }
       view cell(row, field) {
         outlook = outlooks.get(row.position) else return
         match field {
@@ -96,4 +104,8 @@ fn outlook_text(outlooks: [Outlook], outlook: Outlook) -> Text {
     :overdue => "Too late to export"
     else => "–"
   }
+}
+
+fn download_statements() {
+  Files.download(File([statements_csv(desk.book, desk.ledger.lots)], "statements-{desk.today}.csv"))
 }

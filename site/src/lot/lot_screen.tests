@@ -1,0 +1,63 @@
+import csv
+import test_tabs { css }
+import ../helpers { cart_works, open_book }
+
+with test_tabs
+
+test "a lot at risk shows where its material and its duty went, and what would clear it" {
+  tab = open_book(cart_works())
+  tab.click("IM-C")
+  expect tab.texts(css("hgroup p"))
+    == ["300 kg of Steel · arrived Oct 10, 2026 · due out Apr 10, 2027"]
+  expect tab.is_visible(
+    "It's due out in 40 days. At the recent pace 130 kg will overstay, and owe $390.00."
+  )
+  expect tab.texts(css(".balance dd")) == ["0 kg", "20 kg", "0 kg", "280 kg", "300 kg"]
+  expect tab.texts(css(".duty dd")) == ["$45.00", "$15.00", "$450.00", "$390.00", "$900.00"]
+
+  // With IM-B's 150 kg there's 430 kg to export, of which the pace takes 200.
+  expect tab.texts(css(".remedies tbody tr > *")) == ["Cart", "2.5 kg", "172", "92 more"]
+}
+
+test "a lot that's on track says when it clears" {
+  tab = open_book(cart_works(), "/lots/7")
+  expect tab.is_visible("At the recent pace it clears by May 20, 2027, with 50 days to spare.")
+  expect tab.texts(css(".remedies tbody tr > *")) == ["Cart", "2.5 kg", "252", "None needed"]
+}
+
+test "a statement has a running balance" {
+  tab = open_book(cart_works(), "/lots/5")
+  expect tab.texts(css(".statement td")) == [
+    "Sep 11, 2026", "IM-B", "Arrival", "600 kg", "600 kg",
+    "Feb 14, 2027", "EX-1", "Export of Cart", "-450 kg", "150 kg",
+  ]
+}
+
+test "an overdue lot can be closed from its screen" {
+  tab = open_book(cart_works(), "/lots/4")
+  expect tab.is_visible(
+    "Its deadline passed 28 days ago. Exports can't draw on what's left, which owes $90.00."
+  )
+  expect tab.count(css(".remedies")) == 0
+  tab.click("Sell the rest locally")
+  tab.type("Reference", "INV-2")
+  tab.click("Log local sale")
+  expect tab.is_visible("Nothing is left of it.")
+  expect tab.texts(css(".balance dd")) == ["0 kg", "0 kg", "100 kg", "0 kg", "100 kg"]
+  expect tab.texts(css(".duty dd")) == ["$0.00", "$100.00", "$0.00", "$0.00", "$100.00"]
+}
+
+test "a lot that has gone says so" {
+  expect open_book(cart_works(), "/lots/99").is_visible("This lot isn't in the book.")
+}
+
+test "every lot's statement can be downloaded for a spreadsheet" {
+  tab = open_book(cart_works())
+  tab.click("Download statements")
+  rows = csv.rows(tab.downloads()[0].text(), ',')
+  expect rows.size == 10
+  expect rows[4] == [
+    "IM-B", "Steel", "kg", "2027-03-11", "2027-02-14", "Export", "EX-1", "Cart", "-450.0000",
+    "150.0000",
+  ]
+}

@@ -1,0 +1,72 @@
+// A lot's draws with a running balance, as customs would ask to see them.
+import csv
+import time
+import ./book { Book }
+import ./journal { Kind, kind_of }
+import ./lots { Lot }
+import ./units { Amount }
+
+pub data Line {
+  date: time.Date,
+  kind: Kind,
+  reference: Text,
+  product: Text,
+  amount: Amount,
+  balance: Amount,
+}
+
+// The first line is the arrival. The amounts of the others are negative.
+pub fn statement(book: Book, lot: Lot) -> List<Line> {
+  var balance: Amount = lot.arrival.quantity
+  (date, reference) = (lot.arrival.date, lot.arrival.reference)
+  var lines: List<Line> = [
+    Line { date, kind: :arrival, reference, product: "", amount: balance, balance },
+  ]
+  for draw in lot.draws {
+    outflow = book.outflows[draw.need.outflow]
+    balance -= draw.amount
+    lines.push(Line {
+      date: outflow.date,
+      kind: kind_of(outflow.fate),
+      reference: outflow.reference,
+      product: if outflow.contents is :goods(goods) {
+        book.products[goods.product].name
+      } else {
+        ""
+      },
+      amount: -draw.amount,
+      balance,
+    })
+  }
+
+  lines
+}
+
+// The statements of all these lots, one after another, for a spreadsheet.
+pub fn statements_csv(book: Book, lots: [Lot]) -> Text {
+  var out =
+    csv.Writer.for_people(',', [:words, :words, :words, :general, :general, :words, :words, :words])
+  out.write_row([
+    "Lot", "Material", "Unit", "Deadline", "Date", "Kind", "Reference", "Product", "Amount",
+    "Balance",
+  ])
+  for lot in lots {
+    material = book.materials[lot.arrival.material]
+    heading: List<Text> = [lot.arrival.reference, material.name, material.unit, "{lot.deadline}"]
+    for it in statement(book, lot) {
+      out.write_row(
+        heading + [
+          "{it.date}",
+          "{it.kind.label}",
+          it.reference,
+          it.product,
+          "{it.amount}",
+          "{it.balance}",
+        ]
+      )
+    }
+  }
+
+  // Excel needs this mark to read the file as UTF-8.
+  "\u{feff}{out.take_text()}"
+}
