@@ -8,6 +8,7 @@
 
   /* Each fate of a unit has one color, in the bars, the chart and the totals. */
   --exported: light-dark(#17545b, #3f8f97);
+  --held: light-dark(#4f9797, #4d8d8c);
   --scrapped: light-dark(#98938a, #77736c);
   --sold: light-dark(#7b62b3, #a48ee0);
   --on-track: light-dark(#8fcac4, #9bd6cf);
@@ -21,6 +22,7 @@ h2 { font-size: 1.25rem }
 .history { --gap: 0 }
 
 .part-exported { --part: var(--exported) }
+.part-held { --part: var(--held) }
 .part-scrapped { --part: var(--scrapped) }
 .part-sold { --part: var(--sold) }
 .part-on_track { --part: var(--on-track) }
@@ -60,6 +62,8 @@ h2 { font-size: 1.25rem }
   border-radius: 2px;
   background: var(--part);
   print-color-adjust: exact;
+
+  &.ring { border: 2px solid var(--foreground); border-radius: 50% }
 }
 
 .two-lines {

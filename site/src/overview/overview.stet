@@ -7,6 +7,7 @@ import ../words
 import ../rules/forecast { Outlook, Status, total_duty }
 import ./first_steps { FirstSteps }
 import ./lots_table { LotsTable }
+import ./stock_panel { StockPanel }
 
 view Overview() at "/" in Shell {
   permit = desk.book.permit
@@ -28,6 +29,7 @@ view Overview() at "/" in Shell {
     <FirstSteps/>
   } else {
     <Totals outlooks={desk.outlooks}/>
+    <div class="columns"><StockPanel outlooks={desk.outlooks} percent={100}/></div>
     <LotsTable outlooks={desk.outlooks}/>
   }
 }

@@ -1,0 +1,52 @@
+// The chart of each material's stock, with a tab for each.
+import widgets/tabs
+import ../desk
+import ../rules/forecast { Outlook }
+import ../rules/pace { Percent }
+import ../rules/runway { runway }
+import ../rules/units { MaterialId }
+import ./chart { Chart }
+
+pub view StockPanel(outlooks: List<Outlook>, percent: Percent) {
+  var chosen: MaterialId? = none
+
+  live stocked =
+    desk.book.materials.keys().filter(id => outlooks.any(it => it.lot.arrival.material == id))
+  live material = if @chosen is some(id) and @stocked.has(id) { some(id) } else { @stocked.first() }
+
+  id = @material else return
+  shown = desk.book.materials.get(id) else return
+  own = outlooks.filter(it => it.lot.arrival.material == id)
+
+  <section class="wide stock">
+    <h2>"Stock, lot by lot"</h2>
+    <tabs.Tabs
+      id="stock"
+      aria-label="Material"
+      items={@stocked}
+      selected={id}
+      on.select={@chosen = value}
+    >
+      view label(tab) {
+        worst = outlooks.first_where(
+          it => it.lot.arrival.material == tab and it.status is :overdue | :at_risk
+        )
+        if worst is some(it) { <span class="swatch part-{it.status.name}"></span> }
+        "{desk.book.materials.get(tab)?.name else ""}"
+      }
+    </tabs.Tabs>
+    <tabs.Panel id="stock">
+      <Chart
+        runway={runway(own, desk.pace.rate(desk.book, id, percent), desk.today)}
+        label="{shown.name} in stock over time, in {shown.unit}"
+      />
+      <ul class="legend">
+        <li><span class="swatch part-held"></span>"In stock, {shown.unit}"</li>
+        <li><span class="swatch part-on_track"></span>"Forecast"</li>
+        <li><span class="swatch part-at_risk"></span>"Will overstay"</li>
+        <li><span class="swatch part-overdue"></span>"Overdue"</li>
+        <li><span class="swatch ring"></span>"A lot's deadline"</li>
+      </ul>
+    </tabs.Panel>
+  </section>
+}

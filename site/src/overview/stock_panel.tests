@@ -1,0 +1,31 @@
+import test_tabs { BrowserTab, css, role }
+import ../helpers { cart_works, open_book }
+
+with test_tabs
+
+fn corners(tab: BrowserTab, selector: Str) -> List<Text> {
+  (tab.attribute(css(selector), "points") else "").words().list().map(corner => Text(corner))
+}
+
+// The chart runs from 180 days ago to 151 days ahead, and up to 1,500 kg.
+test "the chart shows what overstays, from each deadline on" {
+  tab = open_book(cart_works())
+  expect tab.texts(css(".grid-line")) == ["0", "500", "1,000", "1,500"]
+  expect tab.texts(css(".month")) == ["Nov", "2027", "Mar", "May", "Jul"]
+
+  // IM-A had 100 kg 28 days ago, and has 90 at the end.
+  overdue = corners(tab, "polygon.part-overdue")
+  expect overdue[0] == "45.92,93.33" and overdue.has("100.00,94.00")
+
+  // IM-C's 130 kg overstay from day 40, on top of 90 and 100.
+  at_risk = corners(tab, `polygon.part-at_risk[data-tip^="IM-C"]`)
+  expect at_risk[0] == "66.47,78.67" and at_risk.last() == "66.47,87.33"
+  expect tab.count(css("polygon.part-at_risk")) == 2 and tab.count(css(".pin")) == 4
+}
+
+test "each material has its own chart" {
+  tab = open_book(cart_works())
+  tab.click(role(:tab, "Wheels"))
+  expect tab.name_of(css(".chart svg")) == "Wheels in stock over time, in pcs"
+  expect tab.count(css("polygon")) == 1 and tab.count(css(".pin")) == 0
+}
