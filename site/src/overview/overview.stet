@@ -4,9 +4,11 @@ import ../desk
 import ../forms/entry_dialog { AddButtons }
 import ../shell { Shell }
 import ../words
-import ../rules/forecast { Outlook, Status, total_duty }
+import ../rules/forecast { Outlook, Status, forecast, total_duty }
+import ../rules/pace { Percent }
 import ./first_steps { FirstSteps }
 import ./lots_table { LotsTable }
+import ./pace_panel { PacePanel }
 import ./stock_panel { StockPanel }
 
 view Overview() at "/" in Shell {
@@ -28,22 +30,36 @@ view Overview() at "/" in Shell {
   if desk.book.arrivals.is_empty() {
     <FirstSteps/>
   } else {
-    <Totals outlooks={desk.outlooks}/>
-    <div class="columns"><StockPanel outlooks={desk.outlooks} percent={100}/></div>
-    <LotsTable outlooks={desk.outlooks}/>
+    <Standing/>
   }
+}
+
+// A pace that's being tried lasts only while this is shown, so no other screen is affected by it.
+view Standing() {
+  var percent: Percent = 100
+
+  live outlooks = forecast(desk.book, desk.ledger.lots, desk.pace, @percent, desk.today)
+
+  <Totals outlooks={@outlooks} percent={@percent}/>
+  <div class="columns">
+    <StockPanel outlooks={@outlooks} percent={@percent}/>
+    <PacePanel percent={edit @percent}/>
+  </div>
+  <LotsTable outlooks={@outlooks}/>
 }
 
 fn lots_that_are(status: Status, outlooks: [Outlook]) -> Text {
   outlooks.count(it => it.status == status).with_noun("lot", "lots")
 }
 
-view Totals(outlooks: List<Outlook>) {
+view Totals(outlooks: List<Outlook>, percent: Percent) {
   live duty = total_duty(outlooks)
 
   <dl class="totals">
     <div class="at-risk" class.is-zero={@duty.at_risk == 0}>
-      <dt>"Duty at risk"</dt>
+      <dt>
+        "Duty at risk" if percent != 100 { " at {percent}% of the pace" }
+      </dt>
       <dd>{words.money(@duty.at_risk)}</dd>
       <dd>"{lots_that_are(:at_risk, outlooks)} heading past the deadline"</dd>
     </div>

@@ -87,6 +87,16 @@ pub fn forecast(
   outlooks
 }
 
+// The lowest percentage of the pace that leaves no lot at risk, if one up to 300 does.
+pub fn safe_percent(book: Book, lots: [Lot], pace: Pace, today: time.Date) -> Percent? {
+  open = lots.filter(lot => lot.remaining > 0)
+  percents = List.filled_by(301, n => n).filter_map(n => Percent.of(n))
+  unsafe = percents.partition_point(
+    percent => forecast(book, open, pace, percent, today).any(it => it.status == :at_risk)
+  )
+  percents.get(unsafe)
+}
+
 pub fn total_duty(outlooks: [Outlook]) -> Duty {
   var sum = Duty {}
   for it in outlooks { sum = sum.plus(it.duty) }
