@@ -41,8 +41,12 @@ fn row_of(position: Int, entry: Entry) -> Row {
   }
 }
 
-view Log() at "/log" in Shell {
-  live rows = List.filled_by(@entries.size, i => row_of(i, @entries[i]))
+view Log(edit unmatched: Bool = false) at "/log" in Shell {
+  live short = desk.ledger.short_outflows()
+  live rows = List.filled_by(@entries.size, i => row_of(i, @entries[i])).filter(row => {
+    not @unmatched or (@entries[row.position].id is :outflow(id) and @short.has(id))
+  })
+
   live kinds = Kind.all.map(kind => FilterOption { value: kind.name, label: kind.label })
   live columns = [
     data_table.column("reference", "Reference"),
@@ -62,7 +66,18 @@ view Log() at "/log" in Shell {
     </hgroup>
     <AddButtons/>
   </header>
-  <DataTable table={@table} label="Log" empty="Nothing has been logged yet.">
+  <DataTable
+    table={@table}
+    label="Log"
+    empty={
+      if @unmatched { "Every entry is fully matched." } else { "Nothing has been logged yet." }
+    }
+  >
+    view filters() {
+      <label>
+        <input type="checkbox" checked={edit @unmatched}/>"Only unmatched ({@short.size})"
+      </label>
+    }
     view cell(row, field) {
       entry = @entries.get(row.position) else return
       match field {

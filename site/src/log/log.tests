@@ -58,3 +58,16 @@ test "two tabs share the book, and neither can undo over the other's work" {
 test "an empty log says so" {
   expect open_book(Book(), "/log").is_visible("Nothing has been logged yet.")
 }
+
+test "the overview leads to the entries that the lots couldn't cover" {
+  tab = open_book(cart_works())
+  expect tab.count(css(".unmatched")) == 0
+  tab.click("Log")
+  tab.click("Remove IM-W")
+  tab.click("Overview")
+  expect tab.has_text(css(".unmatched"), "1 entry needs more material than the eligible lots had.")
+  tab.click("Review")
+  expect column(tab, 1) == ["EX-1"]
+  tab.click("Undo")
+  expect tab.is_visible("Every entry is fully matched.")
+}

@@ -39,8 +39,15 @@ view Standing() {
   var percent: Percent = 100
 
   live outlooks = forecast(desk.book, desk.ledger.lots, desk.pace, @percent, desk.today)
+  live short = desk.ledger.short_outflows().size
 
   <Totals outlooks={@outlooks} percent={@percent}/>
+  if @short > 0 {
+    <p class="notice unmatched">
+      "{@short.with_noun("entry needs", "entries need")} more material than the eligible lots had. An arrival may be missing, or the rest may have been bought locally."
+      <a class="button small" href="/log?unmatched=true">"Review"</a>
+    </p>
+  }
   <div class="columns">
     <StockPanel outlooks={@outlooks} percent={@percent}/>
     <PacePanel percent={edit @percent}/>

@@ -120,3 +120,7 @@ pub fn Ledger.matches(self) -> Map<OutflowId, List<Match>> {
 pub fn Ledger.shortfalls_of(self, id: OutflowId) -> List<Shortfall> {
   @shortfalls.filter(short => short.need.outflow == id)
 }
+
+pub fn Ledger.short_outflows(self) -> Set<OutflowId> {
+  Set.of(@shortfalls.map(it => it.need.outflow))
+}
