@@ -7,10 +7,11 @@ import widgets/toasts
 import widgets/tooltips
 import ./desk
 import ./forms/entry_dialog { EntryDialog }
+import ./keys
 import ./permit/book_files
 
 pub view Shell(children: view()) {
-  <div class="shell">
+  <div class="shell" on.keydown={keys.press(event)}>
     <header>
       <a class="brand" href="/"><Icon name={icons.stamp}/>"Drawdown"</a>
       <nav>

@@ -3,6 +3,7 @@ import editing { Draft }
 import widgets/toasts
 import ../desk
 import ../forms/form_parts { submit }
+import ../keys { KeyList }
 import ../rules/permit { Permit }
 import ../shell { Shell }
 import ./book_files { BookFiles }
@@ -16,8 +17,9 @@ view Terms() at "/permit" in Shell {
     </hgroup>
   </header>
   <div class="columns">
-    <section class="wide"><h2>"Terms"</h2><TermsForm/></section>
+    <section class="terms"><h2>"Terms"</h2><TermsForm/></section>
     <BookFiles/>
+    <KeyList/>
   </div>
 }
 

@@ -1,0 +1,1 @@
+.terms { flex: 2 1 30rem }
