@@ -63,6 +63,7 @@ h2 { font-size: 1.25rem }
   background: var(--part);
   print-color-adjust: exact;
 
+  [role=tab] > & { margin: 0 }
   &.ring { border: 2px solid var(--foreground); border-radius: 50% }
 }
 
@@ -77,6 +78,8 @@ h2 { font-size: 1.25rem }
 
 /* The dialog hangs from the top, so that its fields stay put as the preview grows. */
 .form-dialog { width: 36rem; margin-block-start: 6vh; max-height: 88vh }
+
+span.input { padding-inline-end: 0.65rem }
 
 .fields {
   display: grid;
@@ -97,7 +100,7 @@ h2 { font-size: 1.25rem }
   font-size: 0.9rem;
 
   &:empty { display: none }
-  & > div { display: flex; justify-content: space-between; gap: 1rem }
+  & > div { display: flex; justify-content: space-between; align-items: baseline; gap: 1rem }
   & dt { color: var(--muted-foreground); font-weight: normal }
   & dd { margin: 0; font-weight: 600; font-variant-numeric: tabular-nums; text-align: end }
   & .is-short > * { color: var(--warning) }
@@ -110,6 +113,7 @@ h2 { font-size: 1.25rem }
   justify-content: space-between;
   gap: 0.5rem 1rem;
   max-width: none;
+  margin-block-end: 1rem;
   padding: 0.5rem 0.5rem 0.5rem 1rem;
   border-radius: var(--radius);
   background: var(--selected);

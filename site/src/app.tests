@@ -1,5 +1,5 @@
 import test_tabs { css, open_tab }
-import ./helpers { column, totals }
+import ./helpers { cart_works, column, open_book, totals }
 
 with test_tabs
 
@@ -56,4 +56,23 @@ test "an address that doesn't exist leads back to the overview" {
   tab = open_tab("/nowhere")
   tab.click("Go to the overview")
   expect tab.address() == "/"
+}
+
+test "every screen fits a phone" {
+  set_time_limit(120s)
+  tab = open_tab("/")
+  tab.resize(360, 740)
+  for address in ["/", "/log", "/recipes", "/permit", "/lots/13"] {
+    tab.visit(address)
+    expect not tab.overflows_horizontally(css("html"))
+  }
+}
+
+test "no run of clicks and typing breaks the page" {
+  set_time_limit(300s)
+  for address in ["/", "/log", "/recipes", "/permit", "/lots/4"] {
+    tab = open_book(cart_works(), address)
+    tab.run_random_steps(60)
+    tab.close()
+  }
 }

@@ -9,6 +9,8 @@
   flex-direction: column;
   gap: 1rem;
 
+  & > * { margin-block: 0 }
+  & h3 { font-size: 1.05rem }
   & > header { display: flex; justify-content: space-between; align-items: start }
   & > button { align-self: start; margin-block-start: auto }
   & hgroup p { font-size: 0.85rem }

@@ -1,5 +1,6 @@
 .part-arrival { --part: var(--on-track) }
 .kind { white-space: nowrap }
+.contents { min-width: min(14rem, 40vw) }
 .chips { display: flex; flex-wrap: wrap; gap: 0.25rem }
 
 .chip {

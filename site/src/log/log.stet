@@ -99,7 +99,7 @@ view Log(edit unmatched: Bool = false) at "/log" in Shell {
 }
 
 view EntryContents(entry: Entry) {
-  <span class="two-lines">
+  <span class="two-lines contents">
     "{contents_of(entry.id)} "
     match entry.id {
       :arrival(lot) => {

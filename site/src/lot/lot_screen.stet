@@ -4,7 +4,7 @@ import locale
 import time
 import ../desk
 import ../forms/entry_dialog { edit_entry, sell_rest }
-import ../lot_parts { LotBar, Part, StatusBadge, amount_of }
+import ../lot_parts { Legend, LotBar, Part, StatusBadge, amount_of }
 import ../rules/duty { suspended }
 import ../rules/forecast { Outlook }
 import ../rules/units { LotId }
@@ -76,6 +76,7 @@ view Verdict(outlook: Outlook) {
       }
     </div>
     <LotBar outlook={outlook}/>
+    <Legend parts={Part.all.filter(part => amount_of(part, outlook) > 0)}/>
   </div>
 }
 

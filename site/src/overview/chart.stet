@@ -9,13 +9,13 @@ import ../rules/units { Amount }
 
 data Scale { first_day: Int, last_day: Int, step: Amount, steps: Int }
 
-// The grid goes up in the smallest round step that covers the peak in five lines or fewer.
+// The grid goes up in the smallest round step that covers the peak in seven lines or fewer.
 fn scale_of(runway: Runway) -> Scale {
   var power = Amount.units(1)
   loop {
     for factor in [1, 2, 5] {
       step = power * factor
-      if step * 5 >= runway.peak {
+      if step * 7 >= runway.peak {
         steps = max(1, runway.peak.units.ceil_div(step.units))
         return Scale { first_day: runway.first_day, last_day: runway.last_day, step, steps }
       }

@@ -45,7 +45,7 @@ pub view PacePanel(edit percent: Percent) {
             </button>
           }
           <button class="small" disabled={@percent == 100} on.click={@percent = 100}>
-            "Back to the real pace"
+            "Reset"
           </button>
         </div>
       </div>

@@ -12,7 +12,7 @@ test "another pace changes the forecast, says that it has, and isn't kept" {
   expect totals(tab) == ["$100.00", "$90.00", "$25.00", "$1,840.00", "$1,305.00"]
   expect column(tab, 7)[1..3] == ["Needs 20 more × Cart", "Clears by Apr 8, 2027"]
   expect tab.count(css("polygon.part-at_risk")) == 1
-  tab.click("Back to the real pace")
+  tab.click("Reset")
   expect tab.is_visible("Duty at risk") and totals(tab)[0] == "$590.00"
   expect tab.is_disabled("Undo")
 }

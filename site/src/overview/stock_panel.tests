@@ -7,19 +7,19 @@ fn corners(tab: BrowserTab, selector: Str) -> List<Text> {
   (tab.attribute(css(selector), "points") else "").words().list().map(corner => Text(corner))
 }
 
-// The chart runs from 180 days ago to 151 days ahead, and up to 1,500 kg.
+// The chart runs from 180 days ago to 151 days ahead, and up to 1,200 kg.
 test "the chart shows what overstays, from each deadline on" {
   tab = open_book(cart_works())
-  expect tab.texts(css(".grid-line")) == ["0", "500", "1,000", "1,500"]
+  expect tab.texts(css(".grid-line")) == ["0", "200", "400", "600", "800", "1,000", "1,200"]
   expect tab.texts(css(".month")) == ["Nov", "2027", "Mar", "May", "Jul"]
 
   // IM-A had 100 kg 28 days ago, and has 90 at the end.
   overdue = corners(tab, "polygon.part-overdue")
-  expect overdue[0] == "45.92,93.33" and overdue.has("100.00,94.00")
+  expect overdue[0] == "45.92,91.67" and overdue.has("100.00,92.50")
 
   // IM-C's 130 kg overstay from day 40, on top of 90 and 100.
   at_risk = corners(tab, `polygon.part-at_risk[data-tip^="IM-C"]`)
-  expect at_risk[0] == "66.47,78.67" and at_risk.last() == "66.47,87.33"
+  expect at_risk[0] == "66.47,73.33" and at_risk.last() == "66.47,84.17"
   expect tab.count(css("polygon.part-at_risk")) == 2 and tab.count(css(".pin")) == 4
 }
 

@@ -64,7 +64,7 @@ pub view BookFiles() {
     <p class="muted">
       "The book is kept in this browser alone, and is lost if the browser's data is cleared. Keep a backup, and use one for each permit."
     </p>
-    <div class="stack">
+    <div class="stack" style.gap="0.5rem">
       <button on.click={download_backup()}><Icon name={icons.download}/>"Download a backup"</button>
       <uploads.FileButton
         accept=".json"

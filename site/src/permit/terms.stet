@@ -82,7 +82,7 @@ view TermsForm() {
         <span class="input">
           <input aria-label="Recent pace" inputmode="numeric" value={edit @draft.pace_days}/>"days"
         </span>
-        <small>"The forecast averages exports over this long."</small>
+        <small>"Exports are averaged over this long."</small>
       </label>
     </div>
     <footer><button class="primary">"Save the terms"</button></footer>

@@ -50,7 +50,7 @@ fn add_catalog(edit book: Book, today: time.Date) {
   book.save_material(none, Material { name: "Aluminum tubing", unit: "kg", duty_rate: 15.7 })
   book.save_material(none, Material { name: "Hub motors", unit: "pcs", duty_rate: 12 })
   book.save_material(none, Material { name: "Battery cells", unit: "pcs", duty_rate: 18.4 })
-  book.save_material(none, Material { name: "Disc brakes", unit: "sets", duty_rate: 10 })
+  book.save_material(none, Material { name: "Disc brakes", unit: "pcs", duty_rate: 10 })
   book.save_product(none, "City bike", recipe([(tubing, 3.2), (brakes, 1)]))
   book.save_product(none, "Commuter e-bike", recipe([
     (tubing, 3.8),
