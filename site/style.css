@@ -79,7 +79,9 @@ h2 { font-size: 1.25rem }
 /* The dialog hangs from the top, so that its fields stay put as the preview grows. */
 .form-dialog { width: 36rem; margin-block-start: 6vh; max-height: 88vh }
 
-span.input { padding-inline-end: 0.65rem }
+.field { display: grid; gap: 0.25rem }
+.field > * { margin: 0 }
+.field:has(.field-error) .input { border-color: var(--destructive) }
 
 .fields {
   display: grid;
@@ -121,6 +123,10 @@ span.input { padding-inline-end: 0.65rem }
 
   &.unmatched { background: var(--warning-soft); color: var(--warning) }
   &.unreadable { background: var(--destructive-soft); color: var(--destructive) }
+}
+
+@media (max-width: 40rem) {
+  .add-buttons { display: grid; grid-template-columns: 1fr 1fr; width: 100% }
 }
 
 @media print {

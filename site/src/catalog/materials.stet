@@ -5,7 +5,7 @@ import icons { Icon }
 import extra/data_table
 import ../desk
 import ../words
-import ../forms/form_parts { FormButtons, FormDialog, RowButtons, submit }
+import ../forms/form_parts { Field, FormButtons, FormDialog, RowButtons, submit }
 import ../rules/recipes { Material }
 import ../rules/units { Amount, DutyRate, MaterialId }
 
@@ -91,23 +91,18 @@ view MaterialDialog(id: MaterialId?, on.close) {
   >
     <form edits={edit @draft} key="material" on.submit={save(form)}>
       <div class="fields">
-        <label class="whole-row">
-          "Name" <input autofocus autocomplete="off" value={edit @draft.name}/>
-        </label>
-        <label>
-          "Unit"
-          <input aria-label="Unit" value={edit @draft.unit}/>
-          <small>
-            if id is none { "Such as kg, m or pcs." } else { "Changing it converts nothing." }
-          </small>
-        </label>
-        <label>
-          "Duty rate"
-          <span class="input">
-            <input aria-label="Duty rate" inputmode="decimal" value={edit @draft.duty_rate}/>"%"
-          </span>
-          <small>"New arrivals start with this rate."</small>
-        </label>
+        <Field label="Name" is_wide={true}>
+          <input autofocus autocomplete="off" value={edit @draft.name}/>
+        </Field>
+        <Field
+          label="Unit"
+          hint={if id is none { "Such as kg, m or pcs." } else { "Changing it converts nothing." }}
+        >
+          <input value={edit @draft.unit}/>
+        </Field>
+        <Field label="Duty rate" unit="%" hint="New arrivals start with this rate.">
+          <input inputmode="decimal" value={edit @draft.duty_rate}/>
+        </Field>
       </div>
       <FormButtons accept="Save material" on.cancel={on.close()}/>
     </form>

@@ -2,7 +2,7 @@
 import editing { Draft }
 import locale
 import ../desk
-import ../forms/form_parts { FormButtons, FormDialog, submit }
+import ../forms/form_parts { Field, FormButtons, FormDialog, submit }
 import ../rules/recipes { Change }
 import ../rules/units { Day, Name, ProductId }
 import ./recipe_lines { Line, RecipeLines, lines_of, recipe_of }
@@ -31,7 +31,7 @@ pub view ProductDialog(id: ProductId?, on.close) {
     on.close={on.close()}
   >
     <form edits={edit @draft} key="product" on.submit={save(form)}>
-      <label>"Name" <input autofocus autocomplete="off" value={edit @draft.name}/></label>
+      <Field label="Name"><input autofocus autocomplete="off" value={edit @draft.name}/></Field>
       if @is_settled {
         <p class="muted">
           "This product has a history, so its recipe can only be changed from a date. To mend a mistake in it, date the change before the first goods were made."
@@ -65,7 +65,7 @@ pub view ChangeDialog(id: ProductId, on.close) {
     on.close={on.close()}
   >
     <form edits={edit @draft} key="change" on.submit={save(form)}>
-      <label>"Changed on" <input type="date" value={edit @draft.date}/></label>
+      <Field label="Changed on"><input type="date" value={edit @draft.date}/></Field>
       <RecipeLines lines={edit @draft.lines}/>
       if @draft.date.value() is some(date) { <ChangeEffect id={id} date={date}/> }
       <FormButtons accept="Save the change" on.cancel={on.close()}/>

@@ -48,7 +48,7 @@ pub view RecipeLines(edit lines: Draft<List<Line>>) {
               inputmode="decimal"
               value={edit @lines[i].per_piece}
             />
-            {unit}
+            <span>{unit}</span>
           </span>
         </div>
         <button

@@ -6,7 +6,7 @@ import ../words
 import ../rules/duty { duty_on }
 import ../rules/entries { Arrival }
 import ../rules/units { Day, LotId }
-import ./form_parts { FormButtons, MaterialOptions, submit }
+import ./form_parts { Field, FormButtons, MaterialOptions, submit }
 
 pub view ArrivalForm(id: LotId?, on.close) {
   live saved = if id is some(known) { desk.book.arrivals.get(known) } else { none }
@@ -28,44 +28,34 @@ pub view ArrivalForm(id: LotId?, on.close) {
 
   <form edits={edit @draft} key="arrival" on.submit={save(form)}>
     <div class="fields">
-      <label>
-        "Declaration number" <input autofocus autocomplete="off" value={edit @draft.reference}/>
-      </label>
-      <label>"Arrived on" <input type="date" value={edit @draft.date}/></label>
-      <label>
-        "Material"
+      <Field label="Declaration number">
+        <input autofocus autocomplete="off" value={edit @draft.reference}/>
+      </Field>
+      <Field label="Arrived on"><input type="date" value={edit @draft.date}/></Field>
+      <Field label="Material">
         <select
           value={edit @draft.material}
           on.change={if @material is some(chosen) { @draft.duty_rate.set(chosen.duty_rate) }}
         >
           <MaterialOptions/>
         </select>
-      </label>
-      <label>
-        "Quantity"
-        <span class="input">
-          <input aria-label="Quantity" inputmode="decimal" value={edit @draft.quantity}/>
-          {@material?.unit else ""}
-        </span>
-      </label>
-      <label>
-        "Customs value"
-        <span class="input">
-          <input aria-label="Customs value" inputmode="decimal" value={edit @draft.value}/>
-          {desk.book.permit.currency}
-        </span>
-      </label>
-      <label>
-        "Duty rate"
-        <span class="input">
-          <input aria-label="Duty rate" inputmode="decimal" value={edit @draft.duty_rate}/>"%"
-        </span>
-      </label>
-      <label class="whole-row">
-        "Special deadline"
-        <input type="date" aria-label="Special deadline" value={edit @draft.own_deadline}/>
-        <small>"Only if customs has set one for this lot, as with an extension."</small>
-      </label>
+      </Field>
+      <Field label="Quantity" unit={@material?.unit else ""}>
+        <input inputmode="decimal" value={edit @draft.quantity}/>
+      </Field>
+      <Field label="Customs value" unit={desk.book.permit.currency}>
+        <input inputmode="decimal" value={edit @draft.value}/>
+      </Field>
+      <Field label="Duty rate" unit="%">
+        <input inputmode="decimal" value={edit @draft.duty_rate}/>
+      </Field>
+      <Field
+        label="Special deadline"
+        hint="Only if customs has set one for this lot, as with an extension."
+        is_wide={true}
+      >
+        <input type="date" value={edit @draft.own_deadline}/>
+      </Field>
     </div>
     <dl class="preview">
       if @draft.date.value() is some(date) {

@@ -66,3 +66,12 @@ test "an arrival that another tab has removed isn't saved over" {
   tab.click("Save changes")
   expect not column(tab, 1).has("IM-D")
 }
+
+test "a field's message goes under it, and doesn't push the next field out of its row" {
+  tab = open_book(cart_works())
+  tab.resize(1200, 900)
+  tab.click("Arrival")
+  tab.click("Log arrival")
+  expect tab.count(css(".field-error")) == 5
+  expect tab.bounding_box("Declaration number").y == tab.bounding_box("Arrived on").y
+}

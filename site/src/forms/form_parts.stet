@@ -21,6 +21,27 @@ pub view FormDialog(title: Str, on.close, children: view()) {
   </dialog.AlertDialog>
 }
 
+// A field's message is put after its label, so the two are wrapped to share one cell of the grid.
+pub view Field(
+  label: Str,
+  unit: Str? = none,
+  hint: Str = "",
+  is_wide: Bool = false,
+  children: view(),
+) {
+  <div class="field" class.whole-row={is_wide}>
+    <label>
+      {label}
+      if unit is some(shown) {
+        <span class="input">children()<span aria-hidden="true">{shown}</span></span>
+      } else {
+        children()
+      }
+    </label>
+    if not hint.is_empty() { <small class="muted">{hint}</small> }
+  </div>
+}
+
 pub view FormButtons(accept: Str, on.cancel) {
   <footer>
     <button type="button" on.click={on.cancel()}>"Cancel"</button>

@@ -7,7 +7,7 @@ import ../rules/entries { Contents, Fate, Goods, Loose, Outflow }
 import ../rules/journal { kind_of }
 import ../rules/units { Day, MaterialId, OutflowId, ProductId }
 import ./draw_preview { DrawPreview }
-import ./form_parts { FormButtons, MaterialOptions, submit }
+import ./form_parts { Field, FormButtons, MaterialOptions, submit }
 
 // A new entry is for today.
 fn suggest(edit new: Draft<Outflow?>, fate: Fate, contents: Contents?) {
@@ -38,15 +38,16 @@ pub view OutflowForm(fate: Fate, id: OutflowId?, suggested: Contents?, on.close)
 
   <form edits={edit @draft} key="outflow" on.submit={save(form)}>
     <div class="fields">
-      <label>"Reference" <input autofocus autocomplete="off" value={edit @draft.reference}/></label>
-      <label>"Date" <input type="date" value={edit @draft.date}/></label>
-      <label>
-        "Contents"
+      <Field label="Reference">
+        <input autofocus autocomplete="off" value={edit @draft.reference}/>
+      </Field>
+      <Field label="Date"><input type="date" value={edit @draft.date}/></Field>
+      <Field label="Contents">
         <select value={edit @draft.contents}>
           <option value="goods">"Finished goods"</option>
           <option value="loose">"Unused material"</option>
         </select>
-      </label>
+      </Field>
       if @draft.contents.goods.is_on() {
         <GoodsFields goods={edit @draft.contents.goods}/>
       } else {
@@ -64,21 +65,18 @@ pub view OutflowForm(fate: Fate, id: OutflowId?, suggested: Contents?, on.close)
 }
 
 view GoodsFields(edit goods: Draft<Goods>) {
-  <label>
-    "Product"
+  <Field label="Product">
     <select value={edit @goods.product}>
       <option value="">"Choose…"</option>
       for id, product in desk.book.products key id {
         <option value="{Int(id)}">{product.name}</option>
       }
     </select>
-  </label>
-  <label>"Pieces" <input inputmode="numeric" value={edit @goods.count}/></label>
-  <label>
-    "Made on"
-    <input type="date" aria-label="Made on" value={edit @goods.made_on}/>
-    <small>"If it's blank, the date above is used."</small>
-  </label>
+  </Field>
+  <Field label="Pieces"><input inputmode="numeric" value={edit @goods.count}/></Field>
+  <Field label="Made on" hint="If it's blank, the date above is used.">
+    <input type="date" value={edit @goods.made_on}/>
+  </Field>
 }
 
 view LooseFields(edit loose: Draft<Loose>) {
@@ -89,20 +87,15 @@ view LooseFields(edit loose: Draft<Loose>) {
       and (lot.remaining > 0 or @loose.lot.text() == "{Int(lot.id)}")
   })
 
-  <label>
-    "Material"
+  <Field label="Material">
     <select value={edit @loose.material} on.change={@loose.lot.set(none)}>
       <MaterialOptions/>
     </select>
-  </label>
-  <label>
-    "Quantity"
-    <span class="input">
-      <input aria-label="Quantity" inputmode="decimal" value={edit @loose.quantity}/>{@unit}
-    </span>
-  </label>
-  <label>
-    "From lot"
+  </Field>
+  <Field label="Quantity" unit={@unit}>
+    <input inputmode="decimal" value={edit @loose.quantity}/>
+  </Field>
+  <Field label="From lot">
     <select value={edit @loose.lot}>
       <option value="">"Earliest deadline first"</option>
       for lot in @lots key lot.id {
@@ -111,5 +104,5 @@ view LooseFields(edit loose: Draft<Loose>) {
         </option>
       }
     </select>
-  </label>
+  </Field>
 }

@@ -88,7 +88,7 @@ view Totals(outlooks: List<Outlook>, percent: Percent) {
     <div>
       <dt>"Cleared"</dt>
       <dd>{words.money(@duty.cleared)}</dd>
-      <dd>"by exports and allowed scrap"</dd>
+      <dd>"by exports and free scrap"</dd>
     </div>
   </dl>
 }

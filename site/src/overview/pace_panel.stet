@@ -16,7 +16,11 @@ pub view PacePanel(edit percent: Percent) {
         "No goods were exported in the last {words.days(desk.pace.days)}, so the forecast expects none."
       </p>
     } else {
-      <p class="muted">"Pieces in 30 days, going by the last {desk.pace.days}."</p>
+      <p class="muted">
+        "Pieces in 30 days, "
+        if @percent == 100 { "going by" } else { "at {@percent}% of" }
+        " the last {desk.pace.days}."
+      </p>
       <ul class="list">
         for (id, count) in @busiest key id {
           monthly = F64(count) * 30.0 / F64(desk.pace.days) * F64(@percent) / 100.0

@@ -1,1 +1,1 @@
-.terms { flex: 2 1 30rem }
+.terms { flex: 0 1 34rem }

@@ -2,7 +2,7 @@
 import editing { Draft }
 import widgets/toasts
 import ../desk
-import ../forms/form_parts { submit }
+import ../forms/form_parts { Field, submit }
 import ../keys { KeyList }
 import ../rules/permit { Permit }
 import ../shell { Shell }
@@ -45,45 +45,23 @@ view TermsForm() {
     }
   >
     <div class="fields">
-      <label>"Holder" <input value={edit @draft.holder}/></label>
-      <label>"Permit number" <input value={edit @draft.number}/></label>
-      <label>
-        "Time to export"
-        <span class="input">
-          <input aria-label="Time to export" inputmode="numeric" value={edit @draft.months}/>
-          "months"
-        </span>
-        <small>"Counted from each lot's arrival."</small>
-      </label>
-      <label>
-        "Permit ends"
-        <input type="date" aria-label="Permit ends" value={edit @draft.ends}/>
-        <small>"If it does, no lot's time runs past it."</small>
-      </label>
-      <label>
-        "Scrap allowance"
-        <span class="input">
-          <input
-            aria-label="Scrap allowance"
-            inputmode="numeric"
-            value={edit @draft.scrap_allowance}
-          />
-          "%"
-        </span>
-        <small>"This much of a lot may be scrapped free."</small>
-      </label>
-      <label>
-        "Currency"
-        <input aria-label="Currency" autocapitalize="characters" value={edit @draft.currency}/>
-        <small>"Changing it converts nothing."</small>
-      </label>
-      <label>
-        "Recent pace"
-        <span class="input">
-          <input aria-label="Recent pace" inputmode="numeric" value={edit @draft.pace_days}/>"days"
-        </span>
-        <small>"Exports are averaged over this long."</small>
-      </label>
+      <Field label="Holder"><input value={edit @draft.holder}/></Field>
+      <Field label="Permit number"><input value={edit @draft.number}/></Field>
+      <Field label="Time to export" unit="months" hint="Counted from each lot's arrival.">
+        <input inputmode="numeric" value={edit @draft.months}/>
+      </Field>
+      <Field label="Permit ends" hint="If it does, no lot's time runs past it.">
+        <input type="date" value={edit @draft.ends}/>
+      </Field>
+      <Field label="Scrap allowance" unit="%" hint="This much of a lot may be scrapped free.">
+        <input inputmode="numeric" value={edit @draft.scrap_allowance}/>
+      </Field>
+      <Field label="Currency" hint="Changing it converts nothing.">
+        <input autocapitalize="characters" value={edit @draft.currency}/>
+      </Field>
+      <Field label="Recent pace" unit="days" hint="Exports are averaged over this long.">
+        <input inputmode="numeric" value={edit @draft.pace_days}/>
+      </Field>
     </div>
     <footer><button class="primary">"Save the terms"</button></footer>
   </form>
