@@ -10,7 +10,7 @@ test "a letter opens its form, and isn't typed into it" {
   ] {
     tab.press(key)
     expect tab.texts(css("dialog h2")) == [title]
-    expect tab.value(css("dialog label:first-child input")) == ""
+    expect tab.value(css("dialog .field:first-child input")) == ""
     tab.press("escape")
   }
 }

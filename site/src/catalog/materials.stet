@@ -1,6 +1,8 @@
 // The materials that the permit covers.
+import calls { Edit }
 import editing { Draft }
 import fields
+import form_state
 import icons { Icon }
 import extra/data_table
 import ../desk
@@ -79,7 +81,8 @@ view MaterialDialog(id: MaterialId?, on.close) {
   live saved = if id is some(known) { desk.book.materials.get(known) } else { none }
   var draft = Draft.of(@saved)
 
-  fn save(material: Material) {
+  fn save(edited: Edit<Material?>) {
+    material = form_state.typed(edited) else fail calls.invalid("Fill in the form first.")
     known = id
     submit(book => book.save_material(known, material))
     on.close()

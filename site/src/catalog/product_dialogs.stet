@@ -1,5 +1,7 @@
 // The dialogs that add a product, edit one, and record a change to its recipe.
+import calls { Edit }
 import editing { Draft }
+import form_state
 import locale
 import ../desk
 import ../forms/form_parts { Field, FormButtons, FormDialog, submit }
@@ -15,7 +17,8 @@ pub view ProductDialog(id: ProductId?, on.close) {
   live is_settled = id is some(known) and desk.book.has_history(known)
   var draft = Draft.of(@saved).preset((edit new) => if @saved is none { new.lines.add().id.set(0) })
 
-  fn save(typed: TypedProduct) {
+  fn save(edited: Edit<TypedProduct?>) {
+    typed = form_state.typed(edited) else fail calls.invalid("Fill in the form first.")
     (known, recipe) = (id, recipe_of(typed.lines))
     if known is some(renamed) and @is_settled {
       submit(book => book.rename_product(renamed, typed.name))

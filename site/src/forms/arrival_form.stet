@@ -1,5 +1,7 @@
 // The form that logs an arrival, or corrects one.
+import calls { Edit }
 import editing { Draft }
+import form_state
 import locale
 import ../desk
 import ../words
@@ -20,7 +22,8 @@ pub view ArrivalForm(id: LotId?, on.close) {
     none
   }
 
-  fn save(arrival: Arrival) {
+  fn save(edited: Edit<Arrival?>) {
+    arrival = form_state.typed(edited) else fail calls.invalid("Fill in the form first.")
     (lot, today) = (id, desk.today)
     submit(book => book.save_arrival(lot, arrival, today))
     on.close()

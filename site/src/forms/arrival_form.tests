@@ -75,3 +75,19 @@ test "a field's message goes under it, and doesn't push the next field out of it
   expect tab.count(css(".field-error")) == 5
   expect tab.bounding_box("Declaration number").y == tab.bounding_box("Arrived on").y
 }
+
+test "two tabs that edit one arrival keep both changes" {
+  tab = open_book(cart_works(), "/log")
+  other = open_tab("/log")
+  tab.click("Edit IM-D")
+  tab.type("Quantity", "250")
+  other.click("Edit IM-D")
+  other.type("Duty rate", "20")
+  other.click("Save changes")
+
+  // The first press only points out what the other tab has changed.
+  tab.click("Save changes")
+  expect tab.is_visible(role(:dialog)) and tab.value("Duty rate") == "20.00"
+  tab.click("Save changes")
+  expect column(other, 4)[3] == "250 kg of Steel $8,000.00 at 20%"
+}

@@ -1,5 +1,7 @@
 // The form that logs an export, scrap or a local sale, or corrects one.
+import calls { Edit }
 import editing { Draft }
+import form_state
 import locale
 import ../desk
 import ../words
@@ -30,7 +32,8 @@ pub view OutflowForm(fate: Fate, id: OutflowId?, suggested: Contents?, on.close)
   var draft =
     Draft.of(@saved).preset((edit new) => if @saved is none { suggest(edit new, fate, suggested) })
 
-  fn save(outflow: Outflow) {
+  fn save(edited: Edit<Outflow?>) {
+    outflow = form_state.typed(edited) else fail calls.invalid("Fill in the form first.")
     (known, today) = (id, desk.today)
     submit(book => book.save_outflow(known, outflow, today))
     on.close()

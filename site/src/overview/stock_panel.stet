@@ -1,7 +1,7 @@
 // The chart of each material's stock, with a tab for each.
 import widgets/tabs
 import ../desk
-import ../rules/forecast { Outlook }
+import ../rules/forecast { Outlook, Status }
 import ../rules/pace { Percent }
 import ../rules/runway { runway }
 import ../rules/units { MaterialId }
@@ -28,10 +28,9 @@ pub view StockPanel(outlooks: List<Outlook>, percent: Percent) {
       on.select={@chosen = value}
     >
       view label(tab) {
-        worst = outlooks.first_where(
-          it => it.lot.arrival.material == tab and it.status is :overdue | :at_risk
-        )
-        if worst is some(it) { <span class="swatch part-{it.status.name}"></span> }
+        if trouble(outlooks, tab) is some(status) {
+          <span class="swatch part-{status.name}"></span>
+        }
         "{desk.book.materials.get(tab)?.name else ""}"
       }
     </tabs.Tabs>
@@ -49,4 +48,11 @@ pub view StockPanel(outlooks: List<Outlook>, percent: Percent) {
       </ul>
     </tabs.Panel>
   </section>
+}
+
+// The worst that any of a material's lots is in, unless they're all fine.
+fn trouble(outlooks: [Outlook], material: MaterialId) -> Status? {
+  [Status.overdue, :at_risk].first_where(status => {
+    outlooks.any(it => it.lot.arrival.material == material and it.status == status)
+  })
 }

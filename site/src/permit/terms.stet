@@ -1,5 +1,7 @@
 // The screen for the permit's terms.
+import calls { Edit }
 import editing { Draft }
+import form_state
 import widgets/toasts
 import ../desk
 import ../forms/form_parts { Field, submit }
@@ -26,7 +28,8 @@ view Terms() at "/permit" in Shell {
 view TermsForm() {
   var draft = Draft.of(desk.book.permit)
 
-  fn save(permit: Permit) {
+  fn save(edited: Edit<Permit>) {
+    permit = form_state.typed(edited)
     submit(book => {
       // Someone who puts their own name on the example has made it theirs.
       if permit.holder != book.permit.holder { book.is_example = false }

@@ -52,18 +52,19 @@ pub fn statements_csv(book: Book, lots: [Lot]) -> Text {
   ])
   for lot in lots {
     material = book.materials[lot.arrival.material]
-    heading: List<Text> = [lot.arrival.reference, material.name, material.unit, "{lot.deadline}"]
     for it in statement(book, lot) {
-      out.write_row(
-        heading + [
-          "{it.date}",
-          "{it.kind.label}",
-          it.reference,
-          it.product,
-          "{it.amount}",
-          "{it.balance}",
-        ]
-      )
+      out.write_row([
+        lot.arrival.reference,
+        material.name,
+        material.unit,
+        "{lot.deadline}",
+        "{it.date}",
+        "{it.kind.label}",
+        it.reference,
+        it.product,
+        "{it.amount}",
+        "{it.balance}",
+      ])
     }
   }
 
