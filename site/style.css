@@ -67,6 +67,11 @@ h2 { font-size: 1.25rem }
   &.ring { border: 2px solid var(--foreground); border-radius: 50% }
 }
 
+/* A permit may have many materials, and a troubled one mustn't be out of sight. */
+@media (min-width: 40rem) {
+  .stock [role=tablist] { flex-wrap: wrap }
+}
+
 .two-lines {
   display: grid;
 

@@ -1,5 +1,7 @@
 import test_tabs { css, open_tab }
 import ./helpers { cart_works, column, open_book, totals }
+import ./rules/entries { Arrival }
+import ./rules/fixtures { arrival, cart, carts, far_future, receive, send, steel, wheels, workshop }
 
 with test_tabs
 
@@ -74,5 +76,22 @@ test "no run of clicks and typing breaks the page" {
     tab = open_book(cart_works(), address)
     tab.run_random_steps(60)
     tab.close()
+  }
+}
+
+test "the largest and smallest entries that the forms take can be shown on every screen" {
+  var book = workshop()
+  book.save_product(cart, "Cart", Map.of_pairs([(steel, 100_000), (wheels, 0.0001)]))
+  largest = arrival("2027-01-01", steel, 1_000_000_000, value: 1_000_000_000_000)
+  receive(edit book, Arrival { ..largest, duty_rate: 1000, own_deadline: far_future() })
+  receive(edit book, arrival("1990-01-01", wheels, 0.0001, value: 0))
+  receive(edit book, arrival("2027-03-01", wheels, 1_000_000_000))
+  send(edit book, carts("2026-12-31", 10_000_000))
+  tab = open_book(book)
+  tab.type("Pace", "300")
+  expect totals(tab) == ["$100.00", "$0.00", "$0.00", "$10,000,000,000,000.00", "$0.00"]
+  for address in ["/log", "/recipes", "/lots/4", "/lots/5", "/lots/6"] {
+    tab.visit(address)
+    expect tab.count(css("main table")) > 0
   }
 }

@@ -91,3 +91,14 @@ test "two tabs that edit one arrival keep both changes" {
   tab.click("Save changes")
   expect column(other, 4)[3] == "250 kg of Steel $8,000.00 at 20%"
 }
+
+test "a quantity that could be read two ways isn't guessed at" {
+  tab = open_book(cart_works())
+  fill_in(tab)
+  tab.type("Quantity", "1,500")
+  tab.click("Log arrival")
+  expect tab.count(css(".field-error")) == 1
+  tab.type("Quantity", "1500.125")
+  tab.click("Log arrival")
+  expect column(tab, 4)[4] == "1,500.125 pcs"
+}
