@@ -1,6 +1,6 @@
 // The duty that was suspended on a lot, and what has become of it.
 import ./entries { Arrival }
-import ./lots { Lot }
+import ./lots { Lot, total }
 import ./permit { Allowance }
 import ./units { Amount, CustomsValue, DutyRate, Money }
 
@@ -56,6 +56,16 @@ pub fn split_duty(lot: Lot, allowance: Allowance, overstays: Amount, is_overdue:
   // No cent is lost or counted twice.
   claim result.cleared + result.payable + result.on_track + result.at_risk + result.overdue
     == suspended(lot.arrival)
+  claim result.cleared >= 0
+    and result.payable >= 0
+    and result.on_track >= 0
+    and result.at_risk >= 0
+    and result.overdue >= 0
+
+  // Nothing is said to be owed on a lot that has all been exported.
+  claim if total(lot.draws, :exported) == lot.arrival.quantity {
+    result.cleared == suspended(lot.arrival)
+  }
 
   // What's payable is divided off first, so that later exports and the forecast can't move it.
   owing = lot.drawn(:sold) + lot.drawn(:scrapped) - free_scrap(lot, allowance)

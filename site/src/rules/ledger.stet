@@ -58,7 +58,14 @@ fn needs_in_order(book: Book) -> List<Need> {
   ids.flat_map(id => needs_of(book, id))
 }
 
+spec fn is_by_deadline(lots: [Lot]) -> Bool {
+  every i in 1..lots.size {
+    lots[i - 1].deadline.day_number() <= lots[i].deadline.day_number()
+  }
+}
+
 fn untouched_lots(book: Book) -> List<Lot> {
+  claim is_by_deadline(result)
   claim result.size == book.arrivals.size
   claim every id, _ in book.arrivals {
     any lot in result { lot.id == id }
@@ -82,6 +89,8 @@ pub fn replay(book: Book) -> Ledger {
   claim every lot in result.lots {
     is_as_imported(book, lot) and every draw in lot.draws { is_as_logged(book, draw.need) }
   }
+
+  claim is_by_deadline(result.lots)
 
   var lots = untouched_lots(book), shortfalls = List<Shortfall>()
   for need in needs_in_order(book) {
