@@ -86,3 +86,13 @@ test "an export's preview says which recipe its goods were made by" {
   tab.type("Made on", "2027-02-20")
   expect tab.texts(css(".preview dd"))[..2] == ["As it was until Feb 20, 2027", "25 kg of Steel"]
 }
+
+test "a change that's slipped in before another only reaches as far as that one" {
+  tab = open_book(cart_works(), "/recipes")
+  change_steel(tab, "2027-02-01", "2")
+  tab.click("Save the change")
+  change_steel(tab, "2027-01-01", "3")
+  expect tab.texts(css(".preview dd")) == ["after Jan 1, 2027, until Feb 1, 2027", "0"]
+  tab.click("Save the change")
+  expect steel_drawn(tab) == "IM-B 360 kg"
+}

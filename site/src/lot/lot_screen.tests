@@ -1,6 +1,8 @@
 import csv
 import test_tabs { css }
 import ../helpers { cart_works, open_book }
+import ../rules/entries { Goods, Outflow }
+import ../rules/fixtures { arrival, carts, receive, send, wheels }
 
 with test_tabs
 
@@ -60,4 +62,21 @@ test "every lot's statement can be downloaded for a spreadsheet" {
     "IM-B", "Steel", "kg", "2027-03-11", "2027-02-14", "Export", "EX-1", "Cart", "-450.0000",
     "150.0000",
   ]
+}
+
+test "remedies begin with the most exported product, and count only the lot's own material" {
+  var book = cart_works()
+  barrow = book.save_product(none, "Barrow", Map.of_pairs([(wheels, 1)]))
+  lot = receive(edit book, arrival("2026-09-15", wheels, 2000))
+  send(edit book, Outflow {
+    ..carts("2027-02-20", 1),
+    contents: :goods(Goods { product: barrow, count: 270 }),
+  })
+
+  // 1,010 wheels are left, and 11 a day for 14 days takes 154 of them.
+  tab = open_book(book, "/lots/{Int(lot)}")
+  expect tab.texts(css(".remedies tbody tr > *"))
+    == ["Barrow", "1 pcs", "1,010", "856 more", "Cart", "4 pcs", "253", "214 more"]
+  tab.visit("/lots/6")
+  expect tab.texts(css(".remedies tbody tr > *")) == ["Cart", "2.5 kg", "172", "92 more"]
 }

@@ -29,3 +29,9 @@ test "each material has its own chart" {
   expect tab.name_of(css(".chart svg")) == "Wheels in stock over time, in pcs"
   expect tab.count(css("polygon")) == 1 and tab.count(css(".pin")) == 0
 }
+
+test "a material's tab is marked by its worst lot" {
+  tab = open_book(cart_works())
+  expect tab.count(css("[role=tab] .swatch")) == 1
+  expect tab.count(css("[role=tab]:first-child .part-overdue")) == 1
+}

@@ -1,4 +1,4 @@
-import test_tabs { css }
+import test_tabs { css, open_tab }
 import ../helpers { cart_works, column, open_book, totals }
 
 with test_tabs
@@ -41,4 +41,14 @@ test "the form follows an undo" {
   tab.click("Save the terms")
   tab.click("Undo")
   expect tab.value("Time to export") == "6"
+}
+
+test "the example stops calling itself one when it's given another holder" {
+  tab = open_tab("/permit")
+  tab.type("Time to export", "10")
+  tab.click("Save the terms")
+  expect tab.is_visible("Start your own book")
+  tab.type("Holder", "Mine")
+  tab.click("Save the terms")
+  expect not tab.is_visible("Start your own book")
 }
