@@ -1,12 +1,102 @@
 # Temporary Import Drawdown
 
-A web page, written in Stet. Its tests and `stet run` need Node 22.15 or later.
+A customs clerk's running log for a temporary import permit. It matches each export to the lots of
+duty-free material inside it, projects what's left at the recent export pace, and shows which lots
+will overstay, the duty at risk, and how many more finished goods would clear each one.
 
-    stet run --watch    # serves it at http://127.0.0.1:8080, and shows each change that you save
-    stet test           # checks the code and runs its tests
+It's a web page with no server, written in Stet, whose pages are experimental. It has only been
+tried in Chromium. It follows no one country's customs code, so check the choices below against
+your permit.
+
+    stet run --watch    # serves it at http://127.0.0.1:8080, and needs Node 22.15 or later
     stet release        # writes the site to site/dist
 
-- site/ is the page. There, src/app.stet is its code, src/app.tests has its tests, index.html has its title and style.css has its styles.
-- `stet new src server` adds a server, if you need one. `stet run --watch` then serves the app at http://127.0.0.1:8081, and the release is out/main.
-- package.stet limits what the page can access.
-- AGENTS.md has instructions for coding agents. `stet doc first page` prints the guide to the language and to pages.
+A host has to serve the site at its top, and answer addresses such as /log with index.html.
+
+## Using it
+
+It opens on an example. Press **Start your own book** when you've had a look.
+
+- **Permit** has the terms, and the backups. The book is kept in this browser alone, and holds one
+  permit.
+- **Recipes** has the materials, and how much of each goes into one piece of each product.
+- **Arrival, Export, Scrap** and **Local sale** (or the keys A, E, S and L) log an entry. The form
+  shows which lots it will draw on as you type.
+- **Overview** has the duty, a chart of each material's stock, a slider that tries another pace, and
+  the lots. A lot's own screen says what would clear it, and prints as its statement.
+- **Log** lists every entry with its lots. Any entry can be edited or removed, and the last 50
+  changes can be undone until the page is reloaded or another tab saves.
+
+## The rules
+
+1. An export never draws on material that arrived after it, or had already expired.
+2. Every imported unit is exactly one of remaining, exported, scrapped or sold locally.
+3. A changed recipe applies only to goods made after the change.
+
+The brief leaves these open, and this is what the page does.
+
+- **Deadlines.** A lot may be exported up to and including the day of its deadline. That's the
+  permit's months after it arrived, or the permit's end if that's sooner. A special deadline on a lot
+  overrides both.
+- **Order.** Entries are replayed by date, and those of one day in the order that they were logged.
+  Each draws on the earliest deadline first, unless it names a lot. So a newer entry never moves an
+  older one's draws, but a backdated one can.
+- **The day of making.** Goods can't draw on a lot that arrived after they were made. Goods that were
+  made on the very day of a recipe's change keep the old recipe. With no day of making, they count as
+  made on the day that they left.
+- **Shortfalls.** An entry that the eligible lots can't cover is still logged, since goods may hold
+  local material too. The rest is flagged as unmatched, and clears no duty.
+- **Expired lots** still count as remaining, and are shown as overdue. Only scrap, a local sale or an
+  extension resolves one.
+- **Duty** is the customs value times the rate, shared out by quantity. It's payable on local sales,
+  and on scrap that's over the allowance or after the deadline. Penalties, interest and payments
+  aren't recorded.
+- **The pace** is each product's exports over the last 90 days, or the period that you set. A younger
+  log is averaged over its own age, but at least 30 days. The forecast assumes that future goods are
+  newly made, by the latest recipes. Logging an export raises the pace too.
+- **Goods to clear a lot** are on top of the pace, and include what the unexpired lots ahead of it
+  need, since those would take the exports first.
+- Nothing can be dated after today, and an entry that's the same as another in every field is refused.
+
+## What's proved, and what's tested
+
+The rules are in site/src/rules, which has no state or views. `stet prove` proves the following for
+every book, provided that the calculation finishes. A sum that overflowed would stop it.
+
+- Rule 1, in terms of the dates in the log. No draw is from a lot of another material, or one that
+  arrived after the goods were made.
+- Rule 2, for every lot, with no part below zero. Every arrival is exactly one lot.
+- Rule 3. Recording a change leaves the recipe alone for every day up to its date, and applies it from
+  the next day until the next change. Goods need what the recipe for their day of making calls for.
+  A product whose goods are in the log can't have its first recipe rewritten.
+- The lots are in the order of their deadlines. In meeting one need for one material, a lot is only
+  drawn on once the eligible ones ahead of it are empty, the lots give up just what was matched, and
+  nothing is left unmatched while an eligible lot has stock.
+- A deadline that comes from the permit is never past its end, or its months.
+- A lot's cleared, payable, on-track, at-risk and overdue duty add up to its whole duty, to the cent,
+  and none is negative.
+- Given how much will be exported by each deadline, the extra material that's named for a lot clears
+  it, and no less would if it were exported today. It's rounded up to the fewest whole pieces.
+- Nothing in a book refers to a material, a product or a lot that isn't there. A saved book or a backup
+  is checked for that as it's read.
+
+These are only tested, by `stet test`.
+
+- That every entry is replayed, for all of its materials and in the order of the dates. The ledger is
+  compared with a model that follows each half kilo, on generated logs.
+- The pace, each lot's status and clearing date, and the figures that the projection is given.
+  Generated forecasts are played out day by day through the ledger, and have to come true.
+- The amount of duty, and which share of it is payable or at risk.
+- All that's on the page: its figures, chart, forms, undo, backups and two tabs at once. The expected
+  figures were worked out by hand.
+
+Printing isn't tested. Speed was measured once by hand: with 500 lots and 4,000 exports, the overview
+opened in a quarter of a second.
+
+## Stet's parts
+
+The page uses the starter's look, icons, extra/data_table, extra/undo, uploads, and the widgets for
+dialogs, toasts, tabs, tooltips and shortcuts. A lot's statement is a plain table and not a
+data_table, because it has to print whole and its running balance has only one order. Materials,
+products and lots are picked with a `<select>` and not a combobox, since a permit has few. There's no
+part for charts, so the chart is drawn here in SVG.
