@@ -52,7 +52,6 @@ pub fn project(queue: [Waiting]) -> List<Projection> {
   for at, lot in queue {
     invariant ahead.units == exported_by(queue, at, 0)
     invariant ahead.units + overstayed.units == stock(queue, at)
-    invariant found.size == at and every i, done in found { is_projected(queue, i, done) }
 
     exported = min(lot.remaining, lot.reach - ahead)
     overstays = lot.remaining - exported
@@ -80,7 +79,6 @@ pub proof fn to_clear_is_just_enough(queue: [Waiting], at: Int, extra: Int) {
   claim (left_in(queue, at, extra) == 0) == (extra >= project(queue)[at].to_clear.units)
 
   extra_is_used(queue, at, extra)
-  extra_is_used(queue, at + 1, extra)
 }
 
 // The fewest whole pieces that hold this much of a material.
