@@ -39,8 +39,8 @@ The brief leaves these open, and this is what the page does.
   permit's months after it arrived, or the permit's end if that's sooner. A special deadline on a lot
   overrides both.
 - **Order.** Entries are replayed by date, and those of one day in the order that they were logged.
-  Each draws on the earliest deadline first, unless it names a lot. So a newer entry never moves an
-  older one's draws, but a backdated one can.
+  Each draws on the earliest deadline first, unless it names a lot. So an entry never moves the draws
+  of an earlier day, but a backdated one can move those that follow it.
 - **The day of making.** Goods can't draw on a lot that arrived after they were made. Goods that were
   made on the very day of a recipe's change keep the old recipe. With no day of making, they count as
   made on the day that they left.
@@ -68,7 +68,7 @@ every book, provided that the calculation finishes. A sum that overflowed would 
 - Rule 2, for every lot, with no part below zero. Every arrival is exactly one lot.
 - Rule 3. Recording a change leaves the recipe alone for every day up to its date, and applies it from
   the next day until the next change. Goods need what the recipe for their day of making calls for.
-  A product whose goods are in the log can't have its first recipe rewritten.
+  Rewriting a product's first recipe is refused once its goods are in the log.
 - The lots are in the order of their deadlines. In meeting one need for one material, a lot is only
   drawn on once the eligible ones ahead of it are empty, the lots give up just what was matched, and
   nothing is left unmatched while an eligible lot has stock.
@@ -82,8 +82,9 @@ every book, provided that the calculation finishes. A sum that overflowed would 
 
 These are only tested, by `stet test`.
 
-- That every entry is replayed, for all of its materials and in the order of the dates. The ledger is
-  compared with a model that follows each half kilo, on generated logs.
+- That every entry is replayed, for all of its materials and in the order of the dates, and that no
+  lot is wrongly held to be ineligible. The ledger is compared with a model that follows each half
+  kilo, on generated logs.
 - The pace, each lot's status and clearing date, and the figures that the projection is given.
   Generated forecasts are played out day by day through the ledger, and have to come true.
 - The amount of duty, and which share of it is payable or at risk.
