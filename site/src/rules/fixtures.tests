@@ -54,3 +54,16 @@ pub fn receive(edit book: Book, take entry: Arrival) -> ignorable LotId {
 pub fn send(edit book: Book, take entry: Outflow) -> ignorable OutflowId {
   book.save_outflow(none, entry, far_future())
 }
+
+// A cart takes nothing but 2.5 kg of steel. The lots are IM-1, IM-2 and so on, and each is 1,000 kg
+// that carry a duty of $1,000.
+pub fn steel_yard(arrived: [Str] = ["2026-07-01", "2026-08-01"]) -> Book {
+  var book = workshop()
+  book.save_product(cart, "Cart", Map.of_pairs([(steel, 2.5)]))
+  for i, date in arrived {
+    entry = arrival(date, steel, 1000, value: 10_000)
+    receive(edit book, Arrival { ..entry, reference: "IM-{i + 1}" })
+  }
+
+  book
+}
