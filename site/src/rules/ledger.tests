@@ -79,7 +79,7 @@ fn model(book_lots: [(LotId, Arrived)], left: [Left], changed: Offset) -> List<H
   pieces
 }
 
-test "the ledger agrees with a model" (arrived: List<Arrived>, left: List<Left>, changed: Offset) {
+fn book_of(arrived: [Arrived], left: [Left], changed: Offset) -> (Book, List<(LotId, Arrived)>) {
   var book = workshop(), book_lots = List<(LotId, Arrived)>()
   change = Change { changed_on: day(date_at(changed)), recipe: cart_recipe(1.5) }
   book.change_recipe(cart, change, far_future())
@@ -100,6 +100,11 @@ test "the ledger agrees with a model" (arrived: List<Arrived>, left: List<Left>,
     send(edit book, Outflow { ..entry, reference: "OUT {i}" })
   }
 
+  (book, book_lots)
+}
+
+test "the ledger agrees with a model" (arrived: List<Arrived>, left: List<Left>, changed: Offset) {
+  (book, book_lots) = book_of(arrived, left, changed)
   pieces = model(book_lots, left, changed)
   for lot in replay(book).lots {
     expect lot.remaining * 2 == Amount(pieces.count(p => p.lot == lot.id and p.fate is none))
@@ -108,4 +113,43 @@ test "the ledger agrees with a model" (arrived: List<Arrived>, left: List<Left>,
         == Amount(pieces.count(p => p.lot == lot.id and p.fate == some(fate)))
     }
   }
+}
+
+// The fewest half kilos that any sharing leaves unmatched, found without choosing an order. For any
+// group of lots, the entries that can draw on no others are short by what they need beyond the
+// group's stock. By Hall's theorem, some sharing does no worse than the worst group.
+fn least_unmatched(arrived: [Arrived], left: [Left], changed: Offset) -> Int {
+  var worst = 0
+  for group in 0..1 << arrived.size {
+    var outside = List<Arrived>(), short = 0
+    for i, lot in arrived {
+      if ((group >> i) & 1) == 1 { short -= lot.kilos * 2 } else { outside.push(lot) }
+    }
+
+    for it in left {
+      date = it.made + it.wait
+      has_another = outside.any(lot => {
+        lot.on <= (if it.is_goods { it.made } else { date })
+          and (it.fate != :exported or date <= lot.on + lot.stay)
+      })
+
+      each_piece = if not it.is_goods { 2 } else if it.made > changed { 3 } else { 5 }
+      if not has_another { short += it.count * each_piece }
+    }
+
+    worst = max(worst, short)
+  }
+
+  worst
+}
+
+type FewLots = List<Arrived> where it.size <= 6
+
+test "no other way of sharing out the lots leaves less unmatched" (
+  arrived: FewLots,
+  left: List<Left>,
+  changed: Offset,
+) {
+  (book, _) = book_of(arrived, left, changed)
+  expect steel_shortfalls(book).sum() * 2 == Amount(least_unmatched(arrived, left, changed))
 }
