@@ -32,15 +32,20 @@ It opens on an example. Press **Start your own book** when you've had a look.
 1. An export never draws on material that arrived after it, or had already expired.
 2. Every imported unit is exactly one of remaining, exported, scrapped or sold locally.
 3. A changed recipe applies only to goods made after the change.
+4. Where no entry names a lot, no other way of sharing out the eligible lots would leave less of a
+   material unmatched.
 
 The brief leaves these open, and this is what the page does.
 
 - **Deadlines.** A lot may be exported up to and including the day of its deadline. That's the
   permit's months after it arrived, or the permit's end if that's sooner. A special deadline on a lot
   overrides both.
-- **Order.** Entries are replayed by date, and those of one day in the order that they were logged.
-  Each draws on the earliest deadline first, unless it names a lot. So an entry never moves the draws
-  of an earlier day, but a backdated one can move those that follow it.
+- **Order.** Entries take their material in the order of the day that it was used. For finished goods,
+  whatever their fate, that's the day of making. For unused material it's the entry's date. Ties go to
+  the earlier date, and then to the entry that was logged first. Each draws on the earliest deadline
+  first, unless it names a lot. So an entry can move the draws of one that left before it.
+- **Statements** run by the entry's date and then the order logged, and so does their balance. The
+  log, the chart and the pace go by the entry's date too.
 - **The day of making.** Goods can't draw on a lot that arrived after they were made. Goods that were
   made on the very day of a recipe's change keep the old recipe. With no day of making, they count as
   made on the day that they left.
@@ -82,9 +87,10 @@ every book, provided that the calculation finishes. A sum that overflowed would 
 
 These are only tested, by `stet test`.
 
-- That every entry is replayed, for all of its materials and in the order of the dates, and that no
-  lot is wrongly held to be ineligible. The ledger is compared with a model that follows each half
-  kilo, on generated logs.
+- That every entry is replayed, for all of its materials and in the order above, and that no lot is
+  wrongly held to be ineligible. The ledger is compared with a model that follows each half kilo, on
+  generated logs.
+- Rule 4. On generated logs, what's unmatched is compared with the least that any sharing leaves.
 - The pace, each lot's status and clearing date, and the figures that the projection is given.
   Generated forecasts are played out day by day through the ledger, and have to come true.
 - The amount of duty, and which share of it is payable or at risk.

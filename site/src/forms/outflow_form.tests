@@ -30,10 +30,10 @@ test "an export passes over the expired lot, as its preview says it will" {
 
 test "goods only draw on lots that had arrived when they were made" {
   tab = open_book(cart_works())
-  begin_export(tab, "70")
+  begin_export(tab, "250")
   tab.type("Made on", "2026-10-09")
   expect previewed(tab)[..2]
-    == ["From IM-B: 150 kg of Steel", "No eligible lot for: 25 kg of Steel"]
+    == ["From IM-B: 600 kg of Steel", "No eligible lot for: 25 kg of Steel"]
   tab.type("Date", "2026-10-01")
   tab.click("Log export")
   expect tab.texts(css(".field-error")) == ["Goods can't be made after they've left."]

@@ -62,7 +62,9 @@ view Log(edit unmatched: Bool = false) at "/log" in Shell {
   <header>
     <hgroup>
       <h1>"Log"</h1>
-      <p>"Entries count by their dates, so a late or corrected one redraws all that follow it."</p>
+      <p>
+        "Entries draw on lots in the order that their material was used, which for goods is the day of making. So an entry can redraw one that left before it."
+      </p>
     </hgroup>
     <AddButtons/>
   </header>

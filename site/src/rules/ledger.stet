@@ -1,4 +1,4 @@
-// Replays the book in the order of its dates, to find which lots each outflow drew on.
+// Replays the book in the order in which material was used, to find the lots that outflows drew on.
 import ./book { Book }
 import ./entries { Outflow }
 import ./lots { Lot, Need, draw_down }
@@ -34,9 +34,9 @@ pub fn needs_of(book: Book, id: OutflowId) -> List<Need> {
   claim every need in result { is_as_logged(book, need) }
 
   Outflow { date, fate, contents, .. } = book.outflows[id]
+  used_on = book.outflows[id].used_on()
   match contents {
     :goods(goods) => {
-      used_on = goods.made_on else date
       recipe = book.products[goods.product].recipe_for(used_on)
       recipe.map((material, per_piece) => {
         amount = per_piece * goods.count
@@ -45,16 +45,21 @@ pub fn needs_of(book: Book, id: OutflowId) -> List<Need> {
     }
     :loose(loose) => {
       (material, amount, named_lot) = (loose.material, loose.quantity, loose.lot)
-      [Need { outflow: id, fate, date, used_on: date, material, amount, named_lot }]
+      [Need { outflow: id, fate, date, used_on, material, amount, named_lot }]
     }
   }
 }
 
-// Outflows of one day are taken in the order in which they were logged.
+// Material that was used later has more lots to choose from, so it waits its turn even if it left
+// first. Ties go to the outflow that left first, and then to the one that was logged first.
 fn needs_in_order(book: Book) -> List<Need> {
   claim every need in result { is_as_logged(book, need) }
 
-  ids = book.outflows.keys().sorted_by(id => (book.outflows[id].date.day_number(), Int(id)))
+  ids = book.outflows.keys().sorted_by(id => {
+    outflow = book.outflows[id]
+    (outflow.used_on().day_number(), outflow.date.day_number(), Int(id))
+  })
+
   ids.flat_map(id => needs_of(book, id))
 }
 

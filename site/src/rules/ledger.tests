@@ -21,6 +21,18 @@ test "entries count by their dates, and not by when they were typed" {
   expect steel_shortfalls(book) == [25]
 }
 
+test "entries that were used and left on one day draw as they were logged, even after a removal" {
+  var book = workshop()
+  lot = receive(edit book, arrival("2026-01-10", steel, 100))
+  removed = send(edit book, carts("2026-02-01", 1))
+  first = send(edit book, carts("2026-03-01", 30))
+  second = send(edit book, loose_steel("2026-03-01", :sold, 80))
+  book.remove_outflow(removed)
+  matches = replay(book).matches()
+  expect matches[first] == [Match { lot, amount: 75 }]
+  expect matches[second] == [Match { lot, amount: 25 }]
+}
+
 test "a lot whose deadline was extended waits behind one that's due sooner" {
   var book = workshop()
   receive(edit book, Arrival {
@@ -63,7 +75,9 @@ fn model(book_lots: [(LotId, Arrived)], left: [Left], changed: Offset) -> List<H
   }
 
   pieces.sort_by(piece => (piece.deadline, piece.arrived))
-  for it in left.sorted_by(it => it.made + it.wait) {
+  for it in left.sorted_by(
+    it => (if it.is_goods { it.made } else { it.made + it.wait }, it.made + it.wait)
+  ) {
     date = it.made + it.wait
     used_on = if it.is_goods { it.made } else { date }
     var wanted = it.count * (if not it.is_goods { 2 } else if it.made > changed { 3 } else { 5 })

@@ -1,4 +1,4 @@
-import ./fixtures { arrival, carts, day, receive, send, steel, workshop }
+import ./fixtures { arrival, carts, day, receive, send, steel, steel_yard, workshop }
 import ./forecast { forecast }
 import ./ledger { replay }
 import ./pace { recent_pace }
@@ -32,4 +32,17 @@ test "only a lot that overstays is drawn after its deadline" {
   found = two_lots()
   expect found.bands[0].during(:at_risk)[0] == Point { day: 10, low: 0, high: 100 }
   expect found.bands[0].during(:overdue).is_empty() and found.bands[1].during(:at_risk).is_empty()
+}
+
+test "stock and the pace go by the day on which goods left, and not when they were made" {
+  var book = steel_yard(arrived: ["2026-07-01"])
+  send(edit book, carts("2026-08-20", 200, made_on: "2026-08-10"))
+  send(edit book, carts("2026-09-01", 100, made_on: "2026-07-15"))
+  book.permit.pace_days = 7
+  today = day("2026-09-01")
+  pace = recent_pace(book, today)
+  outlooks = forecast(book, replay(book).lots, pace, 100, today)
+  band = runway(outlooks, pace.rate(book, steel, 100), today).bands[0]
+  expect edges(band, [-13, -12, -1, 0]) == [(0, 1000), (0, 500), (0, 500), (0, 250)]
+  expect pace.pieces.values() == [100]
 }

@@ -15,14 +15,15 @@ pub data Line {
   balance: Amount,
 }
 
-// The first line is the arrival. The amounts of the others are negative.
+// The first line is the arrival. The others are negative, and run by their entries' dates and then
+// as they were logged, which needn't be the order in which they drew on the lot.
 pub fn statement(book: Book, lot: Lot) -> List<Line> {
   var balance: Amount = lot.arrival.quantity
   (date, reference) = (lot.arrival.date, lot.arrival.reference)
   var lines: List<Line> = [
     Line { date, kind: :arrival, reference, product: "", amount: balance, balance },
   ]
-  for draw in lot.draws {
+  for draw in lot.draws.sorted_by(it => (it.need.date.day_number(), Int(it.need.outflow))) {
     outflow = book.outflows[draw.need.outflow]
     balance -= draw.amount
     lines.push(Line {
