@@ -21,7 +21,9 @@ It opens on an example. Press **Start your own book** when you've had a look.
   permit.
 - **Recipes** has the materials, and how much of each goes into one piece of each product.
 - **Arrival, Export, Scrap** and **Local sale** (or the keys A, E, S and L) log an entry. The form
-  shows which lots it will draw on as you type.
+  shows which lots it will draw on as you type. It also names the other entries whose draws would
+  change, and marks as "left short" those that would have more of any material unmatched. It names
+  five at most, the marked ones first and otherwise by date, and counts the rest.
 - **Overview** has the duty, a chart of each material's stock, a slider that tries another pace, and
   the lots. A lot's own screen says what would clear it, and prints as its statement.
 - **Log** lists every entry with its lots. Any entry can be edited or removed, and the last 50

@@ -62,3 +62,8 @@ pub fn totals(tab: BrowserTab) -> List<Text> { tab.texts(css(".totals dt + dd"))
 pub fn column(tab: BrowserTab, number: Int) -> List<Text> {
   tab.texts(css("main tbody tr > :nth-child({number})"))
 }
+
+pub fn previewed(tab: BrowserTab) -> List<Text> {
+  (terms, values) = (tab.texts(css(".preview dt")), tab.texts(css(".preview dd")))
+  List.filled_by(terms.size, i => "{terms[i]}: {values[i]}")
+}

@@ -2,7 +2,8 @@
 // out on January 1. IM-2 is a month later. Both deadlines have passed.
 import csv
 import test_tabs { BrowserTab, css }
-import ./helpers { open_book, totals }
+import ./helpers { open_book, previewed, totals }
+import ./rules/book { Book }
 import ./rules/entries { Outflow }
 import ./rules/fixtures { carts, send, steel_yard }
 
@@ -48,6 +49,7 @@ test "goods that were made first get the first lot, though they left last" {
   tab = open_book(steel_yard())
   log_ex_1(tab)
   begin_ex_2(tab)
+  expect previewed(tab) == ["From IM-1: 1,000 kg of Steel", "Changes the draws of: EX-1"]
   tab.click("Log export")
   expect duty(tab) == ("$0.00", "$0.00", "$2,000.00")
   expect draws(tab) == ["IM-1 1,000 kg", "IM-2 1,000 kg"]
@@ -96,11 +98,13 @@ test "older goods only get their lot if they leave by its deadline" {
   tab = open_book(steel_yard())
   log_ex_1(tab)
   begin_ex_2(tab, date: "2027-01-02")
+  expect previewed(tab) == ["No eligible lot for: 1,000 kg of Steel"]
   tab.click("Log export")
   expect duty(tab) == ("$1,000.00", "$0.00", "$1,000.00")
   expect draws(tab) == ["No lot for 1,000 kg of Steel", "IM-1 1,000 kg"]
   tab.click("Edit EX-2")
   tab.type("Date", "2027-01-01")
+  expect previewed(tab) == ["From IM-1: 1,000 kg of Steel", "Changes the draws of: EX-1"]
   tab.click("Save changes")
   expect draws(tab) == ["IM-1 1,000 kg", "IM-2 1,000 kg"]
 }
@@ -109,6 +113,8 @@ test "with one lot, the newer goods are left short" {
   tab = open_book(steel_yard(arrived: ["2026-07-01"]))
   log_ex_1(tab)
   begin_ex_2(tab)
+  expect previewed(tab)
+    == ["From IM-1: 1,000 kg of Steel", "Changes the draws of: EX-1, left short"]
   tab.click("Log export")
   expect draws(tab) == ["IM-1 1,000 kg", "No lot for 1,000 kg of Steel"]
 }
@@ -142,4 +148,52 @@ test "goods that were made before any lot arrived take nothing from the others" 
   begin_ex_2(tab, made_on: "2026-06-30")
   tab.click("Log export")
   expect draws(tab) == ["No lot for 1,000 kg of Steel", "IM-1 1,000 kg"]
+}
+
+// Eight exports of 250 kg empty both lots. They were made and left in the order of their numbers.
+fn eight_exports() -> Book {
+  var book = steel_yard()
+  for n in reverse 1..9 {
+    entry = carts("2026-08-2{n}", 100, made_on: "2026-08-0{n}")
+    send(edit book, Outflow { ..entry, reference: "W-{n}" })
+  }
+
+  book
+}
+
+fn named(tab: BrowserTab) -> List<Text> { tab.texts(css(".redrawn li")) }
+
+test "a form names five entries at most, those left short first, and counts the rest" {
+  tab = open_book(eight_exports())
+  begin_ex_2(tab, pieces: 100)
+  expect named(tab) == ["W-8, left short", "W-4"]
+  tab.type("Pieces", "250")
+  expect named(tab)
+    == ["W-6, left short", "W-7, left short", "W-8, left short", "W-2", "W-3", "and 1 more"]
+
+  tab.type("Made on", "2026-08-01")
+  tab.type("Date", "2026-08-01")
+  tab.type("Pieces", "700")
+  expect named(tab)
+    == [2, 3, 4, 5, 6].map(n => "W-{n}, left short") + ["and 3 more, with 2 left short"]
+}
+
+test "a sale's form names the entries that it moves, and has nothing to count if there are five" {
+  tab = open_book(eight_exports())
+  tab.click("Local sale")
+  tab.type("Date", "2026-08-04")
+  tab.type("Material", "Steel")
+  tab.type("Quantity", "1250")
+  expect named(tab) == [4, 5, 6, 7, 8].map(n => "W-{n}, left short")
+}
+
+test "a correction names an entry that it gives material back to, unmarked, and never itself" {
+  var book = steel_yard(arrived: ["2026-07-01"])
+  send(edit book, Outflow { ..carts("2026-08-20", 400, made_on: "2026-08-10"), reference: "EX-1" })
+  send(edit book, Outflow { ..carts("2026-09-01", 400, made_on: "2026-07-15"), reference: "EX-2" })
+  tab = open_book(book, "/log")
+  tab.click("Edit EX-2")
+  expect previewed(tab) == ["From IM-1: 1,000 kg of Steel"]
+  tab.type("Pieces", "100")
+  expect previewed(tab) == ["From IM-1: 250 kg of Steel", "Changes the draws of: EX-1"]
 }

@@ -1,10 +1,12 @@
-// Shows which lots an entry would draw on, while it's being typed.
+// Shows which lots an entry would draw on, and which entries it would move, while it's being typed.
 import locale
 import ../desk
 import ../words
 import ../rules/entries { Goods, Outflow }
-import ../rules/preview { preview }
+import ../rules/preview { Redrawn, preview }
 import ../rules/units { Day, OutflowId }
+
+const most_named = 5
 
 pub view DrawPreview(id: OutflowId?, outflow: Outflow) {
   live outcome = preview(desk.book, desk.ledger, id, outflow, desk.today)
@@ -30,13 +32,34 @@ pub view DrawPreview(id: OutflowId?, outflow: Outflow) {
         <dt>"No eligible lot for"</dt><dd>{words.stock(short.amount, short.need.material)}</dd>
       </div>
     }
-    if found.displaced.size > 0 {
-      <div class="is-short">
-        <dt>"Takes material from"</dt>
-        <dd>{found.displaced.size.with_noun("later entry", "later entries")}</dd>
-      </div>
-    }
+    if not found.redrawn.is_empty() { <RedrawnEntries entries={found.redrawn}/> }
   </dl>
+}
+
+view RedrawnEntries(entries: [Redrawn]) {
+  named = entries[..min(entries.size, most_named)]
+  rest = entries[named.size..]
+  rest_short = rest.count(it => it.is_left_short)
+
+  <div>
+    <dt>"Changes the draws of"</dt>
+    <dd>
+      <ul class="redrawn">
+        for it in named {
+          outflow = desk.book.outflows.get(it.id) else continue
+          <li class.warning={it.is_left_short}>
+            {outflow.reference} if it.is_left_short { ", left short" }
+          </li>
+        }
+        if not rest.is_empty() {
+          <li class.warning={rest_short > 0}>
+            "and {locale.number(rest.size)} more"
+            if rest_short > 0 { ", with {locale.number(rest_short)} left short" }
+          </li>
+        }
+      </ul>
+    </dd>
+  </div>
 }
 
 // It's none for a product that has only ever had one recipe.

@@ -1,5 +1,5 @@
 import test_tabs { BrowserTab, css, role }
-import ../helpers { cart_works, column, open_book, totals }
+import ../helpers { cart_works, column, open_book, previewed, totals }
 
 with test_tabs
 
@@ -8,11 +8,6 @@ fn begin_export(tab: BrowserTab, pieces: Str) {
   tab.type("Reference", "EX-2")
   tab.type("Product", "Cart")
   tab.type("Pieces", pieces)
-}
-
-fn previewed(tab: BrowserTab) -> List<Text> {
-  (terms, values) = (tab.texts(css(".preview dt")), tab.texts(css(".preview dd")))
-  List.filled_by(terms.size, i => "{terms[i]}: {values[i]}")
 }
 
 test "an export passes over the expired lot, as its preview says it will" {
@@ -46,7 +41,7 @@ test "a backdated export warns that it leaves a later one short" {
   expect previewed(tab) == [
     "From IM-A: 25 kg of Steel",
     "From IM-W: 40 pcs of Wheels",
-    "Takes material from: 1 later entry",
+    "Changes the draws of: EX-1, left short",
   ]
 }
 
