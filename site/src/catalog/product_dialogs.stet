@@ -7,7 +7,7 @@ import ../desk
 import ../forms/form_parts { Field, FormButtons, FormDialog, submit }
 import ../rules/recipes { Change }
 import ../rules/units { Day, Name, ProductId }
-import ./recipe_lines { Line, RecipeLines, lines_of, recipe_of }
+import ./recipe_lines { Line, RecipeLines, hide_line_zeros, lines_of, recipe_of }
 
 data TypedProduct { name: Name, lines: List<Line> }
 
@@ -15,7 +15,10 @@ pub view ProductDialog(id: ProductId?, on.close) {
   live product = if id is some(known) { desk.book.products.get(known) } else { none }
   live saved = @product.map(it => TypedProduct { name: it.name, lines: lines_of(it.original) })
   live is_settled = id is some(known) and desk.book.has_history(known)
-  var draft = Draft.of(@saved).preset((edit new) => if @saved is none { new.lines.add().id.set(0) })
+  var draft = Draft.of(@saved).preset((edit new) => {
+    if @saved is none { new.lines.add().id.set(0) }
+    hide_line_zeros(edit new.lines)
+  })
 
   fn save(edited: Edit<TypedProduct?>) {
     typed = form_state.typed(edited) else fail calls.invalid("Fill in the form first.")
@@ -54,6 +57,7 @@ pub view ChangeDialog(id: ProductId, on.close) {
   var draft = Draft<TypedChange>.blank().preset((edit new) => {
     if Day.of(desk.today) is some(today) { new.date.set(today) }
     new.lines.set(@latest)
+    hide_line_zeros(edit new.lines)
   })
 
   fn save(typed: TypedChange) {

@@ -3,7 +3,7 @@ import calls
 import editing { Draft }
 import icons { Icon }
 import ../desk
-import ../forms/form_parts { MaterialOptions }
+import ../forms/form_parts { MaterialOptions, without_zeros }
 import ../rules/recipes { PerPiece, Recipe }
 import ../rules/units { MaterialId }
 
@@ -24,6 +24,14 @@ pub fn recipe_of(lines: [Line]) -> Recipe {
   }
 
   recipe
+}
+
+// As form_parts.hide_zeros, which can't take the draft of another type.
+pub fn hide_line_zeros(edit lines: Draft<List<Line>>) {
+  for edit line in lines {
+    full = "{line.per_piece.text()}"
+    editing.enter(edit line.per_piece, full, shown: without_zeros(full))
+  }
 }
 
 pub view RecipeLines(edit lines: Draft<List<Line>>) {

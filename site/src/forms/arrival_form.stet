@@ -8,12 +8,13 @@ import ../words
 import ../rules/duty { duty_on }
 import ../rules/entries { Arrival }
 import ../rules/units { Day, LotId }
-import ./form_parts { Field, FormButtons, MaterialOptions, submit }
+import ./form_parts { Field, FormButtons, MaterialOptions, hide_zeros, submit }
 
 pub view ArrivalForm(id: LotId?, on.close) {
   live saved = if id is some(known) { desk.book.arrivals.get(known) } else { none }
   var draft = Draft.of(@saved).preset((edit new) => {
     if @saved is none and Day.of(desk.today) is some(today) { new.date.set(today) }
+    hide_zeros(edit new.quantity)
   })
 
   live material = if @draft.material.value() is some(chosen) {

@@ -1,16 +1,29 @@
 // What the page's forms have in common.
 import calls
+import editing { Draft }
 import icons { Icon }
 import widgets/dialog
 import ../desk
 import ../rules/book { Book }
 import ../rules/refusal { Refusal }
+import ../rules/units { Quantity }
 
 // Makes a change for a form, which shows a refusal beside the field that caused it.
 pub fn submit(make_change: pure fn(edit Book) fails Refusal) {
   desk.change(make_change) catch refusal {
     fail calls.invalid(refusal.message, field: refusal.field)
   }
+}
+
+pub fn without_zeros(number: Str) -> Str {
+  if number.has('.') { number.trim_end_chars("0").trim_suffix(".") } else { number }
+}
+
+// A draft writes out all of a quantity's decimals, as in 1000.0000. Only what's shown is changed
+// here, or the form would take it for an edit that clashes with another tab's.
+pub fn hide_zeros(edit quantity: Draft<Quantity>) {
+  full = "{quantity.text()}"
+  editing.enter(edit quantity, full, shown: without_zeros(full))
 }
 
 // A click outside leaves it open, so that a slip of the mouse doesn't lose a half-filled form.

@@ -9,7 +9,7 @@ import ../rules/entries { Contents, Fate, Goods, Loose, Outflow }
 import ../rules/journal { kind_of }
 import ../rules/units { Day, MaterialId, OutflowId, ProductId }
 import ./draw_preview { DrawPreview }
-import ./form_parts { Field, FormButtons, MaterialOptions, submit }
+import ./form_parts { Field, FormButtons, MaterialOptions, hide_zeros, submit }
 
 // A new entry is for today.
 fn suggest(edit new: Draft<Outflow?>, fate: Fate, contents: Contents?) {
@@ -29,8 +29,10 @@ fn suggest(edit new: Draft<Outflow?>, fate: Fate, contents: Contents?) {
 
 pub view OutflowForm(fate: Fate, id: OutflowId?, suggested: Contents?, on.close) {
   live saved = if id is some(known) { desk.book.outflows.get(known) } else { none }
-  var draft =
-    Draft.of(@saved).preset((edit new) => if @saved is none { suggest(edit new, fate, suggested) })
+  var draft = Draft.of(@saved).preset((edit new) => {
+    if @saved is none { suggest(edit new, fate, suggested) }
+    hide_zeros(edit new.contents.loose.quantity)
+  })
 
   fn save(edited: Edit<Outflow?>) {
     outflow = form_state.typed(edited) else fail calls.invalid("Fill in the form first.")
