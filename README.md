@@ -76,6 +76,11 @@ every book, provided that the calculation finishes. A sum that overflowed would 
 - Rule 3. Recording a change leaves the recipe alone for every day up to its date, and applies it from
   the next day until the next change. Goods need what the recipe for their day of making calls for.
   Rewriting a product's first recipe is refused once its goods are in the log.
+- Rule 4, for all the needs that are replayed, with the eligible lots defined afresh from the dates.
+  It assumes that no goods were made after they left, which the forms refuse. That no entry or
+  material is left out of the replay is only tested.
+- Needs are met in the order of the day of use, and what's needed of each material is either drawn or
+  unmatched. How ties are broken is only tested.
 - The lots are in the order of their deadlines. In meeting one need for one material, a lot is only
   drawn on once the eligible ones ahead of it are empty, the lots give up just what was matched, and
   nothing is left unmatched while an eligible lot has stock.
@@ -89,10 +94,10 @@ every book, provided that the calculation finishes. A sum that overflowed would 
 
 These are only tested, by `stet test`.
 
-- That every entry is replayed, for all of its materials and in the order above, and that no lot is
-  wrongly held to be ineligible. The ledger is compared with a model that follows each half kilo, on
-  generated logs.
-- Rule 4. On generated logs, what's unmatched is compared with the least that any sharing leaves.
+- That every entry is replayed, for all of its materials, and that no lot is wrongly held to be
+  ineligible. On generated logs, the ledger is compared with a model that follows each half kilo, and
+  with the least that any sharing leaves unmatched.
+- The order of a statement, and which entries a form names and marks.
 - The pace, each lot's status and clearing date, and the figures that the projection is given.
   Generated forecasts are played out day by day through the ledger, and have to come true.
 - The amount of duty, and which share of it is payable or at risk.

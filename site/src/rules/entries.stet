@@ -25,8 +25,3 @@ pub type Contents = goods(Goods) | loose(Loose)
 
 // An export, a scrapping or a local sale.
 pub data Outflow { reference: Name, date: Day, fate: Fate, contents: Contents }
-
-// The day on which its material went into the goods, or else the day on which it left.
-pub fn Outflow.used_on(self) -> Day {
-  if @contents is :goods(goods) { goods.made_on else @date } else { @date }
-}

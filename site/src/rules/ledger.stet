@@ -2,7 +2,11 @@
 import ./book { Book }
 import ./entries { Outflow }
 import ./lots { Lot, Need, draw_down }
-import ./units { Amount, LotId, OutflowId }
+import ./sharing {
+  drawn, is_by_deadline, is_by_use, is_free_to_choose, is_never_behind, is_sharing, needed, shared,
+  stays_ahead,
+}
+import ./units { Amount, LotId, MaterialId, OutflowId }
 
 // The part of a need that no eligible lot could meet.
 pub data Shortfall { need: Need, amount: Amount }
@@ -19,7 +23,9 @@ spec fn is_as_logged(book: Book, need: Need) -> Bool {
       and book.products[goods.product].recipe_for(need.used_on).get(need.material)
         is some(per_piece)
       and need.amount == per_piece * goods.count
-    :loose(loose) => need.material == loose.material
+      and need.named_lot is none
+    :loose(loose) => need.used_on == outflow.date
+      and need.material == loose.material
       and need.amount == loose.quantity
       and need.named_lot == loose.lot
   }
@@ -34,9 +40,9 @@ pub fn needs_of(book: Book, id: OutflowId) -> List<Need> {
   claim every need in result { is_as_logged(book, need) }
 
   Outflow { date, fate, contents, .. } = book.outflows[id]
-  used_on = book.outflows[id].used_on()
   match contents {
     :goods(goods) => {
+      used_on = goods.made_on else date
       recipe = book.products[goods.product].recipe_for(used_on)
       recipe.map((material, per_piece) => {
         amount = per_piece * goods.count
@@ -45,7 +51,7 @@ pub fn needs_of(book: Book, id: OutflowId) -> List<Need> {
     }
     :loose(loose) => {
       (material, amount, named_lot) = (loose.material, loose.quantity, loose.lot)
-      [Need { outflow: id, fate, date, used_on, material, amount, named_lot }]
+      [Need { outflow: id, fate, date, used_on: date, material, amount, named_lot }]
     }
   }
 }
@@ -54,19 +60,10 @@ pub fn needs_of(book: Book, id: OutflowId) -> List<Need> {
 // first. Ties go to the outflow that left first, and then to the one that was logged first.
 fn needs_in_order(book: Book) -> List<Need> {
   claim every need in result { is_as_logged(book, need) }
+  claim is_by_use(result)
 
-  ids = book.outflows.keys().sorted_by(id => {
-    outflow = book.outflows[id]
-    (outflow.used_on().day_number(), outflow.date.day_number(), Int(id))
-  })
-
-  ids.flat_map(id => needs_of(book, id))
-}
-
-spec fn is_by_deadline(lots: [Lot]) -> Bool {
-  every i in 1..lots.size {
-    lots[i - 1].deadline.day_number() <= lots[i].deadline.day_number()
-  }
+  needs = book.outflows.keys().flat_map(id => needs_of(book, id))
+  needs.sorted_by(need => (need.used_on.day_number(), need.date.day_number(), Int(need.outflow)))
 }
 
 fn untouched_lots(book: Book) -> List<Lot> {
@@ -83,6 +80,10 @@ fn untouched_lots(book: Book) -> List<Lot> {
   lots
 }
 
+spec fn unmatched(shortfalls: [Shortfall], material: MaterialId) -> Int {
+  shortfalls.sum(short => if short.need.material == material { short.amount.units } else { 0 })
+}
+
 pub fn replay(book: Book) -> Ledger {
   // Every arrival is one lot, and every draw is for an entry in the log. So the claims on Lot are
   // about the dates and the quantities that the clerk entered.
@@ -97,9 +98,30 @@ pub fn replay(book: Book) -> Ledger {
 
   claim is_by_deadline(result.lots)
 
+  // What's needed of each material is either drawn or unmatched, and no sharing draws more.
+  claim every material: MaterialId {
+    drawn(result.lots, material, result.lots.size) + unmatched(result.shortfalls, material)
+      == needed(needs_in_order(book), material)
+  }
+
+  claim if needs_in_order(book).all(is_free_to_choose) {
+    is_never_behind(needs_in_order(book), result.lots)
+  }
+
   var lots = untouched_lots(book), shortfalls = List<Shortfall>()
-  for need in needs_in_order(book) {
+  needs = needs_in_order(book)
+  for at, need in needs {
+    invariant is_by_deadline(lots)
+    invariant every material: MaterialId {
+      drawn(lots, material, lots.size) + unmatched(shortfalls, material)
+        == needed(needs[..at], material)
+    }
+
+    invariant if needs[..at].all(is_free_to_choose) { is_never_behind(needs[..at], lots) }
+
+    spec before = lots
     amount = draw_down(edit lots, need)
+    proof stays_ahead(needs[..at + 1], before, lots, amount.units)
     if amount > 0 { shortfalls.push(Shortfall { need, amount }) }
   }
 
@@ -115,6 +137,29 @@ pub proof fn exports_only_draw_on_lots_in_time(book: Book) {
         and if outflow.fate == :exported { arrival.date <= outflow.date <= book.deadline(arrival) }
     }
   }
+}
+
+// Where no entry names a lot, no other way of sharing out the eligible lots leaves less of a
+// material unmatched. The book refuses goods that were made after they left.
+pub proof fn no_sharing_leaves_less_unmatched(
+  book: Book,
+  material: MaterialId,
+  sharing: List<List<Int>>,
+) {
+  require every _, outflow in book.outflows {
+    match outflow.contents {
+      :goods(goods) => (goods.made_on else outflow.date) <= outflow.date
+      :loose(loose) => loose.lot is none
+    }
+  }
+
+  require is_sharing(sharing, material, needs_in_order(book), replay(book).lots)
+  claim unmatched(replay(book).shortfalls, material)
+    <= needed(needs_in_order(book), material) - shared(sharing, book.arrivals.size)
+
+  prove needs_in_order(book).all(is_free_to_choose)
+  prove shared(sharing, book.arrivals.size)
+    <= drawn(replay(book).lots, material, book.arrivals.size)
 }
 
 // What one outflow took from one lot.

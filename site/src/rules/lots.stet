@@ -94,6 +94,7 @@ pub fn draw_down(edit lots: [Lot], need: Need) -> Amount {
 
   // The lots give up just what was needed, less what's returned.
   claim 0 <= result <= need.amount
+  claim every i in 0..lots.size { lots[i].remaining <= (old lots)[i].remaining }
   claim (old lots).sum(lot => lot.remaining) - lots.sum(lot => lot.remaining)
     == need.amount - result
 
