@@ -168,7 +168,6 @@ proof fn keeps_up(
   if need.material != material or (need.fate == :exported and lot.deadline < need.date) {
     // This need can't draw on any of these lots.
     prove every i in 0..count { row[i] == 0 }
-    prove row[..count].sum() == 0
   } else if lot.arrival.material != material or need.used_on < lot.arrival.date {
     // No need so far can draw on the last of them. This is where the order of use counts.
     prove every i in 0..sharing.size { sharing[i][at] == 0 }
@@ -201,14 +200,9 @@ proof fn keeps_up_with(
 
   last = needs.size - 1
   earlier = sharing[..last]
-  prove every i, row in earlier { is_share(row, material, needs[i], before) } by {
-    prove is_share(sharing[i], material, needs[i], after)
-  }
 
-  prove is_share(sharing[last], material, needs[last], after)
   prove every at in 0..after.size { column(earlier, at) <= column(sharing, at) }
   prove is_sharing(earlier, material, needs[..last], before)
-  prove every n in 0..=after.size { shared(earlier, n) <= drawn(before, material, n) }
   prove every count in 0..=after.size {
     shared(sharing, count) <= drawn(after, material, count)
   } by {
@@ -227,8 +221,6 @@ pub proof fn stays_ahead(needs: [Need], before: [Lot], after: [Lot], unmet: Int)
   claim every material: MaterialId {
     drawn(after, material, after.size) - drawn(before, material, after.size)
       == if need.material == material { need.amount.units - unmet } else { 0 }
-  } by {
-    drawn_grows(before, after, need, unmet, material, after.size)
   }
 
   claim if is_free_to_choose(need) and is_never_behind(needs[..needs.size - 1], before) {
