@@ -45,7 +45,8 @@ The brief leaves these open, and this is what the page does.
 - **Order.** Entries take their material in the order of the day that it was used. For finished goods,
   whatever their fate, that's the day of making. For unused material it's the entry's date. Ties go to
   the earlier date, and then to the entry that was logged first. Each draws on the earliest deadline
-  first, unless it names a lot. So an entry can move the draws of one that left before it.
+  first, unless it names a lot. So an entry can move the draws of one that left before it. A book
+  saves its entries and not their draws, so every saved book follows this order.
 - **Statements** run by the entry's date and then the order logged, and so does their balance. The
   log, the chart and the pace go by the entry's date too.
 - **The day of making.** Goods can't draw on a lot that arrived after they were made. Goods that were
@@ -63,6 +64,8 @@ The brief leaves these open, and this is what the page does.
   newly made, by the latest recipes. Logging an export raises the pace too.
 - **Goods to clear a lot** are on top of the pace, and include what the unexpired lots ahead of it
   need, since those would take the exports first.
+- **Quantities** in a form, a recipe's included, have no needless zeros. The exception is when two tabs
+  change the same quantity, where the other tab's is offered with all four decimals.
 - Nothing can be dated after today, and an entry that's the same as another in every field is refused.
 
 ## What's proved, and what's tested

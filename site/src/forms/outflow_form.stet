@@ -79,7 +79,7 @@ view GoodsFields(edit goods: Draft<Goods>) {
     </select>
   </Field>
   <Field label="Pieces"><input inputmode="numeric" value={edit @goods.count}/></Field>
-  <Field label="Made on" hint="If it's blank, the date above is used.">
+  <Field label="Made on" hint="Goods made first draw first. If it's blank, the date above is used.">
     <input type="date" value={edit @goods.made_on}/>
   </Field>
 }
