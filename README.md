@@ -82,8 +82,8 @@ every book, provided that the calculation finishes. A sum that overflowed would 
 - Rule 4, for all the needs that are replayed, with the eligible lots defined afresh from the dates.
   It assumes that no goods were made after they left, which the forms refuse. That no entry or
   material is left out of the replay is only tested.
-- Needs are met in the order of the day of use, and what's needed of each material is either drawn or
-  unmatched. How ties are broken is only tested.
+- What's needed of each material is either drawn or unmatched. The needs are listed by their days of
+  use. That each then gets its turn in that order, and how ties are broken, is only tested.
 - The lots are in the order of their deadlines. In meeting one need for one material, a lot is only
   drawn on once the eligible ones ahead of it are empty, the lots give up just what was matched, and
   nothing is left unmatched while an eligible lot has stock.
