@@ -1,3 +1,4 @@
+import json
 import test_tabs { BrowserTab, css, open_tab }
 import ../helpers { cart_works, open_book, totals }
 
@@ -22,6 +23,18 @@ test "a file that isn't a backup changes nothing" {
   open_file(tab, "\{}".bytes)
   expect tab.is_visible("That file isn't a backup from this page, or it's damaged.")
   expect tab.is_disabled("Undo")
+}
+
+test "a book with goods that were made after they left opens neither as a backup nor as saved" {
+  impossible = json.encode(cart_works()).replace("2027-02-10", "2027-02-15")
+  tab = open_book(cart_works(), "/permit")
+  open_file(tab, impossible.bytes)
+  expect tab.is_visible("That file isn't a backup from this page, or it's damaged.")
+  expect tab.is_disabled("Undo")
+  tab.store(:unsent, "book", impossible)
+  tab.reload()
+  tab.click("Download what was saved")
+  expect tab.downloads()[0].text() == impossible
 }
 
 test "a book with work in it is only replaced on request, and Undo brings it back" {

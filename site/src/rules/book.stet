@@ -37,6 +37,12 @@ pub type Book {
         and if loose.lot is some(lot) { @arrivals.has(lot) }
     }
   }
+  // No goods were made after they left. The ledger's order is only the best one if that's so.
+  claim every _, outflow in @outflows {
+    if outflow.contents is :goods(goods) and goods.made_on is some(made_on) {
+      made_on <= outflow.date
+    }
+  }
 
 pub Book is Json
 

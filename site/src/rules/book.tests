@@ -84,3 +84,12 @@ test "a book reads back as it was saved, unless it refers to something that it d
   expect json.try_decode<Book>(saved) == book
   expect json.try_decode<Book>(saved.replace(`"material":1`, `"material":77`)) is none
 }
+
+test "a saved book isn't read if it has goods that were made after they left" {
+  var book = workshop()
+  send(edit book, carts("2026-08-01", 1, made_on: "2026-07-15"))
+  saved = json.encode(book)
+  expect json.try_decode<Book>(saved.replace("2026-07-15", "2026-08-01")) is not none
+  expect json.try_decode<Book>(saved.replace("2026-07-15", "2026-08-02")) is none
+  expect json.try_decode<Book>(saved.replace("2026-07-15", "2026-09-01")) is none
+}

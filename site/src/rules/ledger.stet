@@ -140,17 +140,14 @@ pub proof fn exports_only_draw_on_lots_in_time(book: Book) {
 }
 
 // Where no entry names a lot, no other way of sharing out the eligible lots leaves less of a
-// material unmatched. The book refuses goods that were made after they left.
+// material unmatched.
 pub proof fn no_sharing_leaves_less_unmatched(
   book: Book,
   material: MaterialId,
   sharing: List<List<Int>>,
 ) {
   require every _, outflow in book.outflows {
-    match outflow.contents {
-      :goods(goods) => (goods.made_on else outflow.date) <= outflow.date
-      :loose(loose) => loose.lot is none
-    }
+    if outflow.contents is :loose(loose) { loose.lot is none }
   }
 
   require is_sharing(sharing, material, needs_in_order(book), replay(book).lots)
