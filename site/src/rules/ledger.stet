@@ -1,9 +1,9 @@
 // Replays the book in the order in which material was used, to find the lots that outflows drew on.
 import ./book { Book }
-import ./entries { Outflow }
-import ./lots { Lot, Need, draw_down }
+import ./lots { Lot, Need, draw_down, is_drawn_for }
+import ./needs { called_for, is_as_logged, is_for, needed_by, needs_in_order }
 import ./sharing {
-  drawn, is_by_deadline, is_by_use, is_free_to_choose, is_never_behind, is_sharing, needed, shared,
+  drawn, is_by_deadline, is_free_to_choose, is_never_behind, is_sharing, needed, shared,
   stays_ahead,
 }
 import ./units { Amount, LotId, MaterialId, OutflowId }
@@ -14,56 +14,20 @@ pub data Shortfall { need: Need, amount: Amount }
 // The lots are in the order in which they're drawn on, which is by their deadlines.
 pub data Ledger { lots: List<Lot>, shortfalls: List<Shortfall> }
 
-// Whether a need says just what its entry in the log does. Goods need what their recipe called for
-// on the day that they were made.
-spec fn is_as_logged(book: Book, need: Need) -> Bool {
-  outflow = book.outflows.get(need.outflow) else return false
-  need.fate == outflow.fate and need.date == outflow.date and match outflow.contents {
-    :goods(goods) => need.used_on == (goods.made_on else outflow.date)
-      and book.products[goods.product].recipe_for(need.used_on).get(need.material)
-        is some(per_piece)
-      and need.amount == per_piece * goods.count
-      and need.named_lot is none
-    :loose(loose) => need.used_on == outflow.date
-      and need.material == loose.material
-      and need.amount == loose.quantity
-      and need.named_lot == loose.lot
-  }
+spec fn drawn_by(lots: [Lot], id: OutflowId, material: MaterialId) -> Int {
+  lots.sum(lot => lot.draws.sum(draw => if is_for(draw.need, id, material) {
+    draw.amount.units
+  } else {
+    0
+  }))
+}
+
+spec fn unmatched_for(shortfalls: [Shortfall], id: OutflowId, material: MaterialId) -> Int {
+  shortfalls.sum(short => if is_for(short.need, id, material) { short.amount.units } else { 0 })
 }
 
 spec fn is_as_imported(book: Book, lot: Lot) -> Bool {
   book.arrivals.get(lot.id) == lot.arrival and lot.deadline == book.deadline(lot.arrival)
-}
-
-pub fn needs_of(book: Book, id: OutflowId) -> List<Need> {
-  require book.outflows.has(id)
-  claim every need in result { is_as_logged(book, need) }
-
-  Outflow { date, fate, contents, .. } = book.outflows[id]
-  match contents {
-    :goods(goods) => {
-      used_on = goods.made_on else date
-      recipe = book.products[goods.product].recipe_for(used_on)
-      recipe.map((material, per_piece) => {
-        amount = per_piece * goods.count
-        Need { outflow: id, fate, date, used_on, material, amount }
-      })
-    }
-    :loose(loose) => {
-      (material, amount, named_lot) = (loose.material, loose.quantity, loose.lot)
-      [Need { outflow: id, fate, date, used_on: date, material, amount, named_lot }]
-    }
-  }
-}
-
-// Material that was used later has more lots to choose from, so it waits its turn even if it left
-// first. Ties go to the outflow that left first, and then to the one that was logged first.
-fn needs_in_order(book: Book) -> List<Need> {
-  claim every need in result { is_as_logged(book, need) }
-  claim is_by_use(result)
-
-  needs = book.outflows.keys().flat_map(id => needs_of(book, id))
-  needs.sorted_by(need => (need.used_on.day_number(), need.date.day_number(), Int(need.outflow)))
 }
 
 fn untouched_lots(book: Book) -> List<Lot> {
@@ -84,6 +48,28 @@ spec fn unmatched(shortfalls: [Shortfall], material: MaterialId) -> Int {
   shortfalls.sum(short => if short.need.material == material { short.amount.units } else { 0 })
 }
 
+// What leaves the lots for a need is put down to its entry and its material, and to no other.
+proof fn goes_to_its_entry(
+  before: [Lot],
+  after: [Lot],
+  need: Need,
+  id: OutflowId,
+  material: MaterialId,
+) {
+  require before.size == after.size
+    and every i in 0..after.size { is_drawn_for(before[i], after[i], need) }
+  claim drawn_by(after, id, material) - drawn_by(before, id, material)
+    == if is_for(need, id, material) {
+      before.sum(lot => lot.remaining.units) - after.sum(lot => lot.remaining.units)
+    } else {
+      0
+    }
+
+  if after.size > 0 {
+    goes_to_its_entry(before[..after.size - 1], after[..after.size - 1], need, id, material)
+  }
+}
+
 pub fn replay(book: Book) -> Ledger {
   // Every arrival is one lot, and every draw is for an entry in the log. So the claims on Lot are
   // about the dates and the quantities that the clerk entered.
@@ -97,6 +83,16 @@ pub fn replay(book: Book) -> Ledger {
   }
 
   claim is_by_deadline(result.lots)
+
+  // All that each entry calls for is either drawn for it or flagged as unmatched, and no more.
+  claim every id: OutflowId {
+    every material: MaterialId {
+      drawn_by(result.lots, id, material) + unmatched_for(result.shortfalls, id, material)
+        == called_for(book, id, material)
+    }
+  }
+
+  claim every short in result.shortfalls { short.amount > 0 and is_as_logged(book, short.need) }
 
   // What's needed of each material is either drawn or unmatched, and no sharing draws more.
   claim every material: MaterialId {
@@ -117,11 +113,27 @@ pub fn replay(book: Book) -> Ledger {
         == needed(needs[..at], material)
     }
 
+    invariant every id: OutflowId {
+      every material: MaterialId {
+        drawn_by(lots, id, material) + unmatched_for(shortfalls, id, material)
+          == needed_by(needs[..at], id, material)
+      }
+    }
+
     invariant if needs[..at].all(is_free_to_choose) { is_never_behind(needs[..at], lots) }
 
     spec before = lots
     amount = draw_down(edit lots, need)
     proof stays_ahead(needs[..at + 1], before, lots, amount.units)
+    prove every id: OutflowId {
+      every material: MaterialId {
+        drawn_by(lots, id, material) - drawn_by(before, id, material)
+          == if is_for(need, id, material) { need.amount.units - amount.units } else { 0 }
+      }
+    } by {
+      goes_to_its_entry(before, lots, need, id, material)
+    }
+
     if amount > 0 { shortfalls.push(Shortfall { need, amount }) }
   }
 

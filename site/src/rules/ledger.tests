@@ -1,4 +1,4 @@
-import ./entries { Arrival, Fate }
+import ./entries { Arrival, Fate, Outflow }
 import ./fixtures {
   arrival, cart, cart_recipe, carts, day, far_future, loose_steel, receive, send, steel, workshop,
 }
