@@ -6,6 +6,7 @@ import ./sharing {
   drawn, is_by_deadline, is_free_to_choose, is_never_behind, is_sharing, needed, shared,
   stays_ahead,
 }
+import ./turns { has_had_turns, is_queued, takes_its_turn }
 import ./units { Amount, LotId, MaterialId, OutflowId }
 
 // The part of a need that no eligible lot could meet.
@@ -31,7 +32,7 @@ spec fn is_as_imported(book: Book, lot: Lot) -> Bool {
 }
 
 fn untouched_lots(book: Book) -> List<Lot> {
-  claim is_by_deadline(result)
+  claim is_by_deadline(result) and is_queued(result)
   claim result.size == book.arrivals.size
   claim every id, _ in book.arrivals {
     any lot in result { lot.id == id }
@@ -82,7 +83,10 @@ pub fn replay(book: Book) -> Ledger {
     is_as_imported(book, lot) and every draw in lot.draws { is_as_logged(book, draw.need) }
   }
 
-  claim is_by_deadline(result.lots)
+  claim is_by_deadline(result.lots) and is_queued(result.lots)
+
+  // Each lot's draws are just those that the entries are due, when they take their turns.
+  claim has_had_turns(untouched_lots(book), needs_in_order(book), result.lots)
 
   // All that each entry calls for is either drawn for it or flagged as unmatched, and no more.
   claim every id: OutflowId {
@@ -106,7 +110,9 @@ pub fn replay(book: Book) -> Ledger {
 
   var lots = untouched_lots(book), shortfalls = List<Shortfall>()
   needs = needs_in_order(book)
+  spec queue = lots
   for at, need in needs {
+    invariant has_had_turns(queue, needs[..at], lots)
     invariant is_by_deadline(lots)
     invariant every material: MaterialId {
       drawn(lots, material, lots.size) + unmatched(shortfalls, material)
@@ -124,6 +130,7 @@ pub fn replay(book: Book) -> Ledger {
 
     spec before = lots
     amount = draw_down(edit lots, need)
+    proof takes_its_turn(queue, needs[..at + 1], before, lots)
     proof stays_ahead(needs[..at + 1], before, lots, amount.units)
     prove every id: OutflowId {
       every material: MaterialId {

@@ -84,7 +84,20 @@ pub spec fn is_drawn_for(before: Lot, after: Lot, need: Need) -> Bool {
         and after.draws.size == before.draws.size + 1
         and after.draws[..before.draws.size] == before.draws
         and after.draws[before.draws.size].need == need
+        and after.draws[before.draws.size].amount == before.remaining - after.remaining
     }
+}
+
+pub spec fn eligible_stock(lots: [Lot], need: Need) -> Int {
+  lots.sum(lot => if lot.is_eligible(need) { lot.remaining.units } else { 0 })
+}
+
+pub spec fn is_given_in_turn(before: [Lot], after: Lot, need: Need, at: Int) -> Bool {
+  require 0 <= at < before.size
+
+  wanted = max(need.amount.units - eligible_stock(before[..at], need), 0)
+  before[at].remaining.units - after.remaining.units
+    == if before[at].is_eligible(need) { min(wanted, before[at].remaining.units) } else { 0 }
 }
 
 // Meets a need from the eligible lots, in their order, and returns the part that they couldn't
@@ -112,8 +125,14 @@ pub fn draw_down(edit lots: [Lot], need: Need) -> Amount {
     }
   }
 
+  // Each lot gives all that it can of what the eligible lots ahead of it couldn't.
+  claim every i in 0..lots.size { is_given_in_turn(old lots, lots[i], need, i) }
+
   var wanted = need.amount
   for i in 0..lots.size {
+    invariant wanted.units == max(need.amount.units - eligible_stock((old lots)[..i], need), 0)
+    invariant every done in 0..i { is_given_in_turn(old lots, lots[done], need, done) }
+
     amount = min(wanted, lots[i].remaining)
     if amount > 0 and lots[i].is_eligible(need) {
       lots[i].draw(need, amount)

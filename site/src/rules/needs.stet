@@ -38,6 +38,23 @@ pub spec fn needed_by(needs: [Need], id: OutflowId, material: MaterialId) -> Int
   needs.sum(need => if is_for(need, id, material) { need.amount.units } else { 0 })
 }
 
+spec fn goes_before(a: Need, b: Need) -> Bool {
+  if a.used_on != b.used_on { return a.used_on < b.used_on }
+  if a.date != b.date { return a.date < b.date }
+  Int(a.outflow) < Int(b.outflow)
+}
+
+// One entry's needs are for different materials, so their order makes no difference.
+pub spec fn is_in_turn(needs: [Need]) -> Bool {
+  every later in 0..needs.size {
+    every earlier in 0..later {
+      goes_before(needs[earlier], needs[later])
+        or (needs[earlier].outflow == needs[later].outflow
+          and needs[earlier].material != needs[later].material)
+    }
+  }
+}
+
 fn needs_of(book: Book, id: OutflowId) -> List<Need> {
   require book.outflows.has(id)
   claim every need in result { need.outflow == id and is_as_logged(book, need) }
@@ -66,7 +83,7 @@ fn needs_of(book: Book, id: OutflowId) -> List<Need> {
 // first. Ties go to the outflow that left first, and then to the one that was logged first.
 pub fn needs_in_order(book: Book) -> List<Need> {
   claim every need in result { is_as_logged(book, need) }
-  claim is_by_use(result)
+  claim is_by_use(result) and is_in_turn(result)
 
   // Each need is for all that its entry calls for, so this has every entry here once for each of
   // its materials.
@@ -85,8 +102,12 @@ pub fn needs_in_order(book: Book) -> List<Need> {
       }
     }
 
+    invariant every need in needs { not _rest.has(need.outflow) }
+    invariant needs.all_distinct(need => (need.outflow, need.material))
+
     needs += needs_of(book, outflow)
   }
 
-  needs.sorted_by(need => (need.used_on.day_number(), need.date.day_number(), Int(need.outflow)))
+  needs.sort_by(need => (need.used_on.day_number(), need.date.day_number(), Int(need.outflow)))
+  needs
 }
