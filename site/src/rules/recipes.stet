@@ -54,6 +54,11 @@ pub fn Product.has_used(self, material: MaterialId) -> Bool {
   @original.has(material) or @changes.any(change => change.recipe.has(material))
 }
 
+// Whether goods were made after a day, with no later change before their making.
+pub spec fn Product.is_governed_by(self, changed_on: time.Date, made_on: time.Date) -> Bool {
+  changed_on < made_on and not @changes.any(next => changed_on < next.changed_on < made_on)
+}
+
 // A second change on one day takes the place of the first.
 pub fn Product.change_recipe(edit self, take change: Change) {
   // Goods that were made up to the day of the change keep the recipe that they had.
@@ -63,9 +68,10 @@ pub fn Product.change_recipe(edit self, take change: Change) {
 
   // Goods that are made after it get the new one, until the next change.
   claim every made_on: time.Date {
-    if change.changed_on < made_on
-        and not (old @changes).any(next => change.changed_on < next.changed_on < made_on) {
+    if (old self).is_governed_by(change.changed_on, made_on) {
       @recipe_for(made_on) == change.recipe
+    } else {
+      @recipe_for(made_on) == (old self).recipe_for(made_on)
     }
   }
 
@@ -77,6 +83,15 @@ pub fn Product.change_recipe(edit self, take change: Change) {
 }
 
 pub fn Product.withdraw_change(edit self, changed_on: time.Date) {
+  // The goods that it governed go back to the recipe before it, and no others are touched.
+  claim every made_on: time.Date {
+    if (old self).is_governed_by(changed_on, made_on) {
+      @recipe_for(made_on) == (old self).recipe_for(changed_on)
+    } else {
+      @recipe_for(made_on) == (old self).recipe_for(made_on)
+    }
+  }
+
   at = @changes.find_where(change => change.changed_on == changed_on) else return
   _ = @changes.remove(at)
 }
