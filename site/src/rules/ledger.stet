@@ -31,7 +31,7 @@ spec fn is_as_imported(book: Book, lot: Lot) -> Bool {
   book.arrivals.get(lot.id) == lot.arrival and lot.deadline == book.deadline(lot.arrival)
 }
 
-fn untouched_lots(book: Book) -> List<Lot> {
+pub fn untouched_lots(book: Book) -> List<Lot> {
   claim is_by_deadline(result) and is_queued(result)
   claim result.size == book.arrivals.size
   claim every id, _ in book.arrivals {

@@ -38,19 +38,31 @@ pub spec fn needed_by(needs: [Need], id: OutflowId, material: MaterialId) -> Int
   needs.sum(need => if is_for(need, id, material) { need.amount.units } else { 0 })
 }
 
-spec fn goes_before(a: Need, b: Need) -> Bool {
+pub spec fn goes_before(a: Need, b: Need) -> Bool {
   if a.used_on != b.used_on { return a.used_on < b.used_on }
   if a.date != b.date { return a.date < b.date }
   Int(a.outflow) < Int(b.outflow)
 }
 
 // One entry's needs are for different materials, so their order makes no difference.
-pub spec fn is_in_turn(needs: [Need]) -> Bool {
+spec fn is_in_turn(needs: [Need]) -> Bool {
   every later in 0..needs.size {
     every earlier in 0..later {
       goes_before(needs[earlier], needs[later])
         or (needs[earlier].outflow == needs[later].outflow
           and needs[earlier].material != needs[later].material)
+    }
+  }
+}
+
+// Each need is for all that its entry calls for, so the sum has every entry here just once for each
+// of its materials.
+pub spec fn are_needs_of(book: Book, needs: [Need]) -> Bool {
+  opaque
+
+  is_in_turn(needs) and (every need in needs { is_as_logged(book, need) }) and every id: OutflowId {
+    every material: MaterialId {
+      needed_by(needs, id, material) == called_for(book, id, material)
     }
   }
 }
@@ -82,16 +94,7 @@ fn needs_of(book: Book, id: OutflowId) -> List<Need> {
 // Material that was used later has more lots to choose from, so it waits its turn even if it left
 // first. Ties go to the outflow that left first, and then to the one that was logged first.
 pub fn needs_in_order(book: Book) -> List<Need> {
-  claim every need in result { is_as_logged(book, need) }
-  claim is_by_use(result) and is_in_turn(result)
-
-  // Each need is for all that its entry calls for, so this has every entry here once for each of
-  // its materials.
-  claim every id: OutflowId {
-    every material: MaterialId {
-      needed_by(result, id, material) == called_for(book, id, material)
-    }
-  }
+  claim are_needs_of(book, result) and is_by_use(result)
 
   var needs = List<Need>()
   for outflow, _ in book.outflows {

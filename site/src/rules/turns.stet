@@ -3,7 +3,10 @@
 //
 // Quantities are in an Amount's smallest units. `queue` is the lots in their order, and only their
 // ids, arrivals and deadlines are read.
+import time
 import ./lots { Draw, Lot, Need, eligible_stock, is_drawn_for, is_given_in_turn }
+import ./sharing { is_by_use }
+import ./units { MaterialId }
 
 pub spec data Share { need: Need, units: Int }
 
@@ -113,4 +116,59 @@ pub proof fn takes_its_turn(queue: [Lot], needs: [Need], before: [Lot], after: [
 
   prove every at, lot in after { lot.remaining.units == stock_after(queue, needs)[at] }
   prove every at, lot in after { shares_of(lot.draws) == due(queue, needs, at) }
+}
+
+pub spec fn used_by(needs: [Need], material: MaterialId, day: time.Date) -> [Need] {
+  needs.filter(need => need.material == material and need.used_on <= day)
+}
+
+proof fn offers_the_same(queue: [Lot], a: [Int], b: [Int], need: Need, count: Int) {
+  require a.size == queue.size and b.size == queue.size and 0 <= count <= queue.size
+  require every at, lot in queue {
+    if lot.arrival.material == need.material { a[at] == b[at] }
+  }
+
+  claim offered(queue, a, need, count) == offered(queue, b, need, count)
+
+  if count > 0 { offers_the_same(queue, a, b, need, count - 1) }
+}
+
+// What a lot gives up to a day depends on no other material, and on nothing that's used later.
+pub proof fn only_earlier_needs_count(
+  queue: [Lot],
+  needs: [Need],
+  material: MaterialId,
+  day: time.Date,
+) {
+  require is_by_use(needs)
+  claim every at, lot in queue {
+    if lot.arrival.material == material {
+      due(queue, needs, at).filter(it => it.need.used_on <= day)
+        == due(queue, used_by(needs, material, day), at)
+    }
+  }
+
+  claim if needs.all(need => need.used_on <= day) {
+    every at, lot in queue {
+      if lot.arrival.material == material {
+        stock_after(queue, needs)[at] == stock_after(queue, used_by(needs, material, day))[at]
+      }
+    }
+  }
+
+  need = needs.last() else return
+  earlier = needs[..needs.size - 1]
+  only_earlier_needs_count(queue, earlier, material, day)
+  if need.material == material and need.used_on <= day {
+    prove used_by(needs, material, day) == used_by(earlier, material, day) + [need]
+    prove earlier.all(it => it.used_on <= day)
+    (all, own) = (stock_after(queue, earlier), stock_after(queue, used_by(earlier, material, day)))
+    prove every at in 0..queue.size {
+      share(queue, all, need, at) == share(queue, own, need, at)
+    } by {
+      offers_the_same(queue, all, own, need, at)
+    }
+  } else {
+    prove used_by(needs, material, day) == used_by(earlier, material, day)
+  }
 }

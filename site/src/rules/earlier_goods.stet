@@ -1,0 +1,118 @@
+// Proves the brief's third rule of the draws themselves. Nothing here runs.
+import time
+import ./book { Book, differs_only_after }
+import ./ledger { replay, untouched_lots }
+import ./lots { Draw, Lot, Need }
+import ./needs { are_needs_of, goes_before, is_as_logged, is_for, needed_by, needs_in_order }
+import ./sharing { is_by_use }
+import ./turns { has_had_turns, only_earlier_needs_count, shares_of, used_by }
+import ./units { MaterialId }
+
+spec fn draws_until(lot: Lot, day: time.Date) -> [Draw] {
+  lot.draws.filter(draw => draw.need.used_on <= day)
+}
+
+// Book.change_recipe and Book.withdraw_change both claim what this requires, for the change's day.
+// So goods that were made up to then draw just what they did, from the same lots.
+pub proof fn earlier_goods_keep_their_draws(before: Book, after: Book, day: time.Date) {
+  require differs_only_after(before, after, day)
+
+  // These are calls that the replays make, so this only says that both of those finish.
+  require needs_in_order(before) returns _ and needs_in_order(after) returns _
+  claim replay(after).lots.size == replay(before).lots.size
+  claim every at, lot in replay(after).lots {
+    lot.id == replay(before).lots[at].id
+      and draws_until(lot, day) == draws_until(replay(before).lots[at], day)
+  }
+
+  (old_lots, new_lots) = (replay(before).lots, replay(after).lots)
+  (old_needs, new_needs) = (needs_in_order(before), needs_in_order(after))
+  queue = untouched_lots(before)
+  prove identical(untouched_lots(after), queue)
+  prove are_needs_of(before, old_needs)
+  prove are_needs_of(after, new_needs)
+  prove every material: MaterialId {
+    identical(used_by(old_needs, material, day), used_by(new_needs, material, day))
+  } by {
+    same_needs(before, after, old_needs, new_needs, material, day)
+  }
+
+  same_draws(queue, old_needs, new_needs, old_lots, new_lots, day)
+}
+
+proof fn same_draws(
+  queue: [Lot],
+  old_needs: [Need],
+  new_needs: [Need],
+  old_lots: [Lot],
+  new_lots: [Lot],
+  day: time.Date,
+) {
+  require has_had_turns(queue, old_needs, old_lots) and has_had_turns(queue, new_needs, new_lots)
+  require is_by_use(old_needs) and is_by_use(new_needs)
+  require every material: MaterialId {
+    identical(used_by(old_needs, material, day), used_by(new_needs, material, day))
+  }
+
+  claim every at, lot in new_lots { draws_until(lot, day) == draws_until(old_lots[at], day) }
+
+  prove every at, lot in new_lots { draws_until(lot, day) == draws_until(old_lots[at], day) } by {
+    only_earlier_needs_count(queue, old_needs, lot.arrival.material, day)
+    only_earlier_needs_count(queue, new_needs, lot.arrival.material, day)
+    filter_shares(lot.draws, day)
+    filter_shares(old_lots[at].draws, day)
+    same_shares(draws_until(lot, day), draws_until(old_lots[at], day))
+  }
+}
+
+proof fn filter_shares(draws: [Draw], day: time.Date) {
+  claim shares_of(draws).filter(it => it.need.used_on <= day)
+    == shares_of(draws.filter(draw => draw.need.used_on <= day))
+}
+
+proof fn same_shares(a: [Draw], b: [Draw]) {
+  require shares_of(a) == shares_of(b)
+  claim a == b
+}
+
+proof fn has_need(book: Book, needs: [Need], need: Need) {
+  require are_needs_of(book, needs) and is_as_logged(book, need)
+  claim needs.has(need)
+
+  prove needed_by(needs, need.outflow, need.material) > 0
+  prove any other in needs { is_for(other, need.outflow, need.material) }
+}
+
+proof fn is_in_both(before: Book, after: Book, need: Need, day: time.Date) {
+  require differs_only_after(before, after, day) and need.used_on <= day
+  claim is_as_logged(before, need) == is_as_logged(after, need)
+}
+
+proof fn same_needs(
+  before: Book,
+  after: Book,
+  old_needs: [Need],
+  new_needs: [Need],
+  material: MaterialId,
+  day: time.Date,
+) {
+  require differs_only_after(before, after, day)
+    and are_needs_of(before, old_needs)
+    and are_needs_of(after, new_needs)
+  claim identical(used_by(old_needs, material, day), used_by(new_needs, material, day))
+
+  (a, b) = (used_by(old_needs, material, day), used_by(new_needs, material, day))
+  prove every need in a { b.has(need) } by {
+    prove old_needs.has(need) and need.used_on <= day
+    is_in_both(before, after, need, day)
+    has_need(after, new_needs, need)
+  }
+
+  prove every need in b { a.has(need) } by {
+    prove new_needs.has(need) and need.used_on <= day
+    is_in_both(before, after, need, day)
+    has_need(before, old_needs, need)
+  }
+
+  same_members_sorted(a, b, (x, y) => goes_before(x, y))
+}
