@@ -1,0 +1,109 @@
+// A slow model of the whole ledger, which follows each half unit by itself. It's written from
+// README.md, and calls none of the rules.
+import ./entries { Fate }
+import ./ledger { Match, replay }
+import ./plans {
+  Arrived, Left, Plan, Stuff, Ware, amount_of, day_of, first_mix, lot_id, material_of, number_of,
+}
+
+// Lots and entries are known by their places in the plan.
+pub data Half { lot: Int, taken_by: Int? = none }
+pub data Outcome { halves: List<Half>, unmatched: List<(Int, Stuff)> }
+
+const days_in_month = [31, 28, 31, 30, 31]
+
+pub fn deadline_of(plan: Plan, lot: Arrived) -> Int {
+  if lot.own_deadline() is some(own) { return own }
+  month = number_of(lot.on) / 100 + plan.months
+  full_term = month * 100 + min(number_of(lot.on) % 100, days_in_month[month - 1])
+  if plan.ends is some(end) { min(full_term, number_of(end)) } else { full_term }
+}
+
+fn used_on(entry: Left) -> Int { entry.made_on() else number_of(entry.on) }
+
+// Of two changes on one day, the one that was entered later counts.
+fn in_each(plan: Plan, ware: Ware, made_on: Int, stuff: Stuff) -> Int {
+  in_force = plan.changes.filter(it => it.ware == ware and number_of(it.on) < made_on)
+  mix = in_force.sorted_by(it => it.on).last()?.mix else first_mix(ware)
+  if stuff == :steel { mix.steel } else { mix.wheels }
+}
+
+fn halves_in(plan: Plan, entry: Left, stuff: Stuff) -> Int {
+  match entry.load {
+    :goods(ware, count, _) => count * in_each(plan, ware, used_on(entry), stuff)
+    :loose(own, halves, _) => if own == stuff { halves } else { 0 }
+  }
+}
+
+fn may_take(plan: Plan, entry: Left, stuff: Stuff, half: Half) -> Bool {
+  lot = plan.lots[half.lot]
+  is_expired = entry.fate == :exported and number_of(entry.on) > deadline_of(plan, lot)
+  half.taken_by is none
+    and lot.stuff == stuff
+    and (plan.named_by(entry) else half.lot) == half.lot
+    and number_of(lot.on) <= used_on(entry)
+    and not is_expired
+}
+
+pub fn places(count: Int) -> List<Int> { List.filled_by(count, i => i) }
+
+pub fn lots_in_order(plan: Plan) -> List<Int> {
+  places(plan.lots.size).sorted_by(i => (deadline_of(plan, plan.lots[i]), plan.lots[i].on))
+}
+
+pub fn play(plan: Plan) -> Outcome {
+  var halves = lots_in_order(plan).flat_map(lot => List.filled(plan.lots[lot].halves, Half { lot }))
+  var unmatched = List<(Int, Stuff)>()
+  for place in places(plan.log.size).sorted_by(i => (used_on(plan.log[i]), plan.log[i].on)) {
+    entry = plan.log[place]
+    for stuff in Stuff.all {
+      for _ in 0..halves_in(plan, entry, stuff) {
+        match halves.find_where(half => may_take(plan, entry, stuff, half)) {
+          some(found) => halves[found].taken_by = place
+          none => unmatched.push((place, stuff))
+        }
+      }
+    }
+  }
+
+  Outcome { halves, unmatched }
+}
+
+pub fn Outcome.taken(self, lot: Int, entry: Int?) -> Int {
+  @halves.count(half => half.lot == lot and half.taken_by == entry)
+}
+
+pub fn Outcome.short(self, entry: Int, stuff: Stuff) -> Int {
+  @unmatched.count(it => it == (entry, stuff))
+}
+
+pub fn Outcome.matches(self, plan: Plan, entry: Int) -> List<Match> {
+  lots_in_order(plan)
+    .map(lot => Match { lot: lot_id(lot), amount: amount_of(@taken(lot, entry)) })
+    .filter(it => it.amount > 0)
+}
+
+test "each lot has the model's place, deadline and stock" (plan: Plan) {
+  (ledger, outcome) = (replay(plan.book()), play(plan))
+  expect ledger.lots.size == plan.lots.size
+  for at, place in lots_in_order(plan) {
+    lot = ledger.lots[at]
+    expect lot.id == lot_id(place)
+    expect lot.deadline == day_of(deadline_of(plan, plan.lots[place]))
+    expect lot.remaining == amount_of(outcome.taken(place, none))
+  }
+}
+
+test "each entry has the model's draws and shortfalls" (plan: Plan) {
+  (ledger, outcome) = (replay(plan.book()), play(plan))
+  for place in 0..plan.log.size {
+    id = plan.outflow_id(place)
+    expect (ledger.matches().get(id) else []) == outcome.matches(plan, place)
+    short = Stuff.all
+      .map(stuff => (material_of(stuff), amount_of(outcome.short(place, stuff))))
+      .filter(it => it.1 > 0)
+
+    expect ledger.shortfalls_of(id).map(it => (it.need.material, it.amount)) == short
+    expect ledger.short_outflows().has(id) == not short.is_empty()
+  }
+}
