@@ -25,15 +25,43 @@ pub fn Duty.plus(self, other: Duty) -> Duty {
   }
 }
 
+// Whether `part` is `share` out of `all` of the whole, to the nearest cent, with a half rounded up.
+spec fn is_rounded(part: Money, whole: Money, share: Int, all: Int) -> Bool {
+  -all < 2 * (part.units * all - whole.units * share) <= all
+}
+
 pub fn duty_on(value: CustomsValue, rate: DutyRate) -> Money {
+  claim is_rounded(result, value, rate.units, 10_000)
+
   // The rate is in hundredths of a percent.
   value.mul_div(rate.units, 10_000, :half_up) else panic("both have limits")
 }
 
 pub fn suspended(arrival: Arrival) -> Money { duty_on(arrival.value, arrival.duty_rate) }
 
+// How much of a lot owes duty, in an Amount's smallest units. That's what was sold, what was
+// scrapped late, and as much of the other scrap as is over the allowance.
+spec fn owing_on(lot: Lot, allowance: Allowance) -> Int {
+  late = lot.draws.sum(draw => if draw.need.fate == :scrapped and draw.need.date > lot.deadline {
+    draw.amount.units
+  } else {
+    0
+  })
+
+  in_time = total(lot.draws, :scrapped).units - late
+  allowed = lot.arrival.quantity.units * allowance / 100
+  total(lot.draws, :sold).units + late + max(in_time - allowed, 0)
+}
+
 // Scrapping a lot after its deadline doesn't undo the duty that has fallen due.
 pub fn free_scrap(lot: Lot, allowance: Allowance) -> Amount {
+  claim total(lot.draws, :sold).units + total(lot.draws, :scrapped).units - result.units
+    == owing_on(lot, allowance)
+
+  // Customs is never told that more was scrapped free than was scrapped, or than the permit allows.
+  claim 0 <= result <= total(lot.draws, :scrapped)
+  claim result.units * 100 <= lot.arrival.quantity.units * allowance
+
   in_time = lot.draws.sum(draw => {
     if draw.need.fate == :scrapped and draw.need.date <= lot.deadline { draw.amount } else { 0 }
   })
@@ -45,10 +73,70 @@ pub fn free_scrap(lot: Lot, allowance: Allowance) -> Amount {
 fn divide(whole: Money, first: Amount, second: Amount) -> (Money, Money) {
   require first >= 0 and second >= 0
   claim result.0 + result.1 == whole
+  claim if whole >= 0 and first > 0 {
+    is_rounded(result.0, whole, first.units, first.units + second.units)
+  }
+
+  claim if first == 0 { result.0 == 0 } else if second == 0 { result.1 == 0 }
 
   if first == 0 { return (0, whole) }
   part = whole.mul_div(first.units, first.units + second.units, :half_up) else panic("it's a share")
   (part, whole - part)
+}
+
+// Whether `part` is within so many half cents of `share` out of `all` of the whole. No share gets
+// nothing at all.
+spec fn is_near(part: Int, whole: Int, share: Int, all: Int, halves: Int) -> Bool {
+  -halves * all <= 2 * (part * all - whole * share) <= halves * all and if share == 0 { part == 0 }
+}
+
+// Each of three divisions can put a part out by half a cent.
+spec fn is_duty_on(part: Money, lot: Lot, units: Int) -> Bool {
+  is_near(part.units, suspended(lot.arrival).units, units, lot.arrival.quantity.units, 3)
+}
+
+// Dividing a part again puts it out by half a cent more.
+proof fn errors_add_up(
+  whole: Int,
+  all: Int,
+  middle: Int,
+  middle_share: Int,
+  part: Int,
+  share: Int,
+  halves: Int,
+) {
+  require all > 0 and halves >= 0 and 0 <= share <= middle_share
+  require is_near(middle, whole, middle_share, all, halves)
+    and is_near(part, middle, share, middle_share, 1)
+  claim is_near(part, whole, share, all, halves + 1)
+
+  if share == 0 { return }
+  (outer, inner) =
+    (2 * (middle * all - whole * middle_share), 2 * (part * middle_share - middle * share))
+  error = 2 * (part * all - whole * share)
+  prove middle_share * error == all * inner + share * outer
+  prove -all * middle_share <= all * inner <= all * middle_share
+  prove -share * (halves * all) <= share * outer <= share * (halves * all)
+  prove share * (halves * all) <= middle_share * (halves * all)
+  prove -middle_share * ((halves + 1) * all)
+    <= middle_share * error
+    <= middle_share * ((halves + 1) * all)
+}
+
+// Whether each part of the duty is that of the material which it's said to be for.
+pub spec fn is_split_by_fate(
+  duty: Duty,
+  lot: Lot,
+  allowance: Allowance,
+  overstays: Amount,
+  is_overdue: Bool,
+) -> Bool {
+  (quantity, owing) = (lot.arrival.quantity.units, owing_on(lot, allowance))
+  is_rounded(duty.payable, suspended(lot.arrival), owing, quantity)
+    and is_duty_on(duty.cleared, lot, quantity - lot.remaining.units - owing)
+    and is_duty_on(duty.on_track, lot, lot.remaining.units - overstays.units)
+    and is_duty_on(duty.at_risk, lot, if is_overdue { 0 } else { overstays.units })
+    and is_duty_on(duty.overdue, lot, if is_overdue { overstays.units } else { 0 })
 }
 
 // `overstays` is the part of the lot that won't have been exported by its deadline.
@@ -62,6 +150,13 @@ pub fn split_duty(lot: Lot, allowance: Allowance, overstays: Amount, is_overdue:
     and result.at_risk >= 0
     and result.overdue >= 0
 
+  claim is_split_by_fate(result, lot, allowance, overstays, is_overdue)
+
+  // Nothing is payable unless something was sold or scrapped, and no allowance excuses a sale.
+  claim if lot.draws.all(draw => draw.need.fate == :exported) { result.payable == 0 }
+  claim (result.payable.units + 1) * lot.arrival.quantity.units
+    > suspended(lot.arrival).units * total(lot.draws, :sold).units
+
   // Nothing is said to be owed on a lot that has all been exported.
   claim if total(lot.draws, :exported) == lot.arrival.quantity {
     result.cleared == suspended(lot.arrival)
@@ -72,6 +167,15 @@ pub fn split_duty(lot: Lot, allowance: Allowance, overstays: Amount, is_overdue:
   (payable, rest) = divide(suspended(lot.arrival), owing, lot.arrival.quantity - owing)
   (open, cleared) = divide(rest, lot.remaining, lot.arrival.quantity - owing - lot.remaining)
   (late, on_track) = divide(open, overstays, lot.remaining - overstays)
+  spec whole = suspended(lot.arrival).units
+  spec all = lot.arrival.quantity.units
+  spec free = all - owing.units
+  spec left = lot.remaining.units
+  prove is_near(rest.units, whole, free, all, 1)
+  proof errors_add_up(whole, all, rest.units, free, cleared.units, free - left, 1)
+  proof errors_add_up(whole, all, rest.units, free, open.units, left, 1)
+  proof errors_add_up(whole, all, open.units, left, late.units, overstays.units, 2)
+  proof errors_add_up(whole, all, open.units, left, on_track.units, left - overstays.units, 2)
   if is_overdue {
     Duty { cleared, payable, on_track, overdue: late }
   } else {

@@ -59,7 +59,8 @@ pub fn Left.made_on(self) -> Int? {
   if @load is :goods(_, _, some(made)) { number_of(min(made, @on)) } else { none }
 }
 
-// An entry names one of the lots of its own material, if there are any. This is its place in `lots`.
+// An entry names one of the lots of its own material, if there are any. This is its place in
+// `lots`.
 pub fn Plan.named_by(self, entry: Left) -> Int? {
   :loose(stuff, _, some(choice)) = entry.load else return none
   own = List.filled_by(@lots.size, i => i).filter(i => @lots[i].stuff == stuff)
@@ -107,14 +108,20 @@ pub fn Plan.outflow(self, entry: Left, place: Int) -> Outflow {
     })
   }
 
-  Outflow { reference: "OUT {place}", date: day_of(number_of(entry.on)), fate: entry.fate, contents }
+  Outflow {
+    reference: "OUT {place}",
+    date: day_of(number_of(entry.on)),
+    fate: entry.fate,
+    contents,
+  }
 }
 
 pub fn Plan.book(self) -> Book {
   var book = workshop()
   book.save_product(cart, "Cart", recipe_of(first_mix(:cart)))
   book.save_product(none, "Rack", recipe_of(first_mix(:rack)))
-  removed = (receive(edit book, arrival("2026-01-01", steel, 1)), send(edit book, carts("2026-01-01", 1)))
+  removed =
+    (receive(edit book, arrival("2026-01-01", steel, 1)), send(edit book, carts("2026-01-01", 1)))
   for i, it in @lots {
     receive(edit book, Arrival {
       reference: "IM {i}",
