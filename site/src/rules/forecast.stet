@@ -1,7 +1,7 @@
 // Puts the ledger, the pace and the duty together, to say where each lot is heading.
 import time
 import ./book { Book }
-import ./duty { Duty, split_duty }
+import ./duty { Duty, is_split_by_fate, split_duty }
 import ./lots { Lot }
 import ./pace { Pace, Percent, Rate }
 import ./projection { Projection, Waiting, pieces_holding, project }
@@ -32,7 +32,23 @@ table status_of(is_empty: Bool, is_expired: Bool, overstays: Bool) -> Status {
   _    | _    | _    => :on_track
 }
 
+// Whether an outlook's status and duty follow from its lot, the permit and what will overstay.
+spec fn is_fair(it: Outlook, book: Book, today: time.Date) -> Bool {
+  (left, overstays, is_expired) =
+    (it.lot.remaining, it.projection.overstays, today > it.lot.deadline)
+  0 <= overstays <= left
+    and is_split_by_fate(it.duty, it.lot, book.permit.scrap_allowance, overstays, is_expired)
+    and match it.status {
+      :closed => left == 0
+      :overdue => left > 0 and is_expired and overstays == left
+      :at_risk => not is_expired and overstays > 0
+      :on_track => left > 0 and not is_expired and overstays == 0
+    }
+}
+
 fn outlook(book: Book, lot: Lot, projected: Projection, rate: Rate, today: time.Date) -> Outlook {
+  claim identical(result.lot, lot) and is_fair(result, book, today)
+
   is_expired = lot.deadline < today
   projection = if is_expired {
     Projection { ..projected, overstays: lot.remaining }
@@ -60,6 +76,9 @@ fn outlook(book: Book, lot: Lot, projected: Projection, rate: Rate, today: time.
 // The lots are of one material, and in the ledger's order. An expired one can't be exported, so it
 // waits in the queue with nothing to offer.
 fn forecast_material(book: Book, lots: [Lot], rate: Rate, today: time.Date) -> List<Outlook> {
+  claim identical(result.map(it => it.lot), lots)
+  claim every it in result { is_fair(it, book, today) }
+
   queue = lots.map(lot => Waiting {
     remaining: if lot.deadline < today { 0 } else { lot.remaining },
     reach: rate.reach(time.days_between(today, lot.deadline)),
@@ -77,8 +96,22 @@ pub fn forecast(
   percent: Percent,
   today: time.Date,
 ) -> List<Outlook> {
+  // No lot's duty is left out of the totals, or counted twice.
+  claim if lots.all(lot => book.materials.has(lot.arrival.material)) {
+    is_permutation(result.map(it => it.lot), lots)
+  }
+
+  claim every it in result { is_fair(it, book, today) }
+
   var outlooks = List<Outlook>()
   for material, _ in book.materials {
+    invariant is_permutation(
+      outlooks.map(it => it.lot),
+      lots.filter(
+        lot => book.materials.has(lot.arrival.material) and not _rest.has(lot.arrival.material)
+      ),
+    )
+
     own = lots.filter(lot => lot.arrival.material == material)
     outlooks += forecast_material(book, own, pace.rate(book, material, percent), today)
   }
@@ -98,6 +131,12 @@ pub fn safe_percent(book: Book, lots: [Lot], pace: Pace, today: time.Date) -> Pe
 }
 
 pub fn total_duty(outlooks: [Outlook]) -> Duty {
+  claim result.cleared == outlooks.sum(it => it.duty.cleared)
+    and result.payable == outlooks.sum(it => it.duty.payable)
+    and result.on_track == outlooks.sum(it => it.duty.on_track)
+    and result.at_risk == outlooks.sum(it => it.duty.at_risk)
+    and result.overdue == outlooks.sum(it => it.duty.overdue)
+
   var sum = Duty {}
   for it in outlooks { sum = sum.plus(it.duty) }
   sum

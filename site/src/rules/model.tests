@@ -22,7 +22,7 @@ pub fn deadline_of(plan: Plan, lot: Arrived) -> Int {
 fn used_on(entry: Left) -> Int { entry.made_on() else number_of(entry.on) }
 
 // Of two changes on one day, the one that was entered later counts.
-fn in_each(plan: Plan, ware: Ware, made_on: Int, stuff: Stuff) -> Int {
+pub fn in_each(plan: Plan, ware: Ware, made_on: Int, stuff: Stuff) -> Int {
   in_force = plan.changes.filter(it => it.ware == ware and number_of(it.on) < made_on)
   mix = in_force.sorted_by(it => it.on).last()?.mix else first_mix(ware)
   if stuff == :steel { mix.steel } else { mix.wheels }

@@ -24,7 +24,7 @@ pub type Ware = cart | rack
 
 pub data Mix { steel: InEach, wheels: InEach }
 pub data Changed { ware: Ware, on: When, mix: Mix }
-pub data Arrived { stuff: Stuff, on: When, halves: Halves, cents: u16, extended_to: When? }
+pub data Arrived { stuff: Stuff, on: When, halves: Halves, duty_cents: u16, extended_to: When? }
 
 pub type Load =
   | goods(ware: Ware, count: Few, made: When?)
@@ -128,7 +128,7 @@ pub fn Plan.book(self) -> Book {
       date: day_of(number_of(it.on)),
       material: material_of(it.stuff),
       quantity: amount_of(it.halves),
-      value: Money.units(Int(it.cents) * 10),
+      value: Money.units(Int(it.duty_cents) * 10),
       duty_rate: 10,
       own_deadline: it.own_deadline().map(number => day_of(number)),
     })
