@@ -1,6 +1,5 @@
 // A slow model of the whole ledger, which follows each half unit by itself. It's written from
 // README.md, and calls none of the rules.
-import ./entries { Fate }
 import ./ledger { Match, replay }
 import ./plans {
   Arrived, Left, Plan, Stuff, Ware, amount_of, day_of, first_mix, lot_id, material_of, number_of,

@@ -3,7 +3,7 @@ import csv
 import time
 import ./book { Book }
 import ./journal { Kind, kind_of }
-import ./lots { Lot }
+import ./lots { Draw, Lot }
 import ./units { Amount }
 
 pub data Line {
@@ -15,15 +15,61 @@ pub data Line {
   balance: Amount,
 }
 
-// The first line is the arrival. The others are negative, and run by their entries' dates and then
-// as they were logged, which needn't be the order in which they drew on the lot.
+// The draws run by their entries' dates and then as they were logged, which needn't be the order in
+// which they drew on the lot.
+fn by_date(lot: Lot) -> List<Draw> {
+  claim is_permutation(result, lot.draws)
+  claim every later in 0..result.size {
+    every earlier in 0..later {
+      (a, b) = (result[earlier].need, result[later].need)
+      a.date < b.date or (a.date == b.date and Int(a.outflow) <= Int(b.outflow))
+    }
+  }
+
+  lot.draws.sorted_by(it => (it.need.date.day_number(), Int(it.need.outflow)))
+}
+
+spec fn is_line_for(book: Book, line: Line, draw: Draw) -> Bool {
+  outflow = book.outflows.get(draw.need.outflow) else return false
+  line.amount == -draw.amount
+    and line.date == outflow.date
+    and line.reference == outflow.reference
+    and line.kind.fate == some(outflow.fate)
+}
+
+// The first line is the arrival, and each draw then has a negative one.
 pub fn statement(book: Book, lot: Lot) -> List<Line> {
+  claim result.size == lot.draws.size + 1
+  claim result[0].kind == :arrival
+    and result[0].date == lot.arrival.date
+    and result[0].reference == lot.arrival.reference
+    and result[0].amount == lot.arrival.quantity
+  claim every at, draw in by_date(lot) { is_line_for(book, result[at + 1], draw) }
+
+  // The balance runs from line to line. It's never overdrawn, and ends at what remains.
+  claim result[0].balance == lot.arrival.quantity
+  claim every at in 1..result.size {
+    result[at].balance == result[at - 1].balance + result[at].amount
+  }
+
+  claim every line in result { line.balance >= 0 }
+  claim result[result.size - 1].balance == lot.remaining
+
   var balance: Amount = lot.arrival.quantity
   (date, reference) = (lot.arrival.date, lot.arrival.reference)
   var lines: List<Line> = [
     Line { date, kind: :arrival, reference, product: "", amount: balance, balance },
   ]
-  for draw in lot.draws.sorted_by(it => (it.need.date.day_number(), Int(it.need.outflow))) {
+  draws = by_date(lot)
+  for done, draw in draws {
+    invariant balance == lot.remaining + draws[done..].sum(it => it.amount)
+    invariant lines.size == done + 1 and lines[done].balance == balance
+    invariant every at in 1..lines.size {
+      lines[at].balance == lines[at - 1].balance + lines[at].amount
+    }
+
+    invariant every at in 0..done { is_line_for(book, lines[at + 1], draws[at]) }
+
     outflow = book.outflows[draw.need.outflow]
     balance -= draw.amount
     lines.push(Line {
