@@ -187,6 +187,27 @@ test "a sale's form names the entries that it moves, and has nothing to count if
   expect named(tab) == [4, 5, 6, 7, 8].map(n => "W-{n}, left short")
 }
 
+// A sale that goes first pushes every export back by so many places, and the last ones off the end.
+test "a form names and counts the entries for a sale of any size" {
+  places = each(1..=8)
+  tab = open_book(eight_exports())
+  tab.click("Local sale")
+  tab.type("Date", "2026-08-01")
+  tab.type("Material", "Steel")
+  tab.type("Quantity", "{places * 250}")
+  numbers = [1, 2, 3, 4, 5, 6, 7, 8]
+  short = numbers.filter(n => n + places > 8).map(n => "W-{n}, left short")
+  moved = numbers.filter(n => n <= 4 < n + places <= 8).map(n => "W-{n}")
+  var expected = short + moved
+  if expected.size > 5 {
+    rest = "and {expected.size - 5} more"
+    expected.truncate(5)
+    expected.push(if short.size > 5 { "{rest}, with {short.size - 5} left short" } else { rest })
+  }
+
+  expect named(tab) == expected
+}
+
 test "a correction names an entry that it gives material back to, unmarked, and never itself" {
   var book = steel_yard(arrived: ["2026-07-01"])
   send(edit book, Outflow { ..carts("2026-08-20", 400, made_on: "2026-08-10"), reference: "EX-1" })

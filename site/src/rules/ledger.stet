@@ -1,6 +1,6 @@
 // Replays the book in the order in which material was used, to find the lots that outflows drew on.
 import ./book { Book }
-import ./lots { Lot, Need, draw_down, is_drawn_for }
+import ./lots { Draw, Lot, Need, draw_down, is_drawn_for }
 import ./needs { called_for, is_as_logged, is_for, needed_by, needs_in_order }
 import ./sharing {
   drawn, is_by_deadline, is_free_to_choose, is_never_behind, is_sharing, needed, shared,
@@ -10,7 +10,7 @@ import ./turns { has_had_turns, is_queued, takes_its_turn }
 import ./units { Amount, LotId, MaterialId, OutflowId }
 
 // The part of a need that no eligible lot could meet.
-pub data Shortfall { need: Need, amount: Amount }
+pub data Shortfall { need: Need, amount: Amount } where amount > 0
 
 // The lots are in the order in which they're drawn on, which is by their deadlines.
 pub data Ledger { lots: List<Lot>, shortfalls: List<Shortfall> }
@@ -23,7 +23,7 @@ spec fn drawn_by(lots: [Lot], id: OutflowId, material: MaterialId) -> Int {
   }))
 }
 
-spec fn unmatched_for(shortfalls: [Shortfall], id: OutflowId, material: MaterialId) -> Int {
+pub spec fn unmatched_for(shortfalls: [Shortfall], id: OutflowId, material: MaterialId) -> Int {
   shortfalls.sum(short => if is_for(short.need, id, material) { short.amount.units } else { 0 })
 }
 
@@ -96,7 +96,7 @@ pub fn replay(book: Book) -> Ledger {
     }
   }
 
-  claim every short in result.shortfalls { short.amount > 0 and is_as_logged(book, short.need) }
+  claim every short in result.shortfalls { is_as_logged(book, short.need) }
 
   // What's needed of each material is either drawn or unmatched, and no sharing draws more.
   claim every material: MaterialId {
@@ -181,10 +181,31 @@ pub proof fn no_sharing_leaves_less_unmatched(
 // What one outflow took from one lot.
 pub data Match { lot: LotId, amount: Amount }
 
+spec fn matches_in(lot: Lot, draws: [Draw], id: OutflowId) -> [Match] {
+  draws
+    .filter(draw => draw.need.outflow == id)
+    .map(draw => Match { lot: lot.id, amount: draw.amount })
+}
+
+pub spec fn matches_of(lots: [Lot], id: OutflowId) -> [Match] {
+  lots.flat_map(lot => matches_in(lot, lot.draws, id))
+}
+
+// Lists each outflow's draws, in the order of the lots. One that drew nothing isn't here.
 pub fn Ledger.matches(self) -> Map<OutflowId, List<Match>> {
+  claim every id: OutflowId { (result.get(id) else []) == matches_of(@lots, id) }
+  claim every _, own in result { not own.is_empty() }
+
   var found = Map<OutflowId, List<Match>>()
-  for lot in @lots {
-    for draw in lot.draws {
+  for at, lot in @lots {
+    invariant every id: OutflowId { (found.get(id) else []) == matches_of(@lots[..at], id) }
+
+    for done, draw in lot.draws {
+      invariant every id: OutflowId {
+        (found.get(id) else [])
+          == matches_of(@lots[..at], id) + matches_in(lot, lot.draws[..done], id)
+      }
+
       found.get_or_insert(draw.need.outflow, []).push(Match { lot: lot.id, amount: draw.amount })
     }
   }
@@ -193,9 +214,18 @@ pub fn Ledger.matches(self) -> Map<OutflowId, List<Match>> {
 }
 
 pub fn Ledger.shortfalls_of(self, id: OutflowId) -> List<Shortfall> {
+  claim every short in result { short.need.outflow == id }
+  claim every material: MaterialId {
+    unmatched_for(result, id, material) == unmatched_for(@shortfalls, id, material)
+  }
+
   @shortfalls.filter(short => short.need.outflow == id)
 }
 
 pub fn Ledger.short_outflows(self) -> Set<OutflowId> {
+  claim every id: OutflowId {
+    result.has(id) == any short in @shortfalls { short.need.outflow == id }
+  }
+
   Set.of(@shortfalls.map(it => it.need.outflow))
 }
