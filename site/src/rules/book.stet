@@ -62,6 +62,12 @@ fn Book.new_id(edit self) -> Int {
 }
 
 pub fn Book.deadline(self, arrival: Arrival) -> time.Date {
+  // A lot's special deadline overrides both the permit's months and its end.
+  claim match arrival.own_deadline {
+    some(own) => result == own
+    none => result == @permit.deadline(arrival.date)
+  }
+
   arrival.own_deadline else @permit.deadline(arrival.date)
 }
 
@@ -230,6 +236,26 @@ pub fn Book.save_arrival(
   take arrival: Arrival,
   today: time.Date,
 ) -> ignorable LotId {
+  claim if fails { identical(self, old self) }
+  claim identical(self, Book { ..old self, arrivals: @arrivals, next_id: @next_id })
+
+  // It's saved as it was typed, and no other lot changes. A new one counts as the last logged.
+  claim if succeeds {
+    @arrivals.get(result) == arrival
+      and (every other: LotId {
+        other == result or @arrivals.get(other) == (old @arrivals).get(other)
+      })
+      and if id is some(known) {
+        result == known
+      } else {
+        every other, _ in old @arrivals { Int(other) < Int(result) }
+      }
+  }
+
+  claim if succeeds {
+    arrival.date <= today and every other, it in @arrivals { other == result or it != arrival }
+  }
+
   if not @materials.has(arrival.material) { fail Refusal.gone }
   if id is some(known) {
     before = @arrivals.get(known) else fail Refusal.gone
@@ -249,6 +275,11 @@ pub fn Book.save_arrival(
 }
 
 pub fn Book.remove_arrival(edit self, id: LotId) {
+  claim identical(self, Book { ..old self, arrivals: @arrivals })
+  claim every lot: LotId {
+    @arrivals.get(lot) == if lot == id and succeeds { none } else { (old @arrivals).get(lot) }
+  }
+
   if @is_named(id) { fail Refusal.lot_is_named }
   @arrivals.swap_remove(id)
 }
@@ -277,6 +308,26 @@ pub fn Book.save_outflow(
   take outflow: Outflow,
   today: time.Date,
 ) -> ignorable OutflowId {
+  claim if fails { identical(self, old self) }
+  claim identical(self, Book { ..old self, outflows: @outflows, next_id: @next_id })
+
+  // It's saved as it was typed, and no other entry changes. A new one counts as the last logged.
+  claim if succeeds {
+    @outflows.get(result) == outflow
+      and (every other: OutflowId {
+        other == result or @outflows.get(other) == (old @outflows).get(other)
+      })
+      and if id is some(known) {
+        result == known
+      } else {
+        every other, _ in old @outflows { Int(other) < Int(result) }
+      }
+  }
+
+  claim if succeeds {
+    outflow.date <= today and every other, it in @outflows { other == result or it != outflow }
+  }
+
   if id is some(known) and not @outflows.has(known) { fail Refusal.gone }
   if outflow.date > today { fail Refusal.after_today }
   @check_contents(outflow)
@@ -289,4 +340,11 @@ pub fn Book.save_outflow(
   saved_id
 }
 
-pub fn Book.remove_outflow(edit self, id: OutflowId) { @outflows.swap_remove(id) }
+pub fn Book.remove_outflow(edit self, id: OutflowId) {
+  claim identical(self, Book { ..old self, outflows: @outflows })
+  claim every other: OutflowId {
+    @outflows.get(other) == if other == id { none } else { (old @outflows).get(other) }
+  }
+
+  @outflows.swap_remove(id)
+}
