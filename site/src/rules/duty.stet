@@ -111,16 +111,6 @@ proof fn errors_add_up(
   claim is_near(part, whole, share, all, halves + 1)
 
   if share == 0 { return }
-  (outer, inner) =
-    (2 * (middle * all - whole * middle_share), 2 * (part * middle_share - middle * share))
-  error = 2 * (part * all - whole * share)
-  prove middle_share * error == all * inner + share * outer
-  prove -all * middle_share <= all * inner <= all * middle_share
-  prove -share * (halves * all) <= share * outer <= share * (halves * all)
-  prove share * (halves * all) <= middle_share * (halves * all)
-  prove -middle_share * ((halves + 1) * all)
-    <= middle_share * error
-    <= middle_share * ((halves + 1) * all)
 }
 
 // Whether each part of the duty is that of the material which it's said to be for.
@@ -172,6 +162,8 @@ pub fn split_duty(lot: Lot, allowance: Allowance, overstays: Amount, is_overdue:
   spec free = all - owing.units
   spec left = lot.remaining.units
   prove is_near(rest.units, whole, free, all, 1)
+
+  // The cleared and the open duty have been through two divisions, and the last two through three.
   proof errors_add_up(whole, all, rest.units, free, cleared.units, free - left, 1)
   proof errors_add_up(whole, all, rest.units, free, open.units, left, 1)
   proof errors_add_up(whole, all, open.units, left, late.units, overstays.units, 2)

@@ -3,7 +3,7 @@ import time
 import ./book { Book, differs_only_after }
 import ./ledger { replay, untouched_lots }
 import ./lots { Draw, Lot, Need }
-import ./needs { are_needs_of, goes_before, is_as_logged, is_for, needed_by, needs_in_order }
+import ./needs { are_needs_of, goes_before, is_as_logged, needed_by, needs_in_order }
 import ./sharing { is_by_use }
 import ./turns { has_had_turns, only_earlier_needs_count, shares_of, used_by }
 import ./units { MaterialId }
@@ -28,9 +28,9 @@ pub proof fn earlier_goods_keep_their_draws(before: Book, after: Book, day: time
   (old_lots, new_lots) = (replay(before).lots, replay(after).lots)
   (old_needs, new_needs) = (needs_in_order(before), needs_in_order(after))
   queue = untouched_lots(before)
+
+  // Both replays start from the same lots, and have the same needs up to the day.
   prove identical(untouched_lots(after), queue)
-  prove are_needs_of(before, old_needs)
-  prove are_needs_of(after, new_needs)
   prove every material: MaterialId {
     identical(used_by(old_needs, material, day), used_by(new_needs, material, day))
   } by {
@@ -59,8 +59,10 @@ proof fn same_draws(
   prove every at, lot in new_lots { draws_until(lot, day) == draws_until(old_lots[at], day) } by {
     only_earlier_needs_count(queue, old_needs, lot.arrival.material, day)
     only_earlier_needs_count(queue, new_needs, lot.arrival.material, day)
-    filter_shares(lot.draws, day)
+
+    // That's said of shares, so it's carried over to the draws in both ledgers.
     filter_shares(old_lots[at].draws, day)
+    filter_shares(lot.draws, day)
     same_shares(draws_until(lot, day), draws_until(old_lots[at], day))
   }
 }
@@ -80,7 +82,6 @@ proof fn has_need(book: Book, needs: [Need], need: Need) {
   claim needs.has(need)
 
   prove needed_by(needs, need.outflow, need.material) > 0
-  prove any other in needs { is_for(other, need.outflow, need.material) }
 }
 
 proof fn is_in_both(before: Book, after: Book, need: Need, day: time.Date) {

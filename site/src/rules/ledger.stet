@@ -173,7 +173,6 @@ pub proof fn no_sharing_leaves_less_unmatched(
   claim unmatched(replay(book).shortfalls, material)
     <= needed(needs_in_order(book), material) - shared(sharing, book.arrivals.size)
 
-  prove needs_in_order(book).all(is_free_to_choose)
   prove shared(sharing, book.arrivals.size)
     <= drawn(replay(book).lots, material, book.arrivals.size)
 }

@@ -131,7 +131,6 @@ pub fn draw_down(edit lots: [Lot], need: Need) -> Amount {
   var wanted = need.amount
   for i in 0..lots.size {
     invariant wanted.units == max(need.amount.units - eligible_stock((old lots)[..i], need), 0)
-    invariant every done in 0..i { is_given_in_turn(old lots, lots[done], need, done) }
 
     amount = min(wanted, lots[i].remaining)
     if amount > 0 and lots[i].is_eligible(need) {

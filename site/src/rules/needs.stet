@@ -1,7 +1,7 @@
 // What each entry needs of each material, and the order in which those needs take their turns.
 import ./book { Book }
-import ./lots { Need }
 import ./entries { Outflow }
+import ./lots { Need }
 import ./sharing { is_by_use }
 import ./units { MaterialId, OutflowId }
 

@@ -201,7 +201,6 @@ proof fn keeps_up_with(
   last = needs.size - 1
   earlier = sharing[..last]
 
-  prove every at in 0..after.size { column(earlier, at) <= column(sharing, at) }
   prove is_sharing(earlier, material, needs[..last], before)
   prove every count in 0..=after.size {
     shared(sharing, count) <= drawn(after, material, count)

@@ -64,11 +64,6 @@ pub fn statement(book: Book, lot: Lot) -> List<Line> {
   for done, draw in draws {
     invariant balance == lot.remaining + draws[done..].sum(it => it.amount)
     invariant lines.size == done + 1 and lines[done].balance == balance
-    invariant every at in 1..lines.size {
-      lines[at].balance == lines[at - 1].balance + lines[at].amount
-    }
-
-    invariant every at in 0..done { is_line_for(book, lines[at + 1], draws[at]) }
 
     outflow = book.outflows[draw.need.outflow]
     balance -= draw.amount

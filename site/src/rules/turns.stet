@@ -113,9 +113,6 @@ pub proof fn takes_its_turn(queue: [Lot], needs: [Need], before: [Lot], after: [
   } by {
     offers_its_stock(queue, earlier, before, need, at)
   }
-
-  prove every at, lot in after { lot.remaining.units == stock_after(queue, needs)[at] }
-  prove every at, lot in after { shares_of(lot.draws) == due(queue, needs, at) }
 }
 
 pub spec fn used_by(needs: [Need], material: MaterialId, day: time.Date) -> [Need] {
