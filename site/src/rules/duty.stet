@@ -37,7 +37,11 @@ pub fn duty_on(value: CustomsValue, rate: DutyRate) -> Money {
   value.mul_div(rate.units, 10_000, :half_up) else panic("both have limits")
 }
 
-pub fn suspended(arrival: Arrival) -> Money { duty_on(arrival.value, arrival.duty_rate) }
+pub fn suspended(arrival: Arrival) -> Money {
+  claim is_rounded(result, arrival.value, arrival.duty_rate.units, 10_000)
+
+  duty_on(arrival.value, arrival.duty_rate)
+}
 
 // How much of a lot owes duty, in an Amount's smallest units. That's what was sold, what was
 // scrapped late, and as much of the other scrap as is over the allowance.

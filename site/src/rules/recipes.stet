@@ -42,6 +42,13 @@ pub fn Product.version_for(self, made_on: time.Date) -> Int? {
 }
 
 pub fn Product.recipe_for(self, made_on: time.Date) -> read Recipe {
+  // Goods get the last change from before the day of their making, or else the first recipe.
+  claim every change in @changes {
+    if @is_governed_by(change.changed_on, made_on) { result == change.recipe }
+  }
+
+  claim if @changes.all(change => made_on <= change.changed_on) { result == @original }
+
   if @version_for(made_on) is some(found) { @changes[found].recipe } else { @original }
 }
 
