@@ -45,13 +45,15 @@ The brief leaves these open, and this is what the page does.
 - **Order.** Entries take their material in the order of the day that it was used. For finished goods,
   whatever their fate, that's the day of making. For unused material it's the entry's date. Ties go to
   the earlier date, and then to the entry that was logged first. Each draws on the earliest deadline
-  first, unless it names a lot. So an entry can move the draws of one that left before it. A book
-  saves its entries and not their draws, so every saved book follows this order.
+  first, unless it names a lot. Of lots with one deadline, the first to arrive goes first, and then
+  the first to be logged. So an entry can move the draws of one that left before it. A book saves its
+  entries and not their draws, so every saved book follows this order.
 - **Statements** run by the entry's date and then the order logged, and so does their balance. The
   log, the chart and the pace go by the entry's date too.
 - **The day of making.** Goods can't draw on a lot that arrived after they were made. Goods that were
   made on the very day of a recipe's change keep the old recipe. With no day of making, they count as
-  made on the day that they left.
+  made on the day that they left. They can't be made after it, and a saved book or a backup that says
+  so is treated as damaged.
 - **Shortfalls.** An entry that the eligible lots can't cover is still logged, since goods may hold
   local material too. The rest is flagged as unmatched, and clears no duty.
 - **Expired lots** still count as remaining, and are shown as overdue. Only scrap, a local sale or an
@@ -73,39 +75,77 @@ The brief leaves these open, and this is what the page does.
 The rules are in site/src/rules, which has no state or views. `stet prove` proves the following for
 every book, provided that the calculation finishes. A sum that overflowed would stop it.
 
+**The four rules**
+
 - Rule 1, in terms of the dates in the log. No draw is from a lot of another material, or one that
   arrived after the goods were made.
 - Rule 2, for every lot, with no part below zero. Every arrival is exactly one lot.
-- Rule 3. Recording a change leaves the recipe alone for every day up to its date, and applies it from
-  the next day until the next change. Goods need what the recipe for their day of making calls for.
-  Rewriting a product's first recipe is refused once its goods are in the log.
-- Rule 4, for all the needs that are replayed, with the eligible lots defined afresh from the dates.
-  It assumes that no goods were made after they left, which the forms refuse. That no entry or
-  material is left out of the replay is only tested.
-- What's needed of each material is either drawn or unmatched. The needs are listed by their days of
-  use. That each then gets its turn in that order, and how ties are broken, is only tested.
-- The lots are in the order of their deadlines. In meeting one need for one material, a lot is only
-  drawn on once the eligible ones ahead of it are empty, the lots give up just what was matched, and
-  nothing is left unmatched while an eligible lot has stock.
-- A deadline that comes from the permit is never past its end, or its months.
-- A lot's cleared, payable, on-track, at-risk and overdue duty add up to its whole duty, to the cent,
-  and none is negative.
+- Rule 3. The book's change of a recipe applies from the next day until the next change, and
+  withdrawing it gives those goods the recipe before it. Neither touches the recipe for any other day
+  or product, and whatever was used up to the change's day draws just what it did, from the same lots.
+  Saving, renaming or removing a product leaves the recipes of logged goods alone.
+- Rule 4, for the whole log, with the eligible lots defined afresh from the dates.
+
+**The ledger**
+
+- Every entry is replayed, once for each of its materials. Goods need what the recipe for their day
+  of making calls for. For each entry and material, what's drawn and what's unmatched add up to that.
+- Entries take their turns, and lots are drawn on, in the order given above, ties included. Each
+  entry gets all that it still needs from each eligible lot, as far as the entries before it left any.
+  That covers entries that name a lot.
+- The lists of an entry's draws and shortfalls, which the log and the forms show, are the ledger's.
+- A lot's deadline is its special one if it has that. Otherwise it's the end of the permit's months,
+  or the permit's end if that's sooner.
+- A statement has the arrival and then each draw once, by date and then as logged. Its balance runs
+  from line to line, is never below zero, and ends at what remains.
+- Given the ledgers before and after a form's entry, the entries to be named are just the others whose
+  draws differ. Just those with more of a material unmatched are marked, and they're in the order given
+  above.
+
+**The duty and the forecast**
+
+- A lot's duty is its value times its rate, to the nearest cent. Its cleared, payable, on-track,
+  at-risk and overdue parts add up to that exactly, and none is negative.
+- What's payable is the share of the sales, the late scrap and the scrap over the allowance, to the
+  nearest cent. Given how much will overstay, each other part is within a cent and a half of its
+  material's share, and is zero if there's no such material.
+- The forecast has each lot once, and the totals are the sums over its lots. A lot is closed if it's
+  empty. Otherwise it's overdue, with all that remains, once its deadline has passed, and until then
+  it's at risk just if some of it will overstay.
 - Given how much will be exported by each deadline, the extra material that's named for a lot clears
   it, and no less would if it were exported today. It's rounded up to the fewest whole pieces.
-- Nothing in a book refers to a material, a product or a lot that isn't there. A saved book or a backup
-  is checked for that as it's read.
+
+**The book**
+
+- Nothing in a book refers to a material, a product or a lot that isn't there, and no goods were made
+  after they left.
+- Saving or removing an entry changes no other, and a refused one changes nothing. An entry that's
+  saved isn't after today, or the same as another. That a valid entry is accepted is only tested.
+
+These are checked at run time.
+
+- A saved book or a backup is checked as it's read, for the first of those two points, for the limits
+  on its fields, and for the order of its recipes' changes. It isn't checked for dates after today,
+  repeated entries or the forms' other refusals, on which no proof above relies.
+- The projection checks on every call that its lots are in order, and the duty that no more overstays
+  than remains.
 
 These are only tested, by `stet test`.
 
-- That every entry is replayed, for all of its materials, and that no lot is wrongly held to be
-  ineligible. On generated logs, the ledger is compared with a model that follows each half kilo, and
-  with the least that any sharing leaves unmatched.
-- The order of a statement, and which entries a form names and marks.
-- The pace, each lot's status and clearing date, and the figures that the projection is given.
-  Generated forecasts are played out day by day through the ledger, and have to come true.
-- The amount of duty, and which share of it is payable or at risk.
-- All that's on the page: its figures, chart, forms, undo, backups and two tabs at once. The expected
-  figures were worked out by hand.
+- The pace, how much of each lot will overstay, its clearing date, and the lowest safe pace. On
+  generated books they're compared with a model that exports one day at a time, or for the safe pace,
+  with trying every percentage. Forecasts and their remedies are also played out through the ledger.
+- That a form's preview is given the right two ledgers, on generated books. That it names five
+  entries at most and counts the rest, for up to eight.
+- The product that a statement's line names, and the statements' CSV.
+- All that's on the page: its figures, chart, forms, undo, backups and two tabs at once. No proof says
+  that a screen passes the rules the right book, or shows their answers. The expected figures were
+  worked out by hand.
+
+A claim can be wrong too, so the draws, shortfalls, statements, previews and payable duty are also
+compared with a model that follows each half unit (site/src/rules/model.tests). Its generated books
+have two materials, two products, named lots, changed recipes and all three kinds of deadline. Rule 4
+is also compared with the least that any sharing leaves unmatched.
 
 Printing isn't tested. Speed was measured once by hand: with 500 lots and 4,000 exports, the overview
 opened in a quarter of a second.
