@@ -3,7 +3,7 @@ import time
 import ./book { Book, differs_only_after }
 import ./ledger { replay, untouched_lots }
 import ./lots { Draw, Lot, Need }
-import ./needs { are_needs_of, goes_before, is_as_logged, needed_by, needs_in_order }
+import ./needs { are_needs_of, called_for, goes_before, is_as_logged, needed_by, needs_in_order }
 import ./sharing { is_by_use }
 import ./turns { has_had_turns, only_earlier_needs_count, shares_of, used_by }
 import ./units { MaterialId }
@@ -87,6 +87,18 @@ proof fn has_need(book: Book, needs: [Need], need: Need) {
 proof fn is_in_both(before: Book, after: Book, need: Need, day: time.Date) {
   require differs_only_after(before, after, day) and need.used_on <= day
   claim is_as_logged(before, need) == is_as_logged(after, need)
+
+  // Only goods have a recipe, and for this day of making it's the same in both books.
+  outflow = before.outflows.get(need.outflow) else return
+  :goods(goods) = outflow.contents else return
+  if need.used_on != (goods.made_on else outflow.date) { return }
+  prove before.products.has(goods.product)
+  old_recipe = before.products[goods.product].recipe_for(need.used_on)
+  new_recipe = after.products[goods.product].recipe_for(need.used_on)
+  prove new_recipe == old_recipe
+  prove new_recipe.get(need.material) == old_recipe.get(need.material)
+  prove called_for(after, need.outflow, need.material)
+    == called_for(before, need.outflow, need.material)
 }
 
 proof fn same_needs(
