@@ -2,7 +2,8 @@ import csv
 import test_tabs { css }
 import ../helpers { cart_works, open_book }
 import ../rules/entries { Goods, Outflow }
-import ../rules/fixtures { arrival, carts, receive, send, wheels }
+import ../rules/fixtures { arrival, cart, cart_recipe, carts, day, receive, send, wheels }
+import ../rules/recipes { Change }
 
 with test_tabs
 
@@ -79,4 +80,20 @@ test "remedies begin with the most exported product, and count only the lot's ow
     == ["Barrow", "1 pcs", "1,010", "856 more", "Cart", "4 pcs", "253", "214 more"]
   tab.visit("/lots/6")
   expect tab.texts(css(".remedies tbody tr > *")) == ["Cart", "2.5 kg", "172", "92 more"]
+}
+
+test "on the day of a recipe's change, the pieces that are named for today clear the lot" {
+  var book = cart_works()
+  today = day("2027-03-01")
+  book.change_recipe(cart, Change { changed_on: today, recipe: cart_recipe(5) }, today)
+
+  // Carts that are made today still take 2.5 kg each, of the 150 that are left.
+  tab = open_book(book, "/lots/5")
+  expect tab.texts(css(".remedies tbody tr > *")) == ["Cart", "5 kg", "60", "10 more"]
+  tab.press("e")
+  tab.type("Reference", "EX-2")
+  tab.type("Product", "Cart")
+  tab.type("Pieces", "60")
+  tab.click("Log export")
+  expect tab.is_visible("Nothing is left of it.")
 }
