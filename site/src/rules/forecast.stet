@@ -154,6 +154,16 @@ pub data Remedy {
 
 // Lists the products whose latest recipes use a lot's material, the most exported first.
 pub fn remedies(book: Book, outlooks: [Outlook], wanted: Outlook, pace: Pace) -> List<Remedy> {
+  // The extra pieces are the fewest that hold what the lot needs, if they're made on its last day.
+  claim every it in result {
+    recipe = book.products[it.product].recipe_for(wanted.lot.deadline)
+    recipe.get(wanted.lot.arrival.material) is some(per_piece)
+      and it.per_piece == per_piece
+      and (it.extra - 1) * per_piece.units
+        < wanted.projection.to_clear.units
+        <= it.extra * per_piece.units
+  }
+
   if wanted.status is :overdue | :closed { return [] }
   material = wanted.lot.arrival.material
   stock = stock_through(outlooks, material, wanted.lot)

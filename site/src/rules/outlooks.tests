@@ -1,11 +1,15 @@
 // Compares the forecast and the duty with a model, which exports at the pace one day at a time.
 import time
-import ./forecast { Status, forecast, safe_percent }
+import ./book { Book }
+import ./entries { Goods, Outflow }
+import ./fixtures { day, send }
+import ./forecast { Status, forecast, remedies, safe_percent }
 import ./ledger { replay }
 import ./model { Outcome, deadline_of, in_each, lots_in_order, play }
 import ./pace { Percent, recent_pace }
 import ./permit { PaceDays }
 import ./plans { Plan, Stuff, amount_of, day_of, lot_id, number_of }
+import ./units { Count, LotId, ProductId }
 
 // Today is so many days after March 1.
 type Later = Int where 0 <= it <= 45
@@ -98,6 +102,44 @@ test "the safe pace is the lowest at which no lot is at risk" (plan: Plan, later
   expect safe_percent(book, lots, pace, today) == percents.first_where(
     percent => forecast(book, lots, pace, percent, today).all(it => it.status != :at_risk)
   )
+}
+
+fn is_cleared_by(
+  take book: Book,
+  lot: LotId,
+  product: ProductId,
+  pieces: Int,
+  on: time.Date,
+) -> Bool {
+  if Count.of(pieces) is some(count) {
+    goods = Goods { product, count }
+    send(edit book, Outflow {
+      reference: "EX",
+      date: day("{on}"),
+      fate: :exported,
+      contents: :goods(goods),
+    })
+  }
+
+  replay(book).lots.any(it => it.id == lot and it.remaining == 0)
+}
+
+// Today is the day of the plan's last record, so it's often that of a recipe's change, or a
+// deadline. There's no pace, so the extra pieces have to clear a lot by themselves.
+test "the pieces that are named for a lot clear it when they're logged, and today no fewer do" (
+  plan: Plan,
+) {
+  dates = plan.lots.map(it => it.on) + plan.log.map(it => it.on) + plan.changes.map(it => it.on)
+  (book, today) = (plan.book(), day_of(number_of(dates.max() else panic("it has a lot"))))
+  pace = recent_pace(book, today)
+  outlooks = forecast(book, replay(book).lots, pace, 0, today)
+  for it in outlooks {
+    for remedy in remedies(book, outlooks, it, pace) {
+      expect is_cleared_by(book, it.lot.id, remedy.product, remedy.extra, it.lot.deadline)
+      expect is_cleared_by(book, it.lot.id, remedy.product, remedy.outright, today)
+      expect not is_cleared_by(book, it.lot.id, remedy.product, remedy.outright - 1, today)
+    }
+  }
 }
 
 // Goes through a lot half by half, and spends the allowance on the scrap that was in time.
