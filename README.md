@@ -65,7 +65,8 @@ The brief leaves these open, and this is what the page does.
   log is averaged over its own age, but at least 30 days. The forecast assumes that future goods are
   newly made, by the latest recipes. Logging an export raises the pace too.
 - **Goods to clear a lot** are on top of the pace, and include what the unexpired lots ahead of it
-  need, since those would take the exports first.
+  need, since those would take the exports first. They go by the recipe for goods made on the lot's
+  last day. The pieces that would clear it today go by today's, which differs on the day of a change.
 - **Quantities** in a form, a recipe's included, have no needless zeros. The exception is when two tabs
   change the same quantity, where the other tab's is offered with all four decimals.
 - Nothing can be dated after today, and an entry that's the same as another in every field is refused.

@@ -90,6 +90,7 @@ test "on the day of a recipe's change, the pieces that are named for today clear
   // Carts that are made today still take 2.5 kg each, of the 150 that are left.
   tab = open_book(book, "/lots/5")
   expect tab.texts(css(".remedies tbody tr > *")) == ["Cart", "5 kg", "60", "10 more"]
+  expect tab.has_text(css(".remedies"), "A recipe that was changed today applies from tomorrow")
   tab.press("e")
   tab.type("Reference", "EX-2")
   tab.type("Product", "Cart")

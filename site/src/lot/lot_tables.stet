@@ -9,16 +9,17 @@ import ../rules/lots { Lot }
 import ../rules/statement { Line, statement }
 import ../rules/units { Amount }
 
-data RemedyRow { product: Text, per_piece: Amount, outright: Int, extra: Int }
+data RemedyRow { product: Text, per_piece: Amount, outright: Int?, extra: Int }
 RemedyRow is fields.Fields
 
 pub view Remedies(outlook: Outlook) {
-  live rows = remedies(desk.book, desk.outlooks, outlook, desk.pace).map(it => RemedyRow {
-    product: desk.book.products[it.product].name,
-    per_piece: it.per_piece,
-    outright: it.outright,
-    extra: it.extra,
-  })
+  live rows = remedies(desk.book, desk.outlooks, outlook, desk.pace, desk.today)
+    .map(it => RemedyRow {
+      product: desk.book.products[it.product].name,
+      per_piece: it.per_piece,
+      outright: it.outright,
+      extra: it.extra,
+    })
 
   live columns = [
     data_table.column("product", "Product"),
@@ -33,6 +34,9 @@ pub view Remedies(outlook: Outlook) {
     <h2>"What would clear it"</h2>
     <p class="muted">
       "Any one row is enough. Exports draw on the earliest deadline first, so each count also clears the unexpired lots ahead of this one."
+      if desk.book.products.any((_, it) => it.recipe_for(desk.today) != it.latest_recipe()) {
+        " A recipe that was changed today applies from tomorrow, so today's pieces go by the one before."
+      }
     </p>
     <data_table.Table
       table={@table}
@@ -43,7 +47,7 @@ pub view Remedies(outlook: Outlook) {
         match field {
           "product" => "{row.product}"
           "per_piece" => "{words.quantity(row.per_piece, outlook.lot.arrival.material)}"
-          "outright" => "{locale.number(row.outright)}"
+          "outright" => if row.outright is some(pieces) { "{locale.number(pieces)}" } else { "–" }
           else => if row.extra > 0 {
             <b>"{locale.number(row.extra)} more"</b>
           } else {

@@ -97,7 +97,7 @@ pub view LotsTable(outlooks: List<Outlook>) {
 fn outlook_text(outlooks: [Outlook], outlook: Outlook) -> Text {
   if outlook.clears_on is some(date) { return "Clears by {locale.date(date)}" }
   match outlook.status {
-    :at_risk => match remedies(desk.book, outlooks, outlook, desk.pace).first() {
+    :at_risk => match remedies(desk.book, outlooks, outlook, desk.pace, desk.today).first() {
       some(remedy) => "Needs {words.extra_goods(remedy)}"
       none => "No recipe uses it"
     }

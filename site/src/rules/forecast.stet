@@ -148,12 +148,21 @@ pub data Remedy {
   per_piece: Amount,
   // The pieces that are needed on top of the pace.
   extra: Int,
-  // The pieces that would empty the lot today, with the unexpired lots that are ahead of it.
-  outright: Int,
+  // The pieces that would empty the lot today, with the unexpired lots that are ahead of it. It's
+  // none if the material only goes into those that are made from tomorrow.
+  outright: Int?,
 }
 
-// Lists the products whose latest recipes use a lot's material, the most exported first.
-pub fn remedies(book: Book, outlooks: [Outlook], wanted: Outlook, pace: Pace) -> List<Remedy> {
+// Lists the products that will use a lot's material on its last day, the most exported first. A
+// change that's dated today only applies from tomorrow, so the two counts may have different
+// recipes.
+pub fn remedies(
+  book: Book,
+  outlooks: [Outlook],
+  wanted: Outlook,
+  pace: Pace,
+  today: time.Date,
+) -> List<Remedy> {
   // The extra pieces are the fewest that hold what the lot needs, if they're made on its last day.
   claim every it in result {
     recipe = book.products[it.product].recipe_for(wanted.lot.deadline)
@@ -164,13 +173,23 @@ pub fn remedies(book: Book, outlooks: [Outlook], wanted: Outlook, pace: Pace) ->
         <= it.extra * per_piece.units
   }
 
+  // No such product is left out.
+  claim if wanted.status is :at_risk | :on_track {
+    every id, product in book.products {
+      if product.recipe_for(wanted.lot.deadline).has(wanted.lot.arrival.material) {
+        result.any(it => it.product == id)
+      }
+    }
+  }
+
   if wanted.status is :overdue | :closed { return [] }
   material = wanted.lot.arrival.material
   stock = stock_through(outlooks, material, wanted.lot)
   found = book.products.filter_map((id, product) => {
-    per_piece = try product.latest_recipe().get(material)
+    per_piece = try product.recipe_for(wanted.lot.deadline).get(material)
     extra = pieces_holding(wanted.projection.to_clear, per_piece)
-    some(Remedy { product: id, per_piece, extra, outright: pieces_holding(stock, per_piece) })
+    outright = product.recipe_for(today).get(material).map(it => pieces_holding(stock, it))
+    some(Remedy { product: id, per_piece, extra, outright })
   })
 
   found.sorted_by(remedy => -(pace.pieces.get(remedy.product) else 0))

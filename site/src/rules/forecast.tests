@@ -33,7 +33,8 @@ test "each lot is told how much of it will overstay, and what that will cost" {
 test "a remedy covers the lots ahead, but not one that has expired" {
   (book, today) = (four_lots(), "2026-06-30")
   outlooks = outlooks_on(book, today)
-  found = outlooks.map(it => remedies(book, outlooks, it, recent_pace(book, day(today))))
+  found =
+    outlooks.map(it => remedies(book, outlooks, it, recent_pace(book, day(today)), day(today)))
   expect found[0].is_empty()
   expect found[1] == [Remedy { product: cart, per_piece: 2.5, extra: 40, outright: 60 }]
   expect found[2] == [Remedy { product: cart, per_piece: 2.5, extra: 100, outright: 180 }]
@@ -82,7 +83,7 @@ test "the forecast comes true if the pace holds, and so does a remedy" (
     == outlooks.map(it => it.projection.overstays)
   for i, it in outlooks {
     if it.status != :at_risk { continue }
-    extra = remedies(book, outlooks, it, pace)[0].extra
+    extra = remedies(book, outlooks, it, pace, today)[0].extra
     expect play_out(book, extra, daily)[i].remaining == 0
     expect play_out(book, extra - 1, daily)[i].remaining > 0
   }

@@ -134,10 +134,14 @@ test "the pieces that are named for a lot clear it when they're logged, and toda
   pace = recent_pace(book, today)
   outlooks = forecast(book, replay(book).lots, pace, 0, today)
   for it in outlooks {
-    for remedy in remedies(book, outlooks, it, pace) {
+    for remedy in remedies(book, outlooks, it, pace, today) {
       expect is_cleared_by(book, it.lot.id, remedy.product, remedy.extra, it.lot.deadline)
-      expect is_cleared_by(book, it.lot.id, remedy.product, remedy.outright, today)
-      expect not is_cleared_by(book, it.lot.id, remedy.product, remedy.outright - 1, today)
+      if remedy.outright is some(pieces) {
+        expect is_cleared_by(book, it.lot.id, remedy.product, pieces, today)
+        expect not is_cleared_by(book, it.lot.id, remedy.product, pieces - 1, today)
+      } else {
+        expect not is_cleared_by(book, it.lot.id, remedy.product, 1000, today)
+      }
     }
   }
 }

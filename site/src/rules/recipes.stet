@@ -52,7 +52,7 @@ pub fn Product.recipe_for(self, made_on: time.Date) -> read Recipe {
   if @version_for(made_on) is some(found) { @changes[found].recipe } else { @original }
 }
 
-// The recipe of the goods that are still to be made.
+// The recipe of the goods that are made from tomorrow on. Today's may still have the one before.
 pub fn Product.latest_recipe(self) -> read Recipe {
   if @changes.last() is some(change) { change.recipe } else { @original }
 }
