@@ -33,7 +33,7 @@ pub view Remedies(outlook: Outlook) {
   <section class="remedies">
     <h2>"What would clear it"</h2>
     <p class="muted">
-      "Any one row is enough. Exports draw on the earliest deadline first, so each count also clears the unexpired lots ahead of this one."
+      "Any one row is enough. Exports draw on the earliest deadline first, so each count includes what the unexpired lots ahead of this one need. It only saves those if it leaves by their deadlines too."
       if desk.book.products.any((_, it) => it.recipe_for(desk.today) != it.latest_recipe()) {
         " A recipe that was changed today applies from tomorrow, so today's pieces go by the one before."
       }
