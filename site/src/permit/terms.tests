@@ -52,3 +52,16 @@ test "the example stops calling itself one when it's given another holder" {
   tab.click("Save the terms")
   expect not tab.is_visible("Start your own book")
 }
+
+test "the permit can't be made to end before a lot arrived" {
+  tab = open_book(cart_works(), "/permit")
+  tab.type("Permit ends", "2027-01-08")
+  tab.click("Save the terms")
+  expect tab.texts(css(".field-error")) == ["The log has an arrival after that day."]
+  expect tab.is_disabled("Undo")
+
+  // IM-D arrived on this day.
+  tab.type("Permit ends", "2027-01-09")
+  tab.click("Save the terms")
+  expect tab.is_visible("Saved the terms.")
+}
