@@ -5,6 +5,7 @@ import test_tabs { BrowserTab, css, open_tab }
 import ./rules/book { Book }
 import ./rules/entries { Arrival, Outflow }
 import ./rules/fixtures { arrival, carts, loose_steel, receive, send, steel, wheels, workshop }
+import ./rules/permit { Permit }
 
 // The pace is two carts a day, which is 5 kg of steel. 5% of a lot may be scrapped free of duty.
 //
@@ -16,8 +17,7 @@ import ./rules/fixtures { arrival, carts, loose_steel, receive, send, steel, whe
 //   IM-W  8   $0.50        in 92 days   720 wheels exported          none
 pub fn cart_works() -> Book {
   var book = workshop()
-  book.permit.holder = "Cart Works"
-  book.permit.scrap_allowance = 5
+  book.save_permit(Permit { ..book.permit, holder: "Cart Works", scrap_allowance: 5 })
   receive(edit book, Arrival {
     ..arrival("2026-08-01", steel, 100, value: 1000),
     reference: "IM-A",

@@ -1,6 +1,7 @@
 import test_tabs { css, wait }
 import ../helpers { cart_works, column, open_book, totals }
 import ../rules/fixtures
+import ../rules/permit { Permit }
 
 with test_tabs
 
@@ -46,7 +47,7 @@ test "closed lots are shown on request" {
 
 test "a page that's left open sees a deadline pass" {
   var book = cart_works()
-  book.permit.ends = fixtures.day("2027-03-01")
+  book.save_permit(Permit { ..book.permit, ends: fixtures.day("2027-03-01") })
   tab = open_book(book)
   expect column(tab, 6) == ["Overdue", "At risk", "At risk", "At risk"]
   wait(16h)

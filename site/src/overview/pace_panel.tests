@@ -1,5 +1,6 @@
 import test_tabs { css }
 import ../helpers { cart_works, column, open_book, totals }
+import ../rules/permit { Permit }
 
 with test_tabs
 
@@ -19,7 +20,7 @@ test "another pace changes the forecast, says that it has, and isn't kept" {
 
 test "the pace that's offered is the least that clears every lot" {
   var book = cart_works()
-  book.permit.pace_days = 45
+  book.save_permit(Permit { ..book.permit, pace_days: 45 })
   tab = open_book(book)
 
   // IM-B needs 15 kg a day, and the pace is 10.
@@ -32,7 +33,7 @@ test "the pace that's offered is the least that clears every lot" {
 
 test "with no recent exports, everything is at risk" {
   var book = cart_works()
-  book.permit.pace_days = 7
+  book.save_permit(Permit { ..book.permit, pace_days: 7 })
   tab = open_book(book)
   expect tab.is_visible("No goods were exported in the last 7 days, so the forecast expects none.")
   expect totals(tab)[0] == "$1,940.00"

@@ -33,7 +33,7 @@ view TermsForm() {
     submit(book => {
       // Someone who puts their own name on the example has made it theirs.
       if permit.holder != book.permit.holder { book.is_example = false }
-      book.permit = permit
+      book.save_permit(permit)
     })
 
     toasts.show("Saved the terms.", kind: :success)

@@ -10,7 +10,7 @@ import ./refusal { Refusal }
 import ./units { LotId, MaterialId, Name, OutflowId, ProductId }
 
 pub type Book {
-  pub permit: Permit = Permit {},
+  pub readonly permit: Permit = Permit {},
   pub is_example: Bool = false,
   pub readonly materials: Map<MaterialId, Material>,
   pub readonly products: Map<ProductId, Product>,
@@ -71,7 +71,20 @@ pub fn Book.deadline(self, arrival: Arrival) -> time.Date {
   arrival.own_deadline else @permit.deadline(arrival.date)
 }
 
-// Each `save` method adds a record if it's given no id, and otherwise replaces that one.
+spec fn is_too_late(arrival: Arrival, permit: Permit) -> Bool {
+  permit.ends is some(end) and end < arrival.date
+}
+
+// A book that was saved with an arrival after the permit's end still opens, and may keep that end.
+pub fn Book.save_permit(edit self, take permit: Permit) {
+  claim identical(self, if fails { old self } else { Book { ..old self, permit } })
+  claim fails
+    == (permit.ends != (old @permit).ends and any _, it in @arrivals { is_too_late(it, permit) })
+
+  @permit = permit
+}
+
+// Each `save` method below adds a record if it's given no id, and otherwise replaces that one.
 pub fn Book.save_material(
   edit self,
   id: MaterialId?,
@@ -252,6 +265,7 @@ pub fn Book.save_arrival(
       }
   }
 
+  claim if succeeds { not is_too_late(arrival, @permit) }
   claim if succeeds {
     arrival.date <= today and every other, it in @arrivals { other == result or it != arrival }
   }

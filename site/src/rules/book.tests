@@ -56,7 +56,7 @@ test "dates have to be in a possible order" {
   ) fails Refusal.made_after_leaving
   backward = Arrival { ..arrival("2026-02-01", steel, 1), own_deadline: day("2026-01-31") }
   expect receive(edit book, backward) fails Refusal.deadline_too_early
-  book.permit.ends = day("2026-01-31")
+  book.save_permit(Permit { ..book.permit, ends: day("2026-01-31") })
   expect receive(edit book, arrival("2026-02-01", steel, 1)) fails Refusal.after_permit
 }
 

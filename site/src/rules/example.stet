@@ -106,14 +106,14 @@ fn add_losses(edit book: Book, today: time.Date) {
 pub fn example_book(today: time.Date) -> Book {
   var book = Book()
   book.is_example = true
-  book.permit = Permit {
-    holder: "Harbor Cycle Works",
-    number: "TI-20418",
-    months: 9,
-    scrap_allowance: 2,
-  }
-
   {
+    book.save_permit(Permit {
+      holder: "Harbor Cycle Works",
+      number: "TI-20418",
+      months: 9,
+      scrap_allowance: 2,
+    })
+
     add_catalog(edit book, today)
     add_arrivals(edit book, today)
     add_exports(edit book, today)

@@ -1,4 +1,5 @@
 // Helpers that the tests of the rules share.
+import json
 import time
 import ./book { Book }
 import ./entries { Arrival, Fate, Goods, Loose, Outflow }
@@ -21,11 +22,22 @@ pub fn cart_recipe(kilos: PerPiece) -> Recipe { Map.of_pairs([(steel, kilos), (w
 // A six-month permit, under which a cart takes 2.5 kg of steel and four wheels.
 pub fn workshop() -> Book {
   var book = Book()
-  book.permit = Permit { months: 6 }
+  book.save_permit(Permit { months: 6 })
   book.save_material(none, Material { name: "Steel", unit: "kg", duty_rate: 10 })
   book.save_material(none, Material { name: "Wheels", unit: "pcs", duty_rate: 5 })
   book.save_product(none, "Cart", cart_recipe(2.5))
   book
+}
+
+// The book as it would be read from a file that has these terms, even if it would refuse them.
+pub fn saved_with(book: Book, permit: Permit) -> Book {
+  var empty = Book()
+  empty.save_permit(permit)
+  (terms, records, next_field) = (json.encode(empty), json.encode(book), `"is_example"`)
+  text = "{terms.cut_text(next_field).0}{next_field}{records.cut_text(next_field).1 else ""}"
+  saved = json.try_decode<Book>(text) else panic("it should open")
+  expect saved.permit == permit
+  saved
 }
 
 pub fn arrival(

@@ -7,7 +7,7 @@ import ./forecast { Status, forecast, remedies, safe_percent }
 import ./ledger { replay }
 import ./model { Outcome, deadline_of, in_each, lots_in_order, play }
 import ./pace { Percent, recent_pace }
-import ./permit { PaceDays }
+import ./permit { PaceDays, Permit }
 import ./plans { Plan, Stuff, amount_of, day_of, lot_id, number_of }
 import ./units { Count, LotId, ProductId }
 
@@ -70,7 +70,7 @@ test "each lot overstays, or clears on the day, as the model says" (
   later: Later,
 ) {
   var book = plan.book()
-  book.permit.pace_days = pace_days
+  book.save_permit(Permit { ..book.permit, pace_days })
   today = today_at(later)
   outlooks = forecast(book, replay(book).lots, recent_pace(book, today), percent, today)
   (outcome, ends) = (play(plan), endings(plan, pace_days, percent, today))

@@ -2,6 +2,7 @@ import ./fixtures {
   arrival, cart, cart_recipe, carts, day, far_future, loose_steel, receive, send, steel, workshop,
 }
 import ./recipes { Change }
+import ./permit { Permit }
 
 fn since_january() -> Book {
   var book = workshop()
@@ -27,7 +28,7 @@ test "a young log is averaged over its own age, but over no less than 30 days" {
   var book = since_january()
   expect recent_pace(book, day("2026-01-02")).days == 30
   expect recent_pace(book, day("2026-02-09")).days == 40
-  book.permit.pace_days = 14
+  book.save_permit(Permit { ..book.permit, pace_days: 14 })
   expect recent_pace(book, day("2026-01-02")).days == 14
 }
 

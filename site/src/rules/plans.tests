@@ -2,8 +2,10 @@
 // products, and few days, so that ties, deadlines and changes of recipe are often hit.
 import ./book { Book }
 import ./entries { Arrival, Contents, Fate, Goods, Loose, Outflow }
-import ./fixtures { arrival, cart, carts, day, far_future, receive, send, steel, wheels, workshop }
-import ./permit { Allowance }
+import ./fixtures {
+  arrival, cart, carts, day, far_future, receive, saved_with, send, steel, wheels, workshop,
+}
+import ./permit { Allowance, Permit }
 import ./recipes { Change, Recipe }
 import ./units { Amount, Day, LotId, MaterialId, Money, OutflowId, ProductId }
 
@@ -144,9 +146,7 @@ pub fn Plan.book(self) -> Book {
   book.remove_arrival(removed.0)
   book.remove_outflow(removed.1)
 
-  // The terms come last, since a permit's end can be moved to before some of its arrivals.
-  book.permit.months = @months
-  book.permit.ends = @ends.map(when => day_of(number_of(when)))
-  book.permit.scrap_allowance = @allowance
-  book
+  // The permit of a saved book may end before some of its arrivals.
+  ends = @ends.map(when => day_of(number_of(when)))
+  saved_with(book, Permit { months: @months, ends, scrap_allowance: @allowance })
 }

@@ -2,6 +2,7 @@ import ./fixtures { arrival, carts, day, receive, send, steel, steel_yard, works
 import ./forecast { forecast }
 import ./ledger { replay }
 import ./pace { recent_pace }
+import ./permit { Permit }
 
 // At 5 kg a day, the first lot has 150 kg left and 10 days, and the second 200 kg and 130 days.
 fn two_lots() -> Runway {
@@ -38,7 +39,7 @@ test "stock and the pace go by the day on which goods left, and not when they we
   var book = steel_yard(arrived: ["2026-07-01"])
   send(edit book, carts("2026-08-20", 200, made_on: "2026-08-10"))
   send(edit book, carts("2026-09-01", 100, made_on: "2026-07-15"))
-  book.permit.pace_days = 7
+  book.save_permit(Permit { ..book.permit, pace_days: 7 })
   today = day("2026-09-01")
   pace = recent_pace(book, today)
   outlooks = forecast(book, replay(book).lots, pace, 100, today)
