@@ -41,7 +41,8 @@ The brief leaves these open, and this is what the page does.
 
 - **Deadlines.** A lot may be exported up to and including the day of its deadline. That's the
   permit's months after it arrived, or the permit's end if that's sooner. A special deadline on a lot
-  overrides both.
+  overrides both. A lot can't arrive after the permit's end, and the end can't be moved to before an
+  arrival.
 - **Order.** Entries take their material in the order of the day that it was used. For finished goods,
   whatever their fate, that's the day of making. For unused material it's the entry's date. Ties go to
   the earlier date, and then to the entry that was logged first. Each draws on the earliest deadline

@@ -1,5 +1,7 @@
 import test_tabs { css, open_tab }
 import ../helpers { cart_works, column, open_book, totals }
+import ../rules/fixtures { day, saved_with }
+import ../rules/permit { Permit }
 
 with test_tabs
 
@@ -64,4 +66,16 @@ test "the permit can't be made to end before a lot arrived" {
   tab.type("Permit ends", "2027-01-09")
   tab.click("Save the terms")
   expect tab.is_visible("Saved the terms.")
+}
+
+test "a book that was saved with a lot after the permit's end opens, and its terms can be mended" {
+  book = cart_works()
+  tab = open_book(saved_with(book, Permit { ..book.permit, ends: day("2026-09-30") }), "/permit")
+  tab.type("Scrap allowance", "0")
+  tab.click("Save the terms")
+  expect tab.is_visible("Saved the terms.")
+  tab.type("Permit ends", "2027-09-30")
+  tab.click("Save the terms")
+  tab.click("Overview")
+  expect totals(tab)[..3] == ["$590.00", "$90.00", "$70.00"]
 }

@@ -10,6 +10,7 @@ pub table Refusal    | field: Str?    | message: Str {
   logged_already     | none           | "The log already has an entry that's exactly the same."
   after_today        | "date"         | "That's after today. Log it once it has happened."
   after_permit       | "date"         | "The permit had ended by then."
+  ends_too_early | "ends" | "The log has an arrival after that day."
   made_after_leaving | "made_on"      | "Goods can't be made after they've left."
   deadline_too_early | "own_deadline" | "The deadline can't be before the arrival."
 }
