@@ -1,5 +1,6 @@
 import test_tabs { BrowserTab, css, role }
 import ../helpers { cart_works, column, open_book, previewed, totals }
+import ../rules/fixtures { carts, send, steel_yard }
 
 with test_tabs
 
@@ -94,4 +95,19 @@ test "an entry isn't logged while it's half filled, or a second time" {
   tab.click("Log export")
   expect tab.is_visible("The log already has an entry that's exactly the same.")
   expect column(tab, 1).size == 9
+}
+
+test "scrap that's logged late can name a lot that has been emptied since" {
+  var book = steel_yard()
+  send(edit book, carts("2026-12-01", 800))
+  tab = open_book(book, "/log")
+  tab.click("Scrap")
+  tab.type("Reference", "SC-1")
+  tab.type("Date", "2026-09-01")
+  tab.type("Material", "Steel")
+  tab.type("Quantity", "10")
+  tab.type("From lot", "IM-2, due Feb 1, 2027")
+  expect previewed(tab)[0] == "From IM-2: 10 kg of Steel"
+  tab.click("Log scrap")
+  expect column(tab, 5)[1] == "IM-2 10 kg"
 }
