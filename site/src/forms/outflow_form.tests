@@ -1,6 +1,6 @@
 import test_tabs { BrowserTab, css, role }
 import ../helpers { cart_works, column, open_book, previewed, totals }
-import ../rules/fixtures { carts, send, steel_yard }
+import ../rules/fixtures { arrival, carts, loose_steel, receive, send, steel_yard, wheels }
 
 with test_tabs
 
@@ -110,4 +110,20 @@ test "scrap that's logged late can name a lot that has been emptied since" {
   expect previewed(tab)[0] == "From IM-2: 10 kg of Steel"
   tab.click("Log scrap")
   expect column(tab, 5)[1] == "IM-2 10 kg"
+}
+
+test "every kind of entry can name any lot of its material, whatever has become of it" {
+  // IM-1 and IM-2 have expired. Each is a lot of 1,000 kg.
+  var book = steel_yard(["2026-07-01", "2026-07-02", "2027-01-01", "2027-01-02", "2027-01-03"])
+  lots = book.arrivals.keys()
+  send(edit book, loose_steel("2026-08-01", :sold, 1000, lot: lots[1]))
+  send(edit book, loose_steel("2027-02-01", :exported, 1000, lot: lots[3]))
+  send(edit book, loose_steel("2027-02-02", :scrapped, 400, lot: lots[4]))
+  receive(edit book, arrival("2027-01-04", wheels, 1))
+  tab = open_book(book, "/log")
+  tab.click(each("Export", "Scrap", "Local sale", "Edit OUT 2026-08-01", "Edit OUT 2027-02-02"))
+  tab.type("Contents", "Unused material")
+  tab.type("Material", "Steel")
+  offered = tab.texts(css("dialog option")).filter(it => it.starts_with("IM"))
+  expect offered.map(it => Text(it.cut(',').0)).sorted() == ["IM-1", "IM-2", "IM-3", "IM-4", "IM-5"]
 }
