@@ -7,6 +7,7 @@ import ../desk
 import ../words
 import ../rules/entries { Contents, Fate, Goods, Loose, Outflow }
 import ../rules/journal { kind_of }
+import ../rules/lots { Lot }
 import ../rules/units { Day, MaterialId, OutflowId, ProductId }
 import ./draw_preview { DrawPreview }
 import ./form_parts { Field, FormButtons, MaterialOptions, hide_zeros, submit }
@@ -87,10 +88,10 @@ view GoodsFields(edit goods: Draft<Goods>) {
 view LooseFields(edit loose: Draft<Loose>) {
   live material = @loose.material.value()
   live unit = if @material is some(id) { desk.book.materials.get(id)?.unit else "" } else { "" }
-  live lots = desk.ledger.lots.filter(lot => {
-    some(lot.arrival.material) == @material
-      and (lot.remaining > 0 or @loose.lot.text() == "{Int(lot.id)}")
-  })
+  live lots = desk.ledger.lots.filter(lot => some(lot.arrival.material) == @material)
+
+  // An entry takes its turn by its date, when a lot that's closed by now may have had stock.
+  live closed = @lots.filter(lot => lot.remaining == 0)
 
   <Field label="Material">
     <select value={edit @loose.material} on.change={@loose.lot.set(none)}>
@@ -103,11 +104,18 @@ view LooseFields(edit loose: Draft<Loose>) {
   <Field label="From lot">
     <select value={edit @loose.lot}>
       <option value="">"Earliest deadline first"</option>
-      for lot in @lots key lot.id {
-        <option value="{Int(lot.id)}">
-          "{lot.arrival.reference}, due {locale.date(lot.deadline)}"
-        </option>
+      <LotOptions lots={@lots.filter(lot => lot.remaining > 0)}/>
+      if not @closed.is_empty() {
+        <optgroup label="Closed lots"><LotOptions lots={@closed}/></optgroup>
       }
     </select>
   </Field>
+}
+
+view LotOptions(lots: List<Lot>) {
+  for lot in lots key lot.id {
+    <option value="{Int(lot.id)}">
+      "{lot.arrival.reference}, due {locale.date(lot.deadline)}"
+    </option>
+  }
 }

@@ -110,6 +110,10 @@ test "scrap that's logged late can name a lot that has been emptied since" {
   expect previewed(tab)[0] == "From IM-2: 10 kg of Steel"
   tab.click("Log scrap")
   expect column(tab, 5)[1] == "IM-2 10 kg"
+  tab.click("Edit SC-1")
+  tab.type("Quantity", "12")
+  tab.click("Save changes")
+  expect column(tab, 5)[1] == "IM-2 12 kg"
 }
 
 test "every kind of entry can name any lot of its material, whatever has become of it" {
