@@ -71,3 +71,14 @@ test "the overview leads to the entries that the lots couldn't cover" {
   tab.click("Undo")
   expect tab.is_visible("Every entry is fully matched.")
 }
+
+test "a tab whose own save has failed doesn't undo over another tab's work" {
+  first = open_book(cart_works(), "/log")
+  second = open_tab("/log")
+  first.set_storage_full(true)
+  first.click("Remove INV-1")
+  first.set_storage_full(false)
+  second.click("Remove SC-1")
+  first.click("Undo")
+  expect column(second, 1)[..2] == ["INV-1", "EX-1"]
+}

@@ -1,5 +1,5 @@
 import json
-import test_tabs { BrowserTab, css, open_tab }
+import test_tabs { BrowserTab, css, open_tab, role }
 import ../helpers { cart_works, open_book, totals }
 
 with test_tabs
@@ -47,4 +47,14 @@ test "a book with work in it is only replaced on request, and Undo brings it bac
   expect tab.texts(css("h1")) == ["Harbor Cycle Works"]
   tab.click("Undo")
   expect tab.texts(css("h1")) == ["Cart Works"]
+}
+
+test "a saved book that can't be read is only replaced on request" {
+  tab = open_tab("/permit")
+  tab.store(:unsent, "book", "\{broken")
+  tab.click("Start an empty book")
+  expect tab.stored(:unsent, "book") == "\{broken"
+  expect tab.has_text(role(:dialog), "Undo won't bring it back.")
+  tab.click("Replace the book")
+  expect tab.texts(css("h1")) == ["Your permit"] and tab.is_disabled("Undo")
 }
