@@ -58,3 +58,56 @@ test "a saved book that can't be read is only replaced on request" {
   tab.click("Replace the book")
   expect tab.texts(css("h1")) == ["Your permit"] and tab.is_disabled("Undo")
 }
+
+type Attempt = undo | redo | remove | log | rename | withdraw | terms | example | backup
+
+fn attempt(tab: BrowserTab, what: Attempt) {
+  match what {
+    :undo => tab.press("ctrl+z")
+    :redo => tab.press("ctrl+shift+z")
+    :remove => tab.click("Remove IM-4382")
+    :log => {
+      tab.click("Export")
+      tab.type("Reference", "EX-2")
+      tab.type("Product", "City bike")
+      tab.type("Pieces", "1")
+      tab.click("Log export")
+    }
+    :rename => {
+      tab.click("Recipes")
+      tab.click("Edit Hub motors")
+      tab.type("Name", "Motors")
+      tab.click("Save material")
+    }
+    :withdraw => {
+      tab.click("Recipes")
+      tab.click(css(".version button"))
+    }
+    :terms => {
+      tab.click("Permit")
+      tab.type("Holder", "Mine")
+      tab.click("Save the terms")
+    }
+    :example => {
+      tab.click("Permit")
+      tab.click("Open the example")
+    }
+    :backup => {
+      tab.click("Permit")
+      open_file(tab, json.encode(cart_works()).bytes)
+    }
+  }
+}
+
+test "nothing saves over a book that can't be read, unless the clerk has said so" {
+  // This leaves one step to undo and one to redo.
+  tab = open_book(cart_works(), "/log")
+  tab.click("Remove INV-1")
+  tab.click("Remove IM-A")
+  tab.click("Undo")
+
+  tab.store(:unsent, "book", "\{broken")
+  attempt(tab, Attempt.all[each(0..Attempt.all.size)])
+  expect tab.stored(:unsent, "book") == "\{broken"
+  expect tab.count(css(".unreadable")) == 1
+}
