@@ -18,7 +18,8 @@ A host has to serve the site at its top, and answer addresses such as /log with 
 It opens on an example. Press **Start your own book** when you've had a look.
 
 - **Permit** has the terms, and the backups. The book is kept in this browser alone, and holds one
-  permit.
+  permit. If the saved book can't be read, the page offers it for download and changes nothing until
+  you agree to replace it here.
 - **Recipes** has the materials, and how much of each goes into one piece of each product.
 - **Arrival, Export, Scrap** and **Local sale** (or the keys A, E, S and L) log an entry. The form
   shows which lots it will draw on as you type. It also names the other entries whose draws would

@@ -36,11 +36,14 @@ pub live ledger = replay(@book)
 pub live pace = recent_pace(@book, @today)
 pub live outlooks = forecast(@book, @ledger.lots, @pace, 100, @today)
 pub live is_unreadable = @store.is_unreadable
-pub live can_undo = @history.can_undo()
-pub live can_redo = @history.can_redo()
+pub live can_undo = @history.can_undo() and not @is_unreadable
+pub live can_redo = @history.can_redo() and not @is_unreadable
 
 // Makes a change and saves it, as one step that can be undone.
 pub fn change(make_change: pure fn(edit Book) fails Refusal) {
+  // What's shown is only standing in, so saving it would wipe out the clerk's book.
+  if @is_unreadable { fail Refusal.unreadable }
+
   (before, is_changed) = @store.change(saved => {
     before = copy saved
     make_change(edit saved)
@@ -56,14 +59,31 @@ pub fn change_or_explain(done: Str, make_change: pure fn(edit Book) fails Refusa
   toasts.show(done)
 }
 
+// Only this saves over a book that can't be read, so ask the clerk first.
+pub fn replace_book(next: Book) {
+  if @is_unreadable {
+    @history.clear()
+    @store.set(next)
+    toasts.show("Replaced the book.")
+  } else {
+    change_or_explain("Replaced the book. Undo brings the last one back.", book => book = copy next)
+  }
+}
+
+// Another tab may have saved without this one's hearing of it, and then its work stands.
+fn step_to(next: Book) {
+  shown = copy @book
+  @store.change(saved => if saved == shown { saved = copy next })
+}
+
 pub fn go_back() {
-  var shown = copy @book
-  if @history.undo(edit shown) { @store.set(shown) }
+  var next = copy @book
+  if @can_undo and @history.undo(edit next) { step_to(next) }
 }
 
 pub fn go_forward() {
-  var shown = copy @book
-  if @history.redo(edit shown) { @store.set(shown) }
+  var next = copy @book
+  if @can_redo and @history.redo(edit next) { step_to(next) }
 }
 
 pub fn saved_text() -> Text { Storage.get(:unsent, storage_key) else "" }

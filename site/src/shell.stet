@@ -61,7 +61,7 @@ fn current(screen: Str) -> Literal? {
 view BookNotice() {
   if desk.is_unreadable {
     <p class="notice unreadable" role="alert">
-      "The book that was saved here can't be read, so this is the example. Download it before you change anything."
+      "The book that was saved here can't be read, so what's shown isn't that book. Nothing can be changed until you replace it under Permit. Download it first."
       <button
         class="small"
         on.click={Files.download(File([desk.saved_text()], "drawdown-damaged.json"))}

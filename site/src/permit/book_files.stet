@@ -11,8 +11,13 @@ import ../rules/book { Book }
 
 // Nobody is asked about a book that has none of their work in it.
 fn replace_book(next: Book, question: Str) -> Bool {
-  if desk.book != desk.example and desk.book != Book() {
-    detail = "It takes the place of the book that's open. Download a backup first if you'll need that again."
+  if desk.is_unreadable or (desk.book != desk.example and desk.book != Book()) {
+    detail = if desk.is_unreadable {
+      "It takes the place of the saved book that can't be read. Download that first, since Undo won't bring it back."
+    } else {
+      "It takes the place of the book that's open. Download a backup first if you'll need that again."
+    }
+
     if not await dialog.confirm(
       question,
       detail: detail,
@@ -23,10 +28,7 @@ fn replace_book(next: Book, question: Str) -> Bool {
     }
   }
 
-  desk.change_or_explain(
-    "Replaced the book. Undo brings the last one back.",
-    book => book = copy next,
-  )
+  desk.replace_book(next)
   true
 }
 
@@ -65,7 +67,12 @@ pub view BookFiles() {
       "The book is kept in this browser alone, and is lost if the browser's data is cleared. Keep a backup, and use one for each permit."
     </p>
     <div class="stack" style.gap="0.5rem">
-      <button on.click={download_backup()}><Icon name={icons.download}/>"Download a backup"</button>
+      <button
+        disabled={desk.is_unreadable and desk.book == desk.example}
+        on.click={download_backup()}
+      >
+        <Icon name={icons.download}/>"Download a backup"
+      </button>
       <uploads.FileButton
         accept=".json"
         multiple={false}

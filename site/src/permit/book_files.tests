@@ -1,5 +1,5 @@
 import json
-import test_tabs { BrowserTab, css, open_tab, role }
+import test_tabs { BrowserTab, css, open_tab }
 import ../helpers { cart_works, open_book, totals }
 
 with test_tabs
@@ -52,9 +52,10 @@ test "a book with work in it is only replaced on request, and Undo brings it bac
 test "a saved book that can't be read is only replaced on request" {
   tab = open_tab("/permit")
   tab.store(:unsent, "book", "\{broken")
+  expect tab.is_disabled("Download a backup")
   tab.click("Start an empty book")
   expect tab.stored(:unsent, "book") == "\{broken"
-  expect tab.has_text(role(:dialog), "Undo won't bring it back.")
+  expect tab.has_text(css("dialog"), "Undo won't bring it back.")
   tab.click("Replace the book")
   expect tab.texts(css("h1")) == ["Your permit"] and tab.is_disabled("Undo")
 }
@@ -100,13 +101,17 @@ fn attempt(tab: BrowserTab, what: Attempt) {
 }
 
 test "nothing saves over a book that can't be read, unless the clerk has said so" {
+  set_time_limit(300s)
+
   // This leaves one step to undo and one to redo.
-  tab = open_book(cart_works(), "/log")
-  tab.click("Remove INV-1")
-  tab.click("Remove IM-A")
+  tab = open_tab("/log")
+  tab.click("Remove IM-4370")
+  tab.click("Remove IM-4310")
   tab.click("Undo")
 
+  // An open tab goes on showing the last book that it read, and a fresh one shows the example.
   tab.store(:unsent, "book", "\{broken")
+  if each(false, true) { tab.reload() }
   attempt(tab, Attempt.all[each(0..Attempt.all.size)])
   expect tab.stored(:unsent, "book") == "\{broken"
   expect tab.count(css(".unreadable")) == 1

@@ -3,6 +3,7 @@
 pub table Refusal    | field: Str?    | message: Str {
   name_taken         | "name"         | "That name is already in use."
   gone               | none           | "Something that this refers to has been removed."
+  unreadable         | none           | "The saved book can't be read. Replace it under Permit."
   material_in_use    | none           | "A recipe or a log entry still uses this material."
   product_in_use     | none           | "A log entry still uses this product."
   lot_is_named       | none           | "Another entry names this lot. Change that entry first."
@@ -10,7 +11,7 @@ pub table Refusal    | field: Str?    | message: Str {
   logged_already     | none           | "The log already has an entry that's exactly the same."
   after_today        | "date"         | "That's after today. Log it once it has happened."
   after_permit       | "date"         | "The permit had ended by then."
-  ends_too_early | "ends" | "The log has an arrival after that day."
+  ends_too_early     | "ends"         | "The log has an arrival after that day."
   made_after_leaving | "made_on"      | "Goods can't be made after they've left."
   deadline_too_early | "own_deadline" | "The deadline can't be before the arrival."
 }
