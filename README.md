@@ -30,6 +30,8 @@ It opens on an example. Press **Start your own book** when you've had a look.
 - **Log** lists every entry with its lots. Any entry can be edited or removed, and the last 50
   changes can be undone until the page is reloaded or another tab saves.
 
+A link, Back or a reload asks before it drops what's been typed in a form. Cancel and Escape don't.
+
 ## The rules
 
 1. An export never draws on material that arrived after it, or had already expired.

@@ -7,7 +7,7 @@ import icons { Icon }
 import extra/data_table
 import ../desk
 import ../words
-import ../forms/form_parts { Field, FormButtons, FormDialog, RowButtons, submit }
+import ../forms/form_parts { Field, FormButtons, FormDialog, KeepTyping, RowButtons, submit }
 import ../rules/recipes { Material }
 import ../rules/units { Amount, DutyRate, MaterialId }
 
@@ -92,7 +92,8 @@ view MaterialDialog(id: MaterialId?, on.close) {
     title={if id is none { "New material" } else { "Edit this material" }}
     on.close={on.close()}
   >
-    <form edits={edit @draft} key="material" on.submit={save(form)}>
+    <form id="material" edits={edit @draft} key="material" on.submit={save(form)}>
+      <KeepTyping form_id="material"/>
       <div class="fields">
         <Field label="Name" is_wide={true}>
           <input autofocus autocomplete="off" value={edit @draft.name}/>

@@ -4,7 +4,7 @@ import editing { Draft }
 import form_state
 import locale
 import ../desk
-import ../forms/form_parts { Field, FormButtons, FormDialog, submit }
+import ../forms/form_parts { Field, FormButtons, FormDialog, KeepTyping, submit }
 import ../rules/recipes { Change }
 import ../rules/units { Day, Name, ProductId }
 import ./recipe_lines { Line, RecipeLines, hide_line_zeros, lines_of, recipe_of }
@@ -36,7 +36,8 @@ pub view ProductDialog(id: ProductId?, on.close) {
     title={if id is none { "New product" } else { "Edit this product" }}
     on.close={on.close()}
   >
-    <form edits={edit @draft} key="product" on.submit={save(form)}>
+    <form id="product" edits={edit @draft} key="product" on.submit={save(form)}>
+      <KeepTyping form_id="product"/>
       <Field label="Name"><input autofocus autocomplete="off" value={edit @draft.name}/></Field>
       if @is_settled {
         <p class="muted">
@@ -71,7 +72,8 @@ pub view ChangeDialog(id: ProductId, on.close) {
     title="Change the recipe for {desk.book.products.get(id)?.name else "this product"}"
     on.close={on.close()}
   >
-    <form edits={edit @draft} key="change" on.submit={save(form)}>
+    <form id="change" edits={edit @draft} key="change" on.submit={save(form)}>
+      <KeepTyping form_id="change"/>
       <Field label="Changed on"><input type="date" value={edit @draft.date}/></Field>
       <RecipeLines lines={edit @draft.lines}/>
       if @draft.date.value() is some(date) { <ChangeEffect id={id} date={date}/> }

@@ -8,7 +8,7 @@ import ../words
 import ../rules/duty { duty_on }
 import ../rules/entries { Arrival }
 import ../rules/units { Day, LotId }
-import ./form_parts { Field, FormButtons, MaterialOptions, hide_zeros, submit }
+import ./form_parts { Field, FormButtons, KeepTyping, MaterialOptions, hide_zeros, submit }
 
 pub view ArrivalForm(id: LotId?, on.close) {
   live saved = if id is some(known) { desk.book.arrivals.get(known) } else { none }
@@ -30,7 +30,8 @@ pub view ArrivalForm(id: LotId?, on.close) {
     on.close()
   }
 
-  <form edits={edit @draft} key="arrival" on.submit={save(form)}>
+  <form id="arrival" edits={edit @draft} key="arrival" on.submit={save(form)}>
+    <KeepTyping form_id="arrival"/>
     <div class="fields">
       <Field label="Declaration number">
         <input autofocus autocomplete="off" value={edit @draft.reference}/>

@@ -1,7 +1,9 @@
 // What the page's forms have in common.
 import calls
 import editing { Draft }
+import form_state
 import icons { Icon }
+import router
 import widgets/dialog
 import ../desk
 import ../rules/book { Book }
@@ -24,6 +26,15 @@ pub fn without_zeros(number: Str) -> Str {
 pub fn hide_zeros(edit quantity: Draft<Quantity>) {
   full = "{quantity.text()}"
   editing.enter(edit quantity, full, shown: without_zeros(full))
+}
+
+// Asks before a link, Back or a reload would drop what's been typed in the form with this id.
+pub view KeepTyping(form_id: Str) {
+  task ask {
+    run while form_state.is_dirty(form_id)
+
+    await router.ask_before_leaving("Leave without saving what you've typed?")
+  }
 }
 
 // A click outside leaves it open, so that a slip of the mouse doesn't lose a half-filled form.

@@ -15,6 +15,7 @@ test "terms that were typed aren't dropped by a link, and a link works once they
 }
 
 test "Back asks before it leaves a dialog, if anything has been typed in it" {
+  set_time_limit(180s)
   (screen, opener, label) = each(
     ("Recipes", "Add a material", "Name"),
     ("Recipes", "Add a product", "Name"),

@@ -10,7 +10,7 @@ import ../rules/journal { kind_of }
 import ../rules/lots { Lot }
 import ../rules/units { Day, MaterialId, OutflowId, ProductId }
 import ./draw_preview { DrawPreview }
-import ./form_parts { Field, FormButtons, MaterialOptions, hide_zeros, submit }
+import ./form_parts { Field, FormButtons, KeepTyping, MaterialOptions, hide_zeros, submit }
 
 // A new entry is for today.
 fn suggest(edit new: Draft<Outflow?>, fate: Fate, contents: Contents?) {
@@ -42,7 +42,8 @@ pub view OutflowForm(fate: Fate, id: OutflowId?, suggested: Contents?, on.close)
     on.close()
   }
 
-  <form edits={edit @draft} key="outflow" on.submit={save(form)}>
+  <form id="outflow" edits={edit @draft} key="outflow" on.submit={save(form)}>
+    <KeepTyping form_id="outflow"/>
     <div class="fields">
       <Field label="Reference">
         <input autofocus autocomplete="off" value={edit @draft.reference}/>

@@ -4,7 +4,7 @@ import editing { Draft }
 import form_state
 import widgets/toasts
 import ../desk
-import ../forms/form_parts { Field, submit }
+import ../forms/form_parts { Field, KeepTyping, submit }
 import ../keys { KeyList }
 import ../rules/permit { Permit }
 import ../shell { Shell }
@@ -40,6 +40,7 @@ view TermsForm() {
   }
 
   <form
+    id="terms"
     edits={edit @draft}
     key="terms"
     on.submit={
@@ -47,6 +48,7 @@ view TermsForm() {
       form.reset()
     }
   >
+    <KeepTyping form_id="terms"/>
     <div class="fields">
       <Field label="Holder"><input value={edit @draft.holder}/></Field>
       <Field label="Permit number"><input value={edit @draft.number}/></Field>

@@ -81,7 +81,9 @@ pub fn Book.save_permit(edit self, take permit: Permit) {
   claim fails
     == (permit.ends != (old @permit).ends and any _, it in @arrivals { is_too_late(it, permit) })
 
-  if permit.ends != @permit.ends and permit.ends is some(end) and @arrivals.any((_, it) => it.date > end) {
+  if permit.ends != @permit.ends
+      and permit.ends is some(end)
+      and @arrivals.any((_, it) => it.date > end) {
     fail Refusal.ends_too_early
   }
 
