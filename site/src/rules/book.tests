@@ -70,6 +70,22 @@ test "an entry can't be logged twice, but can be saved again as it is" {
   expect book.save_outflow(id, carts("2026-02-01", 1), far_future()) == id
 }
 
+test "a stray space or another case in its reference doesn't make an entry a new one" {
+  var book = workshop()
+  (lot, sent) = (arrival("2026-01-10", steel, 100), carts("2026-02-01", 1))
+  receive(edit book, Arrival { ..lot, reference: "AB-1" })
+  send(edit book, Outflow { ..sent, reference: "AB-1" })
+  reference: Name = each("AB-1 ", " AB-1", "AB-1\t", "AB-1\u{a0}", "ab-1")
+  expect receive(edit book, Arrival { ..lot, reference }) fails Refusal.logged_already
+  expect send(edit book, Outflow { ..sent, reference }) fails Refusal.logged_already
+
+  // One declaration may have several lines, and two may be alike in all else.
+  expect receive(edit book, Arrival { ..lot, reference, quantity: 101 }) succeeds
+  expect send(edit book, Outflow { ..carts("2026-02-01", 2), reference }) succeeds
+  expect receive(edit book, Arrival { ..lot, reference: "AB-2" }) succeeds
+  expect send(edit book, Outflow { ..sent, reference: "AB-2" }) succeeds
+}
+
 test "an entry can only name a lot of its own material" {
   var book = workshop()
   lot = receive(edit book, arrival("2026-01-10", wheels, 100))
