@@ -74,6 +74,7 @@ The brief leaves these open, and this is what the page does.
 - **Quantities** in a form, a recipe's included, have no needless zeros. The exception is when two tabs
   change the same quantity, where the other tab's is offered with all four decimals.
 - Nothing can be dated after today, and an entry that's the same as another in every field is refused.
+  References that differ only in case, or in the spaces round them, count as the same.
 
 ## What's proved, and what's tested
 

@@ -52,6 +52,14 @@ fn knows_all(materials: Map<MaterialId, Material>, recipe: Recipe) -> Bool {
 
 fn is_same_name(a: Str, b: Str) -> Bool { unicode.name_key(a) == unicode.name_key(b) }
 
+fn is_same_arrival(a: Arrival, b: Arrival) -> Bool {
+  Arrival { ..a, reference: b.reference } == b and is_same_name(a.reference, b.reference)
+}
+
+fn is_same_outflow(a: Outflow, b: Outflow) -> Bool {
+  Outflow { ..a, reference: b.reference } == b and is_same_name(a.reference, b.reference)
+}
+
 pub fn Book.new() -> Book {
   Book { materials: Map(), products: Map(), arrivals: Map(), outflows: Map(), next_id: 1 }
 }
@@ -285,7 +293,7 @@ pub fn Book.save_arrival(
   if arrival.date > today { fail Refusal.after_today }
   if @permit.ends is some(end) and arrival.date > end { fail Refusal.after_permit }
   if @deadline(arrival) < arrival.date { fail Refusal.deadline_too_early }
-  if @arrivals.any((other_id, other) => some(other_id) != id and other == arrival) {
+  if @arrivals.any((other_id, other) => some(other_id) != id and is_same_arrival(other, arrival)) {
     fail Refusal.logged_already
   }
 
@@ -351,7 +359,7 @@ pub fn Book.save_outflow(
   if id is some(known) and not @outflows.has(known) { fail Refusal.gone }
   if outflow.date > today { fail Refusal.after_today }
   @check_contents(outflow)
-  if @outflows.any((other_id, other) => some(other_id) != id and other == outflow) {
+  if @outflows.any((other_id, other) => some(other_id) != id and is_same_outflow(other, outflow)) {
     fail Refusal.logged_already
   }
 
