@@ -1,4 +1,4 @@
-import test_tabs { css }
+import test_tabs { css, role, wait }
 import ../helpers { cart_works, column, open_book, totals }
 import ../rules/permit { Permit }
 
@@ -37,4 +37,14 @@ test "with no recent exports, everything is at risk" {
   tab = open_book(book)
   expect tab.is_visible("No goods were exported in the last 7 days, so the forecast expects none.")
   expect totals(tab)[0] == "$1,940.00"
+}
+
+test "how much of a lot would overstay at another pace can be read without a mouse" {
+  tab = open_book(cart_works())
+  tab.type("Pace", "200")
+  tab.focus("IM-B")
+  tab.press("tab")
+  wait(1s)
+  expect tab.texts(role(:tooltip))
+    == ["Exported: 450 kg, Leaves in time: 100 kg, Will overstay: 50 kg"]
 }
