@@ -70,6 +70,14 @@ test "every screen fits a phone" {
   }
 }
 
+// The chart's tooltips only repeat the table of lots.
+test "whatever has a tooltip can take the focus, or is part of something that can" {
+  tab = open_book(cart_works(), each("/", "/log", "/recipes", "/permit", "/lots/5"))
+  reachable = `:is(a, button, [tabindex="0"])[data-tip]`
+  expect tab.count(css("[data-tip]"))
+    == tab.count(css("{reachable}, {reachable} [data-tip], .chart [data-tip]"))
+}
+
 test "no run of clicks and typing breaks the page" {
   set_time_limit(300s)
   for address in ["/", "/log", "/recipes", "/permit", "/lots/4"] {
