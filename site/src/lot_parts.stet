@@ -40,8 +40,9 @@ pub view LotBar(outlook: Outlook) {
   parts = Part.all.filter(part => amount_of(part, outlook) > 0)
   labels =
     parts.map(part => "{part.label}: {words.quantity(amount_of(part, outlook), arrival.material)}")
+  summary = labels.join(", ")
 
-  <span class="lot-bar" role="img" aria-label={labels.join(", ")}>
+  <span class="lot-bar" role="img" aria-label={summary} tabindex="0" data-tip={summary}>
     for i, part in parts key part {
       percent = F64(amount_of(part, outlook)) / F64(arrival.quantity) * 100.0
       <span class="part-{part.name}" style.width="{percent}%" data-tip={labels[i]}></span>
