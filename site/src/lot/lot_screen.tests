@@ -4,6 +4,7 @@ import ../helpers { cart_works, open_book }
 import ../rules/entries { Goods, Outflow }
 import ../rules/fixtures { arrival, cart, cart_recipe, carts, day, receive, send, wheels }
 import ../rules/recipes { Change }
+import ../rules/units { Name }
 
 with test_tabs
 
@@ -97,4 +98,22 @@ test "on the day of a recipe's change, the pieces that are named for today clear
   tab.type("Pieces", "60")
   tab.click("Log export")
   expect tab.is_visible("Nothing is left of it.")
+}
+
+test "a printed statement fits the paper, however long its names are" {
+  set_time_limit(120s)
+  var book = cart_works()
+  (product, reference): (Name, Name) = each(
+    ("Heavy-duty platform cart, galvanized, 1200 × 800 mm, with brakes", "26DE123456789012E3"),
+    ("W".repeat(150), "8".repeat(150)),
+  )
+  book.rename_product(cart, product)
+  send(edit book, Outflow { ..carts("2027-02-20", 1), reference })
+  tab = open_book(book, "/lots/5")
+
+  // This is the width of A4 within its margins.
+  tab.resize(700, 1000)
+  tab.set_printing(true)
+  expect tab.texts(css(".statement tbody td:last-child")) == ["600 kg", "150 kg", "147.5 kg"]
+  expect not tab.overflows_horizontally(css("html"))
 }
