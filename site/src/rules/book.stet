@@ -104,6 +104,13 @@ pub fn Book.save_material(
   id: MaterialId?,
   take material: Material,
 ) -> ignorable MaterialId {
+  claim identical(self, Book { ..old self, materials: @materials, next_id: @next_id })
+  claim if fails { identical(self, old self) }
+  claim if succeeds {
+    @materials.get(result) == material
+      and every other, it in old @materials { some(other) == id or @materials.get(other) == it }
+  }
+
   if id is some(known) and not @materials.has(known) { fail Refusal.gone }
   if @materials.any(
     (other_id, other) => some(other_id) != id and is_same_name(other.name, material.name)
@@ -117,6 +124,12 @@ pub fn Book.save_material(
 }
 
 pub fn Book.remove_material(edit self, id: MaterialId) {
+  claim identical(self, Book { ..old self, materials: @materials })
+  claim every other: MaterialId {
+    @materials.get(other)
+      == if other == id and succeeds { none } else { (old @materials).get(other) }
+  }
+
   if @products.any((_, product) => product.has_used(id))
       or @arrivals.any((_, arrival) => arrival.material == id)
       or @outflows.any((_, outflow) => outflow.contents is :loose(loose) and loose.material == id) {
@@ -182,6 +195,14 @@ pub fn Book.save_product(
 ) -> ignorable ProductId {
   claim if id is some(known) and (old self).has_logged(known) { fails }
   claim keeps_logged_recipes(old self, self)
+  claim identical(self, Book { ..old self, products: @products, next_id: @next_id })
+  claim if fails { identical(self, old self) }
+  claim if succeeds {
+    keeps_other_products(old self, self, result)
+      and (if id is some(known) { result == known } else { not (old @products).has(result) })
+      and @products[result].name == name
+      and @products[result].original == recipe
+  }
 
   if id is some(known) and not @products.has(known) { fail Refusal.gone }
   if id is some(known) and @has_history(known) { fail Refusal.product_in_use }
@@ -195,6 +216,9 @@ pub fn Book.save_product(
 
 pub fn Book.rename_product(edit self, id: ProductId, name: Name) {
   claim keeps_logged_recipes(old self, self)
+  claim identical(self, Book { ..old self, products: @products })
+  claim keeps_other_products(old self, self, id)
+  claim if succeeds { @products[id].name == name }
 
   if not @products.has(id) { fail Refusal.gone }
   @check_product_name(id, name)
@@ -248,6 +272,9 @@ pub fn Book.withdraw_change(edit self, id: ProductId, changed_on: time.Date) {
 
 pub fn Book.remove_product(edit self, id: ProductId) {
   claim keeps_logged_recipes(old self, self)
+  claim identical(self, Book { ..old self, products: @products })
+  claim keeps_other_products(old self, self, id)
+  claim if succeeds { not @products.has(id) }
 
   if @has_logged(id) { fail Refusal.product_in_use }
   @products.swap_remove(id)
