@@ -13,6 +13,22 @@ your permit.
 
 A host has to serve the site at its top, and answer addresses such as /log with index.html.
 
+## Questions for the owner
+
+- **Should a change that's dated before another start from the recipe of its own day?** The form
+  starts from the latest recipe, so a line that the clerk doesn't touch carries the later change back
+  to earlier goods. Each change is a whole recipe, so the earlier one doesn't carry forward either.
+- **Should a recipe be rewritable before any of its goods are logged?** It is, so that a slip can be
+  mended. But goods that are made and still in the warehouse then get the new one.
+- **Should a lot be held for an entry that names it?** It isn't. An earlier entry may empty it though
+  other lots have stock. The one that names it is then unmatched, and if it's a sale it owes no duty.
+- **Should the goods to clear a lot leave out the lots ahead that will expire?** The count is the
+  least that's enough today. Fewer may do if they leave once those lots have expired.
+- **Should a backup with dates after today, or with repeated entries, be refused?** It opens, and
+  they count as they stand, so a lot can be forecast to clear before it arrives. Refusing it would
+  lock out a clerk whose clock or time zone is behind.
+- **Should a damaged book's message name the entry at fault?** It only offers the saved text.
+
 ## Using it
 
 It opens on an example. Press **Start your own book** when you've had a look.
@@ -119,14 +135,20 @@ every book, provided that the calculation finishes. A sum that overflowed would 
   empty. Otherwise it's overdue, with all that remains, once its deadline has passed, and until then
   it's at risk just if some of it will overstay.
 - Given how much will be exported by each deadline, the extra material that's named for a lot clears
-  it, and no less would if it were exported today. It's rounded up to the fewest whole pieces.
+  it, and no less would if it were exported today. Given that amount, each product that will use the
+  material is listed, with the fewest whole pieces that hold it. That the forecast hands each lot
+  its own amount is only tested, and so are the pieces that would clear it today.
 
 **The book**
 
 - Nothing in a book refers to a material, a product or a lot that isn't there, and no goods were made
   after they left.
 - Saving or removing an entry changes no other, and a refused one changes nothing. An entry that's
-  saved isn't after today, or the same as another. That a valid entry is accepted is only tested.
+  saved isn't after today, or exactly the same as another. That a valid entry is accepted, and that
+  a stray space or another case doesn't hide a repeat, are only tested.
+- No arrival is saved that's after the permit's end. New terms are refused just if they move the end
+  to before an arrival.
+- Saving or removing a material or a product leaves the terms, the log and the other records alone.
 
 These are checked at run time.
 
@@ -153,8 +175,9 @@ compared with a model that follows each half unit (site/src/rules/model.tests). 
 have two materials, two products, named lots, changed recipes and all three kinds of deadline. Rule 4
 is also compared with the least that any sharing leaves unmatched.
 
-Printing isn't tested. Speed was measured once by hand: with 500 lots and 4,000 exports, the overview
-opened in a quarter of a second.
+A lot's printed screen is tested to fit the width of the paper, but not how it breaks into sheets.
+Speed was measured once by hand: with 500 lots and 4,000 exports, the overview opened in a quarter
+of a second.
 
 ## Stet's parts
 
