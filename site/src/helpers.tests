@@ -67,3 +67,25 @@ pub fn previewed(tab: BrowserTab) -> List<Text> {
   (terms, values) = (tab.texts(css(".preview dt")), tab.texts(css(".preview dd")))
   List.filled_by(terms.size, i => "{terms[i]}: {values[i]}")
 }
+
+pub fn begin_export(tab: BrowserTab, reference: Str, pieces: Int, made_on: Str, date: Str) {
+  tab.click("Export")
+  tab.type("Reference", reference)
+  tab.type("Date", date)
+  tab.type("Product", "Cart")
+  tab.type("Pieces", "{pieces}")
+  tab.type("Made on", made_on)
+}
+
+// What the log shows beside each outflow, the last to leave first.
+pub fn draws(tab: BrowserTab) -> List<Text> {
+  tab.visit("/log")
+  tab.texts(css(".chip")).filter(chip => not chip.starts_with("Due out"))
+}
+
+// The duty that's overdue, payable and cleared.
+pub fn duty(tab: BrowserTab) -> (Text, Text, Text) {
+  tab.visit("/")
+  shown = totals(tab)
+  (shown[1], shown[2], shown[4])
+}

@@ -2,21 +2,12 @@
 // out on January 1. IM-2 is a month later. Both deadlines have passed.
 import csv
 import test_tabs { BrowserTab, css }
-import ./helpers { open_book, previewed, totals }
+import ./helpers { begin_export, draws, duty, open_book, previewed }
 import ./rules/book { Book }
 import ./rules/entries { Outflow }
 import ./rules/fixtures { carts, send, steel_yard }
 
 with test_tabs
-
-fn begin_export(tab: BrowserTab, reference: Str, pieces: Int, made_on: Str, date: Str) {
-  tab.click("Export")
-  tab.type("Reference", reference)
-  tab.type("Date", date)
-  tab.type("Product", "Cart")
-  tab.type("Pieces", "{pieces}")
-  tab.type("Made on", made_on)
-}
 
 fn log_ex_1(tab: BrowserTab) {
   begin_export(tab, "EX-1", 400, "2026-08-10", "2026-08-20")
@@ -30,19 +21,6 @@ fn begin_ex_2(
   date: Str = "2026-09-01",
 ) {
   begin_export(tab, "EX-2", pieces, made_on, date)
-}
-
-// What the log shows beside each outflow, the last to leave first.
-fn draws(tab: BrowserTab) -> List<Text> {
-  tab.visit("/log")
-  tab.texts(css(".chip")).filter(chip => not chip.starts_with("Due out"))
-}
-
-// The duty that's overdue, payable and cleared.
-fn duty(tab: BrowserTab) -> (Text, Text, Text) {
-  tab.visit("/")
-  shown = totals(tab)
-  (shown[1], shown[2], shown[4])
 }
 
 test "goods that were made first get the first lot, though they left last" {
