@@ -3,8 +3,8 @@ import ./book { Book }
 import ./lots { Draw, Lot, Need, draw_down, is_drawn_for }
 import ./needs { called_for, is_as_logged, is_for, needed_by, needs_in_order }
 import ./sharing {
-  drawn, is_by_deadline, is_free_to_choose, is_never_behind, is_sharing, needed, shared,
-  stays_ahead,
+  drawn, has_hold_on, is_by_deadline, is_free_to_choose, is_never_behind, is_sharing, needed,
+  shared, stays_ahead,
 }
 import ./turns { has_had_turns, is_queued, takes_its_turn }
 import ./units { Amount, LotId, MaterialId, OutflowId }
@@ -98,6 +98,15 @@ pub fn replay(book: Book) -> Ledger {
 
   claim every short in result.shortfalls { is_as_logged(book, short.need) }
 
+  // An entry is only short of the lot that it names if all of that went to entries that name it.
+  claim every short in result.shortfalls {
+    every lot in result.lots {
+      if has_hold_on(short.need, lot) {
+        lot.remaining == 0 and every draw in lot.draws { draw.need.named_lot == some(lot.id) }
+      }
+    }
+  }
+
   // What's needed of each material is either drawn or unmatched, and no sharing draws more.
   claim every material: MaterialId {
     drawn(result.lots, material, result.lots.size) + unmatched(result.shortfalls, material)
@@ -158,17 +167,12 @@ pub proof fn exports_only_draw_on_lots_in_time(book: Book) {
   }
 }
 
-// Where no entry names a lot, no other way of sharing out the eligible lots leaves less of a
-// material unmatched.
+// No other way of sharing out the eligible lots leaves less of a material unmatched.
 pub proof fn no_sharing_leaves_less_unmatched(
   book: Book,
   material: MaterialId,
   sharing: List<List<Int>>,
 ) {
-  require every _, outflow in book.outflows {
-    if outflow.contents is :loose(loose) { loose.lot is none }
-  }
-
   require is_sharing(sharing, material, needs_in_order(book), replay(book).lots)
   claim unmatched(replay(book).shortfalls, material)
     <= needed(needs_in_order(book), material) - shared(sharing, book.arrivals.size)

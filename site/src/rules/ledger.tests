@@ -2,6 +2,7 @@ import ./entries { Arrival, Fate, Outflow }
 import ./fixtures {
   arrival, cart, cart_recipe, carts, day, far_future, loose_steel, receive, send, steel, workshop,
 }
+import ./plans { Plan }
 import ./recipes { Change }
 
 fn remaining(book: Book) -> List<Amount> { replay(book).lots.map(lot => lot.remaining) }
@@ -61,10 +62,15 @@ type Offset = Int where 0 <= it <= 12
 type Few = Int where 1 <= it <= 12
 
 data Arrived { on: Offset, stay: Offset, kilos: Few }
-data Left { made: Offset, wait: Offset, fate: Fate, count: Few, is_goods: Bool }
+data Left { made: Offset, wait: Offset, fate: Fate, count: Few, is_goods: Bool, lot: Offset? }
 data HalfKilo { lot: LotId, arrived: Int, deadline: Int, fate: Fate? = none }
 
 fn date_at(offset: Int) -> Text { "{day("2026-01-01").plus_days(offset) else panic("a date")}" }
+
+// The place of the lot that an entry names, among so many. Goods can't name one.
+fn Left.named(self, lots: Int) -> Int? {
+  if @is_goods or lots == 0 { none } else { @lot.map(choice => choice % lots) }
+}
 
 fn model(book_lots: [(LotId, Arrived)], left: [Left], changed: Offset) -> List<HalfKilo> {
   var pieces = List<HalfKilo>()
@@ -76,12 +82,18 @@ fn model(book_lots: [(LotId, Arrived)], left: [Left], changed: Offset) -> List<H
 
   pieces.sort_by(piece => (piece.deadline, piece.arrived))
   for it in left.sorted_by(
-    it => (if it.is_goods { it.made } else { it.made + it.wait }, it.made + it.wait)
+    it => (
+      it.named(book_lots.size) is none,
+      if it.is_goods { it.made } else { it.made + it.wait },
+      it.made + it.wait,
+    )
   ) {
+    named = it.named(book_lots.size).map(at => book_lots[at].0)
     date = it.made + it.wait
     used_on = if it.is_goods { it.made } else { date }
     var wanted = it.count * (if not it.is_goods { 2 } else if it.made > changed { 3 } else { 5 })
     for edit piece in pieces {
+      if named is some(lot) and lot != piece.lot { continue }
       is_expired = it.fate == :exported and date > piece.deadline
       if wanted > 0 and piece.fate is none and piece.arrived <= used_on and not is_expired {
         piece.fate = it.fate
@@ -108,7 +120,8 @@ fn book_of(arrived: [Arrived], left: [Left], changed: Offset) -> (Book, List<(Lo
     entry = if it.is_goods {
       carts(date, it.count, made_on: date_at(it.made), fate: it.fate)
     } else {
-      loose_steel(date, it.fate, Amount(it.count))
+      lot = it.named(book_lots.size).map(at => book_lots[at].0)
+      loose_steel(date, it.fate, Amount(it.count), lot: lot)
     }
 
     send(edit book, Outflow { ..entry, reference: "OUT {i}" })
@@ -135,15 +148,17 @@ test "the ledger agrees with a model" (arrived: List<Arrived>, left: List<Left>,
 fn least_unmatched(arrived: [Arrived], left: [Left], changed: Offset) -> Int {
   var worst = 0
   for group in 0..1 << arrived.size {
-    var outside = List<Arrived>(), short = 0
+    var outside = List<Int>(), short = 0
     for i, lot in arrived {
-      if ((group >> i) & 1) == 1 { short -= lot.kilos * 2 } else { outside.push(lot) }
+      if ((group >> i) & 1) == 1 { short -= lot.kilos * 2 } else { outside.push(i) }
     }
 
     for it in left {
       date = it.made + it.wait
-      has_another = outside.any(lot => {
-        lot.on <= (if it.is_goods { it.made } else { date })
+      has_another = outside.any(i => {
+        lot = arrived[i]
+        (it.named(arrived.size) else i) == i
+          and lot.on <= (if it.is_goods { it.made } else { date })
           and (it.fate != :exported or date <= lot.on + lot.stay)
       })
 
@@ -166,4 +181,15 @@ test "no other way of sharing out the lots leaves less unmatched" (
 ) {
   (book, _) = book_of(arrived, left, changed)
   expect steel_shortfalls(book).sum() * 2 == Amount(least_unmatched(arrived, left, changed))
+}
+
+test "entries that name a lot draw just what they would if no others were logged" (plan: Plan) {
+  book = plan.book()
+  var alone = copy book
+  for place, entry in plan.log {
+    if plan.named_by(entry) is none { alone.remove_outflow(plan.outflow_id(place)) }
+  }
+
+  (together, apart) = (replay(book).matches(), replay(alone).matches())
+  for id, _ in alone.outflows { expect together.get(id) == apart.get(id) }
 }

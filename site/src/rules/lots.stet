@@ -37,6 +37,10 @@ pub type Lot {
       and @arrival.date <= draw.need.date
       and @arrival.date <= draw.need.used_on
   }
+  // An entry that names a lot draws on no other.
+  claim every draw in @draws {
+    if draw.need.named_lot is some(named) { named == @id }
+  }
   // No export draws on a lot that has expired.
   claim every draw in @draws {
     if draw.need.fate == :exported { draw.need.date <= @deadline }

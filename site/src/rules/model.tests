@@ -50,10 +50,17 @@ pub fn lots_in_order(plan: Plan) -> List<Int> {
   places(plan.lots.size).sorted_by(i => (deadline_of(plan, plan.lots[i]), plan.lots[i].on))
 }
 
+fn entries_in_order(plan: Plan) -> List<Int> {
+  named = places(plan.log.size).filter(i => plan.named_by(plan.log[i]) is not none)
+  others = places(plan.log.size).filter(i => not named.has(i))
+  named.sorted_by(i => plan.log[i].on)
+    + others.sorted_by(i => (used_on(plan.log[i]), plan.log[i].on))
+}
+
 pub fn play(plan: Plan) -> Outcome {
   var halves = lots_in_order(plan).flat_map(lot => List.filled(plan.lots[lot].halves, Half { lot }))
   var unmatched = List<(Int, Stuff)>()
-  for place in places(plan.log.size).sorted_by(i => (used_on(plan.log[i]), plan.log[i].on)) {
+  for place in entries_in_order(plan) {
     entry = plan.log[place]
     for stuff in Stuff.all {
       for _ in 0..halves_in(plan, entry, stuff) {

@@ -26,8 +26,14 @@ spec fn is_share(row: [Int], material: MaterialId, need: Need, lots: [Lot]) -> B
 
 spec fn may_draw(need: Need, lot: Lot) -> Bool {
   lot.arrival.material == need.material
+    and (if need.named_lot is some(named) { named == lot.id })
     and lot.arrival.date <= need.used_on
     and if need.fate == :exported { need.date <= lot.deadline }
+}
+
+// Whether a need names a lot, and is eligible for it.
+pub spec fn has_hold_on(need: Need, lot: Lot) -> Bool {
+  need.named_lot is not none and may_draw(need, lot)
 }
 
 spec fn column(sharing: [List<Int>], at: Int) -> Int { sharing.sum(row => row[at]) }
