@@ -20,8 +20,6 @@ A host has to serve the site at its top, and answer addresses such as /log with 
   to earlier goods. Each change is a whole recipe, so the earlier one doesn't carry forward either.
 - **Should a recipe be rewritable before any of its goods are logged?** It is, so that a slip can be
   mended. But goods that are made and still in the warehouse then get the new one.
-- **Should a lot be held for an entry that names it?** It isn't. An earlier entry may empty it though
-  other lots have stock. The one that names it is then unmatched, and if it's a sale it owes no duty.
 - **Should the goods to clear a lot leave out the lots ahead that will expire?** The count is the
   least that's enough today. Fewer may do if they leave once those lots have expired.
 - **Should a backup with dates after today, or with repeated entries, be refused?** It opens, and
@@ -53,8 +51,8 @@ A link, Back or a reload asks before it drops what's been typed in a form. Cance
 1. An export never draws on material that arrived after it, or had already expired.
 2. Every imported unit is exactly one of remaining, exported, scrapped or sold locally.
 3. A changed recipe applies only to goods made after the change.
-4. Where no entry names a lot, no other way of sharing out the eligible lots would leave less of a
-   material unmatched.
+4. No other way of sharing out the eligible lots would leave less of a material unmatched.
+5. An entry that names a lot never loses any of it to an entry that names none.
 
 The brief leaves these open, and this is what the page does.
 
@@ -62,11 +60,15 @@ The brief leaves these open, and this is what the page does.
   permit's months after it arrived, or the permit's end if that's sooner. A special deadline on a lot
   overrides both. A lot can't arrive after the permit's end, and the end can't be moved to before an
   arrival.
-- **Order.** Entries take their material in the order of the day that it was used. For finished goods,
-  whatever their fate, that's the day of making. For unused material it's the entry's date. Ties go to
-  the earlier date, and then to the entry that was logged first. Each draws on the earliest deadline
-  first, unless it names a lot. Of lots with one deadline, the first to arrive goes first, and then
-  the first to be logged. So an entry can move the draws of one that left before it. A book saves its
+- **Named lots.** Entries that name a lot take their material first, whatever their fate, by date and
+  then as logged. That's so even if an export is then left short, since the clerk has said where that
+  material went. Such an entry never draws on another lot, and holds nothing of one that it isn't
+  eligible for.
+- **Order.** The other entries share what's left, in the order of the day that it was used. For
+  finished goods, whatever their fate, that's the day of making. For unused material it's the entry's
+  date. Ties go to the earlier date, and then to the entry that was logged first. Each draws on the
+  earliest deadline first. Of lots with one deadline, the first to arrive goes first, and then the
+  first to be logged. So an entry can move the draws of one that left before it. A book saves its
   entries and not their draws, so every saved book follows this order.
 - **Statements** run by the entry's date and then the order logged, and so does their balance. The
   log, the chart and the pace go by the entry's date too.

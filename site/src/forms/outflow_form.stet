@@ -81,7 +81,10 @@ view GoodsFields(edit goods: Draft<Goods>) {
     </select>
   </Field>
   <Field label="Pieces"><input inputmode="numeric" value={edit @goods.count}/></Field>
-  <Field label="Made on" hint="Goods made first draw first. If it's blank, the date above is used.">
+  <Field
+    label="Made on"
+    hint="Goods made first draw first, after any entries that name a lot. If it's blank, the date above is used."
+  >
     <input type="date" value={edit @goods.made_on}/>
   </Field>
 }
@@ -91,7 +94,8 @@ view LooseFields(edit loose: Draft<Loose>) {
   live unit = if @material is some(id) { desk.book.materials.get(id)?.unit else "" } else { "" }
   live lots = desk.ledger.lots.filter(lot => some(lot.arrival.material) == @material)
 
-  // An entry takes its turn by its date, when a lot that's closed by now may have had stock.
+  // An entry that names a lot goes ahead of those that don't, so a closed lot may have stock for
+  // it.
   live closed = @lots.filter(lot => lot.remaining == 0)
 
   <Field label="Material">
@@ -102,7 +106,7 @@ view LooseFields(edit loose: Draft<Loose>) {
   <Field label="Quantity" unit={@unit}>
     <input inputmode="decimal" value={edit @loose.quantity}/>
   </Field>
-  <Field label="From lot">
+  <Field label="From lot" hint="Entries that name a lot draw first, and on that lot alone.">
     <select value={edit @loose.lot}>
       <option value="">"Earliest deadline first"</option>
       <LotOptions lots={@lots.filter(lot => lot.remaining > 0)}/>

@@ -63,7 +63,7 @@ view Log(edit unmatched: Bool = false) at "/log" in Shell {
     <hgroup>
       <h1>"Log"</h1>
       <p>
-        "Entries draw on lots in the order that their material was used, which for goods is the day of making. So an entry can redraw one that left before it."
+        "Entries that name a lot take their material first, by date. The others share what's left in the order that their material was used, which for goods is the day of making. So an entry can redraw one that left before it."
       </p>
     </hgroup>
     <AddButtons/>

@@ -1,4 +1,4 @@
-// Replays the book in the order in which material was used, to find the lots that outflows drew on.
+// Replays the book's outflows, each in its turn, to find the lots that they drew on.
 import ./book { Book }
 import ./lots { Draw, Lot, Need, draw_down, is_drawn_for }
 import ./needs { called_for, is_as_logged, is_for, needed_by, needs_in_order }

@@ -39,6 +39,7 @@ pub spec fn needed_by(needs: [Need], id: OutflowId, material: MaterialId) -> Int
 }
 
 pub spec fn goes_before(a: Need, b: Need) -> Bool {
+  if (a.named_lot is none) != (b.named_lot is none) { return b.named_lot is none }
   if a.used_on != b.used_on { return a.used_on < b.used_on }
   if a.date != b.date { return a.date < b.date }
   Int(a.outflow) < Int(b.outflow)
@@ -91,8 +92,9 @@ fn needs_of(book: Book, id: OutflowId) -> List<Need> {
   }
 }
 
-// Material that was used later has more lots to choose from, so it waits its turn even if it left
-// first. Ties go to the outflow that left first, and then to the one that was logged first.
+// An entry that names a lot has no other to turn to, so those go first. Material that was used
+// later has more lots to choose from, so it waits its turn even if it left first. Ties go to the
+// outflow that left first, and then to the one that was logged first.
 pub fn needs_in_order(book: Book) -> List<Need> {
   claim are_needs_of(book, result) and is_by_use(result)
 
@@ -111,6 +113,13 @@ pub fn needs_in_order(book: Book) -> List<Need> {
     needs += needs_of(book, outflow)
   }
 
-  needs.sort_by(need => (need.used_on.day_number(), need.date.day_number(), Int(need.outflow)))
+  needs.sort_by(
+    need => (
+      need.named_lot is none,
+      need.used_on.day_number(),
+      need.date.day_number(),
+      Int(need.outflow),
+    )
+  )
   needs
 }
