@@ -4,16 +4,17 @@ import ./book { Book, differs_only_after }
 import ./ledger { replay, untouched_lots }
 import ./lots { Draw, Lot, Need }
 import ./needs { are_needs_of, called_for, goes_before, is_as_logged, needed_by, needs_in_order }
-import ./sharing { is_by_use }
-import ./turns { has_had_turns, only_earlier_needs_count, shares_of, used_by }
+import ./sharing { is_named_then_by_use }
+import ./turns { has_had_turns, is_settled_by, only_earlier_needs_count, shares_of, settled_by }
 import ./units { MaterialId }
 
-spec fn draws_until(lot: Lot, day: time.Date) -> [Draw] {
-  lot.draws.filter(draw => draw.need.used_on <= day)
+spec fn settled_draws(lot: Lot, day: time.Date) -> [Draw] {
+  lot.draws.filter(draw => is_settled_by(draw.need, day))
 }
 
 // Book.change_recipe and Book.withdraw_change both claim what this requires, for the change's day.
-// So goods that were made up to then draw just what they did, from the same lots.
+// So goods that were made up to then draw just what they did, from the same lots, and so do the
+// entries that name a lot, whatever their dates.
 pub proof fn earlier_goods_keep_their_draws(before: Book, after: Book, day: time.Date) {
   require differs_only_after(before, after, day)
 
@@ -22,7 +23,7 @@ pub proof fn earlier_goods_keep_their_draws(before: Book, after: Book, day: time
   claim replay(after).lots.size == replay(before).lots.size
   claim every at, lot in replay(after).lots {
     lot.id == replay(before).lots[at].id
-      and draws_until(lot, day) == draws_until(replay(before).lots[at], day)
+      and settled_draws(lot, day) == settled_draws(replay(before).lots[at], day)
   }
 
   (old_lots, new_lots) = (replay(before).lots, replay(after).lots)
@@ -32,7 +33,7 @@ pub proof fn earlier_goods_keep_their_draws(before: Book, after: Book, day: time
   // Both replays start from the same lots, and have the same needs up to the day.
   prove identical(untouched_lots(after), queue)
   prove every material: MaterialId {
-    identical(used_by(old_needs, material, day), used_by(new_needs, material, day))
+    identical(settled_by(old_needs, material, day), settled_by(new_needs, material, day))
   } by {
     same_needs(before, after, old_needs, new_needs, material, day)
   }
@@ -49,27 +50,29 @@ proof fn same_draws(
   day: time.Date,
 ) {
   require has_had_turns(queue, old_needs, old_lots) and has_had_turns(queue, new_needs, new_lots)
-  require is_by_use(old_needs) and is_by_use(new_needs)
+  require is_named_then_by_use(old_needs) and is_named_then_by_use(new_needs)
   require every material: MaterialId {
-    identical(used_by(old_needs, material, day), used_by(new_needs, material, day))
+    identical(settled_by(old_needs, material, day), settled_by(new_needs, material, day))
   }
 
-  claim every at, lot in new_lots { draws_until(lot, day) == draws_until(old_lots[at], day) }
+  claim every at, lot in new_lots { settled_draws(lot, day) == settled_draws(old_lots[at], day) }
 
-  prove every at, lot in new_lots { draws_until(lot, day) == draws_until(old_lots[at], day) } by {
+  prove every at, lot in new_lots {
+    settled_draws(lot, day) == settled_draws(old_lots[at], day)
+  } by {
     only_earlier_needs_count(queue, old_needs, lot.arrival.material, day)
     only_earlier_needs_count(queue, new_needs, lot.arrival.material, day)
 
     // That's said of shares, so it's carried over to the draws in both ledgers.
     filter_shares(old_lots[at].draws, day)
     filter_shares(lot.draws, day)
-    same_shares(draws_until(lot, day), draws_until(old_lots[at], day))
+    same_shares(settled_draws(lot, day), settled_draws(old_lots[at], day))
   }
 }
 
 proof fn filter_shares(draws: [Draw], day: time.Date) {
-  claim shares_of(draws).filter(it => it.need.used_on <= day)
-    == shares_of(draws.filter(draw => draw.need.used_on <= day))
+  claim shares_of(draws).filter(it => is_settled_by(it.need, day))
+    == shares_of(draws.filter(draw => is_settled_by(draw.need, day)))
 }
 
 proof fn same_shares(a: [Draw], b: [Draw]) {
@@ -85,13 +88,13 @@ proof fn has_need(book: Book, needs: [Need], need: Need) {
 }
 
 proof fn is_in_both(before: Book, after: Book, need: Need, day: time.Date) {
-  require differs_only_after(before, after, day) and need.used_on <= day
+  require differs_only_after(before, after, day) and is_settled_by(need, day)
   claim is_as_logged(before, need) == is_as_logged(after, need)
 
   // Only goods have a recipe, and for this day of making it's the same in both books.
   outflow = before.outflows.get(need.outflow) else return
   :goods(goods) = outflow.contents else return
-  if need.used_on != (goods.made_on else outflow.date) { return }
+  if need.named_lot is not none or need.used_on != (goods.made_on else outflow.date) { return }
   prove before.products.has(goods.product)
   old_recipe = before.products[goods.product].recipe_for(need.used_on)
   new_recipe = after.products[goods.product].recipe_for(need.used_on)
@@ -112,17 +115,17 @@ proof fn same_needs(
   require differs_only_after(before, after, day)
     and are_needs_of(before, old_needs)
     and are_needs_of(after, new_needs)
-  claim identical(used_by(old_needs, material, day), used_by(new_needs, material, day))
+  claim identical(settled_by(old_needs, material, day), settled_by(new_needs, material, day))
 
-  (a, b) = (used_by(old_needs, material, day), used_by(new_needs, material, day))
+  (a, b) = (settled_by(old_needs, material, day), settled_by(new_needs, material, day))
   prove every need in a { b.has(need) } by {
-    prove old_needs.has(need) and need.used_on <= day
+    prove old_needs.has(need) and is_settled_by(need, day)
     is_in_both(before, after, need, day)
     has_need(after, new_needs, need)
   }
 
   prove every need in b { a.has(need) } by {
-    prove new_needs.has(need) and need.used_on <= day
+    prove new_needs.has(need) and is_settled_by(need, day)
     is_in_both(before, after, need, day)
     has_need(before, old_needs, need)
   }

@@ -1,10 +1,10 @@
 // Replays the book's outflows, each in its turn, to find the lots that they drew on.
 import ./book { Book }
+import ./holds { have_own_ids, honors_holds, keeps_holds }
 import ./lots { Draw, Lot, Need, draw_down, is_drawn_for }
 import ./needs { called_for, is_as_logged, is_for, needed_by, needs_in_order }
 import ./sharing {
-  drawn, has_hold_on, is_by_deadline, is_free_to_choose, is_never_behind, is_sharing, needed,
-  shared, stays_ahead,
+  drawn, has_hold_on, is_by_deadline, is_never_behind, is_sharing, needed, shared, stays_ahead,
 }
 import ./turns { has_had_turns, is_queued, takes_its_turn }
 import ./units { Amount, LotId, MaterialId, OutflowId }
@@ -32,7 +32,7 @@ spec fn is_as_imported(book: Book, lot: Lot) -> Bool {
 }
 
 pub fn untouched_lots(book: Book) -> List<Lot> {
-  claim is_by_deadline(result) and is_queued(result)
+  claim is_by_deadline(result) and is_queued(result) and have_own_ids(result)
   claim result.size == book.arrivals.size
   claim every id, _ in book.arrivals {
     any lot in result { lot.id == id }
@@ -113,9 +113,7 @@ pub fn replay(book: Book) -> Ledger {
       == needed(needs_in_order(book), material)
   }
 
-  claim if needs_in_order(book).all(is_free_to_choose) {
-    is_never_behind(needs_in_order(book), result.lots)
-  }
+  claim is_never_behind(needs_in_order(book), result.lots)
 
   var lots = untouched_lots(book), shortfalls = List<Shortfall>()
   needs = needs_in_order(book)
@@ -135,11 +133,26 @@ pub fn replay(book: Book) -> Ledger {
       }
     }
 
-    invariant if needs[..at].all(is_free_to_choose) { is_never_behind(needs[..at], lots) }
+    invariant is_never_behind(needs[..at], lots)
+    invariant have_own_ids(lots) and honors_holds(needs[..at], lots)
+    invariant if needs[..at].all(it => it.named_lot is not none) {
+      every lot in lots {
+        every draw in lot.draws { draw.need.named_lot is not none }
+      }
+    }
+
+    invariant every short in shortfalls {
+      every lot in lots {
+        if has_hold_on(short.need, lot) {
+          lot.remaining == 0 and every draw in lot.draws { draw.need.named_lot is not none }
+        }
+      }
+    }
 
     spec before = lots
     amount = draw_down(edit lots, need)
     proof takes_its_turn(queue, needs[..at + 1], before, lots)
+    proof keeps_holds(needs[..at + 1], before, lots)
     proof stays_ahead(needs[..at + 1], before, lots, amount.units)
     prove every id: OutflowId {
       every material: MaterialId {

@@ -14,7 +14,7 @@ pub data Need {
   material: MaterialId,
   amount: Amount,
   named_lot: LotId? = none,
-} where amount > 0
+} where amount > 0 and used_on <= date
 
 // The part of a need that one lot met.
 pub data Draw { need: Need, amount: Amount }

@@ -2,7 +2,7 @@
 import ./book { Book }
 import ./entries { Outflow }
 import ./lots { Need }
-import ./sharing { is_by_use }
+import ./sharing { is_named_then_by_use }
 import ./units { MaterialId, OutflowId }
 
 // How much of a material an entry's own figures call for, in an Amount's smallest units. Goods go
@@ -96,7 +96,7 @@ fn needs_of(book: Book, id: OutflowId) -> List<Need> {
 // later has more lots to choose from, so it waits its turn even if it left first. Ties go to the
 // outflow that left first, and then to the one that was logged first.
 pub fn needs_in_order(book: Book) -> List<Need> {
-  claim are_needs_of(book, result) and is_by_use(result)
+  claim are_needs_of(book, result) and is_named_then_by_use(result)
 
   var needs = List<Need>()
   for outflow, _ in book.outflows {

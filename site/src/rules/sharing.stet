@@ -2,6 +2,7 @@
 //
 // The idea is that, after each need, the ledger has drawn at least as much as any rival has from
 // the first lot, from the first two lots, and so on up to all of them.
+import ./holds { asked_of, honors_holds }
 import ./lots { Lot, Need }
 import ./units { MaterialId }
 
@@ -66,9 +67,13 @@ pub spec fn is_never_behind(needs: [Need], lots: [Lot]) -> Bool {
   }
 }
 
-pub spec fn is_by_use(needs: [Need]) -> Bool {
+pub spec fn is_named_then_by_use(needs: [Need]) -> Bool {
   every later in 0..needs.size {
-    every earlier in 0..later { needs[earlier].used_on <= needs[later].used_on }
+    every earlier in 0..later {
+      if needs[earlier].named_lot is none {
+        needs[later].named_lot is none and needs[earlier].used_on <= needs[later].used_on
+      }
+    }
   }
 }
 
@@ -78,13 +83,9 @@ pub spec fn is_by_deadline(lots: [Lot]) -> Bool {
   }
 }
 
-pub spec fn is_free_to_choose(need: Need) -> Bool {
-  need.named_lot is none and need.used_on <= need.date
-}
-
 spec fn are_same_lots(a: [Lot], b: [Lot]) -> Bool {
   a.size == b.size and every i in 0..a.size {
-    a[i].arrival == b[i].arrival and a[i].deadline == b[i].deadline
+    a[i].id == b[i].id and a[i].arrival == b[i].arrival and a[i].deadline == b[i].deadline
   }
 }
 
@@ -143,6 +144,27 @@ proof fn shared_by_columns(sharing: [List<Int>], count: Int) {
   if sharing.size > 0 { shared_by_columns(sharing[..sharing.size - 1], count) }
 }
 
+// If a sharing only gives a lot to needs that name it, it takes no more of that than they ask.
+proof fn takes_what_is_asked(sharing: [List<Int>], needs: [Need], lot: Lot, at: Int) {
+  require sharing.size == needs.size and at >= 0
+  require every i, row in sharing {
+    at < row.size and row[at] <= if has_hold_on(needs[i], lot) { needs[i].amount.units } else { 0 }
+  }
+
+  claim column(sharing, at) <= asked_of(lot, needs)
+
+  if needs.size > 0 {
+    takes_what_is_asked(sharing[..needs.size - 1], needs[..needs.size - 1], lot, at)
+  }
+}
+
+proof fn is_within_need(row: [Int], material: MaterialId, need: Need, lots: [Lot], at: Int) {
+  require is_share(row, material, need, lots) and 0 <= at < lots.size
+  claim row[at] <= need.amount.units
+
+  prove row[at] <= row.sum()
+}
+
 // Meeting the last need keeps the ledger level with a sharing, or ahead, on the first `count` lots.
 proof fn keeps_up(
   sharing: [List<Int>],
@@ -154,8 +176,10 @@ proof fn keeps_up(
   count: Int,
 ) {
   require needs.size > 0 and 0 <= count <= after.size
-  require is_sharing(sharing, material, needs, after) and is_by_use(needs) and is_by_deadline(after)
-  require is_free_to_choose(needs[needs.size - 1])
+  require is_sharing(sharing, material, needs, after)
+    and is_named_then_by_use(needs)
+    and is_by_deadline(after)
+  require honors_holds(needs, after)
   require is_drawn_down(before, after, needs[needs.size - 1], unmet)
   require every n in 0..=after.size {
     shared(sharing[..needs.size - 1], n) <= drawn(before, material, n)
@@ -174,13 +198,24 @@ proof fn keeps_up(
   if need.material != material or (need.fate == :exported and lot.deadline < need.date) {
     // This need can't draw on any of these lots.
     prove every i in 0..count { row[i] == 0 }
-  } else if lot.arrival.material != material or need.used_on < lot.arrival.date {
-    // No need so far can draw on the last of them. This is where the order of use counts.
+  } else if lot.arrival.material != material {
+    // No need can draw on the last of them.
     prove every i in 0..sharing.size { sharing[i][at] == 0 }
     prove column(sharing, at) == 0
   } else if lot.remaining == 0 {
     // The ledger has had all of the last.
     prove column(sharing, at) <= lot.arrival.quantity.units
+  } else if need.named_lot is not none or need.used_on < lot.arrival.date {
+    // So far, only needs that name the last can draw on it, and the ledger has met those in full.
+    // This is where the order of the needs counts.
+    prove every i, own in sharing {
+      own[at] <= if has_hold_on(needs[i], lot) { needs[i].amount.units } else { 0 }
+    } by {
+      is_within_need(own, material, needs[i], after, at)
+    }
+
+    takes_what_is_asked(sharing, needs, lot, at)
+    prove column(sharing, at) <= lot.arrival.quantity.units - lot.remaining.units
   } else {
     // The ledger has met the whole need from these lots.
     prove lot.is_eligible(need)
@@ -197,9 +232,9 @@ proof fn keeps_up_with(
   after: [Lot],
   unmet: Int,
 ) {
-  require needs.size > 0 and is_by_use(needs) and is_by_deadline(after)
-  require is_free_to_choose(needs[needs.size - 1])
-    and is_drawn_down(before, after, needs[needs.size - 1], unmet)
+  require needs.size > 0 and is_named_then_by_use(needs) and is_by_deadline(after)
+  require honors_holds(needs, after)
+  require is_drawn_down(before, after, needs[needs.size - 1], unmet)
   require is_never_behind(needs[..needs.size - 1], before)
   require is_sharing(sharing, material, needs, after)
   claim every count in 0..=after.size { shared(sharing, count) <= drawn(after, material, count) }
@@ -217,22 +252,20 @@ proof fn keeps_up_with(
 
 // This is one turn of the replay, in which the last of these needs is met.
 pub proof fn stays_ahead(needs: [Need], before: [Lot], after: [Lot], unmet: Int) {
-  require needs.size > 0 and is_by_use(needs) and is_by_deadline(after)
+  require needs.size > 0 and is_named_then_by_use(needs) and is_by_deadline(after)
 
   spec need = needs[needs.size - 1]
 
-  require is_drawn_down(before, after, need, unmet)
+  require is_drawn_down(before, after, need, unmet) and honors_holds(needs, after)
+  require is_never_behind(needs[..needs.size - 1], before)
 
   claim every material: MaterialId {
     drawn(after, material, after.size) - drawn(before, material, after.size)
       == if need.material == material { need.amount.units - unmet } else { 0 }
   }
 
-  claim if is_free_to_choose(need) and is_never_behind(needs[..needs.size - 1], before) {
-    is_never_behind(needs, after)
-  }
+  claim is_never_behind(needs, after)
 
-  if not is_free_to_choose(need) or not is_never_behind(needs[..needs.size - 1], before) { return }
   prove every material: MaterialId {
     every sharing: List<List<Int>> {
       if is_sharing(sharing, material, needs, after) {

@@ -5,7 +5,7 @@
 // ids, arrivals and deadlines are read.
 import time
 import ./lots { Draw, Lot, Need, eligible_stock, is_drawn_for, is_given_in_turn }
-import ./sharing { is_by_use }
+import ./sharing { is_named_then_by_use }
 import ./units { MaterialId }
 
 pub spec data Share { need: Need, units: Int }
@@ -115,8 +115,13 @@ pub proof fn takes_its_turn(queue: [Lot], needs: [Need], before: [Lot], after: [
   }
 }
 
-pub spec fn used_by(needs: [Need], material: MaterialId, day: time.Date) -> [Need] {
-  needs.filter(need => need.material == material and need.used_on <= day)
+// Whether a need goes ahead of all the goods that are made after a day.
+pub spec fn is_settled_by(need: Need, day: time.Date) -> Bool {
+  need.named_lot is not none or need.used_on <= day
+}
+
+pub spec fn settled_by(needs: [Need], material: MaterialId, day: time.Date) -> [Need] {
+  needs.filter(need => need.material == material and is_settled_by(need, day))
 }
 
 proof fn offers_the_same(queue: [Lot], a: [Int], b: [Int], need: Need, count: Int) {
@@ -130,25 +135,26 @@ proof fn offers_the_same(queue: [Lot], a: [Int], b: [Int], need: Need, count: In
   if count > 0 { offers_the_same(queue, a, b, need, count - 1) }
 }
 
-// What a lot gives up to a day depends on no other material, and on nothing that's used later.
+// What a lot gives to the needs that are settled by a day depends on no other material, and on no
+// other need.
 pub proof fn only_earlier_needs_count(
   queue: [Lot],
   needs: [Need],
   material: MaterialId,
   day: time.Date,
 ) {
-  require is_by_use(needs)
+  require is_named_then_by_use(needs)
   claim every at, lot in queue {
     if lot.arrival.material == material {
-      due(queue, needs, at).filter(it => it.need.used_on <= day)
-        == due(queue, used_by(needs, material, day), at)
+      due(queue, needs, at).filter(it => is_settled_by(it.need, day))
+        == due(queue, settled_by(needs, material, day), at)
     }
   }
 
-  claim if needs.all(need => need.used_on <= day) {
+  claim if needs.all(need => is_settled_by(need, day)) {
     every at, lot in queue {
       if lot.arrival.material == material {
-        stock_after(queue, needs)[at] == stock_after(queue, used_by(needs, material, day))[at]
+        stock_after(queue, needs)[at] == stock_after(queue, settled_by(needs, material, day))[at]
       }
     }
   }
@@ -156,16 +162,17 @@ pub proof fn only_earlier_needs_count(
   need = needs.last() else return
   earlier = needs[..needs.size - 1]
   only_earlier_needs_count(queue, earlier, material, day)
-  if need.material == material and need.used_on <= day {
-    prove used_by(needs, material, day) == used_by(earlier, material, day) + [need]
-    prove earlier.all(it => it.used_on <= day)
-    (all, own) = (stock_after(queue, earlier), stock_after(queue, used_by(earlier, material, day)))
+  if need.material == material and is_settled_by(need, day) {
+    prove settled_by(needs, material, day) == settled_by(earlier, material, day) + [need]
+    prove earlier.all(it => is_settled_by(it, day))
+    (all, own) =
+      (stock_after(queue, earlier), stock_after(queue, settled_by(earlier, material, day)))
     prove every at in 0..queue.size {
       share(queue, all, need, at) == share(queue, own, need, at)
     } by {
       offers_the_same(queue, all, own, need, at)
     }
   } else {
-    prove used_by(needs, material, day) == used_by(earlier, material, day)
+    prove settled_by(needs, material, day) == settled_by(earlier, material, day)
   }
 }
