@@ -1,9 +1,10 @@
 // The form that changes a recipe, when its date is before another change's.
+import json
 import test_tabs { BrowserTab, css }
 import ../helpers { begin_export, open_book, previewed }
 import ../rules/book { Book }
-import ../rules/fixtures { cart, cart_recipe, day, far_future, steel_yard }
-import ../rules/recipes { Change }
+import ../rules/fixtures { cart, cart_recipe, day, far_future, steel, steel_yard, wheels }
+import ../rules/recipes { Change, Recipe }
 
 with test_tabs
 
@@ -49,4 +50,46 @@ test "the lines are those of the goods made on the day after the date" {
   expect amounts(tab) == ["2.5", "4"] and not tab.is_visible("that day's change")
   tab.type("Changed on", "2026-10-01")
   expect amounts(tab) == ["2", "4"] and tab.is_visible("that day's change")
+}
+
+// The steel is cut, the wheels are dropped on the next day, and they come back as the steel goes.
+// The last change is after today, as it can be in a backup.
+fn often_changed() -> Book {
+  var book = cut_in_october()
+  changes: List<(Str, Recipe)> = [
+    ("2026-10-02", Map.of_pairs([(steel, 2)])),
+    ("2026-12-31", Map.of_pairs([(wheels, 3)])),
+    ("2027-03-02", cart_recipe(1)),
+  ]
+  for (date, recipe) in changes {
+    book.change_recipe(cart, Change { changed_on: day(date), recipe }, far_future())
+  }
+
+  book
+}
+
+test "whatever its date, a change whose lines weren't touched alters the recipe of no goods" {
+  set_time_limit(120s)
+  before = often_changed()
+  tab = open_form(before)
+  dates: List<Text> = each(
+    [],
+    ["2026-09-30"],
+    ["2026-10-01"],
+    ["2026-10-02"],
+    ["2026-12-30"],
+    ["2026-12-31"],
+    ["2026-10-02", "", "1990-01-01"],
+    ["2026-08-01", "2027-03-02", "2027-03-01"],
+  )
+  for date in dates { tab.type("Changed on", date) }
+  changed_on = day(tab.value("Changed on"))
+  tab.click("Save the change")
+
+  after = json.decode<Book>(tab.stored(:unsent, "book") else "").products[cart]
+  expect after.changes.any(it => it.changed_on == changed_on)
+  for days in 0..365 {
+    made_on = day("2026-07-01").plus_days(days) else panic("a date")
+    expect after.recipe_for(made_on) == before.products[cart].recipe_for(made_on)
+  }
 }
