@@ -15,9 +15,6 @@ A host has to serve the site at its top, and answer addresses such as /log with 
 
 ## Questions for the owner
 
-- **Should a change that's dated before another start from the recipe of its own day?** The form
-  starts from the latest recipe, so a line that the clerk doesn't touch carries the later change back
-  to earlier goods. Each change is a whole recipe, so the earlier one doesn't carry forward either.
 - **Should a recipe be rewritable before any of its goods are logged?** It is, so that a slip can be
   mended. But goods that are made and still in the warehouse then get the new one.
 - **Should the goods to clear a lot leave out the lots ahead that will expire?** The count is the
@@ -76,6 +73,9 @@ The brief leaves these open, and this is what the page does.
   made on the very day of a recipe's change keep the old recipe. With no day of making, they count as
   made on the day that they left. They can't be made after it, and a saved book or a backup that says
   so is treated as damaged.
+- **Changing a recipe.** Each change is a whole recipe, and alters no later change. The form's lines
+  start from the recipe that goods made the day after its date have now. They follow the date until
+  you edit, add or remove a line, and from then on stay as they stand. A blank date leaves them alone.
 - **Shortfalls.** An entry that the eligible lots can't cover is still logged, since goods may hold
   local material too. The rest is flagged as unmatched, and clears no duty.
 - **Expired lots** still count as remaining, and are shown as overdue. Only scrap, a local sale or an

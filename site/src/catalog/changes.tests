@@ -1,6 +1,6 @@
 // The form that changes a recipe, when its date is before another change's.
 import json
-import test_tabs { BrowserTab, css }
+import test_tabs { BrowserTab, css, open_tab }
 import ../helpers { begin_export, open_book, previewed }
 import ../rules/book { Book }
 import ../rules/fixtures { cart, cart_recipe, day, far_future, steel, steel_yard, wheels }
@@ -50,6 +50,60 @@ test "the lines are those of the goods made on the day after the date" {
   expect amounts(tab) == ["2.5", "4"] and not tab.is_visible("that day's change")
   tab.type("Changed on", "2026-10-01")
   expect amounts(tab) == ["2", "4"] and tab.is_visible("that day's change")
+}
+
+test "the lines stay as they stand once one has been edited, added or removed" {
+  set_time_limit(120s)
+  tab = open_form(cut_in_october())
+  expected: List<Text> = match each("amount", "amount and back", "material", "add", "remove") {
+    "amount" => {
+      tab.type("Amount 2", "3")
+      ["2", "3"]
+    }
+    "amount and back" => {
+      tab.type("Amount 2", "3")
+      tab.type("Amount 2", "4")
+      ["2", "4"]
+    }
+    "material" => {
+      tab.type("Material 2", "Choose…")
+      ["2", "4"]
+    }
+    "add" => {
+      tab.click("Add a line")
+      ["2", "4", ""]
+    }
+    else => {
+      tab.click("Remove line 2")
+      ["2"]
+    }
+  }
+
+  for date in ["2026-08-01", "", "2026-11-01", "2026-09-30"] {
+    tab.type("Changed on", date)
+    expect amounts(tab) == expected
+  }
+}
+
+test "a blank date leaves the lines alone, and they follow the next date that's typed" {
+  tab = open_form(cut_in_october())
+  for (date, kilos) in [("", "2"), ("2026-08-01", "2.5"), ("", "2.5"), ("2026-11-01", "2")] {
+    tab.type("Changed on", date)
+    expect amounts(tab) == [kilos, "4"]
+  }
+}
+
+test "lines that weren't touched follow another tab's change too, and those that were don't" {
+  tab = open_form(cut_in_october())
+  is_dated = each(false, true)
+  if is_dated { tab.type("Changed on", "2026-11-01") }
+  other = open_tab("/recipes")
+  other.click("Withdraw the change of Oct 1, 2026 to Cart")
+  expect amounts(tab) == ["2.5", "4"]
+
+  tab.type("Amount 2", "3")
+  other.click("Undo")
+  expect amounts(tab) == ["2.5", "3"]
 }
 
 // The steel is cut, the wheels are dropped on the next day, and they come back as the steel goes.

@@ -3,11 +3,12 @@ import calls { Edit }
 import editing { Draft }
 import form_state
 import locale
+import time
 import ../desk
 import ../forms/form_parts { Field, FormButtons, FormDialog, KeepTyping, submit }
-import ../rules/recipes { Change }
+import ../rules/recipes { Change, Recipe }
 import ../rules/units { Day, Name, ProductId }
-import ./recipe_lines { Line, RecipeLines, hide_line_zeros, lines_of, recipe_of }
+import ./recipe_lines { Line, RecipeLines, fill_lines, hide_line_zeros, lines_of, recipe_of }
 
 data TypedProduct { name: Name, lines: List<Line> }
 
@@ -53,13 +54,27 @@ pub view ProductDialog(id: ProductId?, on.close) {
 
 data TypedChange { date: Day, lines: List<Line> }
 
+fn recipe_after(id: ProductId, date: time.Date) -> Recipe? {
+  desk.book.products.get(id).map(product => product.recipe_after(date))
+}
+
 pub view ChangeDialog(id: ProductId, on.close) {
-  live latest = desk.book.products.get(id).map(it => lines_of(it.latest_recipe())) else []
   var draft = Draft<TypedChange>.blank().preset((edit new) => {
     if Day.of(desk.today) is some(today) { new.date.set(today) }
-    new.lines.set(@latest)
-    hide_line_zeros(edit new.lines)
+    if recipe_after(id, desk.today) is some(recipe) { fill_lines(edit new.lines, recipe) }
   })
+
+  var are_lines_touched = false
+
+  // What the change would take the place of. It's none while the date is blank.
+  live replaced = if @draft.date.value() is some(date) { recipe_after(id, date) } else { none }
+
+  task follow_the_date {
+    run while not @are_lines_touched
+    restart on @replaced
+
+    if @replaced is some(recipe) { fill_lines(edit @draft.lines, recipe) }
+  }
 
   fn save(typed: TypedChange) {
     (product, today) = (id, desk.today)
@@ -75,7 +90,7 @@ pub view ChangeDialog(id: ProductId, on.close) {
     <form id="change" edits={edit @draft} key="change" on.submit={save(form)}>
       <KeepTyping form_id="change"/>
       <Field label="Changed on"><input type="date" value={edit @draft.date}/></Field>
-      <RecipeLines lines={edit @draft.lines}/>
+      <RecipeLines lines={edit @draft.lines} on.touch={@are_lines_touched = true}/>
       if @draft.date.value() is some(date) { <ChangeEffect id={id} date={date}/> }
       <FormButtons accept="Save the change" on.cancel={on.close()}/>
     </form>

@@ -34,8 +34,24 @@ pub fn hide_line_zeros(edit lines: Draft<List<Line>>) {
   }
 }
 
-pub view RecipeLines(edit lines: Draft<List<Line>>) {
-  <fieldset class="recipe-lines">
+pub fn fill_lines(edit lines: Draft<List<Line>>, recipe: Recipe) {
+  lines.set(lines_of(recipe))
+  hide_line_zeros(edit lines)
+}
+
+// `on.touch` hears when the clerk edits, adds or removes a line.
+pub view RecipeLines(edit lines: Draft<List<Line>>, on.touch) {
+  fn add_line() {
+    @lines.add().id.set(Random.below(1 << 50))
+    on.touch()
+  }
+
+  fn remove_line(at: Int) {
+    _ = @lines.remove(at)
+    on.touch()
+  }
+
+  <fieldset class="recipe-lines" on.input={on.touch()}>
     <legend>"Imported materials in one piece"</legend>
     for i, line in @lines {
       unit = if line.material.value() is some(id) {
@@ -63,13 +79,13 @@ pub view RecipeLines(edit lines: Draft<List<Line>>) {
           type="button"
           class="ghost icon"
           aria-label="Remove line {i + 1}"
-          on.click={_ = @lines.remove(i)}
+          on.click={remove_line(i)}
         >
           <Icon name={icons.x}/>
         </button>
       </div>
     }
-    <button type="button" class="small" on.click={@lines.add().id.set(Random.below(1 << 50))}>
+    <button type="button" class="small" on.click={add_line()}>
       <Icon name={icons.plus}/>"Add a line"
     </button>
   </fieldset>

@@ -52,6 +52,18 @@ pub fn Product.recipe_for(self, made_on: time.Date) -> read Recipe {
   if @version_for(made_on) is some(found) { @changes[found].recipe } else { @original }
 }
 
+// The recipe of the goods that are made on the day after this one.
+pub fn Product.recipe_after(self, day: time.Date) -> read Recipe {
+  // All the goods that a change on this day would govern have it now. So a change that keeps one of
+  // its lines alters that material for no goods.
+  claim every made_on: time.Date {
+    if @is_governed_by(day, made_on) { result == @recipe_for(made_on) }
+  }
+
+  found = @changes.find_last_where(change => change.changed_on <= day)
+  if found is some(at) { @changes[at].recipe } else { @original }
+}
+
 // The recipe of the goods that are made from tomorrow on. Today's may still have the one before.
 pub fn Product.latest_recipe(self) -> read Recipe {
   if @changes.last() is some(change) { change.recipe } else { @original }
