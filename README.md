@@ -76,6 +76,9 @@ The brief leaves these open, and this is what the page does.
 - **Changing a recipe.** Each change is a whole recipe, and alters no later change. The form's lines
   start from the recipe that goods made the day after its date have now. They follow the date until
   you edit, add or remove a line, and from then on stay as they stand. A blank date leaves them alone.
+  The form lists each material in which they differ from that recipe, with both amounts. If none does,
+  it says so and can still be saved. A line that's unfinished or repeated isn't compared until it's
+  mended, and there's no list while the date is blank.
 - **Shortfalls.** An entry that the eligible lots can't cover is still logged, since goods may hold
   local material too. The rest is flagged as unmatched, and clears no duty.
 - **Expired lots** still count as remaining, and are shown as overdue. Only scrap, a local sale or an

@@ -1,4 +1,4 @@
-// The form that changes a recipe, when its date is before another change's.
+// The lines of the form that changes a recipe, and its list of how they differ.
 import json
 import test_tabs { BrowserTab, css, open_tab }
 import ../helpers { begin_export, open_book, previewed }
@@ -27,11 +27,15 @@ fn amounts(tab: BrowserTab) -> List<Text> {
   List.filled_by(tab.count(css(".line")), i => tab.value("Amount {i + 1}"))
 }
 
+fn listed(tab: BrowserTab) -> List<Text> { tab.texts(css(".differences li")) }
+
 test "a backdated change of the wheels doesn't carry a later cut in the steel back" {
   tab = open_form(cut_in_october())
-  expect amounts(tab) == ["2", "4"]
+  expect amounts(tab) == ["2", "4"] and listed(tab) == ["Nothing differs."]
   tab.type("Changed on", "2026-08-01")
+  expect amounts(tab) == ["2.5", "4"] and listed(tab) == ["Nothing differs."]
   tab.type("Amount 2", "3")
+  expect listed(tab) == ["Wheels from 4 pcs to 3 pcs"]
   tab.click("Save the change")
 
   // These are the recipes after October 1, after August 1, and before that.
@@ -104,6 +108,7 @@ test "lines that weren't touched follow another tab's change too, and those that
   tab.type("Amount 2", "3")
   other.click("Undo")
   expect amounts(tab) == ["2.5", "3"]
+  expect listed(tab) == ["Steel from 2 kg to 2.5 kg", "Wheels from 4 pcs to 3 pcs"]
 }
 
 // The steel is cut, the wheels are dropped on the next day, and they come back as the steel goes.
@@ -137,6 +142,7 @@ test "whatever its date, a change whose lines weren't touched alters the recipe 
     ["2026-08-01", "2027-03-02", "2027-03-01"],
   )
   for date in dates { tab.type("Changed on", date) }
+  expect listed(tab) == ["Nothing differs."]
   changed_on = day(tab.value("Changed on"))
   tab.click("Save the change")
 
@@ -146,4 +152,48 @@ test "whatever its date, a change whose lines weren't touched alters the recipe 
     made_on = day("2026-07-01").plus_days(days) else panic("a date")
     expect after.recipe_for(made_on) == before.products[cart].recipe_for(made_on)
   }
+}
+
+test "lines that were edited before the date list all that they'd change from that date" {
+  tab = open_form(cut_in_october())
+  tab.type("Amount 2", "3")
+  expect listed(tab) == ["Wheels from 4 pcs to 3 pcs"]
+  tab.type("Changed on", "2026-08-01")
+  expect amounts(tab) == ["2", "3"]
+  expect listed(tab) == ["Steel from 2.5 kg to 2 kg", "Wheels from 4 pcs to 3 pcs"]
+  tab.click("Remove line 2")
+  expect listed(tab) == ["Steel from 2.5 kg to 2 kg", "Wheels dropped, from 4 pcs to none"]
+  tab.type("Changed on", "")
+  expect listed(tab) == []
+}
+
+test "a material that takes another's place is listed as added, and the other as dropped" {
+  tab = open_form(steel_yard())
+  tab.type("Material 1", "Wheels")
+  expect listed(tab) == ["Steel dropped, from 2.5 kg to none", "Wheels added, from none to 2.5 pcs"]
+}
+
+test "the same amounts don't differ, in whatever order or with whatever zeros they're typed" {
+  tab = open_form(cut_in_october())
+  tab.click("Remove line 1")
+  tab.click("Add a line")
+  tab.type("Material 2", "Steel")
+  tab.type("Amount 2", "2.00")
+  expect listed(tab) == ["Nothing differs."]
+}
+
+test "a line that's unfinished or repeated isn't taken for dropped, or for the same" {
+  unfinished = "Lines that are unfinished or repeated aren't compared yet."
+  tab = open_form(cut_in_october())
+  for typed in ["", "0", "two"] {
+    tab.type("Amount 1", typed)
+    expect listed(tab) == [unfinished]
+  }
+
+  tab.type("Amount 1", "1")
+  tab.click("Add a line")
+  expect listed(tab) == ["Steel from 2 kg to 1 kg", unfinished]
+  tab.type("Material 3", "Wheels")
+  tab.type("Amount 3", "5")
+  expect listed(tab) == ["Steel from 2 kg to 1 kg", unfinished]
 }

@@ -8,6 +8,7 @@ import ../desk
 import ../forms/form_parts { Field, FormButtons, FormDialog, KeepTyping, submit }
 import ../rules/recipes { Change, Recipe }
 import ../rules/units { Day, Name, ProductId }
+import ./differences { Differences }
 import ./recipe_lines { Line, RecipeLines, fill_lines, hide_line_zeros, lines_of, recipe_of }
 
 data TypedProduct { name: Name, lines: List<Line> }
@@ -91,6 +92,7 @@ pub view ChangeDialog(id: ProductId, on.close) {
       <KeepTyping form_id="change"/>
       <Field label="Changed on"><input type="date" value={edit @draft.date}/></Field>
       <RecipeLines lines={edit @draft.lines} on.touch={@are_lines_touched = true}/>
+      if @replaced is some(recipe) { <Differences recipe={recipe} lines={@draft.lines}/> }
       if @draft.date.value() is some(date) { <ChangeEffect id={id} date={date}/> }
       <FormButtons accept="Save the change" on.cancel={on.close()}/>
     </form>

@@ -10,6 +10,23 @@ pub type PerPiece = Amount where 0 < it <= 100_000, "Enter more than 0, up to 10
 // How much of each imported material is inside one finished piece.
 pub type Recipe = Map<MaterialId, PerPiece>
 
+// An amount is none in the recipe that doesn't have the material.
+pub data Difference { key material: MaterialId, was: PerPiece?, now: PerPiece? }
+
+pub fn differences(was: Recipe, now: Recipe) -> List<Difference> {
+  // It has just the materials whose amounts differ, once each, with both of those.
+  claim every material: MaterialId {
+    result.any(it => it.material == material) == (was.get(material) != now.get(material))
+  }
+
+  claim result.all_distinct(it => it.material)
+  claim every it in result { it.was == was.get(it.material) and it.now == now.get(it.material) }
+
+  (was.keys() + now.keys().filter(material => not was.has(material)))
+    .map(material => Difference { material, was: was.get(material), now: now.get(material) })
+    .filter(it => it.was != it.now)
+}
+
 pub data Change { changed_on: Day, recipe: Recipe }
 
 // The changes are in the order of their dates, and no two have the same one.
