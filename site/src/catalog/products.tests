@@ -1,5 +1,6 @@
 import test_tabs { BrowserTab, css }
-import ../helpers { cart_works, open_book }
+import ../helpers { begin_export, cart_works, open_book, previewed }
+import ../rules/fixtures { steel_yard }
 
 with test_tabs
 
@@ -39,6 +40,22 @@ test "a product is added, and can be rewritten while it has no history" {
   expect tab.texts(css(".product:last-child li")) == ["Wheels 1 pcs"]
   tab.click("Remove Barrow")
   expect tab.texts(css(".product h3")) == ["Cart"]
+}
+
+const warning = `Editing these lines corrects a mistake, and also applies to goods already made. A real change belongs under "Change the recipe".`
+
+test "rewriting a recipe warns that it reaches goods already made, and adding a product doesn't" {
+  tab = open_book(steel_yard(), "/recipes")
+  tab.click("Add a product")
+  expect not tab.is_visible(warning)
+  tab.click("Cancel")
+  tab.click("Edit Cart")
+  expect tab.is_visible(warning)
+  tab.type("Amount 1", "2")
+  tab.click("Save product")
+  tab.click("Log")
+  begin_export(tab, "EX-1", 400, "2026-08-03", "2026-08-20")
+  expect previewed(tab) == ["From IM-1: 800 kg of Steel"]
 }
 
 test "a product that has been exported can be renamed, but not rewritten or removed" {
