@@ -1,4 +1,4 @@
-import test_tabs { BrowserTab, css }
+import test_tabs { BrowserTab, css, open_tab }
 import ../helpers { begin_export, cart_works, open_book, previewed }
 import ../rules/fixtures { steel_yard }
 
@@ -56,6 +56,25 @@ test "rewriting a recipe warns that it reaches goods already made, and adding a 
   tab.click("Log")
   begin_export(tab, "EX-1", 400, "2026-08-03", "2026-08-20")
   expect previewed(tab) == ["From IM-1: 800 kg of Steel"]
+}
+
+test "the warning shows just when the recipe can be rewritten, as its history comes and goes" {
+  tab = open_book(cart_works(), "/recipes")
+  other = open_tab("/recipes")
+  change_steel(other, "2027-02-01", "2")
+  other.click("Save the change")
+  tab.click("Edit Cart")
+  for (screen, button, is_rewritable) in [
+    ("/log", "Remove EX-1", false),
+    ("/recipes", "Withdraw the change of Feb 1, 2027 to Cart", true),
+    ("/recipes", "Undo", false),
+    ("/recipes", "Redo", true),
+  ] {
+    if other.address() != screen { other.visit(screen) }
+    other.click(button)
+    expect tab.is_visible("Amount 1") == is_rewritable
+    expect tab.is_visible(warning) == is_rewritable
+  }
 }
 
 test "a product that has been exported can be renamed, but not rewritten or removed" {
