@@ -15,8 +15,6 @@ A host has to serve the site at its top, and answer addresses such as /log with 
 
 ## Questions for the owner
 
-- **Should a recipe be rewritable before any of its goods are logged?** It is, so that a slip can be
-  mended. But goods that are made and still in the warehouse then get the new one.
 - **Should the goods to clear a lot leave out the lots ahead that will expire?** The count is the
   least that's enough today. Fewer may do if they leave once those lots have expired.
 - **Should a backup with dates after today, or with repeated entries, be refused?** It opens, and
@@ -47,7 +45,10 @@ A link, Back or a reload asks before it drops what's been typed in a form. Cance
 
 1. An export never draws on material that arrived after it, or had already expired.
 2. Every imported unit is exactly one of remaining, exported, scrapped or sold locally.
-3. A changed recipe applies only to goods made after the change.
+3. A changed recipe applies only to goods made after the change. The limit is that a product's recipe
+   can be edited while it has no goods in the log and no change recorded. That corrects a mistake, and
+   also applies to goods already made, since the page can't know what's in the warehouse. The form
+   says so, and that a real change belongs under "Change the recipe".
 4. No other way of sharing out the eligible lots would leave less of a material unmatched.
 5. An entry that names a lot never loses any of it to an entry that names none.
 

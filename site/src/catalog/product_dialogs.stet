@@ -46,6 +46,11 @@ pub view ProductDialog(id: ProductId?, on.close) {
           "This product has a history, so its recipe can only be changed from a date. To mend a mistake in it, date the change before the first goods were made."
         </p>
       } else {
+        if id is not none {
+          <p class="alert warning">
+            "Editing these lines corrects a mistake, and also applies to goods already made. A real change belongs under \"Change the recipe\"."
+          </p>
+        }
         <RecipeLines lines={edit @draft.lines}/>
       }
       <FormButtons accept="Save product" on.cancel={on.close()}/>
