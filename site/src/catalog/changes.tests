@@ -111,6 +111,23 @@ test "lines that weren't touched follow another tab's change too, and those that
   expect listed(tab) == ["Steel from 2 kg to 2.5 kg", "Wheels from 4 pcs to 3 pcs"]
 }
 
+test "a line that's added and removed again still stops the lines from following another tab" {
+  tab = open_form(cut_in_october())
+  tab.click("Add a line")
+  tab.click("Remove line 3")
+  open_tab("/recipes").click("Withdraw the change of Oct 1, 2026 to Cart")
+  expect amounts(tab) == ["2", "4"] and listed(tab) == ["Steel from 2.5 kg to 2 kg"]
+}
+
+test "lines that follow another tab's change don't count as typing" {
+  tab = open_book(cut_in_october())
+  tab.click("Recipes")
+  tab.click("Change the recipe for Cart")
+  open_tab("/recipes").click("Withdraw the change of Oct 1, 2026 to Cart")
+  tab.back()
+  expect tab.address() == "/"
+}
+
 // The steel is cut, the wheels are dropped on the next day, and they come back as the steel goes.
 // The last change is after today, as it can be in a backup.
 fn often_changed() -> Book {

@@ -65,11 +65,15 @@ fn recipe_after(id: ProductId, date: time.Date) -> Recipe? {
 }
 
 pub view ChangeDialog(id: ProductId, on.close) {
+  // The lines show this until they're touched. A preset can come back even after that, if the form
+  // is as it began, so it reads this and not the book.
+  var followed = recipe_after(id, desk.today)
   var draft = Draft<TypedChange>.blank().preset((edit new) => {
     if Day.of(desk.today) is some(today) { new.date.set(today) }
-    if recipe_after(id, desk.today) is some(recipe) { fill_lines(edit new.lines, recipe) }
+    if @followed is some(recipe) { fill_lines(edit new.lines, recipe) }
   })
 
+  var is_dated = false
   var are_lines_touched = false
 
   // What the change would take the place of. It's none while the date is blank.
@@ -77,9 +81,13 @@ pub view ChangeDialog(id: ProductId, on.close) {
 
   task follow_the_date {
     run while not @are_lines_touched
-    restart on @replaced
+    restart on @replaced, @is_dated
 
-    if @replaced is some(recipe) { fill_lines(edit @draft.lines, recipe) }
+    recipe = @replaced else return
+    @followed = recipe
+
+    // Until a date is typed, the preset fills them in, which doesn't count as typing.
+    if @is_dated { fill_lines(edit @draft.lines, recipe) }
   }
 
   fn save(typed: TypedChange) {
@@ -95,7 +103,9 @@ pub view ChangeDialog(id: ProductId, on.close) {
   >
     <form id="change" edits={edit @draft} key="change" on.submit={save(form)}>
       <KeepTyping form_id="change"/>
-      <Field label="Changed on"><input type="date" value={edit @draft.date}/></Field>
+      <Field label="Changed on">
+        <input type="date" value={edit @draft.date} on.input={@is_dated = true}/>
+      </Field>
       <RecipeLines lines={edit @draft.lines} on.touch={@are_lines_touched = true}/>
       if @replaced is some(recipe) { <Differences recipe={recipe} lines={@draft.lines}/> }
       if @draft.date.value() is some(date) { <ChangeEffect id={id} date={date}/> }
