@@ -99,3 +99,14 @@ test "in a saved book, a named sale draws ahead of an earlier export and is stat
     "Sep 1, 2026", "OUT 2026-09-01", "Local sale", "-200 kg", "0 kg",
   ]
 }
+
+test "the log and the form say that entries which name a lot go first" {
+  tab = open_book(steel_yard(), "/log")
+  expect tab.texts(css("hgroup p"))[0]
+    .starts_with("Entries that name a lot take their material first, by date.")
+  tab.click("Local sale")
+  expect tab.is_visible("Entries that name a lot draw first, and on that lot alone.")
+  tab.type("Contents", "Finished goods")
+  expect tab.texts(css(".field small"))[0]
+    .starts_with("Goods made first draw first, after any entries that name a lot.")
+}

@@ -38,7 +38,7 @@ pub view Differences(recipe: Recipe, lines: Draft<List<Line>>) {
     .filter(it => it.now is not none or times_listed(lines, it.material) == 0)
 
   <div class="differences">
-    <p>"Compared with the recipe that goods made the day after have now"</p>
+    <p>"Compared with the recipe that it replaces"</p>
     <ul>
       for it in @found {
         material = desk.book.materials.get(it.material) else continue
