@@ -20,11 +20,14 @@ pub fn differences(was: Recipe, now: Recipe) -> List<Difference> {
   }
 
   claim result.all_distinct(it => it.material)
-  claim every it in result { it.was == was.get(it.material) and it.now == now.get(it.material) }
+  claim every it in result {
+    it.was == was.get(it.material) and it.now == now.get(it.material)
+  }
 
-  (was.keys() + now.keys().filter(material => not was.has(material)))
+  Set.of(was.keys() + now.keys())
+    .keys()
+    .filter(material => was.get(material) != now.get(material))
     .map(material => Difference { material, was: was.get(material), now: now.get(material) })
-    .filter(it => it.was != it.now)
 }
 
 pub data Change { changed_on: Day, recipe: Recipe }
