@@ -13,15 +13,6 @@ your permit.
 
 A host has to serve the site at its top, and answer addresses such as /log with index.html.
 
-## Questions for the owner
-
-- **Should the goods to clear a lot leave out the lots ahead that will expire?** The count is the
-  least that's enough today. Fewer may do if they leave once those lots have expired.
-- **Should a backup with dates after today, or with repeated entries, be refused?** It opens, and
-  they count as they stand, so a lot can be forecast to clear before it arrives. Refusing it would
-  lock out a clerk whose clock or time zone is behind.
-- **Should a damaged book's message name the entry at fault?** It only offers the saved text.
-
 ## Using it
 
 It opens on an example. Press **Start your own book** when you've had a look.
@@ -93,26 +84,35 @@ The brief leaves these open, and this is what the page does.
 - **Goods to clear a lot** are on top of the pace, and include what the unexpired lots ahead of it
   need, since those would take the exports first. They go by the recipe for goods made on the lot's
   last day. The pieces that would clear it today go by today's, which differs on the day of a change.
+  The count is the least that's enough today, so fewer may do once the lots ahead have expired.
 - **Quantities** in a form, a recipe's included, have no needless zeros. The exception is when two tabs
   change the same quantity, where the other tab's is offered with all four decimals.
 - Nothing can be dated after today, and an entry that's the same as another in every field is refused.
   References that differ only in case, or in the spaces round them, count as the same.
+- **A backup** with dates after today, or with repeated entries, opens all the same, since refusing it
+  would lock out a clerk whose clock or time zone is behind. They count as they stand, so a lot can be
+  forecast to clear before it arrives.
+- **A damaged book's** message doesn't name the entry at fault. It only offers the saved text.
 
 ## What's proved, and what's tested
 
 The rules are in site/src/rules, which has no state or views. `stet prove` proves the following for
 every book, provided that the calculation finishes. A sum that overflowed would stop it.
 
-**The four rules**
+**The five rules**
 
 - Rule 1, in terms of the dates in the log. No draw is from a lot of another material, or one that
   arrived after the goods were made.
 - Rule 2, for every lot, with no part below zero. Every arrival is exactly one lot.
 - Rule 3. The book's change of a recipe applies from the next day until the next change, and
   withdrawing it gives those goods the recipe before it. Neither touches the recipe for any other day
-  or product, and whatever was used up to the change's day draws just what it did, from the same lots.
-  Saving, renaming or removing a product leaves the recipes of logged goods alone.
-- Rule 4, for the whole log, with the eligible lots defined afresh from the dates.
+  or product. Whatever was used up to the change's day draws just what it did, from the same lots, and
+  so does every entry that names a lot. Saving, renaming or removing a product leaves the recipes of
+  logged goods alone.
+- Rule 4, for the whole log, with the eligible lots defined afresh from the dates and the lots that
+  entries name.
+- Rule 5. An entry that's eligible for the lot it names is only short if all of that lot went to
+  entries that name it. It draws on no other lot.
 
 **The ledger**
 
@@ -120,7 +120,6 @@ every book, provided that the calculation finishes. A sum that overflowed would 
   of making calls for. For each entry and material, what's drawn and what's unmatched add up to that.
 - Entries take their turns, and lots are drawn on, in the order given above, ties included. Each
   entry gets all that it still needs from each eligible lot, as far as the entries before it left any.
-  That covers entries that name a lot.
 - The lists of an entry's draws and shortfalls, which the log and the forms show, are the ledger's.
 - A lot's deadline is its special one if it has that. Otherwise it's the end of the permit's months,
   or the permit's end if that's sooner.
@@ -155,6 +154,9 @@ every book, provided that the calculation finishes. A sum that overflowed would 
 - No arrival is saved that's after the permit's end. New terms are refused just if they move the end
   to before an arrival.
 - Saving or removing a material or a product leaves the terms, the log and the other records alone.
+- The recipe that's found for a change's date is the one that all the goods it would apply to have
+  now. Given two recipes, the differences are just the materials whose amounts differ, once each, with
+  both amounts. That the form's lines follow that recipe, and are the ones compared, is only tested.
 
 These are checked at run time.
 
@@ -179,7 +181,8 @@ These are only tested, by `stet test`.
 A claim can be wrong too, so the draws, shortfalls, statements, previews and payable duty are also
 compared with a model that follows each half unit (site/src/rules/model.tests). Its generated books
 have two materials, two products, named lots, changed recipes and all three kinds of deadline. Rule 4
-is also compared with the least that any sharing leaves unmatched.
+is also compared with the least that any sharing leaves unmatched, and rule 5 with the same book
+without the entries that name no lot.
 
 A lot's printed screen is tested to fit the width of the paper, but not how it breaks into sheets.
 Speed was measured once by hand: with 500 lots and 4,000 exports, the overview opened in a quarter
@@ -190,5 +193,6 @@ of a second.
 The page uses the starter's look, icons, extra/data_table, extra/undo, uploads, and the widgets for
 dialogs, toasts, tabs, tooltips and shortcuts. A lot's statement is a plain table and not a
 data_table, because it has to print whole and its running balance has only one order. Materials,
-products and lots are picked with a `<select>` and not a combobox, since a permit has few. There's no
-part for charts, so the chart is drawn here in SVG.
+products and lots are picked with a `<select>` and not a combobox, since a permit has few. A
+recipe's differences are a plain list and not a diff_view, which compares text and not amounts.
+There's no part for charts, so the chart is drawn here in SVG.
