@@ -118,12 +118,15 @@ proof fn same_needs(
   claim identical(settled_by(old_needs, material, day), settled_by(new_needs, material, day))
 
   (a, b) = (settled_by(old_needs, material, day), settled_by(new_needs, material, day))
+
+  // A settled need that's as logged in one book is so in the other, and is then among its needs.
   prove every need in a { b.has(need) } by {
     prove old_needs.has(need) and is_settled_by(need, day)
     is_in_both(before, after, need, day)
     has_need(after, new_needs, need)
   }
 
+  // The same goes the other way.
   prove every need in b { a.has(need) } by {
     prove new_needs.has(need) and is_settled_by(need, day)
     is_in_both(before, after, need, day)

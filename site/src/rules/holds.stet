@@ -37,11 +37,9 @@ pub proof fn keeps_holds(needs: [Need], before: [Lot], after: [Lot]) {
   prove every at, lot in after {
     lot.remaining == 0 or asked_of(lot, needs) <= lot.arrival.quantity.units - lot.remaining.units
   } by {
-    prove asked_of(lot, earlier) == asked_of(before[at], earlier)
     if has_hold_on(need, lot) {
       // No lot ahead of this one has its id.
       prove every other in before[..at] { not other.is_eligible(need) }
-      prove eligible_stock(before[..at], need) == 0
     }
   }
 }

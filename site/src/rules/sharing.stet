@@ -161,8 +161,6 @@ proof fn takes_what_is_asked(sharing: [List<Int>], needs: [Need], lot: Lot, at: 
 proof fn is_within_need(row: [Int], material: MaterialId, need: Need, lots: [Lot], at: Int) {
   require is_share(row, material, need, lots) and 0 <= at < lots.size
   claim row[at] <= need.amount.units
-
-  prove row[at] <= row.sum()
 }
 
 // Meeting the last need keeps the ledger level with a sharing, or ahead, on the first `count` lots.
@@ -215,7 +213,6 @@ proof fn keeps_up(
     }
 
     takes_what_is_asked(sharing, needs, lot, at)
-    prove column(sharing, at) <= lot.arrival.quantity.units - lot.remaining.units
   } else {
     // The ledger has met the whole need from these lots.
     prove lot.is_eligible(need)
