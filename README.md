@@ -29,6 +29,9 @@ It opens on an example. Press **Start your own book** when you've had a look.
   the lots. A lot's own screen says what would clear it, and prints as its statement.
 - **Log** lists every entry with its lots. Any entry can be edited or removed, and the last 50
   changes can be undone until the page is reloaded or another tab saves.
+- **Returns** drafts the return for customs up to the last day that you pick, and files it. A filed
+  return has its own screen, where it's printed, downloaded, marked settled or withdrawn. If the book
+  drifts from what was reported, the overview says so and the next return carries the corrections.
 
 A link, Back or a reload asks before it drops what's been typed in a form. Cancel and Escape don't.
 
@@ -42,6 +45,10 @@ A link, Back or a reload asks before it drops what's been typed in a form. Cance
    says so, and that a real change belongs under "Change the recipe".
 4. No other way of sharing out the eligible lots would leave less of a material unmatched.
 5. An entry that names a lot never loses any of it to an entry that names none.
+6. A filed return never changes, apart from being settled or withdrawn.
+7. The filed returns and the draft together report each unit and each cent once. Each lot closes at
+   its statement's balance on the last day, and its duties add up to what's payable by then.
+8. Returns never move a draw.
 
 The brief leaves these open, and this is what the page does.
 
@@ -70,14 +77,15 @@ The brief leaves these open, and this is what the page does.
   you edit, add or remove a line, and from then on stay as they stand. A blank date leaves them alone.
   The form lists each material in which they differ from that recipe, with both amounts. If none does,
   it says so and can still be saved. A line that's unfinished or repeated isn't compared until it's
-  mended, and there's no list while the date is blank.
+  mended, and there's no list while the date is blank. It counts the logged entries whose recipe would
+  differ, which is none while the list has no material.
 - **Shortfalls.** An entry that the eligible lots can't cover is still logged, since goods may hold
   local material too. The rest is flagged as unmatched, and clears no duty.
 - **Expired lots** still count as remaining, and are shown as overdue. Only scrap, a local sale or an
   extension resolves one.
 - **Duty** is the customs value times the rate, shared out by quantity. It's payable on local sales,
-  and on scrap that's over the allowance or after the deadline. Penalties, interest and payments
-  aren't recorded.
+  and on scrap that's over the allowance or after the deadline. Penalties and interest aren't
+  recorded, and a payment only as a settled return.
 - **The pace** is each product's exports over the last 90 days, or the period that you set. A younger
   log is averaged over its own age, but at least 30 days. The forecast assumes that future goods are
   newly made, by the latest recipes. Logging an export raises the pace too.
@@ -85,6 +93,7 @@ The brief leaves these open, and this is what the page does.
   need, since those would take the exports first. They go by the recipe for goods made on the lot's
   last day. The pieces that would clear it today go by today's, which differs on the day of a change.
   The count is the least that's enough today, so fewer may do once the lots ahead have expired.
+- **The chart** goes by the stock at each day's end. If a material has none in its period, it says so.
 - **Quantities** in a form, a recipe's included, have no needless zeros. The exception is when two tabs
   change the same quantity, where the other tab's is offered with all four decimals.
 - Nothing can be dated after today, and an entry that's the same as another in every field is refused.
@@ -93,6 +102,29 @@ The brief leaves these open, and this is what the page does.
   would lock out a clerk whose clock or time zone is behind. They count as they stand, so a lot can be
   forecast to clear before it arrives.
 - **A damaged book's** message doesn't name the entry at fault. It only offers the saved text.
+
+### Returns
+
+- **The period** ends on a day that's before today and after the previous return's, and starts the day
+  after that one's. The first has no start. Entries count by their own dates, with the whole book's
+  draws.
+- **A lot's row** opens at its last filed closing, or zero. Its duty is what's payable on its entries
+  up to the last day, less what filed returns charged, and is a credit below zero. A closing above
+  zero is marked overdue if the deadline is on or before the last day, which charges nothing. Rows run
+  by arrival date and then as logged, and one with only zeros and no correction is left out.
+- **Corrections** compare the book, up to the last filed day, with all that returns have reported.
+  There's one for each arrival, each entry's draw on a lot, and each lot's duty, whose amount differs.
+  Names, references and a date that stays within the filed periods need none. A lot or an entry is
+  named as it is now, or as it was last filed if it has been removed.
+- **An entry's form** warns if saving would add a correction, alter its amount or take one away, and
+  still saves. Removing an entry, or changing the terms or a recipe, shows only in the overview's count.
+- **A reported lot** is one that has a row in any filed return. Its material can't be changed.
+- **Filing** needs a reference that no other return has. An empty return can be filed. If another tab
+  alters the draft, the next press only says so, and the one after files what's then shown.
+- **What's paid** is the settled returns' duty. The rest of what's payable is still to pay, or a
+  credit. A return keeps its currency, but changing the permit's converts nothing, so later drafts and
+  the overview take its figures as they stand.
+- **Only the latest return can be withdrawn,** and only while it's unsettled. That frees its reference.
 
 ## What's proved, and what's tested
 
