@@ -3,7 +3,9 @@ import json
 import test_tabs { BrowserTab, css, open_tab }
 import ../helpers { begin_export, open_book, previewed }
 import ../rules/book { Book }
-import ../rules/fixtures { cart, cart_recipe, day, far_future, steel, steel_yard, wheels }
+import ../rules/fixtures {
+  cart, cart_recipe, carts, day, far_future, send, steel, steel_yard, wheels,
+}
 import ../rules/recipes { Change, Recipe }
 
 with test_tabs
@@ -213,4 +215,32 @@ test "a line that's unfinished or repeated isn't taken for dropped, or for the s
   tab.type("Material 3", "Wheels")
   tab.type("Amount 3", "5")
   expect listed(tab) == ["Steel from 2 kg to 1 kg", unfinished]
+}
+
+fn redrawn(tab: BrowserTab) -> Text { tab.texts(css(".preview dd"))[1] }
+
+test "a change redraws no logged entry while nothing differs" {
+  var book = steel_yard()
+  send(edit book, carts("2026-08-20", 200, made_on: "2026-08-10"))
+  tab = open_form(book)
+  tab.type("Changed on", "2026-08-01")
+  expect redrawn(tab) == "0"
+  for (kilos, count) in [("2", "1"), ("", "0"), ("2.50", "0")] {
+    tab.type("Amount 1", kilos)
+    expect redrawn(tab) == count
+  }
+}
+
+test "the entries that a change redraws go by the recipe that they have, and not by the latest" {
+  var book = cut_in_october()
+  for date in ["2026-08-01", "2026-09-01", "2026-10-01", "2026-10-02"] {
+    send(edit book, carts(date, 1))
+  }
+
+  tab = open_form(book)
+  tab.type("Amount 1", "2.0")
+  for (date, count) in [("2026-08-01", "2"), ("2026-10-01", "0")] {
+    tab.type("Changed on", date)
+    expect redrawn(tab) == count
+  }
 }

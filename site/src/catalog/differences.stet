@@ -30,12 +30,15 @@ fn describe(it: Difference) -> Text {
   "{kind}from {amount(it.was, it.material)} to {amount(it.now, it.material)}"
 }
 
+// A material whose line isn't finished hasn't been dropped.
+pub fn typed_differences(recipe: Recipe, lines: Draft<List<Line>>) -> List<Difference> {
+  differences(recipe, finished(lines))
+    .filter(it => it.now is not none or times_listed(lines, it.material) == 0)
+}
+
 pub view Differences(recipe: Recipe, lines: Draft<List<Line>>) {
   live typed = finished(lines)
-
-  // A material whose line isn't finished hasn't been dropped.
-  live found = differences(recipe, @typed)
-    .filter(it => it.now is not none or times_listed(lines, it.material) == 0)
+  live found = typed_differences(recipe, lines)
 
   <div class="differences">
     <p>"Compared with the recipe that it replaces"</p>

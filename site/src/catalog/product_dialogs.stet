@@ -8,7 +8,7 @@ import ../desk
 import ../forms/form_parts { Field, FormButtons, FormDialog, KeepTyping, submit }
 import ../rules/recipes { Change, Recipe }
 import ../rules/units { Day, Name, ProductId }
-import ./differences { Differences }
+import ./differences { Differences, typed_differences }
 import ./recipe_lines { Line, RecipeLines, fill_lines, hide_line_zeros, lines_of, recipe_of }
 
 data TypedProduct { name: Name, lines: List<Line> }
@@ -78,6 +78,7 @@ pub view ChangeDialog(id: ProductId, on.close) {
 
   // What the change would take the place of. It's none while the date is blank.
   live replaced = if @draft.date.value() is some(date) { recipe_after(id, date) } else { none }
+  live differs = @replaced is some(recipe) and not typed_differences(recipe, @draft.lines).is_empty()
 
   task follow_the_date {
     run while not @are_lines_touched
@@ -108,19 +109,20 @@ pub view ChangeDialog(id: ProductId, on.close) {
       </Field>
       <RecipeLines lines={edit @draft.lines} on.touch={@are_lines_touched = true}/>
       if @replaced is some(recipe) { <Differences recipe={recipe} lines={@draft.lines}/> }
-      if @draft.date.value() is some(date) { <ChangeEffect id={id} date={date}/> }
+      if @draft.date.value() is some(date) { <ChangeEffect id={id} date={date} differs={@differs}/> }
       <FormButtons accept="Save the change" on.cancel={on.close()}/>
     </form>
   </FormDialog>
 }
 
-view ChangeEffect(id: ProductId, date: Day) {
+// All the goods in a change's period have one recipe now, so it `differs` for all of them or for none.
+view ChangeEffect(id: ProductId, date: Day, differs: Bool) {
   product = desk.book.products.get(id) else return
   next = product.changes.first_where(change => change.changed_on > date)?.changed_on
   redrawn = desk.book.outflows.count((_, outflow) => {
     :goods(goods) = outflow.contents else return false
     made_on = goods.made_on else outflow.date
-    goods.product == id and date < made_on <= (next else made_on)
+    differs and goods.product == id and date < made_on <= (next else made_on)
   })
 
   <dl class="preview">
