@@ -3,7 +3,8 @@ import widgets/tabs
 import ../desk
 import ../rules/forecast { Outlook, Status }
 import ../rules/pace { Percent }
-import ../rules/runway { runway }
+import ../rules/recipes { Material }
+import ../rules/runway { Runway, runway }
 import ../rules/units { MaterialId }
 import ./chart { Chart }
 
@@ -35,19 +36,27 @@ pub view StockPanel(outlooks: List<Outlook>, percent: Percent) {
       }
     </tabs.Tabs>
     <tabs.Panel id="stock">
-      <Chart
+      <Stock
+        material={shown}
         runway={runway(own, desk.pace.rate(desk.book, id, percent), desk.today)}
-        label="{shown.name} in stock over time, in {shown.unit}"
       />
-      <ul class="legend">
-        <li><span class="swatch part-held"></span>"In stock, {shown.unit}"</li>
-        <li><span class="swatch part-on_track"></span>"Forecast"</li>
-        <li><span class="swatch part-at_risk"></span>"Will overstay"</li>
-        <li><span class="swatch part-overdue"></span>"Overdue"</li>
-        <li><span class="swatch ring"></span>"A lot's deadline"</li>
-      </ul>
     </tabs.Panel>
   </section>
+}
+
+view Stock(material: Material, runway: Runway) {
+  if runway.peak == 0 {
+    <p class="empty">"There's no stock of {material.name} in the chart's period."</p>
+  } else {
+    <Chart runway={runway} label="{material.name} in stock over time, in {material.unit}"/>
+    <ul class="legend">
+      <li><span class="swatch part-held"></span>"In stock, {material.unit}"</li>
+      <li><span class="swatch part-on_track"></span>"Forecast"</li>
+      <li><span class="swatch part-at_risk"></span>"Will overstay"</li>
+      <li><span class="swatch part-overdue"></span>"Overdue"</li>
+      <li><span class="swatch ring"></span>"A lot's deadline"</li>
+    </ul>
+  }
 }
 
 // The worst that any of a material's lots is in, unless they're all fine.

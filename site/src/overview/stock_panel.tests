@@ -1,5 +1,6 @@
 import test_tabs { BrowserTab, css, role }
 import ../helpers { cart_works, open_book }
+import ../rules/fixtures { loose_steel, send, steel_yard }
 
 with test_tabs
 
@@ -34,4 +35,14 @@ test "a material's tab is marked by its worst lot" {
   tab = open_book(cart_works())
   expect tab.count(css("[role=tab] .swatch")) == 1
   expect tab.count(css("[role=tab]:first-child .part-overdue")) == 1
+}
+
+// The chart starts 180 days ago, on September 2.
+test "a material with no stock in the chart's period says so, and has no axis" {
+  (sold_on, is_empty) = each(("2026-09-02", true), ("2026-09-03", false))
+  var book = steel_yard()
+  send(edit book, loose_steel(sold_on, :sold, 2000))
+  tab = open_book(book)
+  expect tab.is_visible("There's no stock of Steel in the chart's period.") == is_empty
+  expect tab.texts(css(".grid-line")).last() == if is_empty { none } else { "2,000" }
 }
