@@ -1,4 +1,5 @@
 // The duty that was suspended on a lot, and what has become of it.
+import time
 import ./entries { Arrival }
 import ./lots { Lot, total }
 import ./permit { Allowance }
@@ -177,4 +178,16 @@ pub fn split_duty(lot: Lot, allowance: Allowance, overstays: Amount, is_overdue:
   } else {
     Duty { cleared, payable, on_track, at_risk: late }
   }
+}
+
+// What's payable on a lot's entries that are dated up to a day.
+pub fn payable_by(lot: Lot, allowance: Allowance, day: time.Date) -> Money {
+  claim is_rounded(
+    result,
+    suspended(lot.arrival),
+    owing_on(lot.as_of(day), allowance),
+    lot.arrival.quantity.units,
+  )
+
+  split_duty(lot.as_of(day), allowance, 0, false).payable
 }

@@ -79,3 +79,17 @@ pub fn steel_yard(arrived: [Str] = ["2026-07-01", "2026-08-01"]) -> Book {
 
   book
 }
+
+pub const im_1 = LotId(4)
+pub const im_2 = LotId(5)
+pub const ex_1 = OutflowId(6)
+pub const inv_1 = OutflowId(7)
+
+// The steel yard, once EX-1 has exported 500 kg of IM-1 and INV-1 has sold 100 kg of it.
+pub fn yard_in_august() -> Book {
+  var book = steel_yard()
+  book.save_permit(Permit { ..book.permit, holder: "Steel Yard", number: "TI-7" })
+  send(edit book, Outflow { ..carts("2026-08-20", 200, made_on: "2026-08-10"), reference: "EX-1" })
+  send(edit book, Outflow { ..loose_steel("2026-08-31", :sold, 100, lot: im_1), reference: "INV-1" })
+  book
+}

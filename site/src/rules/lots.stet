@@ -60,6 +60,15 @@ pub fn Lot.drawn(self, fate: Fate) -> Amount {
   @draws.sum(draw => if draw.need.fate == fate { draw.amount } else { 0 })
 }
 
+// The lot with just the draws of the entries that are dated up to a day.
+pub fn Lot.as_of(self, day: time.Date) -> Lot {
+  claim result.arrival == @arrival and result.deadline == @deadline
+  claim result.draws == @draws.filter(draw => draw.need.date <= day)
+
+  later = @draws.sum(draw => if draw.need.date > day { draw.amount } else { 0 })
+  Lot { ..self, remaining: @remaining + later, draws: @draws.filter(draw => draw.need.date <= day) }
+}
+
 // Scrap and local sales may draw on an expired lot, since that's the only way left to close it.
 pub fn Lot.is_eligible(self, need: Need) -> Bool {
   @arrival.material == need.material

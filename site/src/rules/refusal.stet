@@ -14,4 +14,5 @@ pub table Refusal    | field: Str?    | message: Str {
   ends_too_early     | "ends"         | "The log has an arrival after that day."
   made_after_leaving | "made_on"      | "Goods can't be made after they've left."
   deadline_too_early | "own_deadline" | "The deadline can't be before the arrival."
+  day_not_over | "last_day" | "The last day has to be before today."
 }

@@ -2,11 +2,12 @@
 import csv
 import time
 import ./book { Book }
-import ./journal { Kind, kind_of }
+import ./journal { EntryId, Kind, kind_of }
 import ./lots { Draw, Lot }
 import ./units { Amount }
 
 pub data Line {
+  entry: EntryId,
   date: time.Date,
   kind: Kind,
   reference: Text,
@@ -31,7 +32,8 @@ fn by_date(lot: Lot) -> List<Draw> {
 
 spec fn is_line_for(book: Book, line: Line, draw: Draw) -> Bool {
   outflow = book.outflows.get(draw.need.outflow) else return false
-  line.amount == -draw.amount
+  line.entry == :outflow(draw.need.outflow)
+    and line.amount == -draw.amount
     and line.date == outflow.date
     and line.reference == outflow.reference
     and line.kind.fate == some(outflow.fate)
@@ -40,7 +42,8 @@ spec fn is_line_for(book: Book, line: Line, draw: Draw) -> Bool {
 // The first line is the arrival, and each draw then has a negative one.
 pub fn statement(book: Book, lot: Lot) -> List<Line> {
   claim result.size == lot.draws.size + 1
-  claim result[0].kind == :arrival
+  claim result[0].entry == :arrival(lot.id)
+    and result[0].kind == :arrival
     and result[0].date == lot.arrival.date
     and result[0].reference == lot.arrival.reference
     and result[0].amount == lot.arrival.quantity
@@ -58,7 +61,15 @@ pub fn statement(book: Book, lot: Lot) -> List<Line> {
   var balance: Amount = lot.arrival.quantity
   (date, reference) = (lot.arrival.date, lot.arrival.reference)
   var lines: List<Line> = [
-    Line { date, kind: :arrival, reference, product: "", amount: balance, balance },
+    Line {
+      entry: :arrival(lot.id),
+      date,
+      kind: :arrival,
+      reference,
+      product: "",
+      amount: balance,
+      balance,
+    },
   ]
   draws = by_date(lot)
   for done, draw in draws {
@@ -68,6 +79,7 @@ pub fn statement(book: Book, lot: Lot) -> List<Line> {
     outflow = book.outflows[draw.need.outflow]
     balance -= draw.amount
     lines.push(Line {
+      entry: :outflow(draw.need.outflow),
       date: outflow.date,
       kind: kind_of(outflow.fate),
       reference: outflow.reference,

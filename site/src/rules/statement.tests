@@ -11,6 +11,7 @@ test "a statement has the model's draws by date and then as logged, with their b
     var halves: Int = arrived.halves
     var expected: List<Line> = [
       Line {
+        entry: :arrival(lot_id(place)),
         date: day_of(number_of(arrived.on)),
         kind: :arrival,
         reference: "IM {place}",
@@ -25,6 +26,7 @@ test "a statement has the model's draws by date and then as logged, with their b
       if taken == 0 { continue }
       halves -= taken
       expected.push(Line {
+        entry: :outflow(plan.outflow_id(i)),
         date: day_of(number_of(entry.on)),
         kind: match entry.fate {
           :exported => :exported
