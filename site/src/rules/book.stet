@@ -1,12 +1,15 @@
 // The book holds all that the clerk has entered for one permit. Everything else that the page shows
-// is worked out from it, so correcting an entry corrects all that follows.
+// is worked out from it, so correcting an entry corrects all that follows. Only the filed returns stay as they were.
 import json { Json }
 import time
 import unicode
+import ./drafting { draft }
 import ./entries { Arrival, Outflow }
+import ./ledger { replay }
 import ./permit { Permit }
 import ./recipes { Change, Material, Product, Recipe }
 import ./refusal { Refusal }
+import ./returns { Report, Return, last_filed_day }
 import ./units { LotId, MaterialId, Name, OutflowId, ProductId }
 
 pub type Book {
@@ -16,6 +19,7 @@ pub type Book {
   pub readonly products: Map<ProductId, Product>,
   pub readonly arrivals: Map<LotId, Arrival>,
   pub readonly outflows: Map<OutflowId, Outflow>,
+  pub readonly returns: List<Return> = [],
   next_id: Int,
 }
   // A new record never takes the id of one that's there.
@@ -42,6 +46,11 @@ pub type Book {
     if outflow.contents is :goods(goods) and goods.made_on is some(made_on) {
       made_on <= outflow.date
     }
+  }
+  // Each return's period starts where the one before it ended.
+  claim every at, filed in @returns {
+    filed.report.after == last_filed_day(@returns[..at])
+      and if filed.report.after is some(after) { after < filed.report.last_day }
   }
 
 pub Book is Json
@@ -402,4 +411,11 @@ pub fn Book.remove_outflow(edit self, id: OutflowId) {
   }
 
   @outflows.swap_remove(id)
+}
+
+// `shown` is the draft that the clerk has seen, which another tab may since have altered.
+pub fn Book.file_return(edit self, reference: Name, take shown: Report, today: time.Date) {
+  if draft(self, replay(self).lots, shown.last_day, today) != shown { fail Refusal.draft_altered }
+  if @returns.any(other => is_same_name(other.reference, reference)) { fail Refusal.reference_taken }
+  @returns.push(Return { reference, report: shown })
 }

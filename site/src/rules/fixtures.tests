@@ -2,10 +2,13 @@
 import json
 import time
 import ./book { Book }
+import ./drafting { draft }
 import ./entries { Arrival, Fate, Goods, Loose, Outflow }
+import ./ledger { replay }
 import ./permit { Permit }
 import ./recipes { Material, PerPiece, Recipe }
-import ./units { Count, CustomsValue, Day, LotId, MaterialId, OutflowId, ProductId, Quantity }
+import ./returns { Report, Row }
+import ./units { Amount, Count, CustomsValue, Day, LotId, MaterialId, Name, OutflowId, ProductId, Quantity }
 
 pub const steel = MaterialId(1)
 pub const wheels = MaterialId(2)
@@ -91,5 +94,32 @@ pub fn yard_in_august() -> Book {
   book.save_permit(Permit { ..book.permit, holder: "Steel Yard", number: "TI-7" })
   send(edit book, Outflow { ..carts("2026-08-20", 200, made_on: "2026-08-10"), reference: "EX-1" })
   send(edit book, Outflow { ..loose_steel("2026-08-31", :sold, 100, lot: im_1), reference: "INV-1" })
+  book
+}
+
+pub fn draft_to(book: Book, last_day: Str) -> Report {
+  draft(book, replay(book).lots, day(last_day), day("2027-03-01"))
+}
+
+pub fn figures(row: Row) -> List<Amount> {
+  [
+    row.opening,
+    row.moved(:arrival),
+    row.moved(:exported),
+    row.moved(:scrapped),
+    row.moved(:sold),
+    row.closing(),
+  ]
+}
+
+pub fn file(edit book: Book, reference: Name, last_day: Str) -> ignorable Report {
+  report = draft_to(book, last_day)
+  book.file_return(reference, report, far_future())
+  report
+}
+
+pub fn yard_with_r_1() -> Book {
+  var book = yard_in_august()
+  file(edit book, "R-1", "2026-08-31")
   book
 }

@@ -15,4 +15,7 @@ pub table Refusal    | field: Str?    | message: Str {
   made_after_leaving | "made_on"      | "Goods can't be made after they've left."
   deadline_too_early | "own_deadline" | "The deadline can't be before the arrival."
   day_not_over | "last_day" | "The last day has to be before today."
+  day_is_filed | "last_day" | "The last day has to be after the previous return's."
+  reference_taken | "reference" | "Another return has that reference."
+  draft_altered | none | "Another tab has altered this draft. Check its figures, and then file it again."
 }

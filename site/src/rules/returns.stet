@@ -4,7 +4,7 @@ import time
 import ./journal { Kind }
 import ./permit { Currency }
 import ./statement { Line }
-import ./units { Amount, Day, LotId, Money }
+import ./units { Amount, Day, LotId, Money, Name }
 
 pub data LotLabel { reference: Text, arrived_on: time.Date, material: Text, unit: Text }
 
@@ -20,11 +20,22 @@ pub data Row {
 }
 
 pub data Report {
+  // The previous return's last day. The first has none.
+  after: Day?,
   last_day: Day,
   holder: Text,
   permit_number: Text,
   currency: Currency,
   rows: Map<LotId, Row>,
+}
+
+pub data Return { reference: Name, report: Report, is_settled: Bool = false }
+
+pub fn last_filed_day(returns: [Return]) -> Day? { returns.last()?.report.last_day }
+
+// A lot's rows in the filed returns, the oldest first.
+pub fn rows_of(returns: [Return], lot: LotId) -> List<Row> {
+  returns.filter_map(filed => filed.report.rows.get(lot))
 }
 
 // How much arrived in the period, or was exported, scrapped or sold.
@@ -33,7 +44,8 @@ pub fn Row.moved(self, kind: Kind) -> Amount {
   if kind == :arrival { net } else { -net }
 }
 
-pub fn Row.closing(self) -> Amount { @opening + @lines.sum(line => line.amount) }
+pub fn Row.net_change(self) -> Amount { @lines.sum(line => line.amount) }
+pub fn Row.closing(self) -> Amount { @opening + @net_change() }
 
 pub fn Row.is_blank(self) -> Bool { @opening == 0 and @lines.is_empty() and @duty == 0 }
 
