@@ -16,8 +16,9 @@ test "a first return has the entries that are dated up to its last day" {
   expect early.rows[im_1].closing() == 500 and early.duty() == 0
 
   report = draft_to(book, "2026-08-31")
-  expect figures(report.rows[im_1]) == [0, 1000, 500, 0, 100, 400] and report.rows[im_1].duty == 100
-  expect figures(report.rows[im_2]) == [0, 1000, 0, 0, 0, 1000] and report.duty() == 100
+  expect figures(report.rows[im_1]) == [0, 0, 1000, 500, 0, 100, 400]
+    and report.rows[im_1].duty == 100
+  expect figures(report.rows[im_2]) == [0, 0, 1000, 0, 0, 0, 1000] and report.duty() == 100
   expect report.rows[im_1].lines.map(line => line.reference) == ["IM-1", "EX-1", "INV-1"]
 }
 
@@ -50,7 +51,7 @@ test "the next return starts where the last one ended, and opens at its closings
   expect draft_to(book, "2026-08-31") fails Refusal.day_is_filed
   report = draft_to(book, "2026-09-01")
   expect report.after == day("2026-08-31") and report.duty() == 0
-  expect figures(report.rows[im_1]) == [400, 0, 0, 0, 0, 400]
+  expect figures(report.rows[im_1]) == [400, 0, 0, 0, 0, 0, 400]
 }
 
 test "the allowance and the cents are counted from a lot's arrival, and not afresh in each return" {

@@ -104,6 +104,7 @@ pub fn draft_to(book: Book, last_day: Str) -> Report {
 pub fn figures(row: Row) -> List<Amount> {
   [
     row.opening,
+    row.corrected(),
     row.moved(:arrival),
     row.moved(:exported),
     row.moved(:scrapped),

@@ -1,7 +1,7 @@
 // The book's arrivals and outflows as one list.
 import time
 import ./book { Book }
-import ./entries { Fate }
+import ./entries { Arrival, Fate, Outflow }
 import ./units { LotId, OutflowId }
 
 pub type EntryId = arrival(LotId) | outflow(OutflowId)
@@ -29,20 +29,22 @@ pub fn EntryId.number(self) -> Int {
   }
 }
 
+fn arrival_entry(id: LotId, it: Arrival) -> Entry {
+  Entry { id: :arrival(id), kind: :arrival, date: it.date, reference: it.reference }
+}
+
+fn outflow_entry(id: OutflowId, it: Outflow) -> Entry {
+  Entry { id: :outflow(id), kind: kind_of(it.fate), date: it.date, reference: it.reference }
+}
+
+pub fn entry_in(book: Book, id: EntryId) -> Entry? {
+  match id {
+    :arrival(lot) => book.arrivals.get(lot).map(it => arrival_entry(lot, it))
+    :outflow(outflow) => book.outflows.get(outflow).map(it => outflow_entry(outflow, it))
+  }
+}
+
 pub fn newest_first(book: Book) -> List<Entry> {
-  arrivals = book.arrivals.map((id, it) => Entry {
-    id: :arrival(id),
-    kind: :arrival,
-    date: it.date,
-    reference: it.reference,
-  })
-
-  outflows = book.outflows.map((id, it) => Entry {
-    id: :outflow(id),
-    kind: kind_of(it.fate),
-    date: it.date,
-    reference: it.reference,
-  })
-
+  (arrivals, outflows) = (book.arrivals.map(arrival_entry), book.outflows.map(outflow_entry))
   (arrivals + outflows).sorted_by(entry => (-entry.date.day_number(), -entry.id.number()))
 }

@@ -1,21 +1,29 @@
 // What a return tells customs. It holds its own copy of every name and figure, so that nothing which
 // later happens to the book can alter it.
 import time
-import ./journal { Kind }
+import ./journal { Entry, Kind }
 import ./permit { Currency }
 import ./statement { Line }
 import ./units { Amount, Day, LotId, Money, Name }
 
 pub data LotLabel { reference: Text, arrived_on: time.Date, material: Text, unit: Text }
 
+// An arrival, or an entry's draw on a lot, that isn't as it was reported. A draw's amounts are below
+// zero, as on a statement.
+pub data Correction { entry: Entry, reported: Amount, present: Amount }
+
+pub data DutyCorrection { reported: Money, present: Money }
+
 // One lot's part of a return.
 pub data Row {
   lot: LotLabel,
   opening: Amount,
+  corrections: List<Correction>,
   // The lines of the lot's statement that are dated in the period.
   lines: List<Line>,
-  // It's a credit if it's below zero.
+  // This includes the correction. It's a credit if it's below zero.
   duty: Money,
+  duty_correction: DutyCorrection?,
   is_overdue: Bool,
 }
 
@@ -38,16 +46,22 @@ pub fn rows_of(returns: [Return], lot: LotId) -> List<Row> {
   returns.filter_map(filed => filed.report.rows.get(lot))
 }
 
+pub fn Correction.effect(self) -> Amount { @present - @reported }
+
+pub fn Row.corrected(self) -> Amount { @corrections.sum(it => it.effect()) }
+
 // How much arrived in the period, or was exported, scrapped or sold.
 pub fn Row.moved(self, kind: Kind) -> Amount {
   net = @lines.sum(line => if line.kind == kind { line.amount } else { 0 })
   if kind == :arrival { net } else { -net }
 }
 
-pub fn Row.net_change(self) -> Amount { @lines.sum(line => line.amount) }
+pub fn Row.net_change(self) -> Amount { @corrected() + @lines.sum(line => line.amount) }
 pub fn Row.closing(self) -> Amount { @opening + @net_change() }
 
-pub fn Row.is_blank(self) -> Bool { @opening == 0 and @lines.is_empty() and @duty == 0 }
+pub fn Row.is_corrected(self) -> Bool { not @corrections.is_empty() or @duty_correction is not none }
+
+pub fn Row.is_blank(self) -> Bool { @opening == 0 and @lines.is_empty() and @duty == 0 and not @is_corrected() }
 
 pub fn Report.duty(self) -> Money { @rows.values().sum(row => row.duty) }
 
