@@ -1,5 +1,6 @@
 // The book holds all that the clerk has entered for one permit. Everything else that the page shows
-// is worked out from it, so correcting an entry corrects all that follows. Only the filed returns stay as they were.
+// is worked out from it, so correcting an entry corrects all that follows. Only the filed returns
+// stay as they were.
 import json { Json }
 import time
 import unicode
@@ -9,7 +10,7 @@ import ./ledger { replay }
 import ./permit { Permit }
 import ./recipes { Change, Material, Product, Recipe }
 import ./refusal { Refusal }
-import ./returns { Report, Return, last_filed_day }
+import ./returns { Report, Return, is_reported, last_filed_day }
 import ./units { LotId, MaterialId, Name, OutflowId, ProductId }
 
 pub type Book {
@@ -323,6 +324,10 @@ pub fn Book.save_arrival(
   if not @materials.has(arrival.material) { fail Refusal.gone }
   if id is some(known) {
     before = @arrivals.get(known) else fail Refusal.gone
+    if before.material != arrival.material and is_reported(@returns, known) {
+      fail Refusal.lot_is_reported
+    }
+
     if before.material != arrival.material and @is_named(known) { fail Refusal.lot_is_named }
   }
 
@@ -416,6 +421,27 @@ pub fn Book.remove_outflow(edit self, id: OutflowId) {
 // `shown` is the draft that the clerk has seen, which another tab may since have altered.
 pub fn Book.file_return(edit self, reference: Name, take shown: Report, today: time.Date) {
   if draft(self, replay(self).lots, shown.last_day, today) != shown { fail Refusal.draft_altered }
-  if @returns.any(other => is_same_name(other.reference, reference)) { fail Refusal.reference_taken }
+  if @returns.any(other => is_same_name(other.reference, reference)) {
+    fail Refusal.reference_taken
+  }
+
   @returns.push(Return { reference, report: shown })
+}
+
+// Another tab may have withdrawn the return that's shown, and filed another under its reference.
+fn Book.find_return(self, shown: Return) -> Int {
+  @returns.find_where(it => it.reference == shown.reference and it.report == shown.report)
+    else fail Refusal.return_gone
+}
+
+pub fn Book.settle_return(edit self, shown: Return, is_settled: Bool) {
+  at = @find_return(shown)
+  @returns[at].is_settled = is_settled
+}
+
+pub fn Book.withdraw_return(edit self, shown: Return) {
+  at = @find_return(shown)
+  if at != @returns.size - 1 { fail Refusal.return_not_latest }
+  if @returns[at].is_settled { fail Refusal.return_is_settled }
+  @returns.truncate(at)
 }

@@ -18,4 +18,8 @@ pub table Refusal    | field: Str?    | message: Str {
   day_is_filed | "last_day" | "The last day has to be after the previous return's."
   reference_taken | "reference" | "Another return has that reference."
   draft_altered | none | "Another tab has altered this draft. Check its figures, and then file it again."
+  return_gone | none | "That return has been withdrawn."
+  return_is_settled | none | "A settled return can't be withdrawn."
+  return_not_latest | none | "Only the latest return can be withdrawn."
+  lot_is_reported | "material" | "A return has reported this lot's material. Remove the lot, and log it again."
 }

@@ -1,5 +1,5 @@
-// What a return tells customs. It holds its own copy of every name and figure, so that nothing which
-// later happens to the book can alter it.
+// What a return tells customs. It holds its own copy of every name and figure, so that nothing
+// which later happens to the book can alter it.
 import time
 import ./journal { Entry, Kind }
 import ./permit { Currency }
@@ -8,8 +8,8 @@ import ./units { Amount, Day, LotId, Money, Name }
 
 pub data LotLabel { reference: Text, arrived_on: time.Date, material: Text, unit: Text }
 
-// An arrival, or an entry's draw on a lot, that isn't as it was reported. A draw's amounts are below
-// zero, as on a statement.
+// An arrival, or an entry's draw on a lot, that isn't as it was reported. A draw's amounts are
+// below zero, as on a statement.
 pub data Correction { entry: Entry, reported: Amount, present: Amount }
 
 pub data DutyCorrection { reported: Money, present: Money }
@@ -41,6 +41,14 @@ pub data Return { reference: Name, report: Report, is_settled: Bool = false }
 
 pub fn last_filed_day(returns: [Return]) -> Day? { returns.last()?.report.last_day }
 
+pub fn paid(returns: [Return]) -> Money {
+  returns.sum(filed => if filed.is_settled { filed.report.duty() } else { 0 })
+}
+
+pub fn is_reported(returns: [Return], lot: LotId) -> Bool {
+  returns.any(filed => filed.report.rows.has(lot))
+}
+
 // A lot's rows in the filed returns, the oldest first.
 pub fn rows_of(returns: [Return], lot: LotId) -> List<Row> {
   returns.filter_map(filed => filed.report.rows.get(lot))
@@ -59,9 +67,13 @@ pub fn Row.moved(self, kind: Kind) -> Amount {
 pub fn Row.net_change(self) -> Amount { @corrected() + @lines.sum(line => line.amount) }
 pub fn Row.closing(self) -> Amount { @opening + @net_change() }
 
-pub fn Row.is_corrected(self) -> Bool { not @corrections.is_empty() or @duty_correction is not none }
+pub fn Row.is_corrected(self) -> Bool {
+  not @corrections.is_empty() or @duty_correction is not none
+}
 
-pub fn Row.is_blank(self) -> Bool { @opening == 0 and @lines.is_empty() and @duty == 0 and not @is_corrected() }
+pub fn Row.is_blank(self) -> Bool {
+  @opening == 0 and @lines.is_empty() and @duty == 0 and not @is_corrected()
+}
 
 pub fn Report.duty(self) -> Money { @rows.values().sum(row => row.duty) }
 
