@@ -5,6 +5,7 @@ import ./log/log
 import ./lot/lot_screen
 import ./overview/overview
 import ./permit/terms
+import ./returns/returns_screen
 import ./shell { Shell }
 
 view NotFound(error: CallError) at else in Shell {

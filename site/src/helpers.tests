@@ -89,3 +89,15 @@ pub fn duty(tab: BrowserTab) -> (Text, Text, Text) {
   shown = totals(tab)
   (shown[1], shown[2], shown[4])
 }
+
+// The rows of a table in a draft or a return, with a bar between cells.
+pub fn sheet(tab: BrowserTab, section: Str) -> List<Text> {
+  width = tab.count(css(".{section} thead th"))
+  if width == 0 { return [] }
+  tab.texts(css(".{section} tbody td")).chunks(width).map(cells => cells.join(" | "))
+}
+
+pub fn open_draft(tab: BrowserTab, last_day: Str) {
+  tab.click("Returns")
+  tab.type("Last day", last_day)
+}

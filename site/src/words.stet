@@ -3,6 +3,8 @@ import locale
 import ./desk
 import ./rules/entries { Contents }
 import ./rules/forecast { Remedy }
+import ./rules/permit { Currency }
+import ./rules/returns { Report, day_after }
 import ./rules/units { Amount, DutyRate, MaterialId, Money }
 
 pub fn number(amount: Amount) -> Text { locale.number(amount, max_decimals: 4) }
@@ -31,6 +33,16 @@ pub fn contents(what: Contents) -> Text {
 pub fn rate(percent: DutyRate) -> Text { "{locale.number(percent, max_decimals: 2)}%" }
 
 pub fn money(sum: Money) -> Text { locale.money(sum, desk.book.permit.currency, decimals: 2) }
+
+// A return's duty, in that return's own currency.
+pub fn charge(sum: Money, currency: Currency) -> Text {
+  "{locale.money(sum.abs(), currency, decimals: 2)}{if sum < 0 { " credit" } else { "" }}"
+}
+
+pub fn period(report: Report) -> Text {
+  after = report.after else return "Up to {locale.date(report.last_day)}"
+  "{locale.date(day_after(after))} to {locale.date(report.last_day)}"
+}
 
 pub fn days(count: Int) -> Text { count.with_noun("day", "days") }
 

@@ -41,6 +41,8 @@ pub data Return { reference: Name, report: Report, is_settled: Bool = false }
 
 pub fn last_filed_day(returns: [Return]) -> Day? { returns.last()?.report.last_day }
 
+pub fn day_after(day: Day) -> time.Date { day.plus_days(1) else panic("a Day has a next one") }
+
 pub fn paid(returns: [Return]) -> Money {
   returns.sum(filed => if filed.is_settled { filed.report.duty() } else { 0 })
 }
