@@ -5,6 +5,7 @@ import ./log/log
 import ./lot/lot_screen
 import ./overview/overview
 import ./permit/terms
+import ./returns/filed_screen
 import ./returns/returns_screen
 import ./shell { Shell }
 

@@ -29,7 +29,15 @@ pub live example = example_book(@today)
 
 // Each step of the history is a whole book, so undoing one would erase what another tab has saved.
 var history = undo.History<Book>.new(max_steps: 50)
-live store = storage.slot(storage_key, @example, area: :unsent, on.outside_change: @history.clear())
+live store = storage.slot(storage_key, @example, area: :unsent, on.outside_change: hear_change())
+
+// How many times another tab has saved the book.
+pub var outside_changes = 0
+
+fn hear_change() {
+  @history.clear()
+  @outside_changes += 1
+}
 
 pub live book = @store.value
 pub live ledger = replay(@book)

@@ -101,3 +101,15 @@ pub fn open_draft(tab: BrowserTab, last_day: Str) {
   tab.click("Returns")
   tab.type("Last day", last_day)
 }
+
+pub fn file_as(tab: BrowserTab, reference: Str) {
+  tab.type("Return reference", reference)
+  tab.click("File the return")
+}
+
+// Opens an entry's form in the log, and types in one of its fields.
+pub fn retype(tab: BrowserTab, entry: Str, field: Str, text: Str) {
+  tab.click("Log")
+  tab.click("Edit {entry}")
+  tab.type(field, text)
+}

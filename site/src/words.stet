@@ -44,6 +44,11 @@ pub fn period(report: Report) -> Text {
   "{locale.date(day_after(after))} to {locale.date(report.last_day)}"
 }
 
+pub fn caption(report: Report) -> Text {
+  permit = if report.permit_number.is_blank() { "" } else { "permit {report.permit_number}" }
+  [period(report), report.holder, permit].filter(part => not part.is_blank()).join(" · ")
+}
+
 pub fn days(count: Int) -> Text { count.with_noun("day", "days") }
 
 pub fn countdown(days_left: Int) -> Text {

@@ -1,4 +1,4 @@
-// The screen that drafts the next return.
+// The screen that drafts the next return, and lists the filed ones.
 import locale
 import time
 import ../desk
@@ -8,6 +8,8 @@ import ../words
 import ../rules/drafting { draft }
 import ../rules/returns { Report, day_after, last_filed_day }
 import ../rules/units { Day }
+import ./filed_list { FiledList }
+import ./filing_form { FilingForm }
 import ./report_tables { ReportTables }
 
 type Drafted = no_day | refused(message: Text) | ready(Report)
@@ -23,6 +25,7 @@ fn draft_to(last_day: time.Date?) -> Drafted {
 // The last day is in the address, so that Back returns to the draft after a look at the log.
 view Returns(edit last_day: time.Date? = none) at "/returns" in Shell {
   live drafted = draft_to(@last_day)
+  live report = if @drafted is :ready(found) { some(found) } else { none }
 
   <title>"Returns · Drawdown"</title>
   <header>
@@ -44,12 +47,14 @@ view Returns(edit last_day: time.Date? = none) at "/returns" in Shell {
           <small class="field-error" role="alert">{message}</small>
         }
       </div>
+      <FilingForm report={@report} on.filed={@last_day = none}/>
     </div>
-    if @drafted is :ready(report) {
-      <p class="period"><span class="badge">"Draft"</span>" {words.period(report)}"</p>
+    if @report is some(report) {
+      <p class="period"><span class="badge">"Draft"</span>" {words.caption(report)}"</p>
     }
   </section>
-  if @drafted is :ready(report) { <ReportTables report={report}/> }
+  if @report is some(report) { <ReportTables report={report}/> }
+  <FiledList/>
 }
 
 fn start_hint() -> Text {

@@ -1,0 +1,2 @@
+hgroup { overflow-wrap: anywhere }
+h1 :global(.badge) { font-family: var(--font-sans); letter-spacing: 0; vertical-align: middle }
