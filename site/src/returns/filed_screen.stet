@@ -1,10 +1,12 @@
 // A filed return's own screen.
+import browser
 import icons { Icon }
 import router
 import widgets/dialog
 import ../desk
 import ../shell { Shell }
 import ../words
+import ../rules/return_csv { return_csv }
 import ../rules/returns { Return }
 import ./filed_list { SettledBadge }
 import ./report_tables { ReportTables }
@@ -31,6 +33,8 @@ view Heading(filed: Return, is_latest: Bool) {
       <p>{words.caption(filed.report)}</p>
     </hgroup>
     <div class="row screen-only">
+      <button on.click={Window.print()}><Icon name={icons.printer}/>"Print"</button>
+      <button on.click={download(filed)}><Icon name={icons.download}/>"Download"</button>
       <button class.primary={not filed.is_settled} on.click={settle(filed, not filed.is_settled)}>
         if filed.is_settled { "Mark as unsettled" } else { "Mark as settled" }
       </button>
@@ -39,6 +43,10 @@ view Heading(filed: Return, is_latest: Bool) {
       }
     </div>
   </header>
+}
+
+fn download(filed: Return) {
+  Files.download(File([return_csv(filed)], "return-{filed.report.last_day}.csv"))
 }
 
 fn settle(filed: Return, is_settled: Bool) {

@@ -1,6 +1,8 @@
+import csv
 import test_tabs { BrowserTab, css, open_tab }
 import ../helpers { file_as, open_book, open_draft, sheet }
-import ../rules/fixtures { yard_with_r_1 }
+import ../rules/entries { Arrival, Outflow }
+import ../rules/fixtures { arrival, cart, carts, file, receive, send, steel, yard_with_r_1 }
 
 with test_tabs
 
@@ -87,4 +89,37 @@ test "a return isn't withdrawn if another tab settles it, follows it or replaces
 test "an address with no return says so" {
   tab = open_book(yard_with_r_1(), "/returns/{each(0, 2)}")
   expect tab.is_visible("This return isn't in the book.")
+}
+
+test "a return is downloaded for a spreadsheet, and is the same once it's settled" {
+  tab = open_book(yard_with_r_1(), "/returns/1")
+  tab.click("Download")
+  tab.click("Mark as settled")
+  tab.click("Download")
+  [first, second] = tab.downloads() else panic("there should be two")
+  expect first.name == "return-2026-08-31.csv" and second.text() == first.text()
+  rows = csv.rows(first.text(), ',').map(cells => cells.join(","))
+  expect rows[1] == "R-1,Steel Yard,TI-7,,2026-08-31,USD,100.00"
+  expect rows.has("IM-1,Steel,kg,2026-08-20,Export,EX-1,Cart,-500.0000,500.0000")
+}
+
+test "a printed return fits the paper, with long names and millions in its figures" {
+  set_time_limit(120s)
+  var book = yard_with_r_1()
+  reference = "8".repeat(150)
+  book.rename_product(cart, "W".repeat(150))
+  large = Arrival { ..arrival("2026-06-01", steel, 9_876_543.2109, value: 98_765_432), reference }
+  receive(edit book, large)
+  send(edit book, Outflow { ..carts("2026-09-01", 999_999), reference })
+  send(edit book, carts("2026-09-02", 999_999, fate: :sold))
+  send(edit book, carts("2026-09-03", 999_999, fate: :scrapped))
+  file(edit book, reference, "2027-02-01")
+  tab = open_book(book, "/returns/2")
+
+  // This is the width of A4 within its margins.
+  tab.resize(700, 1000)
+  expect tab.is_visible("Print")
+  tab.set_printing(true)
+  expect sheet(tab, "balances").size == 3 and not tab.is_visible("Print")
+  expect not tab.overflows_horizontally(css("html"))
 }
