@@ -126,7 +126,7 @@ h2 { font-size: 1.25rem }
   background: var(--selected);
   font-size: 0.9rem;
 
-  &.unmatched { background: var(--warning-soft); color: var(--warning) }
+  &.unmatched, &.waiting { background: var(--warning-soft); color: var(--warning) }
   &.unreadable { background: var(--destructive-soft); color: var(--destructive) }
 }
 

@@ -5,6 +5,7 @@ import time
 import extra/undo
 import widgets/toasts
 import ./rules/book { Book }
+import ./rules/drafting
 import ./rules/example { example_book }
 import ./rules/forecast { forecast }
 import ./rules/ledger { replay }
@@ -43,6 +44,7 @@ pub live book = @store.value
 pub live ledger = replay(@book)
 pub live pace = recent_pace(@book, @today)
 pub live outlooks = forecast(@book, @ledger.lots, @pace, 100, @today)
+pub live waiting = drafting.waiting(@book, @ledger.lots)
 pub live is_unreadable = @store.is_unreadable
 pub live can_undo = @history.can_undo() and not @is_unreadable
 pub live can_redo = @history.can_redo() and not @is_unreadable

@@ -113,3 +113,9 @@ pub fn retype(tab: BrowserTab, entry: Str, field: Str, text: Str) {
   tab.click("Edit {entry}")
   tab.type(field, text)
 }
+
+// What the overview says of the lots with corrections waiting.
+pub fn waiting(tab: BrowserTab) -> Text? {
+  tab.click("Overview")
+  tab.texts(css(".waiting")).first().map(notice => Text(notice.cut_text(" corrections").0))
+}

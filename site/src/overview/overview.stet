@@ -6,6 +6,7 @@ import ../shell { Shell }
 import ../words
 import ../rules/forecast { Outlook, Status, forecast, total_duty }
 import ../rules/pace { Percent }
+import ../rules/returns { paid }
 import ./first_steps { FirstSteps }
 import ./lots_table { LotsTable }
 import ./pace_panel { PacePanel }
@@ -27,7 +28,15 @@ view Overview() at "/" in Shell {
     </hgroup>
     <AddButtons/>
   </header>
+  if not desk.waiting.is_empty() {
+    <p class="notice waiting">
+      "{desk.waiting.size.with_noun("lot has", "lots have")} corrections waiting for the next return."
+      <a class="button small" href="/returns">"See the corrections"</a>
+    </p>
+  }
   if desk.book.arrivals.is_empty() {
+    // What was paid on lots that have all been removed is still a credit.
+    if not desk.book.returns.is_empty() { <Totals outlooks={[]} percent={100}/> }
     <FirstSteps/>
   } else {
     <Standing/>
@@ -61,6 +70,8 @@ fn lots_that_are(status: Status, outlooks: [Outlook]) -> Text {
 
 view Totals(outlooks: List<Outlook>, percent: Percent) {
   live duty = total_duty(outlooks)
+  live settled = paid(desk.book.returns)
+  live unpaid = @duty.payable - @settled
 
   <dl class="totals">
     <div class="at-risk" class.is-zero={@duty.at_risk == 0}>
@@ -79,6 +90,10 @@ view Totals(outlooks: List<Outlook>, percent: Percent) {
       <dt>"Payable"</dt>
       <dd>{words.money(@duty.payable)}</dd>
       <dd>"on local sales and scrap"</dd>
+      <dd class="payment">"{words.money(@settled)} paid"</dd>
+      <dd class="payment">
+        "{words.money(@unpaid.abs())} {if @unpaid < 0 { "credit" } else { "still to pay" }}"
+      </dd>
     </div>
     <div>
       <dt>"On track"</dt>

@@ -10,7 +10,7 @@ import ../rules/returns { Report, day_after, last_filed_day }
 import ../rules/units { Day }
 import ./filed_list { FiledList }
 import ./filing_form { FilingForm }
-import ./report_tables { ReportTables }
+import ./report_tables { Corrections, ReportTables }
 
 type Drafted = no_day | refused(message: Text) | ready(Report)
 
@@ -53,7 +53,11 @@ view Returns(edit last_day: time.Date? = none) at "/returns" in Shell {
       <p class="period"><span class="badge">"Draft"</span>" {words.caption(report)}"</p>
     }
   </section>
-  if @report is some(report) { <ReportTables report={report}/> }
+  if @report is some(report) {
+    <ReportTables report={report}/>
+  } else if not desk.waiting.is_empty() {
+    <Corrections title="Corrections waiting" rows={desk.waiting} currency={desk.book.permit.currency}/>
+  }
   <FiledList/>
 }
 
