@@ -1,5 +1,5 @@
 import test_tabs { css, open_tab }
-import ./helpers { cart_works, column, open_book, totals }
+import ./helpers { cart_works, column, file_as, open_book, totals }
 import ./rules/entries { Arrival }
 import ./rules/fixtures { arrival, cart, carts, far_future, receive, send, steel, wheels, workshop }
 
@@ -64,8 +64,14 @@ test "every screen fits a phone" {
   set_time_limit(120s)
   tab = open_tab("/")
   tab.resize(360, 740)
-  for address in ["/", "/log", "/recipes", "/permit", "/lots/13"] {
+  for address in ["/", "/log", "/recipes", "/permit", "/lots/13", "/returns?last_day=2027-02-28"] {
     tab.visit(address)
+    expect not tab.overflows_horizontally(css("html"))
+  }
+
+  file_as(tab, "R-1")
+  for link in ["R-1", "Returns"] {
+    tab.click(link)
     expect not tab.overflows_horizontally(css("html"))
   }
 }

@@ -31,6 +31,7 @@ pub view FiledList() {
 
   <section class="filed">
     <h2>"Filed returns"</h2>
+    <p class="muted">"Only the latest can be withdrawn, and only while it's unsettled."</p>
     <data_table.Table table={@table} label="Filed returns" empty="No return has been filed yet.">
       view cell(row, field) {
         filed = desk.book.returns.get(row.position) else return

@@ -53,7 +53,7 @@ view Lots(report: Report) {
             for kind in Kind.all { <td class="number">{words.number(row.moved(kind))}</td> }
             <td class="number">
               {words.number(row.closing())}
-              if row.is_overdue { " " <span class="badge danger">"Overdue"</span> }
+              if row.is_overdue { " " <small class="mark danger">"Overdue"</small> }
             </td>
             <td class="number">{words.charge(row.duty, report.currency)}</td>
           </tr>

@@ -1,0 +1,2 @@
+.next > .fields { max-width: 40rem }
+.period { max-width: none; overflow-wrap: anywhere }
