@@ -7,7 +7,9 @@ import ../desk
 import ../words
 import ../rules/duty { duty_on }
 import ../rules/entries { Arrival }
+import ../rules/preview { waiting_with }
 import ../rules/units { Day, LotId }
+import ./corrections_warning { CorrectionsWarning }
 import ./form_parts { Field, FormButtons, KeepTyping, MaterialOptions, hide_zeros, submit }
 
 pub view ArrivalForm(id: LotId?, on.close) {
@@ -73,9 +75,24 @@ pub view ArrivalForm(id: LotId?, on.close) {
         <div><dt>"Duty suspended"</dt><dd>{words.money(duty_on(customs_value, rate))}</dd></div>
       }
     </dl>
+    if not desk.book.returns.is_empty() and unnamed(@draft) is some(arrival) {
+      <ArrivalWarning id={id} arrival={arrival}/>
+    }
     <FormButtons
       accept={if id is none { "Log arrival" } else { "Save changes" }}
       on.cancel={on.close()}
     />
   </form>
+}
+
+// The reference makes no difference to the corrections, so the warning doesn't wait for it.
+fn unnamed(take draft: Draft<Arrival?>) -> Arrival? {
+  draft.reference.set("(preview)")
+  draft.value()
+}
+
+view ArrivalWarning(id: LotId?, arrival: Arrival) {
+  live outcome = waiting_with(desk.book, id, arrival, desk.today)
+
+  if @outcome is some(waiting) { <CorrectionsWarning waiting={waiting}/> }
 }

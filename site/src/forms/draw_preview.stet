@@ -5,6 +5,7 @@ import ../words
 import ../rules/entries { Goods, Outflow }
 import ../rules/preview { Redrawn, preview }
 import ../rules/units { Day, OutflowId }
+import ./corrections_warning { CorrectionsWarning }
 
 const most_named = 5
 
@@ -34,6 +35,7 @@ pub view DrawPreview(id: OutflowId?, outflow: Outflow) {
     }
     if not found.redrawn.is_empty() { <RedrawnEntries entries={found.redrawn}/> }
   </dl>
+  <CorrectionsWarning waiting={found.waiting}/>
 }
 
 view RedrawnEntries(entries: [Redrawn]) {

@@ -1,9 +1,9 @@
 // Compares what the returns have said of a lot with what its statement says now.
 import ./book { Book }
 import ./journal { Entry, EntryId, entry_in }
-import ./returns { Correction, Row }
+import ./returns { Correction, DutyCorrection, Row }
 import ./statement { Line }
-import ./units { Amount }
+import ./units { Amount, LotId }
 
 // What an entry is said to have added to a lot. It's below zero for a draw.
 data Posting { entry: Entry, amount: Amount }
@@ -45,4 +45,13 @@ pub fn corrections(book: Book, past: [Row], lines: [Line]) -> List<Correction> {
     .filter(it => it.reported != it.present)
     .map(it => Correction { ..it, entry: entry_in(book, it.entry.id) else it.entry })
     .sorted_by(it => (it.entry.kind != :arrival, it.entry.date.day_number(), it.entry.id.number()))
+}
+
+fn amounts_in(row: Row) -> (Map<EntryId, (Amount, Amount)>, DutyCorrection?) {
+  (Map.of(row.corrections, it => (it.entry.id, (it.reported, it.present))), row.duty_correction)
+}
+
+// Names and dates don't count, and nor does the order that follows from them.
+pub fn are_same_corrections(a: Map<LotId, Row>, b: Map<LotId, Row>) -> Bool {
+  a.size == b.size and a.all((id, row) => b.get(id) is some(other) and amounts_in(row) == amounts_in(other))
 }

@@ -1,9 +1,11 @@
-// What an outflow would do, worked out before it's saved.
+// What an entry would do, worked out before it's saved.
 import time
 import ./book { Book }
-import ./entries { Outflow }
+import ./drafting { waiting }
+import ./entries { Arrival, Outflow }
 import ./ledger { Ledger, Match, Shortfall, matches_of, replay, unmatched_for }
-import ./units { Amount, MaterialId, OutflowId }
+import ./returns { Row }
+import ./units { Amount, LotId, MaterialId, OutflowId }
 
 // Another entry whose draws would change. It's left short if more of any material is unmatched.
 pub data Redrawn { key id: OutflowId, is_left_short: Bool }
@@ -13,6 +15,8 @@ pub data Preview {
   shortfalls: List<Shortfall>,
   // Those that are left short come first. Otherwise they run by date, and then as they were logged.
   redrawn: List<Redrawn>,
+  // The lots that would then have corrections waiting.
+  waiting: Map<LotId, Row> = Map(),
 }
 
 // `ledger` is the book's own. The answer is none if the book would refuse the outflow.
@@ -29,7 +33,20 @@ pub fn preview(
     matches: after.matches().get(saved_id) else [],
     shortfalls: after.shortfalls_of(saved_id),
     redrawn: redrawn_by(book, saved_id, ledger, after),
+    waiting: waiting(book, after.lots),
   }
+}
+
+// The lots that would have corrections waiting. The answer is none if the book would refuse the
+// arrival.
+pub fn waiting_with(
+  take book: Book,
+  id: LotId?,
+  take arrival: Arrival,
+  today: time.Date,
+) -> Map<LotId, Row>? {
+  book.save_arrival(id, arrival, today) catch _ { return none }
+  waiting(book, replay(book).lots)
 }
 
 spec fn is_worse_off(id: OutflowId, before: Ledger, after: Ledger) -> Bool {
