@@ -17,7 +17,9 @@ pub view Shell(children: view()) {
       <nav>
         <a href="/" aria-current={current("")}><Icon name={icons.gauge}/>"Overview"</a>
         <a href="/log" aria-current={current("log")}><Icon name={icons.scroll_text}/>"Log"</a>
-        <a href="/returns" aria-current={current("returns")}><Icon name={icons.file_check}/>"Returns"</a>
+        <a href="/returns" aria-current={current("returns")}>
+          <Icon name={icons.file_check}/>"Returns"
+        </a>
         <a href="/recipes" aria-current={current("recipes")}><Icon name={icons.boxes}/>"Recipes"</a>
         <a href="/permit" aria-current={current("permit")}>
           <Icon name={icons.file_badge}/>"Permit"

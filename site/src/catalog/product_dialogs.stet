@@ -78,7 +78,8 @@ pub view ChangeDialog(id: ProductId, on.close) {
 
   // What the change would take the place of. It's none while the date is blank.
   live replaced = if @draft.date.value() is some(date) { recipe_after(id, date) } else { none }
-  live differs = @replaced is some(recipe) and not typed_differences(recipe, @draft.lines).is_empty()
+  live differs =
+    @replaced is some(recipe) and not typed_differences(recipe, @draft.lines).is_empty()
 
   task follow_the_date {
     run while not @are_lines_touched
@@ -109,13 +110,16 @@ pub view ChangeDialog(id: ProductId, on.close) {
       </Field>
       <RecipeLines lines={edit @draft.lines} on.touch={@are_lines_touched = true}/>
       if @replaced is some(recipe) { <Differences recipe={recipe} lines={@draft.lines}/> }
-      if @draft.date.value() is some(date) { <ChangeEffect id={id} date={date} differs={@differs}/> }
+      if @draft.date.value() is some(date) {
+        <ChangeEffect id={id} date={date} differs={@differs}/>
+      }
       <FormButtons accept="Save the change" on.cancel={on.close()}/>
     </form>
   </FormDialog>
 }
 
-// All the goods in a change's period have one recipe now, so it `differs` for all of them or for none.
+// All the goods in a change's period have one recipe now, so it `differs` for all of them or for
+// none.
 view ChangeEffect(id: ProductId, date: Day, differs: Bool) {
   product = desk.book.products.get(id) else return
   next = product.changes.first_where(change => change.changed_on > date)?.changed_on

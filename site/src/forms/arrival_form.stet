@@ -75,7 +75,7 @@ pub view ArrivalForm(id: LotId?, on.close) {
         <div><dt>"Duty suspended"</dt><dd>{words.money(duty_on(customs_value, rate))}</dd></div>
       }
     </dl>
-    if not desk.book.returns.is_empty() and unnamed(@draft) is some(arrival) {
+    if not desk.book.returns.is_empty() and unnamed(copy @draft) is some(arrival) {
       <ArrivalWarning id={id} arrival={arrival}/>
     }
     <FormButtons

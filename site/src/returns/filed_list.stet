@@ -12,11 +12,19 @@ data Row { position: Int, reference: Text, period: time.Date, duty: Money, is_se
 Row is fields.Fields
 
 fn row_of(position: Int, filed: Return) -> Row {
-  Row { position, reference: filed.reference, period: filed.report.last_day, duty: filed.report.duty(), is_settled: filed.is_settled }
+  Row {
+    position,
+    reference: filed.reference,
+    period: filed.report.last_day,
+    duty: filed.report.duty(),
+    is_settled: filed.is_settled,
+  }
 }
 
 pub view SettledBadge(is_settled: Bool) {
-  <span class="badge" class.success={is_settled}>if is_settled { "Settled" } else { "Unsettled" }</span>
+  <span class="badge" class.success={is_settled}>
+    if is_settled { "Settled" } else { "Unsettled" }
+  </span>
 }
 
 pub view FiledList() {

@@ -44,7 +44,9 @@ pub view FilingForm(report: Report?, on.filed) {
     }
   >
     <KeepTyping form_id="filing"/>
-    <Field label="Return reference"><input autocomplete="off" value={edit @typed.reference}/></Field>
+    <Field label="Return reference">
+      <input autocomplete="off" value={edit @typed.reference}/>
+    </Field>
     <button class="primary" disabled={report is none}>"File the return"</button>
   </form>
 }

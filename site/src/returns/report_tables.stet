@@ -1,5 +1,5 @@
-// The tables of a draft or a filed return. They're plain ones, since they have to print whole and in
-// one order. They read nothing from the book, whose names and currency may since have changed.
+// The tables of a draft or a filed return. They're plain ones, since they have to print whole and
+// in one order. They read nothing from the book, whose names and currency may since have changed.
 import locale
 import ../words
 import ../rules/journal { Kind }
@@ -41,7 +41,9 @@ view Lots(report: Report) {
     <Sheet
       label="Lots"
       columns={["Lot"]}
-      figures={["Opening", "Corrections", "Arrived", "Exported", "Scrapped", "Sold", "Closing", "Duty"]}
+      figures={[
+        "Opening", "Corrections", "Arrived", "Exported", "Scrapped", "Sold", "Closing", "Duty",
+      ]}
     >
       <tbody>
         for id in @lots key id {
@@ -49,7 +51,9 @@ view Lots(report: Report) {
           <tr>
             <LotCell lot={row.lot}/>
             <td class="number">{words.number(row.opening)}</td>
-            <td class="number">if row.corrected() > 0 { "+" } {words.number(row.corrected())}</td>
+            <td class="number">
+              if row.corrected() > 0 { "+" } {words.number(row.corrected())}
+            </td>
             for kind in Kind.all { <td class="number">{words.number(row.moved(kind))}</td> }
             <td class="number">
               {words.number(row.closing())}
@@ -58,7 +62,9 @@ view Lots(report: Report) {
             <td class="number">{words.charge(row.duty, report.currency)}</td>
           </tr>
         }
-        if @lots.is_empty() { <tr><td class="muted" colspan="9">"No lot has anything to report."</td></tr> }
+        if @lots.is_empty() {
+          <tr><td class="muted" colspan="9">"No lot has anything to report."</td></tr>
+        }
       </tbody>
       <tfoot>
         <tr>
@@ -78,7 +84,11 @@ pub view Corrections(title: Str, rows: Map<LotId, Row>, currency: Currency) {
     if @lots.is_empty() {
       <p class="muted">"There's nothing to correct."</p>
     } else {
-      <Sheet label={title} columns={["Lot", "Date", "Reference", "Entry"]} figures={["Reported", "Present"]}>
+      <Sheet
+        label={title}
+        columns={["Lot", "Date", "Reference", "Entry"]}
+        figures={["Reported", "Present"]}
+      >
         <tbody>
           for id in @lots key id {
             row = rows.get(id) else continue
@@ -117,7 +127,11 @@ view Movements(rows: Map<LotId, Row>) {
     if @lots.is_empty() {
       <p class="muted">"Nothing arrived or was drawn in this period."</p>
     } else {
-      <Sheet label="Arrivals and draws" columns={["Lot", "Date", "Reference", "Entry"]} figures={["Amount", "Balance"]}>
+      <Sheet
+        label="Arrivals and draws"
+        columns={["Lot", "Date", "Reference", "Entry"]}
+        figures={["Amount", "Balance"]}
+      >
         <tbody>
           for id in @lots key id {
             row = rows.get(id) else continue
@@ -126,7 +140,9 @@ view Movements(rows: Map<LotId, Row>) {
                 <td class="name">{row.lot.reference}</td>
                 <td>{locale.date(line.date)}</td>
                 <td class="name">{line.reference}</td>
-                <td class="name">{line.kind.label} if not line.product.is_empty() { " of {line.product}" }</td>
+                <td class="name">
+                  {line.kind.label} if not line.product.is_empty() { " of {line.product}" }
+                </td>
                 <td class="number">"{words.number(line.amount)} {row.lot.unit}"</td>
                 <td class="number">"{words.number(line.balance)} {row.lot.unit}"</td>
               </tr>

@@ -56,7 +56,11 @@ view Returns(edit last_day: time.Date? = none) at "/returns" in Shell {
   if @report is some(report) {
     <ReportTables report={report}/>
   } else if not desk.waiting.is_empty() {
-    <Corrections title="Corrections waiting" rows={desk.waiting} currency={desk.book.permit.currency}/>
+    <Corrections
+      title="Corrections waiting"
+      rows={desk.waiting}
+      currency={desk.book.permit.currency}
+    />
   }
   <FiledList/>
 }

@@ -14,12 +14,12 @@ pub table Refusal    | field: Str?    | message: Str {
   ends_too_early     | "ends"         | "The log has an arrival after that day."
   made_after_leaving | "made_on"      | "Goods can't be made after they've left."
   deadline_too_early | "own_deadline" | "The deadline can't be before the arrival."
-  day_not_over | "last_day" | "The last day has to be before today."
-  day_is_filed | "last_day" | "The last day has to be after the previous return's."
-  reference_taken | "reference" | "Another return has that reference."
-  draft_altered | none | "Another tab has altered this draft. Check its figures, and then file it again."
-  return_gone | none | "That return has been withdrawn."
-  return_is_settled | none | "A settled return can't be withdrawn."
-  return_not_latest | none | "Only the latest return can be withdrawn."
-  lot_is_reported | "material" | "A return has reported this lot's material. Remove the lot, and log it again."
+  day_not_over       | "last_day"     | "The last day has to be before today."
+  day_is_filed       | "last_day"     | "The last day has to be after the previous return's."
+  reference_taken    | "reference"    | "Another return has that reference."
+  draft_altered      | none           | "Another tab has altered this draft. Check its figures, and then file it again."
+  return_gone        | none           | "That return has been withdrawn."
+  return_is_settled  | none           | "A settled return can't be withdrawn."
+  return_not_latest  | none           | "Only the latest return can be withdrawn."
+  lot_is_reported    | "material"     | "A return has reported this lot's material. Remove the lot, and log it again."
 }
