@@ -53,6 +53,10 @@ pub type Book {
     filed.report.after == last_filed_day(@returns[..at])
       and if filed.report.after is some(after) { after < filed.report.last_day }
   }
+  // Nothing else touches a filed return, so a method that's added later can't either.
+  claim every method except [file_return, settle_return, withdraw_return] {
+    identical(@returns, old @returns)
+  }
 
 pub Book is Json
 
@@ -317,6 +321,10 @@ pub fn Book.save_arrival(
   }
 
   claim if succeeds { not is_too_late(arrival, @permit) }
+  claim if succeeds and id is some(known) and @returns.any(it => it.report.rows.has(known)) {
+    arrival.material == (old @arrivals)[known].material
+  }
+
   claim if succeeds {
     arrival.date <= today and every other, it in @arrivals { other == result or it != arrival }
   }
@@ -420,6 +428,21 @@ pub fn Book.remove_outflow(edit self, id: OutflowId) {
 
 // `shown` is the draft that the clerk has seen, which another tab may since have altered.
 pub fn Book.file_return(edit self, reference: Name, take shown: Report, today: time.Date) {
+  claim identical(self, Book { ..old self, returns: @returns })
+  claim if fails { identical(self, old self) }
+  claim if succeeds {
+    identical(@returns, old @returns + [Return { reference, report: shown }])
+      and shown == draft(old self, replay(old self).lots, shown.last_day, today)
+      and every other in old @returns { not is_same_name(other.reference, reference) }
+  }
+
+  // It's refused for no other reason.
+  claim if draft(old self, replay(old self).lots, shown.last_day, today) returns made
+      and made == shown
+      and (old @returns).all(other => not is_same_name(other.reference, reference)) {
+    succeeds
+  }
+
   if draft(self, replay(self).lots, shown.last_day, today) != shown { fail Refusal.draft_altered }
   if @returns.any(other => is_same_name(other.reference, reference)) {
     fail Refusal.reference_taken
@@ -429,17 +452,40 @@ pub fn Book.file_return(edit self, reference: Name, take shown: Report, today: t
 }
 
 // Another tab may have withdrawn the return that's shown, and filed another under its reference.
+fn is_same_return(a: Return, b: Return) -> Bool {
+  a.reference == b.reference and a.report == b.report
+}
+
 fn Book.find_return(self, shown: Return) -> Int {
-  @returns.find_where(it => it.reference == shown.reference and it.report == shown.report)
-    else fail Refusal.return_gone
+  @returns.find_last_where(it => is_same_return(it, shown)) else fail Refusal.return_gone
 }
 
 pub fn Book.settle_return(edit self, shown: Return, is_settled: Bool) {
+  claim identical(self, Book { ..old self, returns: @returns })
+  claim succeeds == (old @returns).any(it => is_same_return(it, shown))
+  claim if fails { identical(self, old self) }
+  claim if succeeds {
+    any at, it in old @returns {
+      is_same_return(it, shown)
+        and identical(@returns, (old @returns).with_item_at(at, Return { ..it, is_settled }))
+    }
+  }
+
   at = @find_return(shown)
   @returns[at].is_settled = is_settled
 }
 
 pub fn Book.withdraw_return(edit self, shown: Return) {
+  claim identical(self, Book { ..old self, returns: @returns })
+  claim if fails { identical(self, old self) }
+  claim succeeds
+    == ((old @returns).last() is some(latest)
+      and is_same_return(latest, shown)
+      and not latest.is_settled)
+  claim if succeeds {
+    identical(@returns, (old @returns)[..(old @returns).size - 1])
+  }
+
   at = @find_return(shown)
   if at != @returns.size - 1 { fail Refusal.return_not_latest }
   if @returns[at].is_settled { fail Refusal.return_is_settled }

@@ -1,11 +1,14 @@
 // Works out the next return from the book. The `lots` here are those of the book's own ledger.
 import time
 import ./book { Book }
-import ./corrections { corrections }
+import ./corrections {
+  amended, are_corrections, balance_after, corrections, stated, told, told_in_all,
+}
 import ./duty { payable_by }
+import ./journal { EntryId }
 import ./lots { Lot }
 import ./refusal { Refusal }
-import ./returns { DutyCorrection, LotLabel, Report, Row, last_filed_day, rows_of }
+import ./returns { DutyCorrection, LotLabel, Report, Row, is_reported, last_filed_day, rows_of }
 import ./statement { Line, statement }
 import ./units { Day, LotId, Money }
 
@@ -37,28 +40,134 @@ fn duty_correction(book: Book, lot: read Lot?, charged: Money) -> DutyCorrection
   if present == charged { none } else { DutyCorrection { reported: charged, present } }
 }
 
-fn row_for(book: Book, id: LotId, lot: read Lot?, last_day: Day) -> Row {
+// Gives a statement's lines in the filed periods, and those in the new one.
+fn split(lines: [Line], after: Day?, last_day: Day) -> (List<Line>, List<Line>) {
+  proved require if after is some(day) { day <= last_day }
+  claim result.0 == lines.filter(it => is_filed(it.date, after))
+  claim result.1 == lines.filter(it => not is_filed(it.date, after) and it.date <= last_day)
+
+  // Each line up to the last day is in one or the other.
+  spec all = lines.filter(it => it.date <= last_day)
+  claim every entry: EntryId {
+    stated(result.0, entry) + stated(result.1, entry) == stated(all, entry)
+  }
+
+  claim result.0.sum(it => it.amount.units) + result.1.sum(it => it.amount.units)
+    == all.sum(it => it.amount.units)
+
+  (
+    lines.filter(it => is_filed(it.date, after)),
+    lines.filter(it => not is_filed(it.date, after) and it.date <= last_day),
+  )
+}
+
+// Whether a lot's filed rows and its new one, taken together, say just what its statement and its
+// duty do up to the last day. That leaves no unit or cent out, and counts none twice.
+spec fn reports_once(book: Book, id: LotId, lot: read Lot?, last_day: Day, row: Row) -> Bool {
+  (past, lines) = (rows_of(book.returns, id), lines_of(book, lot).filter(it => it.date <= last_day))
+  (every entry: EntryId {
+    told(past, entry) + amended(row.corrections, entry) + stated(row.lines, entry)
+      == stated(lines, entry)
+  })
+    and row.closing().units == lines.sum(it => it.amount.units)
+    and past.sum(it => it.duty.units) + row.duty.units == payable_on(book, lot, last_day).units
+}
+
+// Whether a row has the period's lines, and corrects just what differs up to the last filed day.
+spec fn is_drawn_up(book: Book, id: LotId, lot: read Lot?, last_day: Day, row: Row) -> Bool {
+  (past, lines, after) =
+    (rows_of(book.returns, id), lines_of(book, lot), last_filed_day(book.returns))
+  charged = past.sum(it => it.duty.units)
+  due = if after is some(day) { payable_on(book, lot, day).units } else { 0 }
+  row.opening.units == told_in_all(past)
+    and row.lines == lines.filter(it => not is_filed(it.date, after) and it.date <= last_day)
+    and are_corrections(row.corrections, past, lines.filter(it => is_filed(it.date, after)))
+    and row.is_overdue == (row.closing() > 0 and lot is some(found) and found.deadline <= last_day)
+    and match row.duty_correction {
+      some(it) => it.reported.units == charged and it.present.units == due and charged != due
+      none => charged == due
+    }
+}
+
+spec fn is_row_of(book: Book, lots: [Lot], last_day: Day, id: LotId, row: Row) -> Bool {
+  opaque
+
+  lot = lots.first_where(it => it.id == id)
+  reports_once(book, id, lot, last_day, row) and is_drawn_up(book, id, lot, last_day, row)
+}
+
+fn row_for(book: Book, lots: [Lot], last_day: Day, id: LotId) -> Row {
+  proved require if last_filed_day(book.returns) is some(after) { after <= last_day }
+  claim is_row_of(book, lots, last_day, id, result)
+
+  lot: read Lot? = lots.first_where(it => it.id == id)
   (past, after) = (rows_of(book.returns, id), last_filed_day(book.returns))
   (lines, charged) = (lines_of(book, lot), past.sum(filed => filed.duty))
+  (filed_lines, own_lines) = split(lines, after, last_day)
   var row = Row {
     lot: label_of(book, id, past),
-    opening: past.sum(filed => filed.net_change()),
-    corrections: corrections(book, past, lines.filter(line => is_filed(line.date, after))),
-    lines: lines.filter(line => not is_filed(line.date, after) and line.date <= last_day),
+    opening: balance_after(past),
+    corrections: corrections(book, past, filed_lines),
+    lines: own_lines,
     duty: payable_on(book, lot, last_day) - charged,
     duty_correction: duty_correction(book, lot, charged),
     is_overdue: false,
   }
 
   row.is_overdue = row.closing() > 0 and lot is some(found) and found.deadline <= last_day
+  prove reports_once(book, id, lot, last_day, row)
+  prove is_drawn_up(book, id, lot, last_day, row)
   row
 }
 
+// Every lot that's in the book or has been in a return has its row, unless that would be blank. No
+// other lot has one.
+spec fn are_rows_to(book: Book, lots: [Lot], last_day: Day, rows: Map<LotId, Row>) -> Bool {
+  every id: LotId {
+    is_known = book.arrivals.has(id) or is_reported(book.returns, id)
+    match rows.get(id) {
+      some(row) => is_known and is_row_of(book, lots, last_day, id, row) and not row.is_blank()
+      none => not is_known
+        or any row: Row { is_row_of(book, lots, last_day, id, row) and row.is_blank() }
+    }
+  }
+}
+
+fn known_lots(book: Book) -> List<LotId> {
+  claim every id: LotId {
+    result.has(id) == (book.arrivals.has(id) or is_reported(book.returns, id))
+  }
+
+  var known = Set.of(book.arrivals.keys())
+  for at, filed in book.returns {
+    invariant every id: LotId {
+      known.has(id) == (book.arrivals.has(id) or is_reported(book.returns[..at], id))
+    }
+
+    for id, _ in filed.report.rows { known.add(id) }
+  }
+
+  known.keys()
+}
+
 fn rows_to(book: Book, lots: [Lot], last_day: Day) -> Map<LotId, Row> {
-  reported = book.returns.flat_map(filed => filed.report.rows.keys())
+  proved require if last_filed_day(book.returns) is some(after) { after <= last_day }
+  claim are_rows_to(book, lots, last_day, result)
+
   var rows = Map<LotId, Row>()
-  for id in Set.of(book.arrivals.keys() + reported) {
-    row = row_for(book, id, lots.first_where(lot => lot.id == id), last_day)
+  known = known_lots(book)
+  for at, id in known {
+    invariant every done, row in rows {
+      known.has(done) and is_row_of(book, lots, last_day, done, row) and not row.is_blank()
+    }
+
+    invariant every done in known[..at] {
+      rows.has(done) or any row: Row {
+        is_row_of(book, lots, last_day, done, row) and row.is_blank()
+      }
+    }
+
+    row = row_for(book, lots, last_day, id)
     if not row.is_blank() { rows[id] = row }
   }
 
@@ -66,6 +175,16 @@ fn rows_to(book: Book, lots: [Lot], last_day: Day) -> Map<LotId, Row> {
 }
 
 pub fn draft(book: Book, lots: [Lot], last_day: Day, today: time.Date) -> Report {
+  claim succeeds
+    == (last_day < today
+      and if book.returns.last() is some(filed) { filed.report.last_day < last_day })
+  claim if succeeds {
+    result.after == last_filed_day(book.returns) and result.last_day == last_day
+  }
+
+  // This is rule 7.
+  claim if succeeds { are_rows_to(book, lots, last_day, result.rows) }
+
   after = last_filed_day(book.returns)
   if last_day >= today { fail Refusal.day_not_over }
   if is_filed(last_day, after) { fail Refusal.day_is_filed }

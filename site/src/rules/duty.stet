@@ -191,3 +191,34 @@ pub fn payable_by(lot: Lot, allowance: Allowance, day: time.Date) -> Money {
 
   split_duty(lot.as_of(day), allowance, 0, false).payable
 }
+
+// Once a return covers all of a lot's entries, its duties add up to what the overview calls
+// payable.
+pub proof fn all_is_payable_in_the_end(
+  lot: Lot,
+  allowance: Allowance,
+  day: time.Date,
+  overstays: Amount,
+  is_overdue: Bool,
+) {
+  require lot.draws.all(draw => draw.need.date <= day)
+  require payable_by(lot, allowance, day) returns _
+    and split_duty(lot, allowance, overstays, is_overdue) returns _
+  claim payable_by(lot, allowance, day) == split_duty(lot, allowance, overstays, is_overdue).payable
+
+  prove identical(lot.as_of(day).draws, lot.draws)
+  prove owing_on(lot.as_of(day), allowance) == owing_on(lot, allowance)
+
+  rounds_one_way(
+    payable_by(lot, allowance, day),
+    split_duty(lot, allowance, overstays, is_overdue).payable,
+    suspended(lot.arrival),
+    owing_on(lot, allowance),
+    lot.arrival.quantity.units,
+  )
+}
+
+proof fn rounds_one_way(a: Money, b: Money, whole: Money, share: Int, all: Int) {
+  require is_rounded(a, whole, share, all) and is_rounded(b, whole, share, all)
+  claim a == b
+}

@@ -8,7 +8,9 @@ import ./ledger { replay }
 import ./permit { Permit }
 import ./recipes { Material, PerPiece, Recipe }
 import ./returns { Report, Row }
-import ./units { Amount, Count, CustomsValue, Day, LotId, MaterialId, Name, OutflowId, ProductId, Quantity }
+import ./units {
+  Amount, Count, CustomsValue, Day, LotId, MaterialId, Name, OutflowId, ProductId, Quantity,
+}
 
 pub const steel = MaterialId(1)
 pub const wheels = MaterialId(2)
@@ -93,7 +95,11 @@ pub fn yard_in_august() -> Book {
   var book = steel_yard()
   book.save_permit(Permit { ..book.permit, holder: "Steel Yard", number: "TI-7" })
   send(edit book, Outflow { ..carts("2026-08-20", 200, made_on: "2026-08-10"), reference: "EX-1" })
-  send(edit book, Outflow { ..loose_steel("2026-08-31", :sold, 100, lot: im_1), reference: "INV-1" })
+  send(edit book, Outflow {
+    ..loose_steel("2026-08-31", :sold, 100, lot: im_1),
+    reference: "INV-1",
+  })
+
   book
 }
 

@@ -245,3 +245,12 @@ pub fn Ledger.short_outflows(self) -> Set<OutflowId> {
 
   Set.of(@shortfalls.map(it => it.need.outflow))
 }
+
+// Filing, settling and withdrawing all claim what this requires, so returns never move a draw.
+pub proof fn returns_move_no_draw(before: Book, after: Book) {
+  require identical(after.permit, before.permit)
+    and identical(after.products, before.products)
+    and identical(after.arrivals, before.arrivals)
+    and identical(after.outflows, before.outflows)
+  claim replay(after) == replay(before)
+}

@@ -67,7 +67,19 @@ pub fn Row.moved(self, kind: Kind) -> Amount {
 }
 
 pub fn Row.net_change(self) -> Amount { @corrected() + @lines.sum(line => line.amount) }
-pub fn Row.closing(self) -> Amount { @opening + @net_change() }
+
+pub fn Row.closing(self) -> Amount {
+  // The row adds up across its columns.
+  claim result.units
+    == @opening.units
+      + @corrected().units
+      + @moved(:arrival).units
+      - @moved(:exported).units
+      - @moved(:scrapped).units
+      - @moved(:sold).units
+
+  @opening + @net_change()
+}
 
 pub fn Row.is_corrected(self) -> Bool {
   not @corrections.is_empty() or @duty_correction is not none
@@ -81,5 +93,13 @@ pub fn Report.duty(self) -> Money { @rows.values().sum(row => row.duty) }
 
 // Rows are shown by their lots' arrival dates, and then as those were logged.
 pub fn in_order(rows: Map<LotId, Row>) -> List<LotId> {
+  claim is_permutation(result, rows.keys())
+  claim every later in 0..result.size {
+    every earlier in 0..later {
+      (a, b) = (rows[result[earlier]].lot.arrived_on, rows[result[later]].lot.arrived_on)
+      a < b or (a == b and Int(result[earlier]) <= Int(result[later]))
+    }
+  }
+
   rows.keys().sorted_by(id => (rows[id].lot.arrived_on.day_number(), Int(id)))
 }

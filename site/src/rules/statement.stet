@@ -125,3 +125,39 @@ pub fn statements_csv(book: Book, lots: [Lot]) -> Text {
   // Excel needs this mark to read the file as UTF-8.
   "\u{feff}{out.take_text()}"
 }
+
+// A statement's lines up to a day add up to the balance on the last of them. So a return never
+// closes a lot below zero.
+pub proof fn lines_add_up_to_the_balance(book: Book, lot: Lot, day: time.Date) {
+  require every draw in lot.draws { book.outflows.get(draw.need.outflow)?.date == draw.need.date }
+  claim statement(book, lot).filter(it => it.date <= day).sum(it => it.amount.units)
+    == (statement(book, lot).last_where(it => it.date <= day)?.balance else 0).units
+
+  (lines, draws) = (statement(book, lot), by_date(lot))
+  prove every at in 1..lines.size {
+    lines[at].date == draws[at - 1].need.date and lines[0].date <= lines[at].date
+  } by {
+    prove lot.draws.has(draws[at - 1]) and is_line_for(book, lines[at], draws[at - 1])
+  }
+
+  prove every later in 0..lines.size {
+    every earlier in 0..later { lines[earlier].date <= lines[later].date }
+  }
+
+  balance_by(lines, day)
+}
+
+proof fn balance_by(lines: [Line], day: time.Date) {
+  require every later in 0..lines.size {
+    every earlier in 0..later { lines[earlier].date <= lines[later].date }
+  }
+
+  require every at, it in lines {
+    it.balance.units == it.amount.units + if at == 0 { 0 } else { lines[at - 1].balance.units }
+  }
+
+  claim lines.filter(it => it.date <= day).sum(it => it.amount.units)
+    == (lines.last_where(it => it.date <= day)?.balance else 0).units
+
+  if lines.size > 0 { balance_by(lines[..lines.size - 1], day) }
+}
