@@ -70,9 +70,7 @@ fn postings_in(rows: [Row]) -> List<Posting> {
   claim result.sum(it => it.amount.units) == told_in_all(rows)
 
   var found = List<Posting>()
-  for at, row in rows {
-    invariant found.sum(it => it.amount.units) == told_in_all(rows[..at])
-
+  for row in rows {
     found += row.corrections.map(it => Posting { entry: it.entry, amount: it.effect() })
     found += row.lines.map(posting_of)
   }

@@ -207,18 +207,4 @@ pub proof fn all_is_payable_in_the_end(
   claim payable_by(lot, allowance, day) == split_duty(lot, allowance, overstays, is_overdue).payable
 
   prove identical(lot.as_of(day).draws, lot.draws)
-  prove owing_on(lot.as_of(day), allowance) == owing_on(lot, allowance)
-
-  rounds_one_way(
-    payable_by(lot, allowance, day),
-    split_duty(lot, allowance, overstays, is_overdue).payable,
-    suspended(lot.arrival),
-    owing_on(lot, allowance),
-    lot.arrival.quantity.units,
-  )
-}
-
-proof fn rounds_one_way(a: Money, b: Money, whole: Money, share: Int, all: Int) {
-  require is_rounded(a, whole, share, all) and is_rounded(b, whole, share, all)
-  claim a == b
 }

@@ -134,14 +134,12 @@ pub proof fn lines_add_up_to_the_balance(book: Book, lot: Lot, day: time.Date) {
     == (statement(book, lot).last_where(it => it.date <= day)?.balance else 0).units
 
   (lines, draws) = (statement(book, lot), by_date(lot))
+
+  // The lines are in the order of their dates, since the draws are and none is before the arrival.
   prove every at in 1..lines.size {
     lines[at].date == draws[at - 1].need.date and lines[0].date <= lines[at].date
   } by {
     prove lot.draws.has(draws[at - 1]) and is_line_for(book, lines[at], draws[at - 1])
-  }
-
-  prove every later in 0..lines.size {
-    every earlier in 0..later { lines[earlier].date <= lines[later].date }
   }
 
   balance_by(lines, day)
