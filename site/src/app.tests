@@ -1,7 +1,11 @@
 import test_tabs { css, open_tab }
-import ./helpers { cart_works, column, file_as, open_book, totals }
-import ./rules/entries { Arrival }
-import ./rules/fixtures { arrival, cart, carts, far_future, receive, send, steel, wheels, workshop }
+import ./helpers { cart_works, column, file_as, open_book, open_draft, sheet, totals }
+import ./rules/entries { Arrival, Loose, Outflow }
+import ./rules/fixtures {
+  arrival, cart, carts, far_future, file, receive, send, steel, wheels, workshop,
+}
+import ./rules/recipes { Material }
+import ./rules/units { LotId }
 
 with test_tabs
 
@@ -108,4 +112,33 @@ test "the largest and smallest entries that the forms take can be shown on every
     tab.visit(address)
     expect tab.count(css("main table")) > 0
   }
+}
+
+test "no run of clicks and typing breaks the returns" {
+  set_time_limit(300s)
+  var book = cart_works()
+  file(edit book, "R-1", "2027-02-15")
+  book.remove_arrival(LotId(7))
+  tab = open_book(book, each("/returns?last_day=2027-02-28", "/returns/1"))
+  tab.run_random_steps(30)
+}
+
+test "the largest lot can be reported, and credited once it's removed with its material" {
+  var book = workshop()
+  gold = book.save_material(none, Material { name: "Gold", unit: "g", duty_rate: 1000 })
+  largest = arrival("2026-01-01", gold, 1_000_000_000, value: 1_000_000_000_000)
+  lot = receive(edit book, Arrival { ..largest, duty_rate: 1000 })
+  all = Loose { material: gold, quantity: 1_000_000_000 }
+  sale = send(edit book, Outflow { ..carts("2026-01-02", 1, fate: :sold), contents: :loose(all) })
+  file(edit book, "R-1", "2026-01-02")
+  book.remove_outflow(sale)
+  book.remove_arrival(lot)
+  book.remove_material(gold)
+
+  tab = open_book(book)
+  open_draft(tab, "2026-01-03")
+  expect sheet(tab, "balances")
+    == ["IM 2026-01-01 Gold, g | 0 | 0 | 0 | 0 | 0 | 0 | 0 | $10,000,000,000,000.00 credit"]
+  file_as(tab, "R-2")
+  expect column(tab, 3) == ["$10,000,000,000,000.00 credit", "$10,000,000,000,000.00"]
 }
