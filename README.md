@@ -33,7 +33,8 @@ It opens on an example. Press **Start your own book** when you've had a look.
   return has its own screen, where it's printed, downloaded, marked settled or withdrawn. If the book
   drifts from what was reported, the overview says so and the next return carries the corrections.
 
-A link, Back or a reload asks before it drops what's been typed in a form. Cancel and Escape don't.
+A link, Back or a reload asks before it drops what's been typed in a form. Cancel and Escape don't. A
+draft's last day is kept in the address instead.
 
 ## The rules
 
@@ -125,13 +126,15 @@ The brief leaves these open, and this is what the page does.
   credit. A return keeps its currency, but changing the permit's converts nothing, so later drafts and
   the overview take its figures as they stand.
 - **Only the latest return can be withdrawn,** and only while it's unsettled. That frees its reference.
+- **A return's download** is one CSV file of four tables: its heading, lots, corrections, and arrivals
+  and draws. It doesn't say whether the return is settled.
 
 ## What's proved, and what's tested
 
 The rules are in site/src/rules, which has no state or views. `stet prove` proves the following for
 every book, provided that the calculation finishes. A sum that overflowed would stop it.
 
-**The five rules**
+**Rules 1 to 5**
 
 - Rule 1, in terms of the dates in the log. No draw is from a lot of another material, or one that
   arrived after the goods were made.
@@ -145,6 +148,29 @@ every book, provided that the calculation finishes. A sum that overflowed would 
   entries name.
 - Rule 5. An entry that's eligible for the lot it names is only short if all of that lot went to
   entries that name it. It draws on no other lot.
+
+**Returns, and rules 6 to 8**
+
+- Rule 6. Filing adds one return at the end, settling changes only that mark, and withdrawing removes
+  only the latest, just if it's unsettled. No other change to a book touches its returns. Undo and
+  opening a backup replace the whole book, and are only tested, as is that a return's screen and
+  download read nothing but the return.
+- Rule 7, for every lot that's in the book or has been in a return. For its arrival and each entry's
+  draw, the filed returns and the draft add up to what its statement has by the last day. It closes at
+  the sum of those lines, which is the statement's balance then, and its row adds up across its columns.
+- A lot's duties add up to what's payable on its entries by the last day, to the nearest cent. Once
+  that covers all of its entries, it's what the overview calls payable.
+- Rule 8. Filing, settling and withdrawing change nothing else in the book, and the draws don't depend
+  on its returns.
+- A draft is refused just if its last day isn't before today and after the previous return's. A row has
+  the statement's lines in the period, and is marked overdue as given above. Only a blank one is left
+  out, and they're put in the order given above. A row opens at the sum of all that has been reported
+  of its lot. That this is its last filed closing is only tested.
+- A row's corrections are just the arrival, the draws and the duty whose amounts differ from what was
+  reported, once each, with both amounts.
+- A return is filed just if it's the book's own draft, and its reference is new. That a stray space or
+  another case doesn't make a reference new is only tested.
+- Saving an arrival never changes a reported lot's material.
 
 **The ledger**
 
@@ -193,8 +219,9 @@ every book, provided that the calculation finishes. A sum that overflowed would 
 These are checked at run time.
 
 - A saved book or a backup is checked as it's read, for the first of those two points, for the limits
-  on its fields, and for the order of its recipes' changes. It isn't checked for dates after today,
-  repeated entries or the forms' other refusals, on which no proof above relies.
+  on its fields, for the order of its recipes' changes, and that its returns' periods join. It isn't
+  checked for dates after today, repeated entries or the forms' other refusals, on which no proof above
+  relies. A filed return's figures are taken as they stand.
 - The projection checks on every call that its lots are in order, and the duty that no more overstays
   than remains.
 
@@ -206,6 +233,8 @@ These are only tested, by `stet test`.
 - That a form's preview is given the right two ledgers, on generated books. That it names five
   entries at most and counts the rest, for up to eight.
 - The product that a statement's line names, and the statements' CSV.
+- The names in a draft, its total duty, a return's CSV, and what's paid. Which lots have corrections
+  waiting, and whether a form warns of them. That the draft which the page files is the one it showed.
 - All that's on the page: its figures, chart, forms, undo, backups and two tabs at once. No proof says
   that a screen passes the rules the right book, or shows their answers. The expected figures were
   worked out by hand.
@@ -214,17 +243,22 @@ A claim can be wrong too, so the draws, shortfalls, statements, previews and pay
 compared with a model that follows each half unit (site/src/rules/model.tests). Its generated books
 have two materials, two products, named lots, changed recipes and all three kinds of deadline. Rule 4
 is also compared with the least that any sharing leaves unmatched, and rule 5 with the same book
-without the entries that name no lot.
+without the entries that name no lot. Returns are compared with a model too, on generated books that
+are revised between filings (site/src/rules/returns_model.tests).
 
-A lot's printed screen is tested to fit the width of the paper, but not how it breaks into sheets.
-Speed was measured once by hand: with 500 lots and 4,000 exports, the overview opened in a quarter
-of a second.
+A lot's printed screen, and a return's with figures in the millions, are tested to fit the width of the
+paper, but not how they break into sheets. Speed was measured by hand, with 500 lots and 4,000 exports
+of three materials each. With 24 returns filed, the overview, a month's draft, a form's preview and a
+save each took under a quarter of a second. One draft of that whole book took two and a half seconds.
+
+A return keeps its own copy of each line, so those returns took that book from 0.6 MB to 2.9 MB. A
+browser keeps about 5 MB for a site, and the page says so if a change can't be saved.
 
 ## Stet's parts
 
 The page uses the starter's look, icons, extra/data_table, extra/undo, uploads, and the widgets for
-dialogs, toasts, tabs, tooltips and shortcuts. A lot's statement is a plain table and not a
-data_table, because it has to print whole and its running balance has only one order. Materials,
-products and lots are picked with a `<select>` and not a combobox, since a permit has few. A
-recipe's differences are a plain list and not a diff_view, which compares text and not amounts.
+dialogs, toasts, tabs, tooltips and shortcuts. A lot's statement and a return's tables are plain ones
+and not data_tables, because they have to print whole and their balances have only one order. Materials,
+products and lots are picked with a `<select>` and not a combobox, since a permit has few. A recipe's
+differences and a return's corrections aren't in a diff_view, which compares text and not amounts.
 There's no part for charts, so the chart is drawn here in SVG.
