@@ -20,7 +20,8 @@ It opens on an example. Press **Start your own book** when you've had a look.
 - **Permit** has the terms, and the backups. The book is kept in this browser alone, and holds one
   permit. If the saved book can't be read, the page offers it for download and changes nothing until
   you agree to replace it here.
-- **Recipes** has the materials, and how much of each goes into one piece of each product.
+- **Recipes** has the materials, and how much of each goes into one piece of each product. A
+  material's **Convert** button puts it in another unit. Editing its unit only renames that.
 - **Arrival, Export, Scrap** and **Local sale** (or the keys A, E, S and L) log an entry. The form
   shows which lots it will draw on as you type. It also names the other entries whose draws would
   change, and marks as "left short" those that would have more of any material unmatched. It names
@@ -50,6 +51,9 @@ draft's last day is kept in the address instead.
 7. The filed returns and the draft together report each unit and each cent once. Each lot closes at
    its statement's balance on the last day, and its duties add up to what's payable by then.
 8. Returns never move a draw.
+9. Converting a material moves no draw. Each entry takes as much material as before from the same
+   lots, and has as much unmatched.
+10. Converting straight back gives the amounts that the book had.
 
 The brief leaves these open, and this is what the page does.
 
@@ -128,6 +132,25 @@ The brief leaves these open, and this is what the page does.
 - **Only the latest return can be withdrawn,** and only while it's unsettled. That frees its reference.
 - **A return's download** is one CSV file of four tables: its heading, lots, corrections, and arrivals
   and draws. It doesn't say whether the return is settled.
+
+### Converting a material
+
+- **A conversion** takes a new unit and two whole numbers from 1 to 1,000,000, as in "1,000 kg make
+  1 t". It converts the material's amount in every arrival, every entry of unused material and every
+  recipe, past ones included. It's one change, for Undo.
+- **The new unit** can't be blank or the present one. As with names, case and the spaces round it
+  don't count.
+- **Nothing is rounded.** If an amount would need more than four decimals, or be over the limit of its
+  own form, nothing changes, and the form names one such entry or product.
+- **The forecast and the scrap allowance** work to four decimals of the new unit. Where that rounds
+  them differently the duty follows, and on a reported lot a change in what's payable is a correction.
+- **Filed returns** keep their figures and their units, by rule 6. For rule 7, later drafts take what
+  was reported in the new unit. So a lot that closed at 400 kg opens at 0.4 t, with no correction.
+- **What was reported has to convert too,** to four decimals and at most a billion, or the refusal
+  names the entry and its return. That's so even if a later return has corrected the amount, since
+  that one may be withdrawn.
+- **A removed lot** isn't converted. Drafts give it in the unit in which it was last filed.
+- **If another tab changes the unit** while the form is open, the next press only says so.
 
 ## What's proved, and what's tested
 
