@@ -8,6 +8,7 @@ import ./drafting { draft }
 import ./entries { Arrival, Outflow }
 import ./ledger { replay }
 import ./permit { Permit }
+import ./ratio { Ratio }
 import ./recipes { Change, Material, Product, Recipe }
 import ./refusal { Refusal }
 import ./returns { Report, Return, is_reported, last_filed_day }
@@ -151,6 +152,23 @@ pub fn Book.remove_material(edit self, id: MaterialId) {
   }
 
   @materials.swap_remove(id)
+}
+
+// The ratio is from `shown_unit`, which another tab may since have changed.
+pub fn Book.convert_material(edit self, id: MaterialId, shown_unit: Str, unit: Name, ratio: Ratio) {
+  material = @materials.get(id) else fail Refusal.gone
+  if material.unit != shown_unit { fail Refusal.unit_altered }
+  if is_same_name(material.unit, unit) { fail Refusal.same_unit }
+
+  // Copies are converted, so that a refusal partway leaves the book as it was.
+  var arrivals = copy @arrivals, outflows = copy @outflows, products = copy @products
+  for _, edit arrival in arrivals { arrival.convert(id, ratio) }
+  for _, edit outflow in outflows { outflow.convert(id, ratio) }
+  for _, edit product in products { product.convert(id, ratio) }
+  @arrivals = arrivals
+  @outflows = outflows
+  @products = products
+  @materials[id].unit = unit
 }
 
 fn Book.has_logged(self, product: ProductId) -> Bool {

@@ -1,5 +1,8 @@
 // What the clerk logs: materials that arrive, and whatever takes them away again.
-import ./units { Count, CustomsValue, Day, DutyRate, LotId, MaterialId, Name, ProductId, Quantity }
+import ./ratio { Ratio }
+import ./units {
+  Count, CustomsValue, Day, DutyRate, LotId, MaterialId, Name, ProductId, Quantity, max_quantity,
+}
 
 // Each arrival is one lot. It keeps the duty rate that it came in under.
 pub data Arrival {
@@ -25,3 +28,16 @@ pub type Contents = goods(Goods) | loose(Loose)
 
 // An export, a scrapping or a local sale.
 pub data Outflow { reference: Name, date: Day, fate: Fate, contents: Contents }
+
+pub fn Arrival.convert(edit self, material: MaterialId, ratio: Ratio) {
+  if @material == material {
+    @quantity = ratio.convert(@quantity, max_quantity, @reference)
+  }
+}
+
+// Finished goods are counted in pieces, so only their recipes have anything to convert.
+pub fn Outflow.convert(edit self, material: MaterialId, ratio: Ratio) {
+  if edit @contents is :loose(loose) and loose.material == material {
+    loose.quantity = ratio.convert(loose.quantity, max_quantity, @reference)
+  }
+}

@@ -6,6 +6,7 @@ import ./drafting { draft }
 import ./entries { Arrival, Fate, Goods, Loose, Outflow }
 import ./ledger { replay }
 import ./permit { Permit }
+import ./ratio { Factor, Ratio }
 import ./recipes { Material, PerPiece, Recipe }
 import ./returns { Report, Row }
 import ./units {
@@ -129,4 +130,45 @@ pub fn yard_with_r_1() -> Book {
   var book = yard_in_august()
   file(edit book, "R-1", "2026-08-31")
   book
+}
+
+// The yard in August, but a cart takes four wheels too, and IM-W has brought 1,000 of those.
+pub fn yard_with_wheels() -> Book {
+  var book = steel_yard()
+  book.save_product(cart, "Cart", cart_recipe(2.5))
+  send(edit book, Outflow { ..carts("2026-08-20", 200, made_on: "2026-08-10"), reference: "EX-1" })
+  send(edit book, Outflow {
+    ..loose_steel("2026-08-31", :sold, 100, lot: im_1),
+    reference: "INV-1",
+  })
+
+  receive(edit book, Arrival {
+    ..arrival("2026-07-01", wheels, 1000, value: 2000),
+    reference: "IM-W",
+    duty_rate: 5,
+  })
+
+  book
+}
+
+pub const im_w = LotId(8)
+
+// `from` of the material's unit make `to` of the new one.
+pub fn convert(
+  edit book: Book,
+  from: Factor,
+  to: Factor,
+  unit: Name,
+  material: MaterialId = steel,
+) {
+  book.convert_material(material, copy book.materials[material].unit, unit, Ratio { from, to })
+}
+
+pub fn resize_lot(edit book: Book, id: LotId, quantity: Quantity) {
+  book.save_arrival(id, Arrival { ..book.arrivals[id], quantity }, far_future())
+}
+
+pub fn resize_inv_1(edit book: Book, quantity: Quantity) {
+  sale = loose_steel("2026-08-31", :sold, quantity, lot: im_1)
+  book.save_outflow(inv_1, Outflow { ..sale, reference: "INV-1" }, far_future())
 }

@@ -1,9 +1,12 @@
 // A slow model of the whole ledger, which follows each half unit by itself. It's written from
 // README.md, and calls none of the rules.
+import ./fixtures { convert }
 import ./ledger { Match, replay }
+import ./ratio { Misfit }
 import ./plans {
   Arrived, Left, Plan, Stuff, Ware, amount_of, day_of, first_mix, lot_id, material_of, number_of,
 }
+import ./units { Amount }
 
 // Lots and entries are known by their places in the plan.
 pub data Half { lot: Int, taken_by: Int? = none }
@@ -113,3 +116,62 @@ test "each entry has the model's draws and shortfalls" (plan: Plan) {
     expect ledger.short_outflows().has(id) == not short.is_empty()
   }
 }
+
+type Small = Int where 1 <= it <= 40
+
+// Every amount that was typed for a material, in halves.
+fn typed_for(plan: Plan, stuff: Stuff) -> List<Int> {
+  mixes = Ware.all.map(first_mix) + Ware.all.flat_map(
+    ware => places(10)
+      .filter_map(on => plan.changes.last_where(it => it.ware == ware and it.on == on)?.mix)
+  )
+  plan.lots.filter(it => it.stuff == stuff).map(it => Int(it.halves))
+    + plan.log.filter(it => it.load is :loose(_, _, _)).map(it => halves_in(plan, it, stuff))
+    + mixes.map(it => Int(if stuff == :steel { it.steel } else { it.wheels }))
+}
+
+test "in another unit each entry has the model's draws and shortfalls, unless one would be rounded" (
+  plan: Plan,
+  converted: Stuff,
+  from: Small,
+  to: Small,
+) {
+  var book = plan.book()
+  if typed_for(plan, converted).any(halves => halves * 5000 * to % from != 0) {
+    expect convert(edit book, from, to, "new", material: material_of(converted)) fails Misfit {
+      fault: :too_many_decimals,
+      ..,
+    }
+
+    expect book == plan.book()
+    return
+  }
+
+  convert(edit book, from, to, "new", material: material_of(converted))
+  (ledger, outcome) = (replay(book), play(plan))
+  sizes = Map.of(Stuff.all, it => (it, if it == converted { (Int(from), Int(to)) } else { (1, 1) }))
+  for place in 0..plan.log.size {
+    id = plan.outflow_id(place)
+    drawn = lots_in_order(plan).map(lot => Match {
+      lot: lot_id(lot),
+      amount: sized(outcome.taken(lot, place), sizes[plan.lots[lot].stuff]),
+    })
+
+    expect (ledger.matches().get(id) else []) == drawn.filter(it => it.amount > 0)
+    short =
+      Stuff.all.map(stuff => (material_of(stuff), sized(outcome.short(place, stuff), sizes[stuff])))
+    expect ledger.shortfalls_of(id).map(it => (it.need.material, it.amount))
+      == short.filter(it => it.1 > 0)
+  }
+
+  convert(
+    edit book,
+    to,
+    from,
+    plan.book().materials[material_of(converted)].unit,
+    material: material_of(converted),
+  )
+  expect book == plan.book()
+}
+
+fn sized(halves: Int, size: (Int, Int)) -> Amount { Amount.units(halves * 5000 * size.1 / size.0) }

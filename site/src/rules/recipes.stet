@@ -1,11 +1,14 @@
 // What each product is made of, and how that has changed.
 import json { Json }
 import time
+import ./ratio { Ratio }
 import ./units { Amount, Day, DutyRate, MaterialId, Name }
 
 pub data Material { name: Name, unit: Name, duty_rate: DutyRate }
 
 pub type PerPiece = Amount where 0 < it <= 100_000, "Enter more than 0, up to 100,000."
+
+const max_per_piece: PerPiece = 100_000
 
 // How much of each imported material is inside one finished piece.
 pub type Recipe = Map<MaterialId, PerPiece>
@@ -133,4 +136,15 @@ pub fn Product.withdraw_change(edit self, changed_on: time.Date) {
 
   at = @changes.find_where(change => change.changed_on == changed_on) else return
   _ = @changes.remove(at)
+}
+
+fn convert_recipe(edit recipe: Recipe, material: MaterialId, ratio: Ratio, product: Str) {
+  per_piece = recipe.get(material) else return
+  recipe[material] = ratio.convert(per_piece, max_per_piece, product)
+}
+
+// Puts a material in another unit in every recipe that the product has had.
+pub fn Product.convert(edit self, material: MaterialId, ratio: Ratio) {
+  convert_recipe(edit @original, material, ratio, @name)
+  for edit change in @changes { convert_recipe(edit change.recipe, material, ratio, @name) }
 }

@@ -22,4 +22,6 @@ pub table Refusal    | field: Str?    | message: Str {
   return_is_settled  | none           | "A settled return can't be withdrawn."
   return_not_latest  | none           | "Only the latest return can be withdrawn."
   lot_is_reported    | "material"     | "A return has reported this lot's material. Remove the lot, and log it again."
+  same_unit          | "unit"         | "That's the unit that it has now."
+  unit_altered       | none           | "Another tab has changed this material's unit. Check the numbers, and then convert it again."
 }

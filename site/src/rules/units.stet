@@ -14,6 +14,8 @@ pub type DutyRate = Hundredths where 0 <= it <= 1000, "Enter a rate from 0 to 10
 pub type Name = Text where not it.is_blank(), "Fill this in."
 pub type Day = time.Date where 1990 <= it.year <= 2199, "Enter a year from 1990 to 2199."
 
+pub const max_quantity: Quantity = 1_000_000_000
+
 pub type MaterialId = distinct Int
 pub type ProductId = distinct Int
 pub type LotId = distinct Int

@@ -1,0 +1,26 @@
+// How two units of a material are related, and how an amount is taken from one to the other.
+import ./units { Amount }
+
+pub type Factor = Int where 1 <= it <= 1_000_000, "Enter a whole number from 1 to 1,000,000."
+
+// `from` of the old unit make `to` of the new one.
+pub data Ratio { from: Factor, to: Factor }
+
+pub type Fault = too_many_decimals | over_limit(Amount)
+
+// An amount that can't be converted. `name` is its entry's reference, or its product's name.
+pub data Misfit { name: Text, fault: Fault }
+
+// The amount in the new unit, if an Amount can hold that exactly.
+pub fn Ratio.exactly(self, amount: Amount) -> Amount? {
+  if not @is_exact_for(amount) { return none }
+  Amount.units(try Int.of(i128(amount.units) * @to / @from))
+}
+
+fn Ratio.is_exact_for(self, amount: Amount) -> Bool { i128(amount.units) * @to % @from == 0 }
+
+pub fn Ratio.convert(self, amount: Amount, limit: Amount, name: Str) -> Amount {
+  if not @is_exact_for(amount) { fail Misfit { name, fault: :too_many_decimals } }
+  if @exactly(amount) is some(converted) and -limit <= converted <= limit { return converted }
+  fail Misfit { name, fault: :over_limit(limit) }
+}
