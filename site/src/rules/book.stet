@@ -8,10 +8,10 @@ import ./drafting { draft }
 import ./entries { Arrival, Outflow }
 import ./ledger { replay }
 import ./permit { Permit }
-import ./ratio { Ratio }
+import ./ratio { Misfit, Ratio }
 import ./recipes { Change, Material, Product, Recipe }
 import ./refusal { Refusal }
-import ./returns { Report, Return, is_reported, last_filed_day }
+import ./returns { Report, Return, is_reported, last_filed_day, restated }
 import ./units { LotId, MaterialId, Name, OutflowId, ProductId }
 
 pub type Book {
@@ -21,6 +21,9 @@ pub type Book {
   pub readonly products: Map<ProductId, Product>,
   pub readonly arrivals: Map<LotId, Arrival>,
   pub readonly outflows: Map<OutflowId, Outflow>,
+  // The conversions of each lot that a return had reported at the time, the oldest first. A filed
+  // return can't change, so drafts take its amounts through these.
+  pub readonly conversions: Map<LotId, List<Ratio>> = Map(),
   pub readonly returns: List<Return> = [],
   next_id: Int,
 }
@@ -154,6 +157,18 @@ pub fn Book.remove_material(edit self, id: MaterialId) {
   @materials.swap_remove(id)
 }
 
+pub fn Book.conversions_of(self, lot: LotId) -> List<Ratio> { @conversions.get(lot) else [] }
+
+// Even an amount that has since been corrected has to fit, since the correction may be withdrawn.
+fn Book.check_reported(self, lot: LotId, ratio: Ratio) {
+  for filed in @returns {
+    row = filed.report.rows.get(lot) else continue
+    _ = restated(row, @conversions_of(lot)).converted(ratio) catch misfit {
+      fail Misfit { ..misfit, reported_in: filed.reference }
+    }
+  }
+}
+
 // The ratio is from `shown_unit`, which another tab may since have changed.
 pub fn Book.convert_material(edit self, id: MaterialId, shown_unit: Str, unit: Name, ratio: Ratio) {
   material = @materials.get(id) else fail Refusal.gone
@@ -165,6 +180,11 @@ pub fn Book.convert_material(edit self, id: MaterialId, shown_unit: Str, unit: N
   for _, edit arrival in arrivals { arrival.convert(id, ratio) }
   for _, edit outflow in outflows { outflow.convert(id, ratio) }
   for _, edit product in products { product.convert(id, ratio) }
+  reported =
+    @arrivals.keys().filter(lot => @arrivals[lot].material == id and is_reported(@returns, lot))
+  for lot in reported { @check_reported(lot, ratio) }
+
+  for lot in reported { @conversions.get_or_insert(lot, []).push(ratio) }
   @arrivals = arrivals
   @outflows = outflows
   @products = products

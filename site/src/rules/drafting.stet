@@ -8,7 +8,9 @@ import ./duty { payable_by }
 import ./journal { EntryId }
 import ./lots { Lot }
 import ./refusal { Refusal }
-import ./returns { DutyCorrection, LotLabel, Report, Row, is_reported, last_filed_day, rows_of }
+import ./returns {
+  DutyCorrection, LotLabel, Report, Row, is_reported, last_filed_day, restated, rows_of,
+}
 import ./statement { Line, statement }
 import ./units { Day, LotId, Money }
 
@@ -23,7 +25,16 @@ fn label_of(book: Book, id: LotId, past: [Row]) -> LotLabel {
     arrived_on: arrival.date,
     material: material.name,
     unit: material.unit,
+    conversions: book.conversions_of(id).size,
   }
+}
+
+// A lot's filed rows, with their amounts in the unit that `label_of` names.
+fn past_rows(book: Book, id: LotId) -> List<Row> {
+  (filed, conversions) = (rows_of(book.returns, id), book.conversions_of(id))
+  if filed.is_empty() or conversions.is_empty() { return filed }
+  count = label_of(book, id, filed).conversions
+  filed.map(row => restated(row, conversions[..count]))
 }
 
 // Nothing is left of a removed lot to state or to pay for.
@@ -64,7 +75,7 @@ fn split(lines: [Line], after: Day?, last_day: Day) -> (List<Line>, List<Line>) 
 // Whether a lot's filed rows and its new one, taken together, say just what its statement and its
 // duty do up to the last day. That leaves no unit or cent out, and counts none twice.
 spec fn reports_once(book: Book, id: LotId, lot: read Lot?, last_day: Day, row: Row) -> Bool {
-  (past, lines) = (rows_of(book.returns, id), lines_of(book, lot).filter(it => it.date <= last_day))
+  (past, lines) = (past_rows(book, id), lines_of(book, lot).filter(it => it.date <= last_day))
   (every entry: EntryId {
     told(past, entry) + amended(row.corrections, entry) + stated(row.lines, entry)
       == stated(lines, entry)
@@ -75,8 +86,7 @@ spec fn reports_once(book: Book, id: LotId, lot: read Lot?, last_day: Day, row: 
 
 // Whether a row has the period's lines, and corrects just what differs up to the last filed day.
 spec fn is_drawn_up(book: Book, id: LotId, lot: read Lot?, last_day: Day, row: Row) -> Bool {
-  (past, lines, after) =
-    (rows_of(book.returns, id), lines_of(book, lot), last_filed_day(book.returns))
+  (past, lines, after) = (past_rows(book, id), lines_of(book, lot), last_filed_day(book.returns))
   charged = past.sum(it => it.duty.units)
   due = if after is some(day) { payable_on(book, lot, day).units } else { 0 }
   row.opening.units == told_in_all(past)
@@ -101,7 +111,7 @@ fn row_for(book: Book, lots: [Lot], last_day: Day, id: LotId) -> Row {
   claim is_row_of(book, lots, last_day, id, result)
 
   lot: read Lot? = lots.first_where(it => it.id == id)
-  (past, after) = (rows_of(book.returns, id), last_filed_day(book.returns))
+  (past, after) = (past_rows(book, id), last_filed_day(book.returns))
   (lines, charged) = (lines_of(book, lot), past.sum(filed => filed.duty))
   (filed_lines, own_lines) = split(lines, after, last_day)
   var row = Row {

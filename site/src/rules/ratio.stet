@@ -9,7 +9,8 @@ pub data Ratio { from: Factor, to: Factor }
 pub type Fault = too_many_decimals | over_limit(Amount)
 
 // An amount that can't be converted. `name` is its entry's reference, or its product's name.
-pub data Misfit { name: Text, fault: Fault }
+// If the amount is in a filed return, `reported_in` is that one's reference.
+pub data Misfit { name: Text, fault: Fault, reported_in: Text? = none }
 
 // The amount in the new unit, if an Amount can hold that exactly.
 pub fn Ratio.exactly(self, amount: Amount) -> Amount? {

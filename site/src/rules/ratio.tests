@@ -17,7 +17,7 @@ fn change_cart(edit book: Book, date: Str, kilos: PerPiece) {
 
 fn expect_misfit(before: Book, from: Factor, to: Factor, name: Str, fault: Fault) {
   var book = copy before
-  expect convert(edit book, from, to, "new") fails Misfit { name, fault }
+  expect convert(edit book, from, to, "new") fails Misfit { name, fault, reported_in: none }
   expect book == before
 }
 

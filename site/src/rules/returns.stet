@@ -3,10 +3,19 @@
 import time
 import ./journal { Entry, Kind }
 import ./permit { Currency }
+import ./ratio { Ratio }
 import ./statement { Line }
-import ./units { Amount, Day, LotId, Money, Name }
+import ./units { Amount, Day, LotId, Money, Name, max_quantity }
 
-pub data LotLabel { reference: Text, arrived_on: time.Date, material: Text, unit: Text }
+pub data LotLabel {
+  reference: Text,
+  arrived_on: time.Date,
+  material: Text,
+  unit: Text,
+  // How many of the lot's conversions led to this unit. A unit's name can't tell, since it may be
+  // edited.
+  conversions: Size = 0,
+}
 
 // An arrival, or an entry's draw on a lot, that isn't as it was reported. A draw's amounts are
 // below zero, as on a statement.
@@ -54,6 +63,43 @@ pub fn is_reported(returns: [Return], lot: LotId) -> Bool {
 // A lot's rows in the filed returns, the oldest first.
 pub fn rows_of(returns: [Return], lot: LotId) -> List<Row> {
   returns.filter_map(filed => filed.report.rows.get(lot))
+}
+
+fn Correction.converted(self, ratio: Ratio) -> Correction {
+  Correction {
+    entry: @entry,
+    reported: ratio.convert(@reported, max_quantity, @entry.reference),
+    present: ratio.convert(@present, max_quantity, @entry.reference),
+  }
+}
+
+fn converted_line(line: Line, ratio: Ratio) -> Line {
+  Line {
+    ..line,
+    amount: ratio.convert(line.amount, max_quantity, line.reference),
+    balance: ratio.convert(line.balance, max_quantity, line.reference),
+  }
+}
+
+// The row with its amounts in another unit. It keeps the label that it was filed with.
+pub fn Row.converted(self, ratio: Ratio) -> Row {
+  Row {
+    ..self,
+    opening: ratio.convert(@opening, max_quantity, @lot.reference),
+    corrections: @corrections.map(it => it.converted(ratio)),
+    lines: @lines.map(it => converted_line(it, ratio)),
+  }
+}
+
+// The row once it has been through those of its lot's conversions that came after its filing.
+pub fn restated(take row: Row, conversions: [Ratio]) -> Row {
+  for at, ratio in conversions {
+    if at >= row.lot.conversions {
+      row = row.converted(ratio) catch _ { panic("a conversion is refused unless the rows fit") }
+    }
+  }
+
+  row
 }
 
 pub fn Correction.effect(self) -> Amount { @present - @reported }
