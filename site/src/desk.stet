@@ -50,7 +50,7 @@ pub live can_undo = @history.can_undo() and not @is_unreadable
 pub live can_redo = @history.can_redo() and not @is_unreadable
 
 // Makes a change and saves it, as one step that can be undone.
-pub fn change(make_change: pure fn(edit Book) fails Refusal) {
+pub fn change<E>(make_change: pure fn(edit Book) fails Refusal | E) {
   // What's shown is only standing in, so saving it would wipe out the clerk's book.
   if @is_unreadable { fail Refusal.unreadable }
 

@@ -10,6 +10,7 @@ import ../words
 import ../forms/form_parts { Field, FormButtons, FormDialog, KeepTyping, RowButtons, submit }
 import ../rules/recipes { Material }
 import ../rules/units { Amount, DutyRate, MaterialId }
+import ./convert_dialog { ConvertDialog }
 
 data Row { id: Int, name: Text, duty_rate: DutyRate, stock: Amount, monthly: Amount }
 Row is fields.Fields
@@ -19,12 +20,12 @@ fn row_of(id: MaterialId, material: Material) -> Row {
     id: Int(id),
     name: material.name,
     duty_rate: material.duty_rate,
-    stock: desk.ledger.lots.sum(lot => if lot.arrival.material == id { lot.remaining } else { 0 }),
+    stock: desk.ledger.stock(id),
     monthly: desk.pace.rate(desk.book, id, 100).reach(30),
   }
 }
 
-type Task = adding | editing(MaterialId)
+type Task = adding | editing(MaterialId) | converting(MaterialId)
 
 pub view Materials() {
   var task: Task? = none
@@ -35,7 +36,7 @@ pub view Materials() {
     data_table.column("duty_rate", "Duty rate"),
     data_table.column("stock", "In stock"),
     data_table.column("monthly", "Exported in 30 days, at the pace"),
-    data_table.actions_column("Actions", width: 96),
+    data_table.actions_column("Actions", width: 176),
   ]
   live table = data_table.table(@rows, row => "{row.id}", @columns, default_sort: "name")
 
@@ -56,11 +57,20 @@ pub view Materials() {
           "duty_rate" => "{words.rate(row.duty_rate)}"
           "stock" => "{words.quantity(row.stock, id)}"
           "monthly" => "{words.estimate(row.monthly, id)}"
-          else => <RowButtons
-            name={row.name}
-            on.edit={@task = :editing(id)}
-            on.remove={remove(id, row.name)}
-          />
+          else => <span class="row-buttons">
+            <button
+              class="ghost small"
+              aria-label="Convert {row.name}"
+              on.click={@task = :converting(id)}
+            >
+              "Convert"
+            </button>
+            <RowButtons
+              name={row.name}
+              on.edit={@task = :editing(id)}
+              on.remove={remove(id, row.name)}
+            />
+          </span>
         }
       }
     </data_table.Table>
@@ -69,6 +79,7 @@ pub view Materials() {
   match @task {
     some(:adding) => <MaterialDialog id={none} on.close={@task = none}/>
     some(:editing(id)) => <MaterialDialog id={id} on.close={@task = none}/>
+    some(:converting(id)) => <ConvertDialog id={id} on.close={@task = none}/>
     none => {}
   }
 }
@@ -100,7 +111,13 @@ view MaterialDialog(id: MaterialId?, on.close) {
         </Field>
         <Field
           label="Unit"
-          hint={if id is none { "Such as kg, m or pcs." } else { "Changing it converts nothing." }}
+          hint={
+            if id is none {
+              "Such as kg, m or pcs."
+            } else {
+              "Changing it only renames it. To convert the amounts, use Convert."
+            }
+          }
         >
           <input value={edit @draft.unit}/>
         </Field>

@@ -11,8 +11,8 @@ import ../rules/refusal { Refusal }
 import ../rules/units { Quantity }
 
 // Makes a change for a form, which shows a refusal beside the field that caused it.
-pub fn submit(make_change: pure fn(edit Book) fails Refusal) {
-  desk.change(make_change) catch refusal {
+pub fn submit<E>(make_change: pure fn(edit Book) fails Refusal | E) {
+  desk.change(make_change) catch Refusal(refusal) {
     fail calls.invalid(refusal.message, field: refusal.field)
   }
 }

@@ -229,6 +229,10 @@ pub fn Ledger.matches(self) -> Map<OutflowId, List<Match>> {
   found
 }
 
+pub fn Ledger.stock(self, material: MaterialId) -> Amount {
+  @lots.sum(lot => if lot.arrival.material == material { lot.remaining } else { 0 })
+}
+
 pub fn Ledger.shortfalls_of(self, id: OutflowId) -> List<Shortfall> {
   claim every short in result { short.need.outflow == id }
   claim every material: MaterialId {

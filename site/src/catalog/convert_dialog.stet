@@ -1,0 +1,94 @@
+// The dialog that converts a material to another unit.
+import calls
+import editing { Draft }
+import locale
+import widgets/toasts
+import ../desk
+import ../words
+import ../forms/form_parts { Field, FormButtons, FormDialog, KeepTyping, submit }
+import ../rules/ratio { Factor, Misfit, Ratio }
+import ../rules/units { MaterialId, Name }
+
+data Typed { unit: Name, from: Factor, to: Factor }
+
+pub view ConvertDialog(id: MaterialId, on.close) {
+  var draft = Draft<Typed>.blank()
+
+  live name = desk.book.materials.get(id)?.name else "this material"
+  live unit = desk.book.materials.get(id)?.unit else ""
+  live new_unit = @draft.unit.value() else ""
+
+  // The numbers were typed for this unit. If another tab changes it, the new one only counts as
+  // seen once a press has been refused for it.
+  var seen_unit = @unit
+
+  fn save(typed: Typed) {
+    (material, shown_unit) = (id, replace(edit @seen_unit, @unit))
+    ratio = Ratio { from: typed.from, to: typed.to }
+    submit(
+      book => book.convert_material(material, shown_unit, typed.unit, ratio)
+    ) catch Misfit(misfit) {
+      fail calls.invalid(explain(misfit))
+    }
+
+    toasts.show("Converted {@name} to {typed.unit}.", kind: :success)
+    on.close()
+  }
+
+  <FormDialog title="Convert {@name} to another unit" on.close={on.close()}>
+    <form id="convert" edits={edit @draft} key="convert" on.submit={save(form)}>
+      <KeepTyping form_id="convert"/>
+      <div class="fields">
+        <Field label="New unit" is_wide={true}>
+          <input autofocus autocomplete="off" value={edit @draft.unit}/>
+        </Field>
+        <Field label="This many" unit={@unit}>
+          <input inputmode="numeric" autocomplete="off" value={edit @draft.from}/>
+        </Field>
+        <Field label="Make this many" unit={@new_unit}>
+          <input inputmode="numeric" autocomplete="off" value={edit @draft.to}/>
+        </Field>
+      </div>
+      <p class="muted">
+        "Use two whole numbers, as in \"1,000 kg make 1 t\". Every arrival, entry of unused material and recipe is converted, and nothing is rounded."
+        if not desk.book.returns.is_empty() {
+          " The filed returns stay as they are, and the next one is in the new unit."
+        }
+      </p>
+      <StockPreview id={id} unit={@unit} typed={@draft.value()}/>
+      <FormButtons accept="Convert" on.cancel={on.close()}/>
+    </form>
+  </FormDialog>
+}
+
+view StockPreview(id: MaterialId, unit: Str, typed: Typed?) {
+  live stock = desk.ledger.stock(id)
+
+  <dl class="preview">
+    <div><dt>"In stock now"</dt><dd>"{words.number(@stock)} {unit}"</dd></div>
+    if typed is some(it) {
+      converted = Ratio { from: it.from, to: it.to }.exactly(@stock)
+      <div class.is-short={converted is none}>
+        <dt>
+          "If {locale.number(it.from)} {unit} {if it.from == 1 { "makes" } else { "make" }} {locale.number(it.to)} {it.unit}"
+        </dt>
+        <dd>
+          if converted is some(amount) {
+            "{words.number(amount)} {it.unit}"
+          } else {
+            "It can't be held exactly"
+          }
+        </dd>
+      </div>
+    }
+  </dl>
+}
+
+fn explain(misfit: Misfit) -> Text {
+  place = if misfit.reported_in is some(filed) { ", as return {filed} reported it," } else { "" }
+  match misfit.fault {
+    :too_many_decimals => "The amount in {misfit.name}{place} would need more than four decimals."
+    :over_limit(limit) =>
+      "The amount in {misfit.name}{place} would be over the limit of {words.number(limit)}."
+  }
+}
