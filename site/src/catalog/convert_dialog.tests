@@ -1,10 +1,17 @@
+import json
 import test_tabs { BrowserTab, css, open_tab, role }
-import ../helpers { begin_export, column, draws, duty, open_book, previewed, retype, sheet, totals }
+import ../helpers {
+  begin_export, column, draws, duty, open_book, open_draft, file_as, waiting, previewed, retype,
+  sheet, totals,
+}
 import ../rules/entries { Arrival, Outflow }
 import ../rules/fixtures {
-  arrival, carts, im_2, loose_steel, receive, send, steel, yard_with_wheels,
+  arrival, carts, file, im_2, resize_inv_1, resize_lot, yard_with_r_1, loose_steel, receive, send,
+  steel, yard_with_wheels,
 }
 import ../rules/permit { Permit }
+import ../rules/recipes { Material, PerPiece }
+import ../rules/units { Quantity }
 
 with test_tabs
 
@@ -129,4 +136,143 @@ test "the forecast follows" {
   expect_im_3_to_overstay(tab, "545 kg")
   convert(tab, "1000", "1", "t")
   expect_im_3_to_overstay(tab, "0.545 t")
+}
+
+// What the form says as it refuses, which has to leave the saved book as it was.
+fn refusal(tab: BrowserTab, from: Str, to: Str, unit: Str) -> List<Text> {
+  before = tab.stored(:unsent, "book")
+  fill_in(tab, from, to, unit)
+  tab.click("Convert")
+  messages = tab.texts(css("dialog :is(.field-error, .form-error)"))
+  tab.click("Cancel")
+  expect tab.stored(:unsent, "book") == before and column(tab, 3).any(it => it.ends_with(" kg"))
+  messages
+}
+
+fn resize(tab: BrowserTab, entry: Str, quantity: Str) {
+  retype(tab, entry, "Quantity", quantity)
+  tab.click("Save changes")
+}
+
+test "an entry or a recipe that would be rounded is named" {
+  tab = open_book(yard_with_wheels())
+  resize(tab, "INV-1", "100.05")
+  expect refusal(tab, "1000", "1", "t")
+    == ["The amount in INV-1 would need more than four decimals."]
+  resize(tab, "INV-1", "100")
+  change_cart(tab, "2.55")
+  expect refusal(tab, "1000", "1", "t")
+    == ["The amount in Cart would need more than four decimals."]
+}
+
+test "the stock that's shown is never rounded either" {
+  tab = open_book(yard_with_wheels())
+  fill_in(tab, "3", "1", "bar")
+  expect previewed(tab)
+    == ["In stock now: 1,400 kg", "If 3 kg make 1 bar: It can't be held exactly"]
+}
+
+fn with_crane(kilos: PerPiece, in_im_2: Quantity) -> BrowserTab {
+  var book = yard_with_wheels()
+  resize_lot(edit book, im_2, in_im_2)
+  book.save_product(none, "Crane", Map.of_pairs([(steel, kilos)]))
+  open_book(book)
+}
+
+test "an entry or a recipe may reach its limit, and is named if it would pass it" {
+  expect refusal(with_crane(100, 1_000_001), "1", "1000", "g")
+    == ["The amount in IM-2 would be over the limit of 1,000,000,000."]
+  expect refusal(with_crane(101, 1_000_000), "1", "1000", "g")
+    == ["The amount in Crane would be over the limit of 100,000."]
+  tab = with_crane(100, 1_000_000)
+  convert(tab, "1", "1000", "g")
+  expect recipes(tab)[2] == "Steel 100,000 g" and stated(tab, 5)[0] == "1,000,000,000 g"
+}
+
+test "the unit has to be a new one, and the numbers whole ones from 1 to a million" {
+  tab = open_book(yard_with_wheels())
+  expect refusal(tab, "1000", "1", " ") == ["Fill this in."]
+  expect refusal(tab, "1000", "1", "kg") == ["That's the unit that it has now."]
+  for number in ["0", "1000001"] {
+    expect refusal(tab, number, "1", "t") == ["Enter a whole number from 1 to 1,000,000."]
+    expect refusal(tab, "1", number, "t") == ["Enter a whole number from 1 to 1,000,000."]
+  }
+
+  expect refusal(tab, "1.5", "1", "t") == ["Enter a whole number."]
+  expect refusal(tab, "1", "1.5", "t") == ["Enter a whole number."]
+}
+
+test "a material that nothing uses only changes its unit" {
+  var book = yard_with_wheels()
+  paint = book.save_material(none, Material { name: "Paint", unit: "L", duty_rate: 6 })
+  tab = open_book(book)
+  convert(tab, "1000000", "7", "vat", material: "Paint")
+  book.save_material(paint, Material { name: "Paint", unit: "vat", duty_rate: 6 })
+  expect tab.stored(:unsent, "book") == json.encode(book)
+}
+
+test "editing the unit only renames it, and points to Convert" {
+  tab = open_book(yard_with_wheels(), "/recipes")
+  tab.click("Edit Steel")
+  expect tab.is_visible("Changing it only renames it. To convert the amounts, use Convert.")
+  tab.type("Unit", "kilos")
+  tab.click("Save material")
+  expect stated(tab, 4)[0] == "1,000 kilos"
+}
+
+test "numbers that were typed for one unit aren't applied unseen to another tab's" {
+  tab = open_book(yard_with_wheels())
+  other = open_tab("/")
+  fill_in(tab, "1", "1000", "g")
+  convert(other, "1000", "1", "t")
+  tab.click("Convert")
+  expect tab.is_visible(
+    "Another tab has changed this material's unit. Check the numbers, and then convert it again."
+  )
+  expect column(other, 3)[0] == "1.4 t"
+  tab.type("Make this many", "1000000")
+  expect previewed(tab) == ["In stock now: 1.4 t", "If 1 t makes 1,000,000 g: 1,400,000 g"]
+  tab.click("Convert")
+  expect column(other, 3)[0] == "1,400,000 g"
+}
+
+test "a material that another tab removes isn't converted" {
+  var book = yard_with_wheels()
+  book.save_material(none, Material { name: "Paint", unit: "L", duty_rate: 6 })
+  tab = open_book(book)
+  fill_in(tab, "1", "1000", "mL", material: "Paint")
+  open_tab("/recipes").click("Remove Paint")
+  tab.click("Convert")
+  expect tab.is_visible("Something that this refers to has been removed.")
+}
+
+test "a filed return stays in kilograms, and the next one goes on from it in tonnes" {
+  tab = open_book(yard_with_r_1(), "/returns/1")
+  filed = tab.texts(css("main td"))
+  tab.click("Download")
+  convert(tab, "1000", "1", "t")
+  tab.visit("/returns/1")
+  tab.click("Download")
+  expect tab.texts(css("main td")) == filed and tab.downloads()[1].body == tab.downloads()[0].body
+  expect waiting(tab) is none
+
+  resize(tab, "INV-1", "0.04")
+  open_draft(tab, "2026-09-30")
+  expect sheet(tab, "balances") == [
+    "IM-1 Steel, t | 0.4 | +0.06 | 0 | 0 | 0 | 0 | 0.46 | $60.00 credit",
+    "IM-2 Steel, t | 1 | 0 | 0 | 0 | 0 | 0 | 1 | $0.00",
+  ]
+  expect sheet(tab, "corrections")[0]
+    == "IM-1 Steel, t | Aug 31, 2026 | INV-1 | Local sale | 0.1 | 0.04"
+  file_as(tab, "R-2")
+  expect waiting(tab) is none
+}
+
+test "a reported amount that would be rounded is named with its return" {
+  var book = yard_with_wheels()
+  resize_inv_1(edit book, 100.05)
+  file(edit book, "R-1", "2026-08-31")
+  resize_inv_1(edit book, 100)
+  expect refusal(open_book(book), "1000", "1", "t")
+    == ["The amount in INV-1, as return R-1 reported it, would need more than four decimals."]
 }
