@@ -39,22 +39,16 @@ pub view ConvertDialog(id: MaterialId, on.close) {
     <form id="convert" edits={edit @draft} key="convert" on.submit={save(form)}>
       <KeepTyping form_id="convert"/>
       <div class="fields">
-        <Field label="New unit" is_wide={true}>
+        <Field label="New unit" hint={hint()} is_wide={true}>
           <input autofocus autocomplete="off" value={edit @draft.unit}/>
         </Field>
-        <Field label="This many" unit={@unit}>
+        <Field label="This many" unit={@unit} hint="As in \"1,000 kg make 1 t\".">
           <input inputmode="numeric" autocomplete="off" value={edit @draft.from}/>
         </Field>
         <Field label="Make this many" unit={@new_unit}>
           <input inputmode="numeric" autocomplete="off" value={edit @draft.to}/>
         </Field>
       </div>
-      <p class="muted">
-        "Use two whole numbers, as in \"1,000 kg make 1 t\". Every arrival, entry of unused material and recipe is converted, and nothing is rounded."
-        if not desk.book.returns.is_empty() {
-          " The filed returns stay as they are, and the next one is in the new unit."
-        }
-      </p>
       <StockPreview id={id} unit={@unit} typed={@draft.value()}/>
       <FormButtons accept="Convert" on.cancel={on.close()}/>
     </form>
@@ -73,15 +67,16 @@ view StockPreview(id: MaterialId, unit: Str, typed: Typed?) {
           "If {locale.number(it.from)} {unit} {if it.from == 1 { "makes" } else { "make" }} {locale.number(it.to)} {it.unit}"
         </dt>
         <dd>
-          if converted is some(amount) {
-            "{words.number(amount)} {it.unit}"
-          } else {
-            "It can't be held exactly"
-          }
+          if converted is some(amount) { "{words.number(amount)} {it.unit}" } else { "Not exact" }
         </dd>
       </div>
     }
   </dl>
+}
+
+fn hint() -> Text {
+  returns = if desk.book.returns.is_empty() { "" } else { " Filed returns stay as they are." }
+  "The whole log and every recipe follow.{returns}"
 }
 
 fn explain(misfit: Misfit) -> Text {

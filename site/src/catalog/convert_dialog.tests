@@ -168,8 +168,7 @@ test "an entry or a recipe that would be rounded is named" {
 test "the stock that's shown is never rounded either" {
   tab = open_book(yard_with_wheels())
   fill_in(tab, "3", "1", "bar")
-  expect previewed(tab)
-    == ["In stock now: 1,400 kg", "If 3 kg make 1 bar: It can't be held exactly"]
+  expect previewed(tab) == ["In stock now: 1,400 kg", "If 3 kg make 1 bar: Not exact"]
 }
 
 fn with_crane(kilos: PerPiece, in_im_2: Quantity) -> BrowserTab {
