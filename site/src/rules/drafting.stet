@@ -9,7 +9,8 @@ import ./journal { EntryId }
 import ./lots { Lot }
 import ./refusal { Refusal }
 import ./returns {
-  DutyCorrection, LotLabel, Report, Row, is_reported, last_filed_day, restated, rows_of,
+  DutyCorrection, LotLabel, Report, Row, is_reported, is_restated, last_filed_day, restated,
+  rows_of,
 }
 import ./statement { Line, statement }
 import ./units { Day, LotId, Money }
@@ -31,6 +32,14 @@ fn label_of(book: Book, id: LotId, past: [Row]) -> LotLabel {
 
 // A lot's filed rows, with their amounts in the unit that `label_of` names.
 fn past_rows(book: Book, id: LotId) -> List<Row> {
+  spec rows = rows_of(book.returns, id)
+  claim result.size == rows.size
+  claim every at, row in rows {
+    all = book.conversions_of(id)
+    kept = if book.arrivals.has(id) { all.size } else { rows[rows.size - 1].lot.conversions }
+    is_restated(row, result[at], all[..min(kept, all.size)])
+  }
+
   (filed, conversions) = (rows_of(book.returns, id), book.conversions_of(id))
   if filed.is_empty() or conversions.is_empty() { return filed }
   count = label_of(book, id, filed).conversions

@@ -138,13 +138,47 @@ pub fn Product.withdraw_change(edit self, changed_on: time.Date) {
   _ = @changes.remove(at)
 }
 
+spec fn recipe_fits(recipe: Recipe, material: MaterialId, ratio: Ratio) -> Bool {
+  if recipe.get(material) is some(per_piece) { ratio.fits(per_piece, 100_000) }
+}
+
+pub spec fn recipe_converts(was: Recipe, now: Recipe, material: MaterialId, ratio: Ratio) -> Bool {
+  every used: MaterialId {
+    now.has(used) == was.has(used)
+      and if was.has(used) {
+        ratio.only_if(used == material).relates(was[used].units, now[used].units)
+      }
+  }
+}
+
 fn convert_recipe(edit recipe: Recipe, material: MaterialId, ratio: Ratio, product: Str) {
+  claim succeeds == recipe_fits(old recipe, material, ratio)
+  claim if succeeds { recipe_converts(old recipe, recipe, material, ratio) }
+
   per_piece = recipe.get(material) else return
   recipe[material] = ratio.convert(per_piece, max_per_piece, product)
 }
 
+pub spec fn Product.fits(self, material: MaterialId, ratio: Ratio) -> Bool {
+  recipe_fits(@original, material, ratio)
+    and every change in @changes { recipe_fits(change.recipe, material, ratio) }
+}
+
+pub spec fn Product.converts_to(self, now: Product, material: MaterialId, ratio: Ratio) -> Bool {
+  now.name == @name
+    and recipe_converts(@original, now.original, material, ratio)
+    and now.changes.size == @changes.size
+    and every at, change in @changes {
+      now.changes[at].changed_on == change.changed_on
+        and recipe_converts(change.recipe, now.changes[at].recipe, material, ratio)
+    }
+}
+
 // Puts a material in another unit in every recipe that the product has had.
 pub fn Product.convert(edit self, material: MaterialId, ratio: Ratio) {
+  claim succeeds == (old self).fits(material, ratio)
+  claim if succeeds { (old self).converts_to(self, material, ratio) }
+
   convert_recipe(edit @original, material, ratio, @name)
   for edit change in @changes { convert_recipe(edit change.recipe, material, ratio, @name) }
 }

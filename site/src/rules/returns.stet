@@ -81,8 +81,39 @@ fn converted_line(line: Line, ratio: Ratio) -> Line {
   }
 }
 
+spec fn is_reportable(amount: Amount, ratio: Ratio) -> Bool { ratio.fits(amount, 1_000_000_000) }
+
+pub spec fn Row.fits(self, ratio: Ratio) -> Bool {
+  is_reportable(@opening, ratio)
+    and @corrections.all(
+      it => is_reportable(it.reported, ratio) and is_reportable(it.present, ratio)
+    )
+    and @lines.all(it => is_reportable(it.amount, ratio) and is_reportable(it.balance, ratio))
+}
+
+// Whether a row says just what this one does, with each amount exactly in the new unit.
+spec fn Row.converts_to(self, now: Row, ratio: Ratio) -> Bool {
+  now == Row { ..self, opening: now.opening, corrections: now.corrections, lines: now.lines }
+    and ratio.relates(@opening.units, now.opening.units)
+    and now.corrections.size == @corrections.size
+    and (every at, it in now.corrections {
+      it.entry == @corrections[at].entry
+        and ratio.relates(@corrections[at].reported.units, it.reported.units)
+        and ratio.relates(@corrections[at].present.units, it.present.units)
+    })
+    and now.lines.size == @lines.size
+    and every at, it in now.lines {
+      it == Line { ..@lines[at], amount: it.amount, balance: it.balance }
+        and ratio.relates(@lines[at].amount.units, it.amount.units)
+        and ratio.relates(@lines[at].balance.units, it.balance.units)
+    }
+}
+
 // The row with its amounts in another unit. It keeps the label that it was filed with.
 pub fn Row.converted(self, ratio: Ratio) -> Row {
+  claim succeeds == @fits(ratio)
+  claim if succeeds { @converts_to(result, ratio) }
+
   Row {
     ..self,
     opening: ratio.convert(@opening, max_quantity, @lot.reference),
@@ -91,9 +122,21 @@ pub fn Row.converted(self, ratio: Ratio) -> Row {
   }
 }
 
+pub spec fn is_restated(filed: Row, now: Row, conversions: [Ratio]) -> Bool {
+  if conversions.size <= filed.lot.conversions { return now == filed }
+  last = conversions.size - 1
+  any earlier: Row {
+    is_restated(filed, earlier, conversions[..last]) and earlier.converts_to(now, conversions[last])
+  }
+}
+
 // The row once it has been through those of its lot's conversions that came after its filing.
 pub fn restated(take row: Row, conversions: [Ratio]) -> Row {
+  claim is_restated(old row, result, conversions)
+
   for at, ratio in conversions {
+    invariant row.lot == (old row).lot and is_restated(old row, row, conversions[..at])
+
     if at >= row.lot.conversions {
       row = row.converted(ratio) catch _ { panic("a conversion is refused unless the rows fit") }
     }
