@@ -15,7 +15,7 @@ pub data Shortfall { need: Need, amount: Amount } where amount > 0
 // The lots are in the order in which they're drawn on, which is by their deadlines.
 pub data Ledger { lots: List<Lot>, shortfalls: List<Shortfall> }
 
-spec fn drawn_by(lots: [Lot], id: OutflowId, material: MaterialId) -> Int {
+pub spec fn drawn_by(lots: [Lot], id: OutflowId, material: MaterialId) -> Int {
   lots.sum(lot => lot.draws.sum(draw => if is_for(draw.need, id, material) {
     draw.amount.units
   } else {

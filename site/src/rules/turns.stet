@@ -32,14 +32,14 @@ spec fn is_open_to(lot: Lot, need: Need) -> Bool {
 }
 
 // What the first `count` lots have for a need.
-spec fn offered(queue: [Lot], stock: [Int], need: Need, count: Int) -> Int {
+pub spec fn offered(queue: [Lot], stock: [Int], need: Need, count: Int) -> Int {
   if count <= 0 or count > queue.size or count > stock.size { return 0 }
   offered(queue, stock, need, count - 1)
     + if is_open_to(queue[count - 1], need) { stock[count - 1] } else { 0 }
 }
 
 // A need takes what the lots ahead don't offer, as far as this lot's stock goes.
-spec fn share(queue: [Lot], stock: [Int], need: Need, at: Int) -> Int {
+pub spec fn share(queue: [Lot], stock: [Int], need: Need, at: Int) -> Int {
   require 0 <= at < queue.size and stock.size == queue.size
 
   if not is_open_to(queue[at], need) { return 0 }
@@ -47,7 +47,7 @@ spec fn share(queue: [Lot], stock: [Int], need: Need, at: Int) -> Int {
 }
 
 // What's left in each lot once these needs have had their turns.
-spec fn stock_after(queue: [Lot], needs: [Need]) -> [Int] {
+pub spec fn stock_after(queue: [Lot], needs: [Need]) -> [Int] {
   claim result.size == queue.size
 
   need = needs.last() else return queue.map(lot => lot.arrival.quantity.units)
@@ -124,7 +124,7 @@ pub spec fn settled_by(needs: [Need], material: MaterialId, day: time.Date) -> [
   needs.filter(need => need.material == material and is_settled_by(need, day))
 }
 
-proof fn offers_the_same(queue: [Lot], a: [Int], b: [Int], need: Need, count: Int) {
+pub proof fn offers_the_same(queue: [Lot], a: [Int], b: [Int], need: Need, count: Int) {
   require a.size == queue.size and b.size == queue.size and 0 <= count <= queue.size
   require every at, lot in queue {
     if lot.arrival.material == need.material { a[at] == b[at] }
