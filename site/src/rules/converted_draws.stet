@@ -5,7 +5,7 @@
 // which keep that ratio.
 import ./book { Book }
 import ./converted_order { calls_for_as_much, same_needs, same_queue }
-import ./converted_shares { are_queues_alike, is_drawn_alike, rest_is_alike, same_draws }
+import ./converted_shares { is_drawn_alike, same_draws }
 import ./ledger { drawn_by, replay, unmatched_for, untouched_lots }
 import ./lots { Draw, Lot }
 import ./needs { needs_in_order }
@@ -44,7 +44,6 @@ pub proof fn converting_moves_no_draw(before: Book, after: Book, id: MaterialId,
     material = lot.arrival.material
     own = ratio.only_if(material == id)
     same_needs(before, after, old_needs, new_needs, id, ratio, material)
-    prove are_queues_alike(old_queue, new_queue, material, own)
     same_draws(old_queue, new_queue, old_needs, new_needs, old_lots, new_lots, own, at)
   }
 
@@ -56,15 +55,9 @@ pub proof fn converting_moves_no_draw(before: Book, after: Book, id: MaterialId,
       )
     }
   } by {
+    // What's unmatched is what an entry calls for, less what it drew.
     calls_for_as_much(before, after, id, ratio, entry, material)
     draws_as_much(old_lots, new_lots, entry, material, ratio.only_if(material == id))
-    rest_is_alike(
-      ratio.only_if(material == id),
-      drawn_by(old_lots, entry, material),
-      drawn_by(new_lots, entry, material),
-      unmatched_for(replay(before).shortfalls, entry, material),
-      unmatched_for(replay(after).shortfalls, entry, material),
-    )
   }
 }
 

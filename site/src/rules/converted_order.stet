@@ -194,7 +194,6 @@ pub proof fn same_needs(
     turn_of(now[at]) == turn_of(need)
       and ratio.only_if(material == id).relates(need.amount.units, now[at].amount.units)
   } by {
-    prove turn_of(now[at]) == turn_of(need)
     calls_for_as_much(before, after, id, ratio, need.outflow, material)
   }
 }

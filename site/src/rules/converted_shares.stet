@@ -19,18 +19,6 @@ pub spec fn is_drawn_alike(was: Lot, now: Lot, ratio: Ratio) -> Bool {
     }
 }
 
-pub proof fn rest_is_alike(
-  ratio: Ratio,
-  old_part: Int,
-  new_part: Int,
-  old_rest: Int,
-  new_rest: Int,
-) {
-  require ratio.relates(old_part, new_part)
-    and ratio.relates(old_part + old_rest, new_part + new_rest)
-  claim ratio.relates(old_rest, new_rest)
-}
-
 pub spec fn are_queues_alike(was: [Lot], now: [Lot], material: MaterialId, ratio: Ratio) -> Bool {
   now.size == was.size and every at, lot in was {
     place_of(now[at]) == place_of(lot)
@@ -155,7 +143,6 @@ proof fn keeps_as_much(
       (share(old_queue, old_stock, was[last], at), share(new_queue, new_stock, now[last], at))
     prove stock_after(old_queue, was)[at] == old_stock[at] - old_share
     prove stock_after(new_queue, now)[at] == new_stock[at] - new_share
-    rest_is_alike(ratio, old_share, new_share, old_stock[at] - old_share, new_stock[at] - new_share)
   }
 }
 

@@ -43,9 +43,6 @@ proof fn restores_product(
   claim back == first
 
   restores_recipe(first.original, converted.original, back.original, id, ratio)
-  prove every at, change in first.changes { back.changes[at] == change } by {
-    restores_recipe(change.recipe, converted.changes[at].recipe, back.changes[at].recipe, id, ratio)
-  }
 }
 
 proof fn restores_recipe(
