@@ -10,6 +10,7 @@ import ./rules/example { example_book }
 import ./rules/forecast { forecast }
 import ./rules/ledger { replay }
 import ./rules/pace { recent_pace }
+import ./rules/ratio { Misfit }
 import ./rules/refusal { Refusal }
 
 const storage_key = "book"
@@ -50,7 +51,7 @@ pub live can_undo = @history.can_undo() and not @is_unreadable
 pub live can_redo = @history.can_redo() and not @is_unreadable
 
 // Makes a change and saves it, as one step that can be undone.
-pub fn change<E>(make_change: pure fn(edit Book) fails Refusal | E) {
+pub fn change(make_change: pure fn(edit Book) fails Refusal | Misfit) {
   // What's shown is only standing in, so saving it would wipe out the clerk's book.
   if @is_unreadable { fail Refusal.unreadable }
 
@@ -65,7 +66,13 @@ pub fn change<E>(make_change: pure fn(edit Book) fails Refusal | E) {
 
 // The same for a button that has no form to show a refusal in.
 pub fn change_or_explain(done: Str, make_change: pure fn(edit Book) fails Refusal) {
-  change(make_change) catch refusal { return toasts.show(refusal.message, kind: :error) }
+  change(make_change) catch problem {
+    return match problem {
+      Refusal(refusal) => toasts.show(refusal.message, kind: :error)
+      Misfit(misfit) => toasts.show(misfit.message(), kind: :error)
+    }
+  }
+
   toasts.show(done)
 }
 

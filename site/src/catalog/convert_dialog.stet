@@ -1,12 +1,11 @@
 // The dialog that converts a material to another unit.
-import calls
 import editing { Draft }
 import locale
 import widgets/toasts
 import ../desk
 import ../words
 import ../forms/form_parts { Field, FormButtons, FormDialog, KeepTyping, submit }
-import ../rules/ratio { Factor, Misfit, Ratio }
+import ../rules/ratio { Factor, Ratio }
 import ../rules/units { MaterialId, Name }
 
 data Typed { unit: Name, from: Factor, to: Factor }
@@ -25,12 +24,7 @@ pub view ConvertDialog(id: MaterialId, on.close) {
   fn save(typed: Typed) {
     (material, shown_unit) = (id, replace(edit @seen_unit, @unit))
     ratio = Ratio { from: typed.from, to: typed.to }
-    submit(
-      book => book.convert_material(material, shown_unit, typed.unit, ratio)
-    ) catch Misfit(misfit) {
-      fail calls.invalid(explain(misfit))
-    }
-
+    submit(book => book.convert_material(material, shown_unit, typed.unit, ratio))
     toasts.show("Converted {@name} to {typed.unit}.", kind: :success)
     on.close()
   }
@@ -77,13 +71,4 @@ view StockPreview(id: MaterialId, unit: Str, typed: Typed?) {
 fn hint() -> Text {
   returns = if desk.book.returns.is_empty() { "" } else { " Filed returns stay as they are." }
   "The whole log and every recipe follow.{returns}"
-}
-
-fn explain(misfit: Misfit) -> Text {
-  place = if misfit.reported_in is some(filed) { ", as return {filed} reported it," } else { "" }
-  match misfit.fault {
-    :too_many_decimals => "The amount in {misfit.name}{place} would need more than four decimals."
-    :over_limit(limit) =>
-      "The amount in {misfit.name}{place} would be over the limit of {words.number(limit)}."
-  }
 }

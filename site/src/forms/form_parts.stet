@@ -7,13 +7,17 @@ import router
 import widgets/dialog
 import ../desk
 import ../rules/book { Book }
+import ../rules/ratio { Misfit }
 import ../rules/refusal { Refusal }
 import ../rules/units { Quantity }
 
 // Makes a change for a form, which shows a refusal beside the field that caused it.
-pub fn submit<E>(make_change: pure fn(edit Book) fails Refusal | E) {
-  desk.change(make_change) catch Refusal(refusal) {
-    fail calls.invalid(refusal.message, field: refusal.field)
+pub fn submit(make_change: pure fn(edit Book) fails Refusal | Misfit) {
+  desk.change(make_change) catch problem {
+    match problem {
+      Refusal(refusal) => fail calls.invalid(refusal.message, field: refusal.field)
+      Misfit(misfit) => fail calls.invalid(misfit.message())
+    }
   }
 }
 

@@ -12,6 +12,16 @@ pub type Fault = too_many_decimals | over_limit(Amount)
 // If the amount is in a filed return, `reported_in` is that one's reference.
 pub data Misfit { name: Text, fault: Fault, reported_in: Text? = none }
 
+pub fn Misfit.message(self) -> Text {
+  place = if @reported_in is some(filed) { ", as return {filed} reported it," } else { "" }
+  trouble = match @fault {
+    :too_many_decimals => "need more than four decimals"
+    :over_limit(limit) => "be over the limit of {limit.to_int(:down).with_commas()}"
+  }
+
+  "The amount in {@name}{place} would {trouble}."
+}
+
 // Whether two amounts are just as much material, the first in the old unit and the second in the
 // new. They're in an Amount's smallest units.
 pub spec fn Ratio.relates(self, was: Int, now: Int) -> Bool { now * @from == was * @to }
