@@ -1,4 +1,5 @@
 // How drafts take what was reported before a conversion.
+import json
 import ./book { Book }
 import ./drafting { waiting }
 import ./fixtures {
@@ -111,4 +112,10 @@ test "an allowance that rounds differently in the new unit corrects the duty alo
   row = draft_to(book, "2026-10-31").rows[small]
   expect row.corrections.is_empty()
   expect row.duty_correction == DutyCorrection { reported: 5, present: 10 }
+}
+
+test "a book that was saved before there were conversions opens with none" {
+  saved =
+    json.encode(yard_with_r_1()).replace(`"conversions":[],`, "").replace(`,"conversions":0`, "")
+  expect not saved.contains("conversions") and json.decode<Book>(saved) == yard_with_r_1()
 }
