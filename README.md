@@ -113,10 +113,11 @@ The brief leaves these open, and this is what the page does.
 - **The period** ends on a day that's before today and after the previous return's, and starts the day
   after that one's. The first has no start. Entries count by their own dates, with the whole book's
   draws.
-- **A lot's row** opens at its last filed closing, or zero. Its duty is what's payable on its entries
-  up to the last day, less what filed returns charged, and is a credit below zero. A closing above
-  zero is marked overdue if the deadline is on or before the last day, which charges nothing. Rows run
-  by arrival date and then as logged, and one with only zeros and no correction is left out.
+- **A lot's row** opens at its last filed closing, converted if its material has been, or zero. Its
+  duty is what's payable on its entries up to the last day, less what filed returns charged, and is a
+  credit below zero. A closing above zero is marked overdue if the deadline is on or before the last
+  day, which charges nothing. Rows run by arrival date and then as logged, and one with only zeros and
+  no correction is left out.
 - **Corrections** compare the book, up to the last filed day, with all that returns have reported.
   There's one for each arrival, each entry's draw on a lot, and each lot's duty, whose amount differs.
   Names, references and a date that stays within the filed periods need none. A lot or an entry is
@@ -150,7 +151,8 @@ The brief leaves these open, and this is what the page does.
   names the entry and its return. That's so even if a later return has corrected the amount, since
   that one may be withdrawn.
 - **A removed lot** isn't converted. Drafts give it in the unit in which it was last filed.
-- **If another tab changes the unit** while the form is open, the next press only says so.
+- **If another tab changes the unit** while the Convert form is open, the next press only says so.
+  Other open forms show the new unit at once, and don't convert what's been typed in them.
 
 ## What's proved, and what's tested
 
@@ -181,6 +183,7 @@ every book, provided that the calculation finishes. A sum that overflowed would 
 - Rule 7, for every lot that's in the book or has been in a return. For its arrival and each entry's
   draw, the filed returns and the draft add up to what its statement has by the last day. It closes at
   the sum of those lines, which is the statement's balance then, and its row adds up across its columns.
+  What was filed before a conversion counts exactly, in the draft's unit.
 - A lot's duties add up to what's payable on its entries by the last day, to the nearest cent. Once
   that covers all of its entries, it's what the overview calls payable.
 - Rule 8. Filing, settling and withdrawing change nothing else in the book, and the draws don't depend
@@ -194,6 +197,19 @@ every book, provided that the calculation finishes. A sum that overflowed would 
 - A return is filed just if it's the book's own draft, and its reference is new. That a stray space or
   another case doesn't make a reference new is only tested.
 - Saving an arrival never changes a reported lot's material.
+
+**Conversions, and rules 9 and 10**
+
+- A conversion puts each of the material's amounts in the log and the recipes exactly in the given
+  ratio, and gives it the new unit. Nothing else in those, the terms or the other materials changes.
+  It's recorded for just that material's reported lots. A refused one changes nothing.
+- It's refused just if the material has gone, its unit isn't the one that was shown or is the new one,
+  or an amount in the log, a recipe or a filed return would need rounding or be over its limit. That the
+  refusal names the right entry, product or return is only tested.
+- Rule 9. Each lot has the same draws by the same entries, and each draw, what remains and what's
+  unmatched are exactly in the ratio. For other materials they're as they were.
+- Rule 10. Converting back gives the same arrivals, entries and recipes, and no amount in those can
+  get it refused. That none in a filed return can is only tested.
 
 **The ledger**
 
@@ -244,7 +260,9 @@ These are checked at run time.
 - A saved book or a backup is checked as it's read, for the first of those two points, for the limits
   on its fields, for the order of its recipes' changes, and that its returns' periods join. It isn't
   checked for dates after today, repeated entries or the forms' other refusals, on which no proof above
-  relies. A filed return's figures are taken as they stand.
+  relies. A filed return's figures are taken as they stand, and so are the recorded conversions.
+- A draft checks on every call that what was filed goes exactly through its lot's conversions. Only a
+  book that was edited by hand should fail that.
 - The projection checks on every call that its lots are in order, and the duty that no more overstays
   than remains.
 
@@ -258,6 +276,8 @@ These are only tested, by `stet test`.
 - The product that a statement's line names, and the statements' CSV.
 - The names in a draft, its total duty, a return's CSV, and what's paid. Which lots have corrections
   waiting, and whether a form warns of them. That the draft which the page files is the one it showed.
+- That a conversion makes no correction to an amount, and leaves the duty and the forecast as they
+  were, apart from rounding.
 - All that's on the page: its figures, chart, forms, undo, backups and two tabs at once. No proof says
   that a screen passes the rules the right book, or shows their answers. The expected figures were
   worked out by hand.
@@ -267,12 +287,15 @@ compared with a model that follows each half unit (site/src/rules/model.tests). 
 have two materials, two products, named lots, changed recipes and all three kinds of deadline. Rule 4
 is also compared with the least that any sharing leaves unmatched, and rule 5 with the same book
 without the entries that name no lot. Returns are compared with a model too, on generated books that
-are revised between filings (site/src/rules/returns_model.tests).
+are revised between filings (site/src/rules/returns_model.tests). A converted book's draws are compared
+with the first model, and its returns with those of a twin that's never converted, while both are
+revised and returns are withdrawn (site/src/rules/twins.tests).
 
 A lot's printed screen, and a return's with figures in the millions, are tested to fit the width of the
 paper, but not how they break into sheets. Speed was measured by hand, with 500 lots and 4,000 exports
-of three materials each. With 24 returns filed, the overview, a month's draft, a form's preview and a
-save each took under a quarter of a second. One draft of that whole book took two and a half seconds.
+of three materials each. With 24 returns filed, the overview, a month's draft, a form's preview, a save
+and a conversion each took under a quarter of a second. One draft of that whole book took two and a half
+seconds.
 
 A return keeps its own copy of each line, so those returns took that book from 0.6 MB to 2.9 MB. A
 browser keeps about 5 MB for a site, and the page says so if a change can't be saved.
