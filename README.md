@@ -159,57 +159,66 @@ The brief leaves these open, and this is what the page does.
 The rules are in site/src/rules, which has no state or views. `stet prove` proves the following for
 every book, provided that the calculation finishes. A sum that overflowed would stop it.
 
+Two things are only tested, wherever they come up below. One is the page itself: no proof says that a
+screen passes the rules the right book, or shows their answers. The other is the comparison that tells
+whether two names, references or units are the same.
+
 **Rules 1 to 5**
 
 - Rule 1, in terms of the dates in the log. No draw is from a lot of another material, or one that
   arrived after the goods were made.
 - Rule 2, for every lot, with no part below zero. Every arrival is exactly one lot.
-- Rule 3. The book's change of a recipe applies from the next day until the next change, and
+- Rule 3. A change of recipe applies to goods made from the next day until the next change, and
   withdrawing it gives those goods the recipe before it. Neither touches the recipe for any other day
-  or product. Whatever was used up to the change's day draws just what it did, from the same lots, and
-  so does every entry that names a lot. Saving, renaming or removing a product leaves the recipes of
-  logged goods alone.
-- Rule 4, for the whole log, with the eligible lots defined afresh from the dates and the lots that
-  entries name.
+  or product. Material that was used on or before the change's day keeps its draws, and so does every
+  entry that names a lot. Saving, renaming or removing a product leaves the recipes of logged goods
+  alone.
+- Rule 4, for the whole log.
 - Rule 5. An entry that's eligible for the lot it names is only short if all of that lot went to
   entries that name it. It draws on no other lot.
 
 **Returns, and rules 6 to 8**
 
 - Rule 6. Filing adds one return at the end, settling changes only that mark, and withdrawing removes
-  only the latest, just if it's unsettled. No other change to a book touches its returns. Undo and
+  only the latest, if it's unsettled. No other change to a book touches its returns. Undo and
   opening a backup replace the whole book, and are only tested, as is that a return's screen and
   download read nothing but the return.
-- Rule 7, for every lot that's in the book or has been in a return. For its arrival and each entry's
-  draw, the filed returns and the draft add up to what its statement has by the last day. It closes at
-  the sum of those lines, which is the statement's balance then, and its row adds up across its columns.
-  What was filed before a conversion counts exactly, in the draft's unit.
-- A lot's duties add up to what's payable on its entries by the last day, to the nearest cent. Once
-  that covers all of its entries, it's what the overview calls payable.
+- Rule 7's sums, for every lot that's in the book or has been in a return. For its arrival and each
+  draw, its filed rows and its row in the draft add up to what its statement has by the last day. The
+  row closes at the statement's balance on that day, and adds up across its columns. Amounts that were
+  filed in an earlier unit are converted exactly.
+- Rule 7's duty. A lot's duties add up to what's payable on its entries by the last day, to the nearest
+  cent. Once that covers all of its entries, it's what the overview calls payable.
+- The rest of rule 7 is only tested. That's fetching a lot's filed rows, its statement and the permit's
+  scrap allowance for those sums, recording which unit a row is in, and judging that a row is blank and
+  can be left out.
 - Rule 8. Filing, settling and withdrawing change nothing else in the book, and the draws don't depend
   on its returns.
-- A draft is refused just if its last day isn't before today and after the previous return's. A row has
-  the statement's lines in the period, and is marked overdue as given above. Only a blank one is left
-  out, and they're put in the order given above. A row opens at the sum of all that has been reported
-  of its lot. That this is its last filed closing is only tested.
+- A draft can be made for any last day that's before today and after the previous return's, and for no
+  other. Each row has the statement's lines in the period. Rows are ordered and marked overdue as given
+  above.
+- A row opens at the sum of all that has been reported of its lot. That this is its last filed closing
+  is only tested.
 - A row's corrections are just the arrival, the draws and the duty whose amounts differ from what was
   reported, once each, with both amounts.
-- A return is filed just if it's the book's own draft, and its reference is new. That a stray space or
-  another case doesn't make a reference new is only tested.
+- A return is filed if it's the book's own draft and its reference is new, and never otherwise.
 - Saving an arrival never changes a reported lot's material.
 
 **Conversions, and rules 9 and 10**
 
 - A conversion puts each of the material's amounts in the log and the recipes exactly in the given
   ratio, and gives it the new unit. Nothing else in those, the terms or the other materials changes.
-  It's recorded for just that material's reported lots. A refused one changes nothing.
-- It's refused just if the material has gone, its unit isn't the one that was shown or is the new one,
-  or an amount in the log, a recipe or a filed return would need rounding or be over its limit. That the
-  refusal names the right entry, product or return is only tested.
+  The ratio is recorded for that material's reported lots, and no others. A refused conversion changes
+  nothing.
+- A conversion is refused if an amount in the log, a recipe or a filed return would need rounding or be
+  over its limit. It's also refused if the material has gone, has changed its unit since the form showed
+  it, or already has the new one. Nothing else refuses it. That the refusal names the right entry,
+  product or return is only tested.
 - Rule 9. Each lot has the same draws by the same entries, and each draw, what remains and what's
-  unmatched are exactly in the ratio. For other materials they're as they were.
-- Rule 10. Converting back gives the same arrivals, entries and recipes, and no amount in those can
-  get it refused. That none in a filed return can is only tested.
+  unmatched are exactly in the ratio. For other materials they're as they were. This doesn't cover the
+  duty, which can change when the scrap allowance is rounded in the new unit.
+- Rule 10. Converting back gives the same arrivals, entries and recipes, and their amounts always
+  convert back. That a filed return's amounts do too is only tested.
 
 **The ledger**
 
@@ -222,9 +231,9 @@ every book, provided that the calculation finishes. A sum that overflowed would 
   or the permit's end if that's sooner.
 - A statement has the arrival and then each draw once, by date and then as logged. Its balance runs
   from line to line, is never below zero, and ends at what remains.
-- Given the ledgers before and after a form's entry, the entries to be named are just the others whose
-  draws differ. Just those with more of a material unmatched are marked, and they're in the order given
-  above.
+- A form's preview finds every other entry whose draws would change, and no more, in the order given
+  above. It marks just those that would have more of a material unmatched. That it compares the right
+  two ledgers, from before and after the entry, is only tested.
 
 **The duty and the forecast**
 
@@ -236,33 +245,34 @@ every book, provided that the calculation finishes. A sum that overflowed would 
 - The forecast has each lot once, and the totals are the sums over its lots. A lot is closed if it's
   empty. Otherwise it's overdue, with all that remains, once its deadline has passed, and until then
   it's at risk just if some of it will overstay.
-- Given how much will be exported by each deadline, the extra material that's named for a lot clears
-  it, and no less would if it were exported today. Given that amount, each product that will use the
-  material is listed, with the fewest whole pieces that hold it. That the forecast hands each lot
-  its own amount is only tested, and so are the pieces that would clear it today.
+- The extra material that a lot is said to need would clear it, and no less would if it left today.
+  Each product that will use the material is listed, with the fewest whole pieces that hold that much.
+  This takes on trust how much the pace exports by each deadline, and that each lot is handed its own
+  figure. Those are only tested, and so are the pieces that would clear a lot today.
 
 **The book**
 
-- Nothing in a book refers to a material, a product or a lot that isn't there, and no goods were made
-  after they left.
-- Saving or removing an entry changes no other, and a refused one changes nothing. An entry that's
-  saved isn't after today, or exactly the same as another. That a valid entry is accepted, and that
-  a stray space or another case doesn't hide a repeat, are only tested.
+- No entry or recipe refers to a material, a product or a lot that isn't in the book, and no goods were
+  made after they left.
+- Saving or removing an entry leaves the others as they were typed, though their draws may move. A
+  refused one changes nothing. An entry that's saved isn't after today, or exactly the same as another.
+  That a valid entry is accepted is only tested.
 - No arrival is saved that's after the permit's end. New terms are refused just if they move the end
   to before an arrival.
 - Saving or removing a material or a product leaves the terms, the log and the other records alone.
-- The recipe that's found for a change's date is the one that all the goods it would apply to have
-  now. Given two recipes, the differences are just the materials whose amounts differ, once each, with
-  both amounts. That the form's lines follow that recipe, and are the ones compared, is only tested.
+- The recipe that a change is said to replace is the one that all the goods it would apply to have now.
+  The differences between two recipes are just the materials whose amounts differ, once each, with both
+  amounts. That the form's lines follow that recipe, and are the ones compared, is only tested.
 
 These are checked at run time.
 
-- A saved book or a backup is checked as it's read, for the first of those two points, for the limits
-  on its fields, for the order of its recipes' changes, and that its returns' periods join. It isn't
-  checked for dates after today, repeated entries or the forms' other refusals, on which no proof above
-  relies. A filed return's figures are taken as they stand, and so are the recorded conversions.
-- A draft checks on every call that what was filed goes exactly through its lot's conversions. Only a
-  book that was edited by hand should fail that.
+- A saved book or a backup is checked as it's read. Its entries and recipes have to refer to things
+  that are there, no goods can be made after they left, and its fields have to be within their limits.
+  Its recipes' changes have to be in order, and its returns' periods have to join. It isn't checked for
+  dates after today, repeated entries or the forms' other refusals, on which no proof above relies. A
+  filed return's figures are taken as they stand, and so are the recorded conversions.
+- A draft checks on every call that what was filed converts exactly to its lot's present unit. Only a
+  book that was edited by hand should fail that. Such a book opens, but its overview can't be shown.
 - The projection checks on every call that its lots are in order, and the duty that no more overstays
   than remains.
 
@@ -271,16 +281,14 @@ These are only tested, by `stet test`.
 - The pace, how much of each lot will overstay, its clearing date, and the lowest safe pace. On
   generated books they're compared with a model that exports one day at a time, or for the safe pace,
   with trying every percentage. Forecasts and their remedies are also played out through the ledger.
-- That a form's preview is given the right two ledgers, on generated books. That it names five
-  entries at most and counts the rest, for up to eight.
+- That a form's preview names five entries at most and counts the rest, for up to eight.
 - The product that a statement's line names, and the statements' CSV.
 - The names in a draft, its total duty, a return's CSV, and what's paid. Which lots have corrections
   waiting, and whether a form warns of them. That the draft which the page files is the one it showed.
 - That a conversion makes no correction to an amount, and leaves the duty and the forecast as they
   were, apart from rounding.
-- All that's on the page: its figures, chart, forms, undo, backups and two tabs at once. No proof says
-  that a screen passes the rules the right book, or shows their answers. The expected figures were
-  worked out by hand.
+- All that's on the page: its figures, chart, forms, undo, backups and two tabs at once. The expected
+  figures were worked out by hand.
 
 A claim can be wrong too, so the draws, shortfalls, statements, previews and payable duty are also
 compared with a model that follows each half unit (site/src/rules/model.tests). Its generated books
