@@ -60,3 +60,63 @@ Each was tried, and does what README.md says. Those that could cost most come fi
 
 README.md doesn't name this one. If a declaration brings two materials in one unit, a return's
 "Arrivals and draws" shows both lots under the same name, with no material. Its CSV has the material.
+
+## January 9, 2027, a second look, where the first didn't
+
+Two bugs were found, and the first loses data. No draw, duty or return came out wrong. Below, today is
+January 9, 2027, and "the ticket's book" is as above.
+
+### What was tried, all on the released site in Chromium
+
+- Real keys and clicks: double clicks on Remove and Withdraw, a held Enter, dates typed a digit at a
+  time, Ctrl+Z in a field, and 53 changes followed by Undo and Redo.
+- A tab that was frozen, or in the Back cache, while another saved. Another tab replacing the book under
+  six screens and eight dialogs. Killing the browser a second after a save.
+- Going on working once storage is full, and opening a backup over a book that has work in it.
+- Numbers as they're typed in fourteen locales, six time zones, long names, a currency with large
+  figures, and how a return and a statement break into sheets.
+- Wide books, of up to 300 materials, 60 to a recipe, 3,000 lots and 2,000 exports. There, a key in the
+  export form took about two seconds, and filing about four.
+
+### Bugs
+
+1. **Once the notice of a failed save is dismissed, later changes are lost with no warning.**
+   - Input: open the ticket's book, and fill the site's storage, as with a long `localStorage.pad`. Log
+     a local sale of 10 kg of steel, INV-2, and dismiss "Your changes couldn't be saved on this device."
+     Then log INV-3, INV-4 and INV-5 likewise, and reload.
+   - Right: each is refused or said to be unsaved. README.md says that "the page says so if a change
+     can't be saved".
+   - Seen: the last three, logged over three minutes, brought no notice. All four were in the log, and
+     $140.00 was payable. The reload didn't ask, and then all four were gone and $100.00 was payable.
+     Filing is as silent, and says only "Filed R-1." The notice only came back after a save had worked.
+   - A real book gets there with no filler. Take two years of 100 materials, 30 to a recipe, 1,200 lots
+     and 1,500 exports, which is 0.4 MB. Five quarterly returns took it to 4.6 MB, and the sixth couldn't
+     be saved. With that notice dismissed, two sales that would have fitted without the return were
+     lost in the same way.
+2. **Large figures push the overview's totals off the screen.** This one is small, since they can be
+   scrolled to.
+   - Input: in the ticket's book, set the currency to IDR and multiply each customs value by 16,000,
+     which keeps about the same worth. Open the overview in a window 1,024 px wide.
+   - Right: the five totals fit the window, as they do in dollars.
+   - Seen: the page is 170 px too wide, and 16 px at 390 px. With IDR 1,177,414,472.00 at risk, "On
+     track" is cut to "IDR 62,58" and "Cleared" is out of sight.
+
+### More gaps that README.md names, for the owner to decide
+
+Each was tried, and does what README.md says. Those that could cost most come first.
+
+1. **A book that outgrows the browser can't be kept, even from its backup.** The backup of bug 1's large
+   book did have the sixth return and both sales. Opening it says both "Replaced the book." and that it
+   couldn't be saved, and the saved book still has five returns.
+2. **A local sale that names a lot it isn't eligible for owes nothing.** In the ticket's book, sell 100 kg
+   on July 20 from IM-2, which arrived on August 1. IM-1 had the stock, but the draft to August 31 still
+   charges $100.00, not $200.00, and doesn't mention the sale. The form does say "No eligible lot".
+3. **A replaced book can't be brought back once another tab saves,** though the page has just said "Undo
+   brings the last one back". The question beforehand does advise a backup.
+4. **New terms or a removal can alter what was filed, and only the overview and Returns show it.** With a
+   return filed to August 31, cutting the months to 1 says just "Saved the terms." It gives three lots
+   corrections. Removing INV-1 gives one lot corrections, and says just "Removed INV-1."
+5. **A backup's future dates aren't pointed out.** A lot that arrives on June 1, 2027 is shown as on
+   track, and "Clears by Feb 5, 2027".
+6. **A printed return's later sheets don't name it.** Of nine sheets, only the first has its reference
+   and permit in the page itself. A lot's "Statement" heading can also be left on the sheet before its table.
