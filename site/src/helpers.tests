@@ -1,7 +1,7 @@
 // A small book for the page tests, whose figures have been worked out by hand. A test's clock
 // starts on March 1, 2027.
 import json
-import test_tabs { BrowserTab, css, open_tab }
+import test_tabs { BrowserTab, css, open_tab, role }
 import ./rules/book { Book }
 import ./rules/entries { Arrival, Outflow }
 import ./rules/fixtures { arrival, carts, loose_steel, receive, send, steel, wheels, workshop }
@@ -54,6 +54,25 @@ pub fn open_book(book: Book, address: Str = "/") -> BrowserTab {
   tab.store(:unsent, "book", json.encode(book))
   tab.visit(address)
   tab
+}
+
+pub fn open_file(tab: BrowserTab, contents: [u8]) {
+  tab.add_file("backup.json", "application/json", contents)
+  tab.type(css("input[type=file]"), "backup.json")
+}
+
+pub fn fill_in(tab: BrowserTab, from: Str, to: Str, unit: Str, material: Str = "Steel") {
+  tab.click("Recipes")
+  tab.click("Convert {material}")
+  tab.type("New unit", unit)
+  tab.type("This many", from)
+  tab.type("Make this many", to)
+}
+
+pub fn convert(tab: BrowserTab, from: Str, to: Str, unit: Str, material: Str = "Steel") {
+  fill_in(tab, from, to, unit, material: material)
+  tab.click("Convert")
+  expect not tab.is_visible(role(:dialog))
 }
 
 // The duty that's at risk, overdue, payable, on track and cleared, as the overview shows it.

@@ -1,8 +1,8 @@
 import json
 import test_tabs { BrowserTab, css, open_tab, role }
 import ../helpers {
-  begin_export, column, draws, duty, open_book, open_draft, file_as, waiting, previewed, retype,
-  sheet, totals,
+  begin_export, column, convert, draws, duty, fill_in, open_book, open_draft, file_as, waiting,
+  previewed, retype, sheet, totals,
 }
 import ../rules/entries { Arrival, Outflow }
 import ../rules/fixtures {
@@ -14,20 +14,6 @@ import ../rules/recipes { Material, PerPiece }
 import ../rules/units { Quantity }
 
 with test_tabs
-
-fn fill_in(tab: BrowserTab, from: Str, to: Str, unit: Str, material: Str = "Steel") {
-  tab.click("Recipes")
-  tab.click("Convert {material}")
-  tab.type("New unit", unit)
-  tab.type("This many", from)
-  tab.type("Make this many", to)
-}
-
-fn convert(tab: BrowserTab, from: Str, to: Str, unit: Str, material: Str = "Steel") {
-  fill_in(tab, from, to, unit, material: material)
-  tab.click("Convert")
-  expect not tab.is_visible(role(:dialog))
-}
 
 fn recipes(tab: BrowserTab) -> List<Text> {
   tab.click("Recipes")

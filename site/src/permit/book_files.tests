@@ -1,13 +1,8 @@
 import json
 import test_tabs { BrowserTab, css, open_tab }
-import ../helpers { cart_works, open_book, totals }
+import ../helpers { cart_works, open_book, open_file, totals }
 
 with test_tabs
-
-fn open_file(tab: BrowserTab, contents: [u8]) {
-  tab.add_file("backup.json", "application/json", contents)
-  tab.type(css("input[type=file]"), "backup.json")
-}
 
 test "a backup opens in another browser with the same figures" {
   tab = open_book(cart_works(), "/permit")
