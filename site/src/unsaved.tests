@@ -1,7 +1,9 @@
 // What the page says and does while the book can't be saved.
+import json
 import test_tabs { BrowserTab, css, open_tab, wait }
 import ./helpers { column, convert, file_as, open_book, open_draft, open_file, sheet, totals }
-import ./rules/fixtures { yard_with_wheels }
+import ./rules/book { Book }
+import ./rules/fixtures { file, yard_with_r_1, yard_with_wheels }
 
 with test_tabs
 
@@ -98,4 +100,116 @@ test "the notice goes once there's room for a change, and a backup that can't be
   open_file(tab, backup)
   tab.click("Replace the book")
   expect says_unsaved(tab) and totals(tab)[2] == "$120.00"
+}
+
+// Every way in which the page writes the book, and what can get in the way.
+type Step =
+  | fill_storage
+  | make_room
+  | dismiss
+  | other_tab_saves
+  | sell
+  | remove
+  | convert
+  | file
+  | settle
+  | terms
+  | undo
+  | redo
+  | open_backup
+
+type Steps = List<Step> where 3 <= it.size <= 7
+
+fn change_holder(tab: BrowserTab, holder: Str) {
+  tab.click("Permit")
+  tab.type("Holder", holder)
+  tab.click("Save the terms")
+}
+
+// `number` is different for each step, so that no change is refused as a repeat.
+fn take_step(tab: BrowserTab, step: Step, number: Int) {
+  match step {
+    :fill_storage => tab.set_storage_full(true)
+    :make_room => tab.set_storage_full(false)
+    :dismiss => dismiss_all(tab)
+    :other_tab_saves => {
+      tab.set_storage_full(false)
+      other = open_tab("/")
+      change_holder(other, "Other {number}")
+      other.close()
+    }
+    :sell => sell_steel(tab, "SALE-{number}", "1")
+    :remove => {
+      tab.click("Log")
+      if tab.is_visible("Remove EX-1") { tab.click("Remove EX-1") }
+    }
+    :convert => convert(tab, "1", "2", "unit {number}")
+    :file => {
+      open_draft(tab, "2026-09-{10 + number}")
+      file_as(tab, "R-{10 + number}")
+    }
+    :settle => {
+      tab.click("Returns")
+      tab.click("R-1")
+      tab.click(css("main header button", showing: "Mark as"))
+    }
+    :terms => change_holder(tab, "Holder {number}")
+    :undo => if tab.is_enabled("Undo") { tab.click("Undo") }
+    :redo => if tab.is_enabled("Redo") { tab.click("Redo") }
+    :open_backup => {
+      tab.click("Permit")
+      open_file(tab, json.encode(yard_with_r_1()).bytes)
+      tab.click("Replace the book")
+    }
+  }
+}
+
+fn book_on_show(tab: BrowserTab) -> Book {
+  tab.click("Permit")
+  tab.click(css("section button", text: "Download a backup"))
+  json.decode<Book>(tab.downloads()[tab.downloads().size - 1].body)
+}
+
+// A book is saved if a new tab opens on it.
+fn expect_truth_after(steps: [Step]) {
+  var start = yard_with_wheels()
+  file(edit start, "R-1", "2026-08-31")
+  tab = open_book(start)
+  var is_unsaved = false
+  for number, step in steps {
+    take_step(tab, step, number)
+    is_said = says_unsaved(tab)
+    fresh = open_tab("/")
+    is_unsaved = book_on_show(tab) != book_on_show(fresh)
+    fresh.close()
+    expect is_said == is_unsaved
+  }
+
+  expect reload_asks(tab) == is_unsaved
+}
+
+test "whatever is done, the page says that the book is unsaved just when it is" (steps: Steps) {
+  set_time_limit(300s)
+  expect_truth_after([Step.fill_storage] + steps)
+}
+
+test "each kind of change is unsaved until it's undone, and Undo is a change too" {
+  set_time_limit(300s)
+  change = each(Step.sell, :remove, :convert, :file, :settle, :terms, :open_backup)
+  expect_truth_after([
+    :fill_storage,
+    change,
+    :undo,
+    :redo,
+    :make_room,
+    :terms,
+    :fill_storage,
+    :undo,
+  ])
+}
+
+test "unsaved changes stay on show, and are said to be unsaved, once another tab has saved" {
+  set_time_limit(120s)
+  expect_truth_after([:fill_storage, :sell, :other_tab_saves, :sell, :undo, :undo, :terms])
+  expect_truth_after([:fill_storage, :sell, :undo, :other_tab_saves, :terms])
 }
