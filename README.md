@@ -34,6 +34,12 @@ It opens on an example. Press **Start your own book** when you've had a look.
   return has its own screen, where it's printed, downloaded, marked settled or withdrawn. If the book
   drifts from what was reported, the overview says so and the next return carries the corrections.
 
+If a change can't be saved, it stays on show, and every screen says that the book has unsaved changes.
+That notice can't be dismissed, and isn't printed. It offers a backup that has those changes, and a
+reload or closing the tab asks first. It goes once the book on show is the saved one. Each change tries
+again to save the whole book, so make room and carry on. If another tab has saved meanwhile, this one
+won't save over its work. To keep this one's instead, download the backup, reload, and open it.
+
 A link, Back or a reload asks before it drops what's been typed in a form. Cancel and Escape don't. A
 draft's last day is kept in the address instead.
 
@@ -54,6 +60,7 @@ draft's last day is kept in the address instead.
 9. Converting a material moves no draw. Each entry takes as much material as before from the same
    lots, and has as much unmatched.
 10. Converting straight back gives the amounts that the book had.
+11. The page never shows an unsaved change without saying that it's unsaved.
 
 The brief leaves these open, and this is what the page does.
 
@@ -287,6 +294,8 @@ These are only tested, by `stet test`.
   waiting, and whether a form warns of them. That the draft which the page files is the one it showed.
 - That a conversion makes no correction to an amount, and leaves the duty and the forecast as they
   were, apart from rounding.
+- Rule 11. After generated runs of changes, Undo, full storage and another tab's saves, the page says
+  that the book is unsaved just if a new tab opens on a different one.
 - All that's on the page: its figures, chart, forms, undo, backups and two tabs at once. The expected
   figures were worked out by hand.
 

@@ -128,6 +128,18 @@ h2 { font-size: 1.25rem }
 
   &.unmatched, &.waiting { background: var(--warning-soft); color: var(--warning) }
   &.unreadable { background: var(--destructive-soft); color: var(--destructive) }
+
+  /* It stays in sight, since a change may be made far down a screen. */
+  &.unsaved {
+    position: sticky;
+    top: 3.25rem;
+    z-index: 3;
+    border: 1px solid;
+    background: linear-gradient(var(--destructive-soft) 0 0) var(--background);
+    color: var(--destructive);
+
+    & > span { flex: 1 1 16rem }
+  }
 }
 
 @media (max-width: 40rem) {

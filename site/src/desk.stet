@@ -1,4 +1,6 @@
 // The open book, which is saved in the browser, and what's worked out from it.
+import browser
+import json
 import locale
 import storage
 import time
@@ -31,7 +33,7 @@ pub live example = example_book(@today)
 
 // Each step of the history is a whole book, so undoing one would erase what another tab has saved.
 var history = undo.History<Book>.new(max_steps: 50)
-live store = storage.slot(storage_key, @example, area: :unsent, on.outside_change: hear_change())
+live store = storage.slot(storage_key, @example, area: :unsent, shows_notice: false, on.outside_change: hear_change())
 
 // How many times another tab has saved the book.
 pub var outside_changes = 0
@@ -50,6 +52,33 @@ pub live is_unreadable = @store.is_unreadable
 pub live can_undo = @history.can_undo() and not @is_unreadable
 pub live can_redo = @history.can_redo() and not @is_unreadable
 
+// What a reload would open, while saves are failing. Undo may have led back to that very book.
+var kept: Book? = none
+live other_tabs = storage.watch(storage_key, on.outside_change: check_saved())
+
+pub live is_unsaved = @store.has_failed and @kept != some(@book)
+
+// This follows every write.
+fn check_saved() { @kept = if @store.has_failed { stored_book() } else { none } }
+
+fn stored_book() -> Book? {
+  json.try_decode<Book>(Storage.get(:unsent, storage_key) else return @example)
+}
+
+// A link within the page loses nothing, so only the browser's own question is wanted.
+task ask_before_closing {
+  run while @is_unsaved
+
+  window.on_beforeunload(event => event.prevent_default())
+  await until false
+}
+
+// Says that a change has been made, without letting it pass for saved if it isn't.
+pub fn announce(done: Str, kind: toasts.Kind = :info) {
+  if @is_unsaved { return toasts.show("{done} This isn't saved yet.", kind: :warning) }
+  toasts.show(done, kind: kind)
+}
+
 // Makes a change and saves it, as one step that can be undone.
 pub fn change(make_change: pure fn(edit Book) fails Refusal | Misfit) {
   // What's shown is only standing in, so saving it would wipe out the clerk's book.
@@ -61,6 +90,7 @@ pub fn change(make_change: pure fn(edit Book) fails Refusal | Misfit) {
     (before, saved != before)
   })
 
+  check_saved()
   if is_changed { @history.record(before) }
 }
 
@@ -73,7 +103,7 @@ pub fn change_or_explain(done: Str, make_change: pure fn(edit Book) fails Refusa
     }
   }
 
-  toasts.show(done)
+  announce(done)
 }
 
 // Only this saves over a book that can't be read, so ask the clerk first.
@@ -81,7 +111,8 @@ pub fn replace_book(next: Book) {
   if @is_unreadable {
     @history.clear()
     @store.set(next)
-    toasts.show("Replaced the book.")
+    check_saved()
+    announce("Replaced the book.")
   } else {
     change_or_explain("Replaced the book. Undo brings the last one back.", book => book = copy next)
   }
@@ -91,6 +122,7 @@ pub fn replace_book(next: Book) {
 fn step_to(next: Book) {
   shown = copy @book
   @store.change(saved => if saved == shown { saved = copy next })
+  check_saved()
 }
 
 pub fn go_back() {

@@ -47,6 +47,7 @@ pub view Shell(children: view()) {
       </div>
     </header>
     <main class="flow">
+      <UnsavedNotice/>
       <BookNotice/>
       children()
     </main>
@@ -59,6 +60,18 @@ pub view Shell(children: view()) {
 
 fn current(screen: Str) -> Literal? {
   if (router.segments().first() else "") == screen { "page" } else { none }
+}
+
+view UnsavedNotice() {
+  if not desk.is_unsaved { return }
+
+  <p class="notice unsaved" role="alert">
+    <span>
+      <b>"This book has unsaved changes."</b>
+      " A reload would lose them. Storage is full or blocked, or another tab has saved meanwhile."
+    </span>
+    <button class="small" on.click={book_files.download_backup()}>"Download a backup"</button>
+  </p>
 }
 
 view BookNotice() {

@@ -1,5 +1,6 @@
 // What the page says and does while the book can't be saved.
 import json
+import random
 import test_tabs { BrowserTab, css, open_tab, wait }
 import ./helpers { column, convert, file_as, open_book, open_draft, open_file, sheet, totals }
 import ./rules/book { Book }
@@ -118,8 +119,6 @@ type Step =
   | redo
   | open_backup
 
-type Steps = List<Step> where 3 <= it.size <= 7
-
 fn change_holder(tab: BrowserTab, holder: Str) {
   tab.click("Permit")
   tab.type("Holder", holder)
@@ -164,10 +163,13 @@ fn take_step(tab: BrowserTab, step: Step, number: Int) {
   }
 }
 
+// A browser drops downloads that come in a burst, hence the wait.
 fn book_on_show(tab: BrowserTab) -> Book {
+  wait(2s)
+  earlier = tab.downloads().size
   tab.click("Permit")
   tab.click(css("section button", text: "Download a backup"))
-  json.decode<Book>(tab.downloads()[tab.downloads().size - 1].body)
+  json.decode<Book>(tab.downloads()[earlier].body)
 }
 
 // A book is saved if a new tab opens on it.
@@ -188,8 +190,12 @@ fn expect_truth_after(steps: [Step]) {
   expect reload_asks(tab) == is_unsaved
 }
 
-test "whatever is done, the page says that the book is unsaved just when it is" (steps: Steps) {
+// A step takes about half a second, so these are a few shuffles and not hundreds of drawn lists.
+test "whatever is done, the page says that the book is unsaved just when it is" {
   set_time_limit(300s)
+  var rng = random.new(each(1..=4))
+  var steps: List<Step> = Step.all + [Step.fill_storage, :fill_storage, :undo]
+  rng.shuffle(edit steps)
   expect_truth_after([Step.fill_storage] + steps)
 }
 
@@ -212,4 +218,40 @@ test "unsaved changes stay on show, and are said to be unsaved, once another tab
   set_time_limit(120s)
   expect_truth_after([:fill_storage, :sell, :other_tab_saves, :sell, :undo, :undo, :terms])
   expect_truth_after([:fill_storage, :sell, :undo, :other_tab_saves, :terms])
+}
+
+test "the example has no unsaved changes once they've been undone" {
+  tab = open_tab("/log")
+  tab.set_storage_full(true)
+  tab.click("Remove IM-4370")
+  expect says_unsaved(tab)
+  tab.click("Undo")
+  expect not says_unsaved(tab) and not reload_asks(tab)
+}
+
+test "a book that replaces an unreadable one is said to be unsaved too" {
+  tab = open_tab("/permit")
+  tab.store(:unsent, "book", "\{broken")
+  tab.set_storage_full(true)
+  tab.click("Start an empty book")
+  tab.click("Replace the book")
+  expect says_unsaved(tab) and reload_asks(tab)
+}
+
+test "no toast lets an unsaved change pass for saved" {
+  tab = work_unsaved(3)
+  expect tab.is_visible("Filed R-1. This isn't saved yet.")
+  change_holder(tab, "Mine")
+  expect tab.is_visible("Changed the terms. This isn't saved yet.")
+}
+
+test "the notice stays in sight down a long screen" {
+  set_time_limit(120s)
+  tab = open_tab("/log")
+  tab.resize(each(390, 1024), 700)
+  tab.set_storage_full(true)
+  tab.click("Remove IM-4370")
+  tab.scroll_by(css("h1"), 0.0, 900.0)
+  (bar, notice) = (tab.bounding_box(css(".shell > header")), tab.bounding_box(css(".unsaved")))
+  expect tab.bounding_box(css("h1")).y < 0.0 and bar.height <= notice.y < 100.0
 }

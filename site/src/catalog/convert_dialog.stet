@@ -1,7 +1,6 @@
 // The dialog that converts a material to another unit.
 import editing { Draft }
 import locale
-import widgets/toasts
 import ../desk
 import ../words
 import ../forms/form_parts { Field, FormButtons, FormDialog, KeepTyping, submit }
@@ -25,7 +24,7 @@ pub view ConvertDialog(id: MaterialId, on.close) {
     (material, shown_unit) = (id, replace(edit @seen_unit, @unit))
     ratio = Ratio { from: typed.from, to: typed.to }
     submit(book => book.convert_material(material, shown_unit, typed.unit, ratio))
-    toasts.show("Converted {@name} to {typed.unit}.", kind: :success)
+    desk.announce("Converted {@name} to {typed.unit}.", kind: :success)
     on.close()
   }
 

@@ -56,7 +56,7 @@ action restore(file: File) {
   if await replace_book(backup, "Open this backup?") { router.push("/") }
 }
 
-fn download_backup() {
+pub fn download_backup() {
   Files.download(File([json.encode(desk.book)], "drawdown-{desk.today}.json"))
 }
 

@@ -2,7 +2,6 @@
 import calls { Edit }
 import editing { Draft }
 import form_state
-import widgets/toasts
 import ../desk
 import ../forms/form_parts { Field, KeepTyping, submit }
 import ../keys { KeyList }
@@ -36,7 +35,7 @@ view TermsForm() {
       book.save_permit(permit)
     })
 
-    toasts.show("Saved the terms.", kind: :success)
+    desk.announce("{if desk.is_unsaved { "Changed" } else { "Saved" }} the terms.", kind: :success)
   }
 
   <form

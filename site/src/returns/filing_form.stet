@@ -1,7 +1,6 @@
 // The form that files the draft.
 import calls
 import editing { Draft }
-import widgets/toasts
 import ../desk
 import ../forms/form_parts { Field, KeepTyping, submit }
 import ../rules/refusal { Refusal }
@@ -30,7 +29,7 @@ pub view FilingForm(report: Report?, on.filed) {
     shown = replace(edit @seen, report) else fail calls.invalid(Refusal.draft_altered.message)
     today = desk.today
     submit(book => book.file_return(filled.reference, shown, today))
-    toasts.show("Filed {filled.reference}.", kind: :success)
+    desk.announce("Filed {filled.reference}.", kind: :success)
   }
 
   <form
