@@ -61,6 +61,10 @@ pub fn open_file(tab: BrowserTab, contents: [u8]) {
   tab.type(css("input[type=file]"), "backup.json")
 }
 
+pub fn says_unsaved(tab: BrowserTab) -> Bool {
+  tab.texts(css("main [role=alert]")).any(it => it.contains("unsaved changes"))
+}
+
 pub fn fill_in(tab: BrowserTab, from: Str, to: Str, unit: Str, material: Str = "Steel") {
   tab.click("Recipes")
   tab.click("Convert {material}")

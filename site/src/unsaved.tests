@@ -2,15 +2,11 @@
 import json
 import random
 import test_tabs { BrowserTab, css, open_tab, wait }
-import ./helpers { column, convert, file_as, open_book, open_draft, open_file, sheet, totals }
+import ./helpers { column, convert, file_as, open_book, open_draft, open_file, says_unsaved, sheet, totals }
 import ./rules/book { Book }
 import ./rules/fixtures { file, yard_with_r_1, yard_with_wheels }
 
 with test_tabs
-
-fn says_unsaved(tab: BrowserTab) -> Bool {
-  tab.texts(css("main [role=alert]")).any(it => it.contains("unsaved changes"))
-}
 
 fn reload_asks(tab: BrowserTab) -> Bool {
   before = tab.browser_messages().size

@@ -164,6 +164,43 @@ pub fn convert(
   book.convert_material(material, copy book.materials[material].unit, unit, Ratio { from, to })
 }
 
+// The last day of a quarter, of which the eighth ends 2026.
+pub fn quarter_end(quarter: Int) -> Day { days_into(quarter + 1, -1) }
+
+fn days_into(quarter: Int, days: Int) -> Day {
+  date = day("2024-10-01").plus_months(3 * quarter)?.plus_days(days) else panic("not a date")
+  Day.of(date) else panic("not a Day")
+}
+
+// A radio takes one of each part. Each quarter of 2025 and 2026, 1,800 of every part arrive, with a
+// duty of $180, and all leave in 180 exports. The first `filed` quarters have their returns.
+pub fn radio_factory(filed: Int, parts: Int = 30) -> Book {
+  var book = Book()
+  book.save_permit(Permit { months: 6 })
+  materials = List.filled_by(parts, i => {
+    book.save_material(none, Material { name: "Part {i + 1}", unit: "pcs", duty_rate: 10 })
+  })
+  radio = book.save_product(none, "Radio", Map.of(materials, id => (id, 1)))
+  for quarter in 1..=8 {
+    for i, material in materials {
+      lot = arrival("{days_into(quarter, 0)}", material, 1800, value: 1800)
+      receive(edit book, Arrival { ..lot, reference: "IM-{quarter}-{i + 1}" })
+    }
+
+    for i in 0..180 {
+      send(edit book, Outflow {
+        reference: "EX-{quarter}-{i + 1}",
+        date: days_into(quarter, i / 2),
+        fate: :exported,
+        contents: :goods(Goods { product: radio, count: 10 }),
+      })
+    }
+  }
+
+  for quarter in 1..=filed { file(edit book, "R-{quarter}", "{quarter_end(quarter)}") }
+  book
+}
+
 pub fn resize_lot(edit book: Book, id: LotId, quantity: Quantity) {
   book.save_arrival(id, Arrival { ..book.arrivals[id], quantity }, far_future())
 }

@@ -1,0 +1,51 @@
+// A factory's two years, in Chromium's own storage.
+import json
+import test_tabs { BrowserTab, css, open_tab }
+import ./helpers { column, duty, file_as, open_book, open_draft, open_file, says_unsaved }
+import ./rules/book { Book }
+import ./rules/fixtures { quarter_end, radio_factory }
+
+with test_tabs
+
+// Asking about layout moves a test to Chromium, whose storage has a limit.
+fn use_chromium(tab: BrowserTab) { _ = tab.bounding_box(css("h1")) }
+
+fn backup_of(tab: BrowserTab) -> List<u8> {
+  tab.click("Permit")
+  tab.click("Download a backup")
+  tab.downloads()[tab.downloads().size - 1].body
+}
+
+fn expect_kept(tab: BrowserTab, whole: Book) {
+  expect not says_unsaved(tab)
+  tab.reload()
+  tab.click("Returns")
+  expect column(tab, 3) == List.filled(8, "$0.00") and duty(tab).2 == "$43,200.00"
+  expect json.decode<Book>(backup_of(tab)) == whole
+}
+
+// Six returns are as many as the page could keep before it packed them.
+test "a book that has all but filled storage takes its seventh and eighth returns" {
+  set_time_limit(300s)
+  tab = open_book(radio_factory(6))
+  use_chromium(tab)
+  for quarter in 7..=8 {
+    open_draft(tab, "{quarter_end(quarter)}")
+    file_as(tab, "R-{quarter}")
+    expect not says_unsaved(tab)
+  }
+
+  expect_kept(tab, radio_factory(8))
+}
+
+test "a backup with eight returns is kept" {
+  set_time_limit(300s)
+  whole = radio_factory(8)
+  expect whole.returns.map(it => it.report.rows.values().sum(row => row.lines.size - 1))
+    == List.filled(8, 5400)
+
+  tab = open_tab("/permit")
+  use_chromium(tab)
+  open_file(tab, json.encode(whole).bytes)
+  expect_kept(tab, whole)
+}
