@@ -1,12 +1,12 @@
 // The open book, which is saved in the browser, and what's worked out from it.
 import browser
-import json
 import locale
 import storage
 import time
 import extra/undo
 import widgets/toasts
 import ./rules/book { Book }
+import ./rules/book_text { from_text, to_text }
 import ./rules/drafting
 import ./rules/example { example_book }
 import ./rules/forecast { forecast }
@@ -33,7 +33,7 @@ pub live example = example_book(@today)
 
 // Each step of the history is a whole book, so undoing one would erase what another tab has saved.
 var history = undo.History<Book>.new(max_steps: 50)
-live store = storage.slot(storage_key, @example, area: :unsent, shows_notice: false, on.outside_change: hear_change())
+live store = storage.slot(storage_key, @example, from_text: from_text, to_text: to_text, area: :unsent, shows_notice: false, on.outside_change: hear_change())
 
 // How many times another tab has saved the book.
 pub var outside_changes = 0
@@ -62,7 +62,7 @@ pub live is_unsaved = @store.has_failed and @kept != some(@book)
 fn check_saved() { @kept = if @store.has_failed { stored_book() } else { none } }
 
 fn stored_book() -> Book? {
-  json.try_decode<Book>(Storage.get(:unsent, storage_key) else return @example)
+  from_text(Storage.get(:unsent, storage_key) else return @example)
 }
 
 // A link within the page loses nothing, so only the browser's own question is wanted.
