@@ -43,6 +43,22 @@ won't save over its work. To keep this one's instead, download the backup, reloa
 A link, Back or a reload asks before it drops what's been typed in a form. Cancel and Escape don't. A
 draft's last day is kept in the address instead.
 
+### How much a book can hold
+
+Chromium keeps 5.2 MB of text for a site. An entry takes about 0.1 kB. A return takes about as much
+again for each entry in it, 0.2 kB for each lot, and 25 bytes for each draw or correction.
+
+This was measured on a factory with 30 materials to a recipe, and 30 lots and 180 exports a quarter.
+With eight quarterly returns its book is 1.5 MB. It's kept with 28 returns, which is seven years and
+151,200 draws, and the 29th can't be saved. By then, opening it takes a second, a save up to 0.6
+seconds, and filing under two. A backup isn't packed as the saved book is, so that one's is 23 MB.
+
+When a book reaches the limit, download the backup that the notice offers, and keep it as the record.
+It has everything, and opens for reading and printing, though it's too large to be saved again. Then
+start an empty book, enter the terms and recipes, and log what remains of each open lot, with its own
+arrival date and its share of the customs value. The page doesn't carry these over, and the new book's
+first return lists them as arrivals.
+
 ## The rules
 
 1. An export never draws on material that arrived after it, or had already expired.
@@ -270,6 +286,8 @@ whether two names, references or units are the same.
 - The recipe that a change is said to replace is the one that all the goods it would apply to have now.
   The differences between two recipes are just the materials whose amounts differ, once each, with both
   amounts. That the form's lines follow that recipe, and are the ones compared, is only tested.
+- Packing a book's returns to be stored loses nothing, and what's packed reads back from its text. That
+  the page tells a packed book from a plain one, such as an older book or a backup, is only tested.
 
 These are checked at run time.
 
@@ -296,6 +314,8 @@ These are only tested, by `stet test`.
   were, apart from rounding.
 - Rule 11. After generated runs of changes, Undo, full storage and another tab's saves, the page says
   that the book is unsaved just if a new tab opens on a different one.
+- The room that a return takes, on generated factories, and that the factory above is kept in Chromium
+  with eight returns.
 - All that's on the page: its figures, chart, forms, undo, backups and two tabs at once. The expected
   figures were worked out by hand.
 
@@ -313,9 +333,6 @@ paper, but not how they break into sheets. Speed was measured by hand, with 500 
 of three materials each. With 24 returns filed, the overview, a month's draft, a form's preview, a save
 and a conversion each took under a quarter of a second. One draft of that whole book took two and a half
 seconds.
-
-A return keeps its own copy of each line, so those returns took that book from 0.6 MB to 2.9 MB. A
-browser keeps about 5 MB for a site, and the page says so if a change can't be saved.
 
 ## Stet's parts
 

@@ -17,6 +17,9 @@ import ./rules/refusal { Refusal }
 
 const storage_key = "book"
 
+// When a book is first packed, the slot keeps its old text here, which may take half of the room.
+const replaced_key = "book.replaced"
+
 fn local_today() -> time.Date { locale.local_date(Clock.now()) else time.date(Clock.now()) }
 
 pub var today = local_today()
@@ -33,7 +36,16 @@ pub live example = example_book(@today)
 
 // Each step of the history is a whole book, so undoing one would erase what another tab has saved.
 var history = undo.History<Book>.new(max_steps: 50)
-live store = storage.slot(storage_key, @example, from_text: from_text, to_text: to_text, area: :unsent, shows_notice: false, on.outside_change: hear_change())
+
+live store = storage.slot(
+  storage_key,
+  @example,
+  from_text: from_text,
+  to_text: to_text,
+  area: :unsent,
+  shows_notice: false,
+  on.outside_change: hear_change(),
+)
 
 // How many times another tab has saved the book.
 pub var outside_changes = 0
@@ -54,12 +66,23 @@ pub live can_redo = @history.can_redo() and not @is_unreadable
 
 // What a reload would open, while saves are failing. Undo may have led back to that very book.
 var kept: Book? = none
-live other_tabs = storage.watch(storage_key, on.outside_change: check_saved())
+live other_tabs = storage.watch(storage_key, on.outside_change: look_at_storage())
 
 pub live is_unsaved = @store.has_failed and @kept != some(@book)
 
-// This follows every write.
-fn check_saved() { @kept = if @store.has_failed { stored_book() } else { none } }
+// This follows every write. The book has a better claim to the room than its old text.
+fn check_saved() {
+  if @store.has_failed and Storage.keys(:unsent).has(replaced_key) {
+    _ = Storage.set(:unsent, replaced_key, none)
+    @store.change(_ => {})
+  }
+
+  look_at_storage()
+}
+
+fn look_at_storage() {
+  @kept = if @store.has_failed { stored_book() } else { none }
+}
 
 fn stored_book() -> Book? {
   from_text(Storage.get(:unsent, storage_key) else return @example)
@@ -75,7 +98,10 @@ task ask_before_closing {
 
 // Says that a change has been made, without letting it pass for saved if it isn't.
 pub fn announce(done: Str, kind: toasts.Kind = :info) {
-  if @is_unsaved { return toasts.show("{done} This isn't saved yet.", kind: :warning) }
+  if @is_unsaved {
+    return toasts.show("{done} This isn't saved yet.", kind: :warning)
+  }
+
   toasts.show(done, kind: kind)
 }
 

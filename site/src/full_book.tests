@@ -3,7 +3,7 @@ import json
 import test_tabs { BrowserTab, css, open_tab }
 import ./helpers { column, duty, file_as, open_book, open_draft, open_file, says_unsaved }
 import ./rules/book { Book }
-import ./rules/fixtures { quarter_end, radio_factory }
+import ./rules/fixtures { quarter_end, radio_factory, yard_with_r_1 }
 
 with test_tabs
 
@@ -48,4 +48,28 @@ test "a backup with eight returns is kept" {
   use_chromium(tab)
   open_file(tab, json.encode(whole).bytes)
   expect_kept(tab, whole)
+}
+
+// Chromium keeps 5,242,880 characters. The book has 0.4 million of them, its old text 1 million,
+// and a return needs 0.16 million.
+test "the copy of a book's text from before it was packed gives way to the book" {
+  set_time_limit(300s)
+  tab = open_book(radio_factory(1), "/returns/1")
+  use_chromium(tab)
+  tab.click("Mark as settled")
+  expect tab.stored_keys(:unsent).has("book.replaced")
+  tab.store(:local, "pad", "x".repeat(3_850_000))
+  open_draft(tab, "{quarter_end(2)}")
+  file_as(tab, "R-2")
+  expect not says_unsaved(tab)
+  tab.reload()
+  expect column(tab, 1) == ["R-2", "R-1"]
+}
+
+test "what the browser has saved opens as a backup too" {
+  tab = open_book(yard_with_r_1(), "/returns/1")
+  tab.click("Mark as settled")
+  other = open_tab("/permit", browser: "laptop")
+  open_file(other, (tab.stored(:unsent, "book") else "").bytes)
+  expect backup_of(other) == backup_of(tab)
 }

@@ -2,7 +2,9 @@
 import json
 import random
 import test_tabs { BrowserTab, css, open_tab, wait }
-import ./helpers { column, convert, file_as, open_book, open_draft, open_file, says_unsaved, sheet, totals }
+import ./helpers {
+  column, convert, file_as, open_book, open_draft, open_file, says_unsaved, sheet, totals,
+}
 import ./rules/book { Book }
 import ./rules/fixtures { file, yard_with_r_1, yard_with_wheels }
 

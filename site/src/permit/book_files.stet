@@ -8,6 +8,7 @@ import widgets/dialog
 import widgets/toasts
 import ../desk
 import ../rules/book { Book }
+import ../rules/book_text { from_text }
 
 // Nobody is asked about a book that has none of their work in it.
 fn replace_book(next: Book, question: Str) -> Bool {
@@ -48,7 +49,7 @@ action restore(file: File) {
   skip if running
 
   text = await Files.read_text(file) else ""
-  backup = json.try_decode<Book>(text) else return toasts.show(
+  backup = from_text(text) else return toasts.show(
     "That file isn't a backup from this page, or it's damaged.",
     kind: :error,
   )

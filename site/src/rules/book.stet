@@ -87,6 +87,18 @@ pub fn Book.new() -> Book {
   Book { materials: Map(), products: Map(), arrivals: Map(), outflows: Map(), next_id: 1 }
 }
 
+// These two take a book apart to be stored, and put it together again as it's read.
+pub fn without_returns(book: Book) -> Book { Book { ..book, returns: [] } }
+
+pub fn with_returns(take book: Book, take returns: List<Return>) -> Book? {
+  for at, filed in returns {
+    if filed.report.after != last_filed_day(returns[..at]) { return none }
+    if filed.report.after is some(after) and after >= filed.report.last_day { return none }
+  }
+
+  Book { ..book, returns }
+}
+
 fn Book.new_id(edit self) -> Int {
   @next_id += 1
   @next_id - 1

@@ -1,5 +1,7 @@
 import ./entries { Arrival, Outflow }
-import ./fixtures { arrival, cart, carts, file, receive, send, workshop }
+import ./fixtures {
+  arrival, cart, carts, convert, file, receive, resize_inv_1, send, workshop, yard_with_r_1,
+}
 import ./permit { Permit }
 import ./recipes { Material }
 
@@ -35,10 +37,34 @@ test "a return takes 30 bytes a draw, however long the names are" (
     before = to_text(book).size
     file(edit book, reference, last_day)
     expect to_text(book).size - before <= room
+    expect json.encode(from_text(to_text(book))) == json.encode(book)
 
     // Every lot now expires before the exports, so the second return corrects each draw.
     book.save_permit(Permit { months: 1 })
   }
 
   expect book.returns[1].report.rows.all((_, row) => row.corrections.size == exports)
+}
+
+test "a book reads back with its corrections and conversions, whether it was packed or not" {
+  var book = yard_with_r_1()
+  resize_inv_1(edit book, 40)
+  convert(edit book, 1000, 1, "t")
+  file(edit book, "R-2", "2026-09-30")
+  expect from_text(to_text(book)) == book and from_text(json.encode(book)) == book
+
+  // An older page must refuse it, and not open it without its returns.
+  expect json.try_decode<Book>(to_text(book)) is none
+}
+
+test "a packed book is damaged if a line has no label, or its periods don't join" {
+  var book = yard_with_r_1()
+  file(edit book, "R-2", "2026-09-30")
+  (sound, damaged) = each(
+    ("[1,-500.0000,", "[4,-500.0000,"),
+    ("[1,-500.0000,", "[-1,-500.0000,"),
+    (`"after":"2026-08-31"`, `"after":"2026-08-30"`),
+    ("2026-09-30", "2026-08-31"),
+  )
+  expect to_text(book).contains(sound) and from_text(to_text(book).replace(sound, damaged)) is none
 }

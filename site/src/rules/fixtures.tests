@@ -172,14 +172,15 @@ fn days_into(quarter: Int, days: Int) -> Day {
   Day.of(date) else panic("not a Day")
 }
 
-// A radio takes one of each part. Each quarter of 2025 and 2026, 1,800 of every part arrive, with a
-// duty of $180, and all leave in 180 exports. The first `filed` quarters have their returns.
-pub fn radio_factory(filed: Int, parts: Int = 30) -> Book {
+// A radio takes one of each of 30 parts. Each quarter of 2025 and 2026, 1,800 of each arrive, with
+// a duty of $180, and all leave in 180 exports. The first `filed` quarters have their returns.
+pub fn radio_factory(filed: Int) -> Book {
   var book = Book()
   book.save_permit(Permit { months: 6 })
-  materials = List.filled_by(parts, i => {
+  materials = List.filled_by(30, i => {
     book.save_material(none, Material { name: "Part {i + 1}", unit: "pcs", duty_rate: 10 })
   })
+
   radio = book.save_product(none, "Radio", Map.of(materials, id => (id, 1)))
   for quarter in 1..=8 {
     for i, material in materials {

@@ -1,7 +1,7 @@
 // Keeps two books in step, of which only one is ever converted. The other's returns are those that
 // returns_model.tests checks, so the first's should be the same in other units.
-import json
 import ./book { Book }
+import ./book_text { from_text, to_text }
 import ./drafting { draft }
 import ./entries { Arrival, Outflow }
 import ./fixtures { convert, far_future, figures }
@@ -110,7 +110,7 @@ test "whenever materials are converted, returns say the same in their own units"
   for round in rounds.sorted_by(it => it.last_day) {
     filed = copy twins.converted.returns
     for step in round.steps { twins.follow(plan, step) }
-    twins.converted = json.decode<Book>(json.encode(twins.converted))
+    twins.converted = from_text(to_text(twins.converted)) else panic("it should open")
     expect twins.converted.returns == filed[..twins.plain.returns.size]
 
     last_day = day_of(number_of(round.last_day))
