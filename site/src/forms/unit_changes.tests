@@ -1,7 +1,9 @@
 // What a form does when another tab changes the unit of an amount that it holds.
 import test_tabs { BrowserTab, css, open_tab, role }
 import ../helpers { begin_export, column, convert, draws, duty, open_book }
-import ../rules/fixtures { yard_with_wheels }
+import ../rules/book_text { from_text, to_text }
+import ../rules/fixtures { cart, steel, yard_with_wheels }
+import ../rules/units { Amount }
 
 with test_tabs
 
@@ -82,4 +84,130 @@ test "a new product's 3 kg only become 3 t once the clerk has been told" {
   expect_stopped(tab, "Save product")
   expect_saved(tab, "Save product")
   expect tab.texts(css(".product li"))[2] == "Steel 3 t"
+}
+
+// Every way in which a form comes to hold an amount of steel. `amount` is its field.
+table Form         | screen: Str | opener: Str                  | amount: Str | button: Str {
+  new_arrival      | "/log"      | "Arrival"                    | "Quantity"  | "Log arrival"
+  new_export       | "/log"      | "Export"                     | "Quantity"  | "Log export"
+  new_scrap        | "/log"      | "Scrap"                      | "Quantity"  | "Log scrap"
+  new_sale         | "/log"      | "Local sale"                 | "Quantity"  | "Log local sale"
+  rest_of_lot      | "/lots/4"   | "Sell the rest locally"      | "Quantity"  | "Log local sale"
+  saved_arrival    | "/log"      | "Edit IM-2"                  | "Quantity"  | "Save changes"
+  saved_sale       | "/log"      | "Edit INV-1"                 | "Quantity"  | "Save changes"
+  new_product      | "/recipes"  | "Add a product"              | "Amount 1"  | "Save product"
+  saved_product    | "/recipes"  | "Edit Barrow"                | "Amount 1"  | "Save product"
+  change_of_recipe | "/recipes"  | "Change the recipe for Cart" | "Amount 1"  | "Save the change"
+}
+
+fn open_form(form: Form, is_typed: Bool) -> BrowserTab {
+  var book = yard_with_wheels()
+  book.save_product(none, "Barrow", Map.of_pairs([(steel, 3)]))
+  tab = open_book(book, form.screen)
+  tab.click(form.opener)
+  match form {
+    :new_arrival => {
+      tab.type("Declaration number", "NEW")
+      tab.type("Material", "Steel")
+      tab.type("Customs value", "5000")
+    }
+    :new_export | :new_scrap | :new_sale => {
+      tab.type("Reference", "NEW")
+      tab.type("Contents", "Unused material")
+      tab.type("Material", "Steel")
+    }
+    :rest_of_lot | :saved_sale => tab.type("Reference", "NEW")
+    :saved_arrival => tab.type("Declaration number", "NEW")
+    :new_product => {
+      tab.type("Name", "NEW")
+      tab.type("Material 1", "Steel")
+    }
+    :saved_product => tab.type("Name", "NEW")
+    :change_of_recipe => tab.type("Changed on", "2026-09-01")
+  }
+
+  if is_typed { tab.type(form.amount, "7") }
+  tab
+}
+
+// The steel in whatever the form has saved.
+fn saved_steel(tab: BrowserTab, form: Form) -> Amount? {
+  book = try from_text(try tab.stored(:unsent, "book"))
+  if form == :change_of_recipe { return book.products[cart].changes[0].recipe[steel] }
+  if book.arrivals.values().first_where(it => it.reference == "NEW") is some(it) {
+    return it.quantity
+  }
+
+  if book.products.values().first_where(it => it.name == "NEW") is some(it) {
+    return it.original[steel]
+  }
+
+  :loose(loose) =
+    (try book.outflows.values().first_where(it => it.reference == "NEW")).contents else return none
+  loose.quantity
+}
+
+type Way = converted | there_and_back | renamed | unheard
+
+fn change_steel(tab: BrowserTab, way: Way) {
+  match way {
+    :converted => convert_elsewhere("1000", "1", "t")
+    :there_and_back => {
+      convert_elsewhere("1000", "1", "t")
+      convert_elsewhere("1", "1000", "kg")
+    }
+    :renamed => {
+      other = open_tab("/recipes")
+      other.click("Edit Steel")
+      other.type("Unit", "lb")
+      other.click("Save material")
+      other.close()
+    }
+    :unheard => {
+      var book = from_text(tab.stored(:unsent, "book") else "") else panic("it should open")
+      fixtures.convert(edit book, 1000, 1, "t")
+      tab.store(:unsent, "book", to_text(book), is_heard: false)
+    }
+  }
+}
+
+test "however a form got its amount and the unit changed, one press tells and the next saves" {
+  set_time_limit(300s)
+  (form, is_typed) = (Form.all[each(0..Form.all.size)], each(true, false))
+  if not is_typed and form.name.starts_with("new") { return }
+  tab = open_form(form, is_typed)
+  change_steel(tab, Way.all[each(0..Way.all.size)])
+  expect_stopped(tab, form.button)
+  shown = tab.value(form.amount)
+  if is_typed { expect shown == "7" }
+  expect_saved(tab, form.button)
+  expect saved_steel(tab, form) == Amount.read(shown)
+}
+
+test "a form saves at once if it held no amount of the material when its unit changed" {
+  set_time_limit(300s)
+  form = Form.all[each(0..Form.all.size)]
+  is_blank = form.name.starts_with("new") and each(true, false)
+  tab = open_form(form, not is_blank)
+  if is_blank {
+    convert_elsewhere("1000", "1", "t")
+    tab.type(form.amount, "7")
+  } else if form == :change_of_recipe {
+    tab.click("Remove line 2")
+    convert_elsewhere("2", "1", "pair", material: "Wheels")
+  } else {
+    convert_elsewhere("2", "1", "pair", material: "Wheels")
+  }
+
+  expect_saved(tab, form.button)
+  expect saved_steel(tab, form) == some(7)
+}
+
+test "a product whose recipe isn't on the form is renamed at once" {
+  tab = open_book(yard_with_wheels(), "/recipes")
+  tab.click("Edit Cart")
+  tab.type("Name", "Wagon")
+  convert_elsewhere("1000", "1", "t")
+  expect_saved(tab, "Save product")
+  expect tab.texts(css(".product h3, .product li")) == ["Wagon", "Steel 0.0025 t", "Wheels 4 pcs"]
 }
