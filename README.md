@@ -77,6 +77,7 @@ first return lists them as arrivals.
    lots, and has as much unmatched.
 10. Converting straight back gives the amounts that the book had.
 11. The page never shows an unsaved change without saying that it's unsaved.
+12. A number entered for one unit is never saved in another without the clerk being told first.
 
 The brief leaves these open, and this is what the page does.
 
@@ -175,7 +176,12 @@ The brief leaves these open, and this is what the page does.
   that one may be withdrawn.
 - **A removed lot** isn't converted. Drafts give it in the unit in which it was last filed.
 - **If another tab changes the unit** while the Convert form is open, the next press only says so.
-  Other open forms show the new unit at once, and don't convert what's been typed in them.
+- **If a unit changes while another form holds an amount of that material,** typed or filled in, the
+  next press saves nothing and names the material. The press after that saves what's then shown. That
+  goes for a renamed unit too, for one that has changed back, and for an amount that was taken off the
+  form and brought back. Forms that hold no amount of the material aren't stopped for it.
+- **Open forms** show the new unit at once, and convert nothing. An untouched amount in a form that
+  edits a record follows the book, as do the untouched lines of a change of recipe.
 
 ## What's proved, and what's tested
 
@@ -314,6 +320,7 @@ These are only tested, by `stet test`.
   were, apart from rounding.
 - Rule 11. After generated runs of changes, Undo, full storage and another tab's saves, the page says
   that the book is unsaved just if a new tab opens on a different one.
+- Rule 12, for each form that holds an amount, typed or filled in, and each way for its unit to change.
 - The room that a return takes, on generated factories, and that the factory above is kept in Chromium
   with eight returns.
 - All that's on the page: its figures, chart, forms, undo, backups and two tabs at once. The expected

@@ -55,6 +55,9 @@ fn hear_change() {
   @outside_changes += 1
 }
 
+// Takes in a save that this tab hasn't heard of yet.
+pub fn catch_up() { @store.read_again() }
+
 pub live book = @store.value
 pub live ledger = replay(@book)
 pub live pace = recent_pace(@book, @today)

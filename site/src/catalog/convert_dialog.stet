@@ -1,10 +1,13 @@
 // The dialog that converts a material to another unit.
+import calls
 import editing { Draft }
 import locale
 import ../desk
 import ../words
 import ../forms/form_parts { Field, FormButtons, FormDialog, KeepTyping, submit }
+import ../forms/unit_watch { unit_watch }
 import ../rules/ratio { Factor, Ratio }
+import ../rules/refusal { Refusal }
 import ../rules/units { MaterialId, Name }
 
 data Typed { unit: Name, from: Factor, to: Factor }
@@ -15,13 +18,11 @@ pub view ConvertDialog(id: MaterialId, on.close) {
   live name = desk.book.materials.get(id)?.name else "this material"
   live unit = desk.book.materials.get(id)?.unit else ""
   live new_unit = @draft.unit.value() else ""
-
-  // The numbers were typed for this unit. If another tab changes it, the new one only counts as
-  // seen once a press has been refused for it.
-  var seen_unit = @unit
+  live units = unit_watch([id])
 
   fn save(typed: Typed) {
-    (material, shown_unit) = (id, replace(edit @seen_unit, @unit))
+    if @units.press() == :stopped { fail calls.invalid(Refusal.unit_altered.message) }
+    (material, shown_unit) = (id, @unit)
     ratio = Ratio { from: typed.from, to: typed.to }
     submit(book => book.convert_material(material, shown_unit, typed.unit, ratio))
     desk.announce("Converted {@name} to {typed.unit}.", kind: :success)

@@ -221,6 +221,17 @@ test "numbers that were typed for one unit aren't applied unseen to another tab'
   expect column(other, 3)[0] == "1,400,000 g"
 }
 
+test "nor are those that were typed before another tab changed the unit back" {
+  tab = open_book(yard_with_wheels())
+  other = open_tab("/")
+  fill_in(tab, "1", "1", "g")
+  convert(other, "1000", "1", "t")
+  tab.type("Make this many", "1000000")
+  convert(other, "1", "1000", "kg")
+  tab.click("Convert")
+  expect tab.has_text(role(:dialog), "Another tab has changed this material's unit.")
+}
+
 test "a material that another tab removes isn't converted" {
   var book = yard_with_wheels()
   book.save_material(none, Material { name: "Paint", unit: "L", duty_rate: 6 })

@@ -6,24 +6,38 @@ import locale
 import time
 import ../desk
 import ../forms/form_parts { Field, FormButtons, FormDialog, KeepTyping, submit }
+import ../forms/unit_watch { Press, UnitWarning, unit_watch }
 import ../rules/recipes { Change, Recipe }
 import ../rules/units { Day, Name, ProductId }
 import ./differences { Differences, typed_differences }
-import ./recipe_lines { Line, RecipeLines, fill_lines, hide_line_zeros, lines_of, recipe_of }
+import ./recipe_lines { Line, RecipeLines, fill_lines, held_in, hide_line_zeros, lines_of, recipe_of }
 
 data TypedProduct { name: Name, lines: List<Line> }
 
 pub view ProductDialog(id: ProductId?, on.close) {
   live product = if id is some(known) { desk.book.products.get(known) } else { none }
-  live saved = @product.map(it => TypedProduct { name: it.name, lines: lines_of(it.original) })
   live is_settled = id is some(known) and desk.book.has_history(known)
+
+  // A settled recipe isn't on the form, so what another tab does to it mustn't stop a press.
+  var began_settled = @is_settled
+  live saved = @product.map(it => TypedProduct {
+    name: it.name,
+    lines: if @began_settled and @is_settled { [] } else { lines_of(it.original) },
+  })
+
   var draft = Draft.of(@saved).preset((edit new) => {
     if @saved is none { new.lines.add().id.set(0) }
     hide_line_zeros(edit new.lines)
   })
 
-  fn save(edited: Edit<TypedProduct?>) {
+  live units = unit_watch(if @is_settled { [] } else { held_in(@draft.lines) })
+
+  fn save_edit(edited: Edit<TypedProduct?>, press: Press) {
     typed = form_state.typed(edited) else fail calls.invalid("Fill in the form first.")
+    if press != :stopped { save(typed) }
+  }
+
+  fn save(typed: TypedProduct) {
     (known, recipe) = (id, recipe_of(typed.lines))
     if known is some(renamed) and @is_settled {
       submit(book => book.rename_product(renamed, typed.name))
@@ -38,7 +52,15 @@ pub view ProductDialog(id: ProductId?, on.close) {
     title={if id is none { "New product" } else { "Edit this product" }}
     on.close={on.close()}
   >
-    <form id="product" edits={edit @draft} key="product" on.submit={save(form)}>
+    <form
+      id="product"
+      edits={edit @draft}
+      key="product"
+      on.submit={
+        press = @units.press()
+        if press == :confirmed and @draft.value() is some(shown) { save(shown) } else { save_edit(form, press) }
+      }
+    >
       <KeepTyping form_id="product"/>
       <Field label="Name"><input autofocus autocomplete="off" value={edit @draft.name}/></Field>
       if @is_settled {
@@ -53,6 +75,7 @@ pub view ProductDialog(id: ProductId?, on.close) {
         }
         <RecipeLines lines={edit @draft.lines}/>
       }
+      <UnitWarning watch={@units}/>
       <FormButtons accept="Save product" on.cancel={on.close()}/>
     </form>
   </FormDialog>
@@ -92,6 +115,8 @@ pub view ChangeDialog(id: ProductId, on.close) {
     if @is_dated { fill_lines(edit @draft.lines, recipe) }
   }
 
+  live units = unit_watch(held_in(@draft.lines))
+
   fn save(typed: TypedChange) {
     (product, today) = (id, desk.today)
     change = Change { changed_on: typed.date, recipe: recipe_of(typed.lines) }
@@ -103,7 +128,7 @@ pub view ChangeDialog(id: ProductId, on.close) {
     title="Change the recipe for {desk.book.products.get(id)?.name else "this product"}"
     on.close={on.close()}
   >
-    <form id="change" edits={edit @draft} key="change" on.submit={save(form)}>
+    <form id="change" edits={edit @draft} key="change" on.submit={if @units.press() != :stopped { save(form) }}>
       <KeepTyping form_id="change"/>
       <Field label="Changed on">
         <input type="date" value={edit @draft.date} on.input={@is_dated = true}/>
@@ -113,6 +138,7 @@ pub view ChangeDialog(id: ProductId, on.close) {
       if @draft.date.value() is some(date) {
         <ChangeEffect id={id} date={date} differs={@differs}/>
       }
+      <UnitWarning watch={@units}/>
       <FormButtons accept="Save the change" on.cancel={on.close()}/>
     </form>
   </FormDialog>

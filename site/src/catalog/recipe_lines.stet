@@ -3,7 +3,7 @@ import calls
 import editing { Draft }
 import icons { Icon }
 import ../desk
-import ../forms/form_parts { MaterialOptions, without_zeros }
+import ../forms/form_parts { MaterialOptions, held, without_zeros }
 import ../rules/recipes { PerPiece, Recipe }
 import ../rules/units { MaterialId }
 
@@ -24,6 +24,10 @@ pub fn recipe_of(lines: [Line]) -> Recipe {
   }
 
   recipe
+}
+
+pub fn held_in(lines: Draft<List<Line>>) -> List<MaterialId> {
+  lines.flat_map(line => held(line.material, line.per_piece.text()))
 }
 
 // As form_parts.hide_zeros, which can't take the draft of another type.

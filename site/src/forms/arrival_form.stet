@@ -10,7 +10,8 @@ import ../rules/entries { Arrival }
 import ../rules/preview { waiting_with }
 import ../rules/units { Day, LotId }
 import ./corrections_warning { CorrectionsWarning }
-import ./form_parts { Field, FormButtons, KeepTyping, MaterialOptions, hide_zeros, submit }
+import ./form_parts { Field, FormButtons, KeepTyping, MaterialOptions, held, hide_zeros, submit }
+import ./unit_watch { Press, UnitWarning, unit_watch }
 
 pub view ArrivalForm(id: LotId?, on.close) {
   live saved = if id is some(known) { desk.book.arrivals.get(known) } else { none }
@@ -25,14 +26,32 @@ pub view ArrivalForm(id: LotId?, on.close) {
     none
   }
 
-  fn save(edited: Edit<Arrival?>) {
+  live units = unit_watch(held(@draft.material, @draft.quantity.text()))
+
+  fn save_edit(edited: Edit<Arrival?>, press: Press) {
     arrival = form_state.typed(edited) else fail calls.invalid("Fill in the form first.")
+    if press != :stopped { save(arrival) }
+  }
+
+  fn save(arrival: Arrival) {
     (lot, today) = (id, desk.today)
     submit(book => book.save_arrival(lot, arrival, today))
     on.close()
   }
 
-  <form id="arrival" edits={edit @draft} key="arrival" on.submit={save(form)}>
+  <form
+    id="arrival"
+    edits={edit @draft}
+    key="arrival"
+    on.submit={
+      press = @units.press()
+      if press == :confirmed and @draft.value() is some(shown) {
+        save(shown)
+      } else {
+        save_edit(form, press)
+      }
+    }
+  >
     <KeepTyping form_id="arrival"/>
     <div class="fields">
       <Field label="Declaration number">
@@ -78,6 +97,7 @@ pub view ArrivalForm(id: LotId?, on.close) {
     if not desk.book.returns.is_empty() and unnamed(copy @draft) is some(arrival) {
       <ArrivalWarning id={id} arrival={arrival}/>
     }
+    <UnitWarning watch={@units}/>
     <FormButtons
       accept={if id is none { "Log arrival" } else { "Save changes" }}
       on.cancel={on.close()}

@@ -9,7 +9,7 @@ import ../desk
 import ../rules/book { Book }
 import ../rules/ratio { Misfit }
 import ../rules/refusal { Refusal }
-import ../rules/units { Quantity }
+import ../rules/units { MaterialId, Quantity }
 
 // Makes a change for a form, which shows a refusal beside the field that caused it.
 pub fn submit(make_change: pure fn(edit Book) fails Refusal | Misfit) {
@@ -30,6 +30,11 @@ pub fn without_zeros(number: Str) -> Str {
 pub fn hide_zeros(edit quantity: Draft<Quantity>) {
   full = "{quantity.text()}"
   editing.enter(edit quantity, full, shown: without_zeros(full))
+}
+
+// The material that a pair of fields has an amount of, if both are filled in.
+pub fn held(material: Draft<MaterialId>, amount: Str) -> List<MaterialId> {
+  if material.value() is some(id) and not amount.is_blank() { [id] } else { [] }
 }
 
 // Asks before a link, Back or a reload would drop what's been typed in the form with this id.

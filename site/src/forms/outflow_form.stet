@@ -10,7 +10,8 @@ import ../rules/journal { kind_of }
 import ../rules/lots { Lot }
 import ../rules/units { Day, MaterialId, OutflowId, ProductId }
 import ./draw_preview { DrawPreview }
-import ./form_parts { Field, FormButtons, KeepTyping, MaterialOptions, hide_zeros, submit }
+import ./form_parts { Field, FormButtons, KeepTyping, MaterialOptions, held, hide_zeros, submit }
+import ./unit_watch { Press, UnitWarning, unit_watch }
 
 // A new entry is for today.
 fn suggest(edit new: Draft<Outflow?>, fate: Fate, contents: Contents?) {
@@ -28,6 +29,10 @@ fn suggest(edit new: Draft<Outflow?>, fate: Fate, contents: Contents?) {
   }
 }
 
+fn held_in(loose: Draft<Loose>) -> List<MaterialId> {
+  if loose.is_on() { held(loose.material, loose.quantity.text()) } else { [] }
+}
+
 pub view OutflowForm(fate: Fate, id: OutflowId?, suggested: Contents?, on.close) {
   live saved = if id is some(known) { desk.book.outflows.get(known) } else { none }
   var draft = Draft.of(@saved).preset((edit new) => {
@@ -35,14 +40,32 @@ pub view OutflowForm(fate: Fate, id: OutflowId?, suggested: Contents?, on.close)
     hide_zeros(edit new.contents.loose.quantity)
   })
 
-  fn save(edited: Edit<Outflow?>) {
+  live units = unit_watch(held_in(@draft.contents.loose))
+
+  fn save_edit(edited: Edit<Outflow?>, press: Press) {
     outflow = form_state.typed(edited) else fail calls.invalid("Fill in the form first.")
+    if press != :stopped { save(outflow) }
+  }
+
+  fn save(outflow: Outflow) {
     (known, today) = (id, desk.today)
     submit(book => book.save_outflow(known, outflow, today))
     on.close()
   }
 
-  <form id="outflow" edits={edit @draft} key="outflow" on.submit={save(form)}>
+  <form
+    id="outflow"
+    edits={edit @draft}
+    key="outflow"
+    on.submit={
+      press = @units.press()
+      if press == :confirmed and @draft.value() is some(shown) {
+        save(shown)
+      } else {
+        save_edit(form, press)
+      }
+    }
+  >
     <KeepTyping form_id="outflow"/>
     <div class="fields">
       <Field label="Reference">
@@ -64,6 +87,7 @@ pub view OutflowForm(fate: Fate, id: OutflowId?, suggested: Contents?, on.close)
     if @draft.date.value() is some(date) and @draft.contents.value() is some(contents) {
       <DrawPreview id={id} outflow={Outflow { reference: "(preview)", date, fate, contents }}/>
     }
+    <UnitWarning watch={@units}/>
     <FormButtons
       accept={if id is none { "Log {kind_of(fate).noun}" } else { "Save changes" }}
       on.cancel={on.close()}

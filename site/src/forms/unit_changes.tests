@@ -1,6 +1,6 @@
 // What a form does when another tab changes the unit of an amount that it holds.
 import test_tabs { BrowserTab, css, open_tab, role }
-import ../helpers { begin_export, column, convert, draws, duty, open_book }
+import ../helpers { begin_export, column, convert, draws, duty, open_book, retype }
 import ../rules/book_text { from_text, to_text }
 import ../rules/fixtures { cart, steel, yard_with_wheels }
 import ../rules/units { Amount }
@@ -56,7 +56,12 @@ test "the rest of a lot isn't sold as so many grams" {
   convert_elsewhere("1", "1000", "g")
   expect_stopped(tab, "Log local sale")
   expect tab.value("Quantity") == "400"
+
+  // A quantity's field has never guessed whether a comma is a decimal mark.
   tab.type("Quantity", "400,000")
+  tab.click("Log local sale")
+  expect tab.texts(css(".field-error")) == ["That could be two numbers. Write 400000 or 400.000."]
+  tab.type("Quantity", "400000")
   expect_saved(tab, "Log local sale")
   expect duty(tab).1 == "$500.00"
 }
@@ -210,4 +215,66 @@ test "a product whose recipe isn't on the form is renamed at once" {
   convert_elsewhere("1000", "1", "t")
   expect_saved(tab, "Save product")
   expect tab.texts(css(".product h3, .product li")) == ["Wagon", "Steel 0.0025 t", "Wheels 4 pcs"]
+}
+
+test "each change of unit is told once, and the form goes on checking what's typed" {
+  tab = open_form(:new_arrival, true)
+  convert_elsewhere("1000", "1", "t")
+  expect_stopped(tab, "Log arrival")
+  convert_elsewhere("1", "1000000", "g")
+  expect_stopped(tab, "Log arrival")
+  expect tab.has_text(role(:dialog), "and is now g.")
+  tab.type("Arrived on", "2027-03-02")
+  tab.click("Log arrival")
+  expect tab.texts(css(".field .field-error"))
+    == ["That's after today. Log it once it has happened."]
+  tab.type("Arrived on", "2027-03-01")
+  expect_saved(tab, "Log arrival")
+}
+
+test "a stopped form still asks before it's left" {
+  tab = open_form(:saved_arrival, false)
+  convert_elsewhere("1000", "1", "t")
+  expect_stopped(tab, "Save changes")
+  tab.reload()
+  expect tab.browser_messages() == ["Leave site?"]
+}
+
+test "a stopped form still asks about what another tab does next" {
+  tab = open_form(:saved_arrival, false)
+  convert_elsewhere("1000", "1", "t")
+  expect_stopped(tab, "Save changes")
+  other = open_tab("/")
+  retype(other, "IM-2", "Quantity", "2")
+  other.click("Save changes")
+  tab.click("Save changes")
+  expect tab.has_text(role(:dialog), "This changed while you were editing.")
+}
+
+test "an amount that was put aside while its unit changed isn't saved unseen" {
+  (field, aside, back) =
+    each(("Material", "Wheels", "Steel"), ("Contents", "Finished goods", "Unused material"))
+  tab = open_form(:new_sale, true)
+  tab.type(field, aside)
+  convert_elsewhere("1000", "1", "t")
+  tab.type(field, back)
+  expect_stopped(tab, "Log local sale")
+}
+
+test "goods are logged at once, though the form had an amount of the material before" {
+  tab = open_form(:new_export, true)
+  tab.type("Contents", "Finished goods")
+  tab.type("Product", "Cart")
+  tab.type("Pieces", "1")
+  convert_elsewhere("1000", "1", "t")
+  expect_saved(tab, "Log export")
+}
+
+test "one press names every material whose unit has changed" {
+  tab = open_form(:change_of_recipe, true)
+  convert_elsewhere("1000", "1", "t")
+  convert_elsewhere("2", "1", "pair", material: "Wheels")
+  expect_stopped(tab, "Save the change")
+  expect tab.has_text(role(:dialog), "Wheels's unit has changed")
+  expect_saved(tab, "Save the change")
 }
