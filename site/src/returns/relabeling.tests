@@ -1,0 +1,74 @@
+// The currency and the units that filed amounts are in can't be edited into others.
+import test_tabs { BrowserTab, css }
+import ../helpers { column, convert, open_book, open_draft, sheet }
+import ../rules/book { Book }
+import ../rules/fixtures { file, yard_with_wheels }
+
+with test_tabs
+
+fn with_r_1() -> Book {
+  var book = yard_with_wheels()
+  file(edit book, "R-1", "2026-08-31")
+  book
+}
+
+// These two give what the form says if it refuses.
+fn edit_terms(tab: BrowserTab, field: Str, text: Str) -> List<Text> {
+  tab.visit("/permit")
+  tab.type(field, text)
+  tab.click("Save the terms")
+  tab.texts(css(".field-error"))
+}
+
+fn edit_material(tab: BrowserTab, material: Str, name: Str, unit: Str) -> List<Text> {
+  tab.visit("/recipes")
+  tab.click("Edit {material}")
+  tab.type("Name", name)
+  tab.type("Unit", unit)
+  tab.click("Save material")
+  tab.texts(css(".field-error"))
+}
+
+fn paid(tab: BrowserTab) -> Text {
+  tab.visit("/")
+  tab.texts(css(".payment"))[0]
+}
+
+test "the currency can't be changed while a return is filed" {
+  tab = open_book(with_r_1(), "/returns/1")
+  tab.click("Mark as settled")
+  expect edit_terms(tab, "Currency", "JPY")
+    == ["It can't change while a return is filed, since that would relabel the duty reported."]
+  expect paid(tab) == "$100.00 paid"
+  expect edit_terms(tab, "Holder", "Mine").is_empty() and tab.is_visible("Saved the terms.")
+
+  tab.visit("/returns/1")
+  tab.click("Mark as unsettled")
+  tab.click("Withdraw")
+  tab.click("Withdraw the return")
+  expect edit_terms(tab, "Currency", "JPY").is_empty() and paid(tab) == "¥0.00 paid"
+}
+
+test "a reported material's unit is only renamed by converting it" {
+  tab = open_book(with_r_1())
+  for unit in ["t", "kilos"] {
+    expect edit_material(tab, "Steel", "Steel", unit)
+      == ["A return has reported a lot in this unit. Use Convert, where 1 making 1 renames it."]
+  }
+
+  expect edit_material(tab, "Steel", "Mild steel", "KG").is_empty()
+  expect column(tab, 3) == ["1,400 KG", "200 pcs"]
+  convert(tab, "1", "1", "kilos", material: "Mild steel")
+  open_draft(tab, "2026-09-30")
+  expect sheet(tab, "balances")[0]
+    == "IM-1 Mild steel, kilos | 400 | 0 | 0 | 0 | 0 | 0 | 400 | $0.00"
+  expect tab.is_visible("There's nothing to correct.")
+
+  tab.click("Recipes")
+  tab.click("Add a material")
+  tab.type("Name", "Paint")
+  tab.type("Unit", "L")
+  tab.type("Duty rate", "6")
+  tab.click("Save material")
+  expect edit_material(tab, "Paint", "Paint", "gal").is_empty() and column(tab, 3)[1] == "0 gal"
+}
