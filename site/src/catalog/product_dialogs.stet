@@ -10,7 +10,9 @@ import ../forms/unit_watch { Press, UnitWarning, unit_watch }
 import ../rules/recipes { Change, Recipe }
 import ../rules/units { Day, Name, ProductId }
 import ./differences { Differences, typed_differences }
-import ./recipe_lines { Line, RecipeLines, fill_lines, held_in, hide_line_zeros, lines_of, recipe_of }
+import ./recipe_lines {
+  Line, RecipeLines, fill_lines, held_in, hide_line_zeros, lines_of, recipe_of,
+}
 
 data TypedProduct { name: Name, lines: List<Line> }
 
@@ -58,7 +60,11 @@ pub view ProductDialog(id: ProductId?, on.close) {
       key="product"
       on.submit={
         press = @units.press()
-        if press == :confirmed and @draft.value() is some(shown) { save(shown) } else { save_edit(form, press) }
+        if press == :confirmed and @draft.value() is some(shown) {
+          save(shown)
+        } else {
+          save_edit(form, press)
+        }
       }
     >
       <KeepTyping form_id="product"/>
@@ -128,7 +134,12 @@ pub view ChangeDialog(id: ProductId, on.close) {
     title="Change the recipe for {desk.book.products.get(id)?.name else "this product"}"
     on.close={on.close()}
   >
-    <form id="change" edits={edit @draft} key="change" on.submit={if @units.press() != :stopped { save(form) }}>
+    <form
+      id="change"
+      edits={edit @draft}
+      key="change"
+      on.submit={if @units.press() != :stopped { save(form) }}
+    >
       <KeepTyping form_id="change"/>
       <Field label="Changed on">
         <input type="date" value={edit @draft.date} on.input={@is_dated = true}/>

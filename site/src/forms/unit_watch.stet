@@ -3,8 +3,8 @@ import ../desk
 import ../rules/units { MaterialId }
 
 // The press that tells the clerk is `stopped`, and the one that follows it is `confirmed`. A form
-// that edits a record also asks about other tabs' changes to it, and a conversion is one of those. It
-// does so at the stopped press, and not again at the confirmed one, which saves what's shown.
+// that edits a record also asks about other tabs' changes to it, and a conversion is one of those.
+// It does so at the stopped press, and not again at the confirmed one, which saves what's shown.
 pub type Press = usual | stopped | confirmed
 
 // `held` has the materials of which the form has an amount, whether typed or filled in.

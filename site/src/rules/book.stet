@@ -66,6 +66,18 @@ pub type Book {
     identical(@returns, old @returns)
   }
   claim every method except [convert_material] { identical(@conversions, old @conversions) }
+  // Drafts and the overview read what was filed in the book's own currency and units. So those stay
+  // as they are, unless a conversion records how to get from one to the other.
+  claim every method {
+    (old @returns).is_empty() or @permit.currency == (old @permit).currency
+  }
+  claim every method except [convert_material] {
+    every lot, was in old @arrivals {
+      if is_reported(old @returns, lot) and @arrivals.get(lot) is some(now) {
+        is_same_name((old @materials)[was.material].unit, @materials[now.material].unit)
+      }
+    }
+  }
 
 pub Book is Json
 
