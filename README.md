@@ -21,7 +21,8 @@ It opens on an example. Press **Start your own book** when you've had a look.
   permit. If the saved book can't be read, the page offers it for download and changes nothing until
   you agree to replace it here.
 - **Recipes** has the materials, and how much of each goes into one piece of each product. A
-  material's **Convert** button puts it in another unit. Editing its unit only renames that.
+  material's **Convert** button puts it in another unit. Editing its unit only renames that, and is
+  refused once a lot of it has been reported.
 - **Arrival, Export, Scrap** and **Local sale** (or the keys A, E, S and L) log an entry. The form
   shows which lots it will draw on as you type. It also names the other entries whose draws would
   change, and marks as "left short" those that would have more of any material unmatched. It names
@@ -78,6 +79,7 @@ first return lists them as arrivals.
 10. Converting straight back gives the amounts that the book had.
 11. The page never shows an unsaved change without saying that it's unsaved.
 12. A number entered for one unit is never saved in another without the clerk being told first.
+13. Editing a unit or the currency never changes what a filed amount stands for.
 
 The brief leaves these open, and this is what the page does.
 
@@ -149,11 +151,15 @@ The brief leaves these open, and this is what the page does.
 - **An entry's form** warns if saving would add a correction, alter its amount or take one away, and
   still saves. Removing an entry, or changing the terms or a recipe, shows only in the overview's count.
 - **A reported lot** is one that has a row in any filed return. Its material can't be changed.
+  While the book holds one, that material's unit can't be edited, apart from its case and the spaces
+  round it. Convert renames it, with 1 making 1. The material's name and rate can still be edited.
+- **The currency** can't be changed while any return is filed. The other terms can.
+- **A book that was relabeled** before these two were refused opens as it is. Each return keeps its own
+  currency and units, and later drafts and the overview take its figures as they stand.
 - **Filing** needs a reference that no other return has. An empty return can be filed. If another tab
   alters the draft, the next press only says so, and the one after files what's then shown.
 - **What's paid** is the settled returns' duty. The rest of what's payable is still to pay, or a
-  credit. A return keeps its currency, but changing the permit's converts nothing, so later drafts and
-  the overview take its figures as they stand.
+  credit.
 - **Only the latest return can be withdrawn,** and only while it's unsettled. That frees its reference.
 - **A return's download** is one CSV file of four tables: its heading, lots, corrections, and arrivals
   and draws. It doesn't say whether the return is settled.
@@ -206,7 +212,7 @@ whether two names, references or units are the same.
 - Rule 5. An entry that's eligible for the lot it names is only short if all of that lot went to
   entries that name it. It draws on no other lot.
 
-**Returns, and rules 6 to 8**
+**Returns, and rules 6 to 8 and 13**
 
 - Rule 6. Filing adds one return at the end, settling changes only that mark, and withdrawing removes
   only the latest, if it's unsettled. No other change to a book touches its returns. Undo and
@@ -232,6 +238,9 @@ whether two names, references or units are the same.
   reported, once each, with both amounts.
 - A return is filed if it's the book's own draft and its reference is new, and never otherwise.
 - Saving an arrival never changes a reported lot's material.
+- Rule 13. No change to a book alters its currency while a return is filed, and none but a conversion
+  alters the unit of a reported lot that it holds, case and spaces aside. An edit to a material that's
+  in the book, and whose name is free, is refused only for that.
 
 **Conversions, and rules 9 and 10**
 
@@ -287,7 +296,7 @@ whether two names, references or units are the same.
   refused one changes nothing. An entry that's saved isn't after today, or exactly the same as another.
   That a valid entry is accepted is only tested.
 - No arrival is saved that's after the permit's end. New terms are refused just if they move the end
-  to before an arrival.
+  to before an arrival, or change the currency while a return is filed.
 - Saving or removing a material or a product leaves the terms, the log and the other records alone.
 - The recipe that a change is said to replace is the one that all the goods it would apply to have now.
   The differences between two recipes are just the materials whose amounts differ, once each, with both

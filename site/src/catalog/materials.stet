@@ -88,6 +88,15 @@ fn remove(id: MaterialId, name: Str) {
   desk.change_or_explain("Removed {name}.", book => book.remove_material(id))
 }
 
+fn unit_hint(id: MaterialId?) -> Text {
+  known = id else return "Such as kg, m or pcs."
+  if desk.book.has_reported_lot(known) {
+    return "It's in a filed return, so only Convert can change it."
+  }
+
+  "Changing it only renames it. To convert the amounts, use Convert."
+}
+
 view MaterialDialog(id: MaterialId?, on.close) {
   live saved = if id is some(known) { desk.book.materials.get(known) } else { none }
   var draft = Draft.of(@saved)
@@ -109,16 +118,7 @@ view MaterialDialog(id: MaterialId?, on.close) {
         <Field label="Name" is_wide={true}>
           <input autofocus autocomplete="off" value={edit @draft.name}/>
         </Field>
-        <Field
-          label="Unit"
-          hint={
-            if id is none {
-              "Such as kg, m or pcs."
-            } else {
-              "Changing it only renames it. To convert the amounts, use Convert."
-            }
-          }
-        >
+        <Field label="Unit" hint={unit_hint(id)}>
           <input value={edit @draft.unit}/>
         </Field>
         <Field label="Duty rate" unit="%" hint="New arrivals start with this rate.">

@@ -1,6 +1,8 @@
 // What becomes of a change to the book once R-1 has been filed, up to August 31.
 import test_tabs { BrowserTab, css }
-import ../helpers { begin_export, draws, file_as, open_book, open_draft, retype, sheet, waiting }
+import ../helpers {
+  convert, begin_export, draws, file_as, open_book, open_draft, retype, sheet, waiting,
+}
 import ../rules/fixtures { yard_in_august, yard_with_r_1 }
 
 with test_tabs
@@ -107,10 +109,10 @@ test "a reported lot keeps its material, and neither its removal nor new names a
   tab.click("Recipes")
   tab.click("Edit Steel")
   tab.type("Name", "Iron")
-  tab.type("Unit", "lb")
   tab.click("Save material")
+  convert(tab, "1", "1", "lb", material: "Iron")
   tab.click("Permit")
-  for (field, text) in [("Holder", "Iron Yard"), ("Permit number", "TI-8"), ("Currency", "EUR")] {
+  for (field, text) in [("Holder", "Iron Yard"), ("Permit number", "TI-8")] {
     tab.type(field, text)
   }
 
@@ -119,8 +121,8 @@ test "a reported lot keeps its material, and neither its removal nor new names a
   open_draft(tab, "2026-09-30")
   expect sheet(tab, "corrections") == ["IM-2 Steel, kg | Aug 1, 2026 | IM-2 | Arrival | 1,000 | 0"]
   expect sheet(tab, "balances") == [
-    "IM-1 Iron, lb | 400 | 0 | 0 | 0 | 0 | 0 | 400 | €0.00",
-    "IM-2 Steel, kg | 1,000 | -1,000 | 0 | 0 | 0 | 0 | 0 | €0.00",
+    "IM-1 Iron, lb | 400 | 0 | 0 | 0 | 0 | 0 | 400 | $0.00",
+    "IM-2 Steel, kg | 1,000 | -1,000 | 0 | 0 | 0 | 0 | 0 | $0.00",
   ]
   expect sheet(tab, "filed") == ["R-1 | Up to Aug 31, 2026 | $100.00 | Unsettled"]
   expect read_return(tab, "R-1") == filed

@@ -60,7 +60,16 @@ view TermsForm() {
       <Field label="Scrap allowance" unit="%" hint="This much of a lot may be scrapped free.">
         <input inputmode="numeric" value={edit @draft.scrap_allowance}/>
       </Field>
-      <Field label="Currency" hint="Changing it converts nothing.">
+      <Field
+        label="Currency"
+        hint={
+          if desk.book.returns.is_empty() {
+            "Changing it converts nothing."
+          } else {
+            "It stays as it is while a return is filed."
+          }
+        }
+      >
         <input autocapitalize="characters" value={edit @draft.currency}/>
       </Field>
       <Field label="Recent pace" unit="days" hint="Exports are averaged over this long.">

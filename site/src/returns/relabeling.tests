@@ -1,8 +1,10 @@
 // The currency and the units that filed amounts are in can't be edited into others.
+import json
 import test_tabs { BrowserTab, css }
 import ../helpers { column, convert, open_book, open_draft, sheet }
 import ../rules/book { Book }
-import ../rules/fixtures { file, yard_with_wheels }
+import ../rules/fixtures { arrival, file, im_w, receive, saved_with, wheels, yard_with_wheels }
+import ../rules/permit { Permit }
 
 with test_tabs
 
@@ -71,4 +73,32 @@ test "a reported material's unit is only renamed by converting it" {
   tab.type("Duty rate", "6")
   tab.click("Save material")
   expect edit_material(tab, "Paint", "Paint", "gal").is_empty() and column(tab, 3)[1] == "0 gal"
+}
+
+test "a unit can be edited while none of the material's lots in the book has been reported" {
+  var book = with_r_1()
+  book.remove_arrival(im_w)
+  receive(edit book, arrival("2026-09-01", wheels, 10))
+  tab = open_book(book)
+  expect edit_material(tab, "Wheels", "Wheels", "pairs").is_empty()
+  open_draft(tab, "2026-09-30")
+  expect sheet(tab, "balances").has("IM-W Wheels, pcs | 200 | -200 | 0 | 0 | 0 | 0 | 0 | $0.00")
+}
+
+test "a book that has already been relabeled opens as before, and can still be edited" {
+  var book = with_r_1()
+  book.settle_return(copy book.returns[0], true)
+  in_yen = json.encode(saved_with(book, Permit { ..book.permit, currency: "JPY" }))
+  tab = open_book(
+    json.decode<Book>(in_yen.replace(`"name":"Steel","unit":"kg"`, `"name":"Steel","unit":"t"`))
+  )
+  expect paid(tab) == "¥100.00 paid"
+  expect edit_terms(tab, "Holder", "Mine").is_empty() and tab.is_visible("Saved the terms.")
+  expect edit_material(tab, "Steel", "Iron", "t").is_empty()
+  open_draft(tab, "2026-09-30")
+  expect sheet(tab, "balances")[0] == "IM-1 Iron, t | 400 | 0 | 0 | 0 | 0 | 0 | 400 | ¥0.00"
+  expect sheet(tab, "filed") == ["R-1 | Up to Aug 31, 2026 | $100.00 | Settled"]
+  tab.click("R-1")
+  expect sheet(tab, "balances")[0]
+    == "IM-1 Steel, kg | 0 | 0 | 1,000 | 500 | 0 | 100 | 400 | $100.00"
 }

@@ -74,7 +74,8 @@ pub type Book {
   claim every method except [convert_material] {
     every lot, was in old @arrivals {
       if is_reported(old @returns, lot) and @arrivals.get(lot) is some(now) {
-        is_same_name((old @materials)[was.material].unit, @materials[now.material].unit)
+        (before, after) = ((old @materials)[was.material].unit, @materials[now.material].unit)
+        before == after or is_same_name(before, after)
       }
     }
   }
@@ -134,7 +135,12 @@ spec fn is_too_late(arrival: Arrival, permit: Permit) -> Bool {
 pub fn Book.save_permit(edit self, take permit: Permit) {
   claim identical(self, if fails { old self } else { Book { ..old self, permit } })
   claim fails
-    == (permit.ends != (old @permit).ends and any _, it in @arrivals { is_too_late(it, permit) })
+    == ((permit.currency != (old @permit).currency and @returns.size > 0)
+      or (permit.ends != (old @permit).ends and any _, it in @arrivals { is_too_late(it, permit) }))
+
+  if permit.currency != @permit.currency and not @returns.is_empty() {
+    fail Refusal.currency_is_reported
+  }
 
   if permit.ends != @permit.ends
       and permit.ends is some(end)
@@ -158,7 +164,26 @@ pub fn Book.save_material(
       and every other, it in old @materials { some(other) == id or @materials.get(other) == it }
   }
 
-  if id is some(known) and not @materials.has(known) { fail Refusal.gone }
+  // A name that's free is refused only if the material has gone, or would relabel a reported lot.
+  claim if (every other, it in old @materials {
+    some(other) == id or not is_same_name(it.name, material.name)
+  }) {
+    succeeds
+      == if id is some(known) {
+        (old @materials).get(known) is some(was)
+          and (is_same_name(was.unit, material.unit) or every lot, it in @arrivals {
+            it.material != known or not is_reported(@returns, lot)
+          })
+      }
+  }
+
+  if id is some(known) {
+    before = @materials.get(known) else fail Refusal.gone
+    if not is_same_name(before.unit, material.unit) and @has_reported_lot(known) {
+      fail Refusal.unit_is_reported
+    }
+  }
+
   if @materials.any(
     (other_id, other) => some(other_id) != id and is_same_name(other.name, material.name)
   ) {
@@ -187,6 +212,10 @@ pub fn Book.remove_material(edit self, id: MaterialId) {
 }
 
 pub fn Book.conversions_of(self, lot: LotId) -> List<Ratio> { @conversions.get(lot) else [] }
+
+pub fn Book.has_reported_lot(self, material: MaterialId) -> Bool {
+  @arrivals.any((lot, it) => it.material == material and is_reported(@returns, lot))
+}
 
 fn Book.reported_lots(self, material: MaterialId) -> List<LotId> {
   claim result.all_distinct(it => it)

@@ -1,8 +1,8 @@
 import ./drafting { waiting }
 import ./entries { Arrival, Outflow }
 import ./fixtures {
-  arrival, carts, day, draft_to, ex_1, far_future, figures, file, im_1, im_2, inv_1, loose_steel,
-  receive, send, steel, yard_in_august, yard_with_r_1,
+  arrival, carts, convert, day, draft_to, ex_1, far_future, figures, file, im_1, im_2, inv_1,
+  loose_steel, receive, send, steel, yard_in_august, yard_with_r_1,
 }
 import ./ledger { replay }
 import ./recipes { Material }
@@ -60,7 +60,8 @@ test "names, and a date that moves from one filed period to another, need no cor
     Arrival { ..book.arrivals[im_2], reference: "IM-9", date: day("2026-09-09") },
     far_future(),
   )
-  book.save_material(steel, Material { name: "Iron", unit: "lb", duty_rate: 1 })
+  book.save_material(steel, Material { name: "Iron", unit: "KG", duty_rate: 1 })
+  convert(edit book, 1, 1, "lb")
   expect is_up_to_date(book)
 }
 
@@ -86,16 +87,24 @@ test "a removed lot is taken back under the name that it was last filed with, an
   var book = yard_in_august()
   sale = send(edit book, loose_steel("2026-08-15", :sold, 1000, lot: im_2))
   file(edit book, "R-1", "2026-08-10")
+  convert(edit book, 1, 1, "lb")
   book.save_material(steel, Material { name: "Iron", unit: "lb", duty_rate: 1 })
   file(edit book, "R-2", "2026-08-31")
+  convert(edit book, 1, 1, "t")
   book.save_material(steel, Material { name: "Tin", unit: "t", duty_rate: 1 })
   expect not file(edit book, "R-3", "2026-09-30").rows.has(im_2)
 
   book.remove_outflow(sale)
   book.remove_arrival(im_2)
   row = file(edit book, "R-4", "2027-02-28").rows[im_2]
-  expect row.lot
-    == LotLabel { reference: "IM-2", arrived_on: day("2026-08-01"), material: "Iron", unit: "lb" }
+  expect row.lot == LotLabel {
+    reference: "IM-2",
+    arrived_on: day("2026-08-01"),
+    material: "Iron",
+    unit: "lb",
+    conversions: 1,
+  }
+
   expect listed(row) == [("IM-2", 1000, 0), ("OUT 2026-08-15", -1000, 0)]
   expect row.duty == -1000 and not row.is_overdue and is_up_to_date(book)
 }

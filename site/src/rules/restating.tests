@@ -9,7 +9,6 @@ import ./fixtures {
 import ./ledger { replay }
 import ./permit { Permit }
 import ./ratio { Misfit }
-import ./recipes { Material }
 import ./returns { DutyCorrection, Row }
 import ./units { Amount }
 
@@ -53,10 +52,11 @@ test "returns in several units add up, and withdrawing one loses no conversion" 
   expect is_up_to_date(book) and draft_to(book, "2026-10-31").rows[im_1].opening == 1012
 }
 
-test "a unit that's only renamed afterwards converts nothing more" {
+test "a unit that an older page renamed afterwards converts nothing more" {
   var book = yard_with_r_1()
   convert(edit book, 1000, 1, "t")
-  book.save_material(steel, Material { name: "Steel", unit: "kg", duty_rate: 10 })
+  book = json.decode<Book>(json.encode(book).replace(`"unit":"t"`, `"unit":"kg"`))
+  expect book.materials[steel].unit == "kg"
   expect is_up_to_date(book) and draft_to(book, "2026-09-30").rows[im_1].opening == 0.4
 }
 
