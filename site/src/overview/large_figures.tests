@@ -1,10 +1,14 @@
 // Whether the overview's figures are whole and on the screen, in Chromium.
-import test_tabs { BrowserTab, css }
-import ../helpers { open_book, totals }
+import test_tabs { BrowserTab, css, open_blank_tab }
+import ../helpers { cart_works, open_book, totals }
 import ../rules/book { Book }
 import ../rules/entries { Arrival }
-import ../rules/fixtures { convert, far_future, im_1, im_2, im_w, resize_lot, yard_with_wheels }
+import ../rules/fixtures {
+  arrival, convert, far_future, file, im_1, im_2, im_w, receive, resize_lot, steel, workshop,
+  yard_with_wheels,
+}
 import ../rules/permit { Permit }
+import ../rules/units { Amount, Money }
 
 with test_tabs
 
@@ -57,4 +61,65 @@ test "a scale in grams is whole" {
   convert(edit book, 1, 1000, "g")
   tab = open_book(book)
   for width in [390, 700, 1024] { expect_scale_whole(tab, width) }
+}
+
+fn open_in(language: Str, book: Book) -> BrowserTab {
+  open_book(book).close()
+  tab = open_blank_tab()
+  tab.set_language(language)
+  tab.visit("/")
+  tab
+}
+
+// Each of the five totals has this many digits before the point, and so has what's been paid.
+fn with_totals_of(digits: Int) -> Book {
+  var book = cart_works()
+  book.save_permit(Permit { ..book.permit, currency: "MWK" })
+  for lot, was in copy book.arrivals {
+    cents = if was.reference == "IM-A" { 10.pow(14) } else { was.value.units * 30_000_000 }
+    value = Money.units(cents / 10.pow(12 - digits))
+    book.save_arrival(lot, Arrival { ..was, value, duty_rate: 100 }, far_future())
+  }
+
+  file(edit book, "R-1", "2027-02-28")
+  book.settle_return(copy book.returns[0], true)
+  book
+}
+
+test "totals of any length are whole at any width" {
+  set_time_limit(300s)
+  (language, digits) =
+    each(("en", 4), ("en", 6), ("en", 8), ("en", 10), ("en", 12), ("de", 12), ("en-IN", 12))
+  tab = open_in(language, with_totals_of(digits))
+  expect totals(tab).all(total => total.bytes.count(it => it.is_digit()) == digits + 2)
+  for width in [390, 430, 520, 640, 641, 700, 820, 960, 961, 1024, 1150, 1280, 1920] {
+    expect_totals_whole(tab, width)
+  }
+}
+
+// The peak is 1.2 times a power of ten, in as many lots as that takes.
+fn with_stock_of(power: Int) -> Book {
+  var book = workshop()
+  lots = if power == 11 { 120 } else { 12 }
+  quantity = Amount.units(12 * 10.pow(power + 3) / lots)
+  for i in 0..lots {
+    receive(edit book, Arrival { ..arrival("2027-01-01", steel, quantity), reference: "IM-{i}" })
+  }
+
+  book
+}
+
+test "a scale of any size is whole at any width" {
+  set_time_limit(300s)
+  (language, power) = if each(true, false) {
+    ("en", each(-3..=11))
+  } else {
+    (each("de", "es", "ru", "sw"), each(5, 11))
+  }
+
+  tab = open_in(language, with_stock_of(power))
+  for width in [390, 700, 1024] {
+    expect_scale_whole(tab, width)
+    expect not tab.overflows_horizontally(css("html"))
+  }
 }
