@@ -125,6 +125,8 @@ The brief leaves these open, and this is what the page does.
   last day. The pieces that would clear it today go by today's, which differs on the day of a change.
   The count is the least that's enough today, so fewer may do once the lots ahead have expired.
 - **The chart** goes by the stock at each day's end. If a material has none in its period, it says so.
+- **Large figures** on the overview are never shortened. From 390 px wide, its totals and the chart's
+  scale are whole and on the screen, up to twelve digits before the point.
 - **Quantities** in a form, a recipe's included, have no needless zeros. The exception is when two tabs
   change the same quantity, where the other tab's is offered with all four decimals.
 - Nothing can be dated after today, and an entry that's the same as another in every field is refused.
@@ -344,6 +346,7 @@ are revised between filings (site/src/rules/returns_model.tests). A converted bo
 with the first model, and its returns with those of a twin that's never converted, while both are
 revised and returns are withdrawn (site/src/rules/twins.tests).
 
+The overview's totals and scale are tested in Chromium at widths from 390 px, with up to twelve digits.
 A lot's printed screen, and a return's with figures in the millions, are tested to fit the width of the
 paper, but not how they break into sheets. Speed was measured by hand, with 500 lots and 4,000 exports
 of three materials each. With 24 returns filed, the overview, a month's draft, a form's preview, a save

@@ -1,7 +1,7 @@
 .chart {
   position: relative;
   height: 16rem;
-  margin: 1.75rem 0 1.75rem 3.5rem;
+  margin: 1.75rem 0 1.75rem max(3.5rem, var(--label-length) * 1ch);
   font-size: 0.75rem;
   font-variant-numeric: tabular-nums;
   color: var(--muted-foreground);

@@ -50,11 +50,13 @@ fn Scale.months(self, today: time.Date) -> List<time.Date> {
 
 pub view Chart(runway: Runway, label: Str) {
   live scale = scale_of(runway)
+  live labels = List.filled_by(@scale.steps + 1, line => words.number(@scale.step * line))
 
-  <div class="chart">
-    for line in 0..=@scale.steps {
+  // The labels hang to the left of the box, so it leaves room for the longest.
+  <div class="chart" style.--label-length={@labels.map(it => it.char_count()).max() else 0}>
+    for line, text in @labels key line {
       <span class="grid-line" style.top="{@scale.y(@scale.step * line)}%">
-        <span>{words.number(@scale.step * line)}</span>
+        <span>{text}</span>
       </span>
     }
     <svg viewBox="0 0 100 100" preserveAspectRatio="none" role="img" aria-label={label}>

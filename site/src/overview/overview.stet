@@ -78,7 +78,7 @@ view Totals(outlooks: List<Outlook>, percent: Percent) {
       <dt>
         "Duty at risk" if percent != 100 { " at {percent}% of the pace" }
       </dt>
-      <dd>{words.money(@duty.at_risk)}</dd>
+      <dd class.is-long={@duty.at_risk >= 1_000_000}>{words.money(@duty.at_risk)}</dd>
       <dd>"{lots_that_are(:at_risk, outlooks)} heading past the deadline"</dd>
     </div>
     <div class="overdue" class.is-zero={@duty.overdue == 0}>
