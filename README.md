@@ -51,8 +51,8 @@ again for each entry in it, 0.2 kB for each lot, and 25 bytes for each draw or c
 
 This was measured on a factory with 30 materials to a recipe, and 30 lots and 180 exports a quarter.
 With eight quarterly returns its book is 1.5 MB. It's kept with 28 returns, which is seven years and
-151,200 draws, and the 29th can't be saved. By then, opening it takes a second, a save up to 0.6
-seconds, and filing under two. A backup isn't packed as the saved book is, so that one's is 23 MB.
+151,200 draws, and the 29th can't be saved. By then, opening it or logging an entry takes about a
+second, and filing under two. A backup isn't packed as the saved book is, so that one's is 23 MB.
 
 When a book reaches the limit, download the backup that the notice offers, and keep it as the record.
 It has everything, and opens for reading and printing, though it's too large to be saved again. Then
@@ -347,6 +347,7 @@ with the first model, and its returns with those of a twin that's never converte
 revised and returns are withdrawn (site/src/rules/twins.tests).
 
 The overview's totals and scale are tested in Chromium at widths from 390 px, with up to twelve digits.
+
 A lot's printed screen, and a return's with figures in the millions, are tested to fit the width of the
 paper, but not how they break into sheets. Speed was measured by hand, with 500 lots and 4,000 exports
 of three materials each. With 24 returns filed, the overview, a month's draft, a form's preview, a save
