@@ -34,14 +34,14 @@ pub view ProductDialog(id: ProductId?, on.close) {
 
   live units = unit_watch(if @is_settled { [] } else { held_in(@draft.lines) })
 
-  fn save_edit(edited: Edit<TypedProduct?>, press: Press) {
+  fn save_edit(edited: Edit<TypedProduct?>, press: Press, is_rename: Bool) {
     typed = form_state.typed(edited) else fail calls.invalid("Fill in the form first.")
-    if press != :stopped { save(typed) }
+    if press != :stopped { save(typed, is_rename) }
   }
 
-  fn save(typed: TypedProduct) {
+  fn save(typed: TypedProduct, is_rename: Bool) {
     (known, recipe) = (id, recipe_of(typed.lines))
-    if known is some(renamed) and @is_settled {
+    if known is some(renamed) and is_rename {
       submit(book => book.rename_product(renamed, typed.name))
     } else {
       submit(book => book.save_product(known, typed.name, recipe))
@@ -59,11 +59,13 @@ pub view ProductDialog(id: ProductId?, on.close) {
       edits={edit @draft}
       key="product"
       on.submit={
+        // The press may take in another tab's save, so this goes by what the form was showing.
+        is_rename = @is_settled
         press = @units.press()
         if press == :confirmed and @draft.value() is some(shown) {
-          save(shown)
+          save(shown, is_rename)
         } else {
-          save_edit(form, press)
+          save_edit(form, press, is_rename)
         }
       }
     >

@@ -2,7 +2,7 @@
 import test_tabs { BrowserTab, css, open_tab, role }
 import ../helpers { begin_export, column, convert, draws, duty, open_book, retype }
 import ../rules/book_text { from_text, to_text }
-import ../rules/fixtures { cart, steel, yard_with_wheels }
+import ../rules/fixtures { cart, ex_1, steel, yard_with_wheels }
 import ../rules/units { Amount }
 
 with test_tabs
@@ -277,4 +277,15 @@ test "one press names every material whose unit has changed" {
   expect_stopped(tab, "Save the change")
   expect tab.has_text(role(:dialog), "Wheels's unit has changed")
   expect_saved(tab, "Save the change")
+}
+
+test "renaming a product keeps its recipe, though another tab has removed its goods unheard" {
+  var book = yard_with_wheels()
+  tab = open_book(book, "/recipes")
+  tab.click("Edit Cart")
+  tab.type("Name", "Wagon")
+  book.remove_outflow(ex_1)
+  tab.store(:unsent, "book", to_text(book), is_heard: false)
+  expect_saved(tab, "Save product")
+  expect tab.texts(css(".product h3, .product li")) == ["Wagon", "Steel 2.5 kg", "Wheels 4 pcs"]
 }
