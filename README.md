@@ -187,7 +187,8 @@ The brief leaves these open, and this is what the page does.
 - **If a unit changes while another form holds an amount of that material,** typed or filled in, the
   next press saves nothing and names the material. The press after that saves what's then shown. That
   goes for a renamed unit too, for one that has changed back, and for an amount that was taken off the
-  form and brought back. Forms that hold no amount of the material aren't stopped for it.
+  form and brought back. Forms that hold no amount of the material aren't stopped for it, apart from
+  that material's own, which points out any change to what it edits.
 - **Open forms** show the new unit at once, and convert nothing. An untouched amount in a form that
   edits a record follows the book, as do the untouched lines of a change of recipe.
 
@@ -242,7 +243,8 @@ whether two names, references or units are the same.
 - Saving an arrival never changes a reported lot's material.
 - Rule 13. No change to a book alters its currency while a return is filed, and none but a conversion
   alters the unit of a reported lot that it holds, case and spaces aside. An edit to a material that's
-  in the book, and whose name is free, is refused only for that.
+  in the book, and whose name is free, is refused only for that. Undo and opening a backup replace
+  the whole book, its returns included, and are only tested.
 
 **Conversions, and rules 9 and 10**
 
@@ -315,6 +317,7 @@ These are checked at run time.
   filed return's figures are taken as they stand, and so are the recorded conversions.
 - A draft checks on every call that what was filed converts exactly to its lot's present unit. Only a
   book that was edited by hand should fail that. Such a book opens, but its overview can't be shown.
+- Packing a return checks on every call that it has collected the name of each line's entry.
 - The projection checks on every call that its lots are in order, and the duty that no more overstays
   than remains.
 
@@ -329,7 +332,7 @@ These are only tested, by `stet test`.
   waiting, and whether a form warns of them. That the draft which the page files is the one it showed.
 - That a conversion makes no correction to an amount, and leaves the duty and the forecast as they
   were, apart from rounding.
-- Rule 11. After generated runs of changes, Undo, full storage and another tab's saves, the page says
+- Rule 11. After shuffled runs of changes, Undo, full storage and another tab's saves, the page says
   that the book is unsaved just if a new tab opens on a different one.
 - Rule 12, for each form that holds an amount, typed or filled in, and each way for its unit to change.
 - The room that a return takes, on generated factories, and that the factory above is kept in Chromium
