@@ -6,7 +6,7 @@ import ./helpers {
   column, convert, file_as, open_book, open_draft, open_file, says_unsaved, sheet, totals,
 }
 import ./rules/book { Book }
-import ./rules/fixtures { file, yard_with_r_1, yard_with_wheels }
+import ./rules/fixtures { yard_with_r_1, yard_with_wheels, yard_with_wheels_and_r_1 }
 
 with test_tabs
 
@@ -172,9 +172,7 @@ fn book_on_show(tab: BrowserTab) -> Book {
 
 // A book is saved if a new tab opens on it.
 fn expect_truth_after(steps: [Step]) {
-  var start = yard_with_wheels()
-  file(edit start, "R-1", "2026-08-31")
-  tab = open_book(start)
+  tab = open_book(yard_with_wheels_and_r_1())
   var is_unsaved = false
   for number, step in steps {
     take_step(tab, step, number)

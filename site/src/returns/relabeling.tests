@@ -3,16 +3,10 @@ import json
 import test_tabs { BrowserTab, css }
 import ../helpers { column, convert, open_book, open_draft, sheet }
 import ../rules/book { Book }
-import ../rules/fixtures { arrival, file, im_w, receive, saved_with, wheels, yard_with_wheels }
+import ../rules/fixtures { arrival, im_w, receive, saved_with, wheels, yard_with_wheels_and_r_1 }
 import ../rules/permit { Permit }
 
 with test_tabs
-
-fn with_r_1() -> Book {
-  var book = yard_with_wheels()
-  file(edit book, "R-1", "2026-08-31")
-  book
-}
 
 // These two give what the form says if it refuses.
 fn edit_terms(tab: BrowserTab, field: Str, text: Str) -> List<Text> {
@@ -37,7 +31,7 @@ fn paid(tab: BrowserTab) -> Text {
 }
 
 test "the currency can't be changed while a return is filed" {
-  tab = open_book(with_r_1(), "/returns/1")
+  tab = open_book(yard_with_wheels_and_r_1(), "/returns/1")
   tab.click("Mark as settled")
   expect edit_terms(tab, "Currency", "JPY")
     == ["It can't change while a return is filed, since that would relabel the duty reported."]
@@ -52,7 +46,7 @@ test "the currency can't be changed while a return is filed" {
 }
 
 test "a reported material's unit is only renamed by converting it" {
-  tab = open_book(with_r_1())
+  tab = open_book(yard_with_wheels_and_r_1())
   for unit in ["t", "kilos"] {
     expect edit_material(tab, "Steel", "Steel", unit)
       == ["A return has reported a lot in this unit. Use Convert, where 1 making 1 renames it."]
@@ -76,7 +70,7 @@ test "a reported material's unit is only renamed by converting it" {
 }
 
 test "a unit can be edited while none of the material's lots in the book has been reported" {
-  var book = with_r_1()
+  var book = yard_with_wheels_and_r_1()
   book.remove_arrival(im_w)
   receive(edit book, arrival("2026-09-01", wheels, 10))
   tab = open_book(book)
@@ -86,7 +80,7 @@ test "a unit can be edited while none of the material's lots in the book has bee
 }
 
 test "a book that has already been relabeled opens as before, and can still be edited" {
-  var book = with_r_1()
+  var book = yard_with_wheels_and_r_1()
   book.settle_return(copy book.returns[0], true)
   in_yen = json.encode(saved_with(book, Permit { ..book.permit, currency: "JPY" }))
   tab = open_book(

@@ -1,18 +1,12 @@
 import ./drafting { waiting }
 import ./entries { Arrival, Outflow }
 import ./fixtures {
-  arrival, carts, convert, day, draft_to, ex_1, far_future, figures, file, im_1, im_2, inv_1,
-  loose_steel, receive, send, steel, yard_in_august, yard_with_r_1,
+  arrival, carts, convert, corrected_entries, day, draft_to, ex_1, far_future, figures, file, im_1,
+  im_2, inv_1, is_up_to_date, loose_steel, receive, send, steel, yard_in_august, yard_with_r_1,
 }
 import ./ledger { replay }
 import ./recipes { Material }
 import ./returns { DutyCorrection, LotLabel, in_order }
-
-fn listed(row: Row) -> List<(Text, Amount, Amount)> {
-  row.corrections.map(it => (it.entry.reference, it.reported, it.present))
-}
-
-fn is_up_to_date(book: Book) -> Bool { waiting(book, replay(book).lots).is_empty() }
 
 fn redate_sale(edit book: Book, date: Str) {
   book.save_outflow(inv_1, Outflow { ..book.outflows[inv_1], date: day(date) }, far_future())
@@ -23,7 +17,8 @@ test "a draw that a later entry has moved is corrected on both lots, once" {
   send(edit book, carts("2026-09-10", 300, made_on: "2026-07-15"))
   expect in_order(waiting(book, replay(book).lots)) == [im_1, im_2]
   rows = file(edit book, "R-2", "2026-09-30").rows
-  expect listed(rows[im_1]) == [("EX-1", -500, -150)] and listed(rows[im_2]) == [("EX-1", 0, -350)]
+  expect corrected_entries(rows[im_1]) == [("EX-1", -500, -150)]
+    and corrected_entries(rows[im_2]) == [("EX-1", 0, -350)]
   expect figures(rows[im_1]) == [400, 350, 0, 750, 0, 0, 0]
   expect figures(rows[im_2]) == [1000, -350, 0, 0, 0, 0, 650]
   expect is_up_to_date(book) and in_order(draft_to(book, "2026-10-31").rows) == [im_2]
@@ -35,7 +30,7 @@ test "what was reported includes the earlier corrections" {
   file(edit book, "R-2", "2026-09-30")
   book.remove_outflow(ex_2)
   rows = draft_to(book, "2026-10-31").rows
-  expect listed(rows[im_1]) == [("EX-1", -150, -500), ("EX 2026-09-10", -750, 0)]
+  expect corrected_entries(rows[im_1]) == [("EX-1", -150, -500), ("EX 2026-09-10", -750, 0)]
   expect figures(rows[im_1]) == [0, 400, 0, 0, 0, 0, 400]
 }
 
@@ -45,7 +40,7 @@ test "a sale that's moved out of the filed periods is corrected, and reported in
   expect is_up_to_date(book)
   redate_sale(edit book, "2026-09-05")
   row = draft_to(book, "2026-09-30").rows[im_1]
-  expect listed(row) == [("INV-1", -100, 0)]
+  expect corrected_entries(row) == [("INV-1", -100, 0)]
   expect row.duty_correction == DutyCorrection { reported: 100, present: 0 }
   expect figures(row) == [400, 100, 0, 0, 0, 100, 400] and row.duty == 0
 }
@@ -73,14 +68,15 @@ test "a lot whose figures are all zero is kept for corrections that cancel out" 
   send(edit book, carts("2026-09-11", 160))
   row = draft_to(book, "2026-10-31").rows[im_1]
   expect figures(row) == [0, 0, 0, 0, 0, 0, 0] and row.duty == 0
-  expect listed(row) == [("EX 2026-09-10", -400, 0), ("EX 2026-09-11", 0, -400)]
+  expect corrected_entries(row) == [("EX 2026-09-10", -400, 0), ("EX 2026-09-11", 0, -400)]
 }
 
 test "an arrival that's logged late is a correction, and isn't among the period's arrivals" {
   var book = yard_with_r_1()
   late = receive(edit book, arrival("2026-08-31", steel, 70))
   row = draft_to(book, "2026-09-30").rows[late]
-  expect listed(row) == [("IM 2026-08-31", 0, 70)] and figures(row) == [0, 70, 0, 0, 0, 0, 70]
+  expect corrected_entries(row) == [("IM 2026-08-31", 0, 70)]
+    and figures(row) == [0, 70, 0, 0, 0, 0, 70]
 }
 
 test "a removed lot is taken back under the name that it was last filed with, and its duty credited" {
@@ -105,7 +101,7 @@ test "a removed lot is taken back under the name that it was last filed with, an
     conversions: 1,
   }
 
-  expect listed(row) == [("IM-2", 1000, 0), ("OUT 2026-08-15", -1000, 0)]
+  expect corrected_entries(row) == [("IM-2", 1000, 0), ("OUT 2026-08-15", -1000, 0)]
   expect row.duty == -1000 and not row.is_overdue and is_up_to_date(book)
 }
 
@@ -118,5 +114,6 @@ test "an entry that's still in the log has its present name, even on a lot that 
     far_future(),
   )
   rows = draft_to(book, "2026-09-30").rows
-  expect listed(rows[im_1]) == [("EX-9", -500, 0)] and listed(rows[im_2]) == [("EX-9", 0, -500)]
+  expect corrected_entries(rows[im_1]) == [("EX-9", -500, 0)]
+    and corrected_entries(rows[im_2]) == [("EX-9", 0, -500)]
 }

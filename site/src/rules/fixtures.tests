@@ -2,7 +2,7 @@
 import json
 import time
 import ./book { Book }
-import ./drafting { draft }
+import ./drafting { draft, waiting }
 import ./entries { Arrival, Fate, Goods, Loose, Outflow }
 import ./ledger { replay }
 import ./permit { Permit }
@@ -91,16 +91,19 @@ pub const im_2 = LotId(5)
 pub const ex_1 = OutflowId(6)
 pub const inv_1 = OutflowId(7)
 
-// The steel yard, once EX-1 has exported 500 kg of IM-1 and INV-1 has sold 100 kg of it.
-pub fn yard_in_august() -> Book {
-  var book = steel_yard()
-  book.save_permit(Permit { ..book.permit, holder: "Steel Yard", number: "TI-7" })
+// EX-1 exports 500 kg of IM-1 in 200 carts, and INV-1 sells 100 kg of it.
+fn log_august(edit book: Book) {
   send(edit book, Outflow { ..carts("2026-08-20", 200, made_on: "2026-08-10"), reference: "EX-1" })
   send(edit book, Outflow {
     ..loose_steel("2026-08-31", :sold, 100, lot: im_1),
     reference: "INV-1",
   })
+}
 
+pub fn yard_in_august() -> Book {
+  var book = steel_yard()
+  book.save_permit(Permit { ..book.permit, holder: "Steel Yard", number: "TI-7" })
+  log_august(edit book)
   book
 }
 
@@ -120,6 +123,13 @@ pub fn figures(row: Row) -> List<Amount> {
   ]
 }
 
+// Each of a row's corrections, with the amount that was reported and the present one.
+pub fn corrected_entries(row: Row) -> List<(Text, Amount, Amount)> {
+  row.corrections.map(it => (it.entry.reference, it.reported, it.present))
+}
+
+pub fn is_up_to_date(book: Book) -> Bool { waiting(book, replay(book).lots).is_empty() }
+
 pub fn file(edit book: Book, reference: Name, last_day: Str) -> ignorable Report {
   report = draft_to(book, last_day)
   book.file_return(reference, report, far_future())
@@ -136,12 +146,7 @@ pub fn yard_with_r_1() -> Book {
 pub fn yard_with_wheels() -> Book {
   var book = steel_yard()
   book.save_product(cart, "Cart", cart_recipe(2.5))
-  send(edit book, Outflow { ..carts("2026-08-20", 200, made_on: "2026-08-10"), reference: "EX-1" })
-  send(edit book, Outflow {
-    ..loose_steel("2026-08-31", :sold, 100, lot: im_1),
-    reference: "INV-1",
-  })
-
+  log_august(edit book)
   receive(edit book, Arrival {
     ..arrival("2026-07-01", wheels, 1000, value: 2000),
     reference: "IM-W",
@@ -152,6 +157,12 @@ pub fn yard_with_wheels() -> Book {
 }
 
 pub const im_w = LotId(8)
+
+pub fn yard_with_wheels_and_r_1() -> Book {
+  var book = yard_with_wheels()
+  file(edit book, "R-1", "2026-08-31")
+  book
+}
 
 // `from` of the material's unit make `to` of the new one.
 pub fn convert(

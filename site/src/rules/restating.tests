@@ -1,26 +1,17 @@
 // How drafts take what was reported before a conversion.
 import json
 import ./book { Book }
-import ./drafting { waiting }
 import ./fixtures {
-  arrival, convert, draft_to, far_future, figures, file, im_1, im_2, im_w, loose_steel, receive,
-  resize_inv_1, resize_lot, send, steel, yard_with_r_1, yard_with_wheels,
+  arrival, convert, corrected_entries, draft_to, far_future, figures, file, im_1, im_2, im_w,
+  is_up_to_date, loose_steel, receive, resize_inv_1, resize_lot, send, steel, yard_with_r_1,
+  yard_with_wheels, yard_with_wheels_and_r_1,
 }
-import ./ledger { replay }
 import ./permit { Permit }
 import ./ratio { Misfit }
-import ./returns { DutyCorrection, Row }
-import ./units { Amount }
-
-fn is_up_to_date(book: Book) -> Bool { waiting(book, replay(book).lots).is_empty() }
-
-fn listed(row: Row) -> List<(Text, Amount, Amount)> {
-  row.corrections.map(it => (it.entry.reference, it.reported, it.present))
-}
+import ./returns { DutyCorrection }
 
 test "a lot opens at its filed closing in the new unit, with nothing to correct" {
-  var book = yard_with_wheels()
-  file(edit book, "R-1", "2026-08-31")
+  var book = yard_with_wheels_and_r_1()
   filed = copy book.returns
   convert(edit book, 1000, 1, "t")
   rows = draft_to(book, "2026-09-30").rows
@@ -34,7 +25,7 @@ test "a correction that was waiting has both of its amounts in the new unit" {
   resize_inv_1(edit book, 40)
   convert(edit book, 1000, 1, "t")
   row = file(edit book, "R-2", "2026-09-30").rows[im_1]
-  expect listed(row) == [("INV-1", -0.1, -0.04)] and row.duty == -60
+  expect corrected_entries(row) == [("INV-1", -0.1, -0.04)] and row.duty == -60
   expect figures(row) == [0.4, 0.06, 0, 0, 0, 0, 0.46] and is_up_to_date(book)
 }
 
@@ -70,7 +61,9 @@ test "a removed lot is taken back in the unit in which it was last filed" {
   convert(edit book, 1, 16, "oz")
   row = file(edit book, "R-3", "2026-10-31").rows[im_2]
   expect (row.lot.unit[..], row.opening) == if is_filed_in_tonnes { ("t", 1) } else { ("kg", 1000) }
-  expect listed(row) == [("IM-2", row.opening, 0)] and row.closing() == 0 and is_up_to_date(book)
+  expect corrected_entries(row) == [("IM-2", row.opening, 0)]
+    and row.closing() == 0
+    and is_up_to_date(book)
 }
 
 test "a reported amount that would be rounded is named with its return, even once it's corrected" {

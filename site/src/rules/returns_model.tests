@@ -1,7 +1,7 @@
 // A slow model of the returns, written from README.md on top of the ledger's model. It never reads
 // a filed return. What has been reported is taken to be the plan as it stood at the last filing.
 import json
-import ./book { Book }
+import ./book { Book, with_returns }
 import ./drafting { draft, waiting }
 import ./fixtures { far_future, figures }
 import ./journal { EntryId, Kind, kind_of }
@@ -120,12 +120,6 @@ fn check_row(filing: Filing, lot: Int, row: Row?) -> Bool {
   is_corrected
 }
 
-fn with_returns_of(book: Book, earlier: Book) -> Book {
-  (start, end) = (`"returns":`, `,"next_id"`)
-  returns = (json.encode(earlier).cut_text(start).1 else "").cut_text(end).0
-  json.decode<Book>(json.encode(book).replace("{start}[]", "{start}{returns}"))
-}
-
 test "however the book is revised between them, returns have the model's rows and corrections" (
   first: Plan,
   rounds: Rounds,
@@ -138,7 +132,8 @@ test "however the book is revised between them, returns have the model's rows an
     filing.last_day = number_of(round.last_day)
     if filing.last_day == filing.after { continue }
 
-    book = with_returns_of(filing.plan.book(), book)
+    book = with_returns(filing.plan.book(), book.returns) else panic("the periods should join")
+    expect json.decode<Book>(json.encode(book)) == book
     (ledger, earlier) = (replay(book), copy book.returns)
     report = draft(book, ledger.lots, day_of(filing.last_day), far_future())
     corrected = places(8).filter(lot => check_row(filing, lot, report.rows.get(lot_id(lot))))
