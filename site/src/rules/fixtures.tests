@@ -107,6 +107,10 @@ pub fn yard_in_august() -> Book {
   book
 }
 
+pub fn steel_shortfalls(book: Book) -> List<Amount> {
+  replay(book).shortfalls.filter(short => short.need.material == steel).map(short => short.amount)
+}
+
 pub fn draft_to(book: Book, last_day: Str) -> Report {
   draft(book, replay(book).lots, day(last_day), day("2027-03-01"))
 }

@@ -1,5 +1,9 @@
 // A slow model of the whole ledger, which follows each half unit by itself. It's written from
 // README.md, and calls none of the rules.
+//
+// Beyond steel_model.tests, it has two materials, two products, several changes of recipe and all
+// three kinds of deadline, and it checks each entry's draws and not only each lot's totals. The
+// models of the returns, the previews and the forecast are built on it.
 import ./fixtures { convert }
 import ./ledger { Match, replay }
 import ./ratio { Misfit }
