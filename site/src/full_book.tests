@@ -1,7 +1,9 @@
 // A factory's two years, in Chromium's own storage.
 import json
 import test_tabs { BrowserTab, css, open_tab }
-import ./helpers { column, duty, file_as, open_book, open_draft, open_file, says_unsaved }
+import ./helpers {
+  backup_of, column, duty, file_as, open_book, open_draft, open_file, says_unsaved,
+}
 import ./rules/book { Book }
 import ./rules/fixtures { quarter_end, radio_factory, yard_with_r_1 }
 
@@ -10,18 +12,12 @@ with test_tabs
 // Asking about layout moves a test to Chromium, whose storage has a limit.
 fn use_chromium(tab: BrowserTab) { _ = tab.bounding_box(css("h1")) }
 
-fn backup_of(tab: BrowserTab) -> List<u8> {
-  tab.click("Permit")
-  tab.click("Download a backup")
-  tab.downloads()[tab.downloads().size - 1].body
-}
-
 fn expect_kept(tab: BrowserTab, whole: Book) {
   expect not says_unsaved(tab)
   tab.reload()
   tab.click("Returns")
   expect column(tab, 3) == List.filled(8, "$0.00") and duty(tab).2 == "$43,200.00"
-  expect json.decode<Book>(backup_of(tab)) == whole
+  expect json.decode<Book>(backup_of(tab).body) == whole
 }
 
 // Six returns are as many as the page could keep before it packed them.
@@ -71,5 +67,5 @@ test "what the browser has saved opens as a backup too" {
   tab.click("Mark as settled")
   other = open_tab("/permit", browser: "laptop")
   open_file(other, (tab.stored(:unsent, "book") else "").bytes)
-  expect backup_of(other) == backup_of(tab)
+  expect backup_of(other).body == backup_of(tab).body
 }

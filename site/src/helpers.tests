@@ -1,7 +1,7 @@
 // A small book for the page tests, whose figures have been worked out by hand. A test's clock
 // starts on March 1, 2027.
 import json
-import test_tabs { BrowserTab, css, open_tab, role }
+import test_tabs { BrowserTab, TestFile, css, open_tab, role }
 import ./rules/book { Book }
 import ./rules/entries { Arrival, Outflow }
 import ./rules/fixtures { arrival, carts, loose_steel, receive, send, steel, wheels, workshop }
@@ -61,22 +61,21 @@ pub fn open_file(tab: BrowserTab, contents: [u8]) {
   tab.type(css("input[type=file]"), "backup.json")
 }
 
+// Presses a button, and gives the file that it downloads.
+pub fn download(tab: BrowserTab, button: Str) -> TestFile {
+  earlier = tab.downloads().size
+  tab.click(button)
+  tab.downloads()[earlier]
+}
+
+// The notice of unsaved changes has a button with the same label.
+pub fn backup_of(tab: BrowserTab) -> TestFile {
+  tab.click("Permit")
+  download(tab, css("section button", text: "Download a backup"))
+}
+
 pub fn says_unsaved(tab: BrowserTab) -> Bool {
   tab.texts(css("main [role=alert]")).any(it => it.contains("unsaved changes"))
-}
-
-pub fn fill_in(tab: BrowserTab, from: Str, to: Str, unit: Str, material: Str = "Steel") {
-  tab.click("Recipes")
-  tab.click("Convert {material}")
-  tab.type("New unit", unit)
-  tab.type("This many", from)
-  tab.type("Make this many", to)
-}
-
-pub fn convert(tab: BrowserTab, from: Str, to: Str, unit: Str, material: Str = "Steel") {
-  fill_in(tab, from, to, unit, material: material)
-  tab.click("Convert")
-  expect not tab.is_visible(role(:dialog))
 }
 
 // The duty that's at risk, overdue, payable, on track and cleared, as the overview shows it.
@@ -91,13 +90,50 @@ pub fn previewed(tab: BrowserTab) -> List<Text> {
   List.filled_by(terms.size, i => "{terms[i]}: {values[i]}")
 }
 
-pub fn begin_export(tab: BrowserTab, reference: Str, pieces: Int, made_on: Str, date: Str) {
+// Each `begin` step fills a form in, and leaves it open.
+pub fn begin_arrival(tab: BrowserTab, reference: Str, material: Str, quantity: Str, value: Str) {
+  tab.click("Arrival")
+  tab.type("Declaration number", reference)
+  tab.type("Material", material)
+  tab.type("Quantity", quantity)
+  tab.type("Customs value", value)
+}
+
+// A field that isn't given is left as the form has it.
+pub fn begin_export(
+  tab: BrowserTab,
+  reference: Str,
+  pieces: Int?,
+  made_on: Str? = none,
+  date: Str? = none,
+) {
   tab.click("Export")
   tab.type("Reference", reference)
-  tab.type("Date", date)
+  if date is some(day) { tab.type("Date", day) }
   tab.type("Product", "Cart")
-  tab.type("Pieces", "{pieces}")
-  tab.type("Made on", made_on)
+  if pieces is some(count) { tab.type("Pieces", "{count}") }
+  if made_on is some(day) { tab.type("Made on", day) }
+}
+
+pub fn begin_recipe_change(tab: BrowserTab, date: Str, steel_in_each: Str) {
+  tab.click("Recipes")
+  tab.click("Change the recipe for Cart")
+  tab.type("Changed on", date)
+  tab.type("Amount 1", steel_in_each)
+}
+
+pub fn begin_conversion(tab: BrowserTab, from: Str, to: Str, unit: Str, material: Str = "Steel") {
+  tab.click("Recipes")
+  tab.click("Convert {material}")
+  tab.type("New unit", unit)
+  tab.type("This many", from)
+  tab.type("Make this many", to)
+}
+
+pub fn convert(tab: BrowserTab, from: Str, to: Str, unit: Str, material: Str = "Steel") {
+  begin_conversion(tab, from, to, unit, material: material)
+  tab.click("Convert")
+  expect not tab.is_visible(role(:dialog))
 }
 
 // What the log shows beside each outflow, the last to leave first.
@@ -128,6 +164,11 @@ pub fn open_draft(tab: BrowserTab, last_day: Str) {
 pub fn file_as(tab: BrowserTab, reference: Str) {
   tab.type("Return reference", reference)
   tab.click("File the return")
+}
+
+pub fn open_return(tab: BrowserTab, reference: Str) {
+  tab.click("Returns")
+  tab.click(reference)
 }
 
 // Opens an entry's form in the log, and types in one of its fields.

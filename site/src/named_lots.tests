@@ -21,7 +21,7 @@ fn begin_inv_1(tab: BrowserTab) {
 }
 
 fn begin_ex_1(tab: BrowserTab, made_on: Str = "2026-08-03") {
-  begin_export(tab, "EX-1", 400, made_on, "2026-08-20")
+  begin_export(tab, "EX-1", 400, made_on: made_on, date: "2026-08-20")
 }
 
 test "a sale keeps the lot that it names, though goods that were made before it are logged later" {

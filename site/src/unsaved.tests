@@ -3,7 +3,8 @@ import json
 import random
 import test_tabs { BrowserTab, css, open_tab, wait }
 import ./helpers {
-  column, convert, file_as, open_book, open_draft, open_file, says_unsaved, sheet, totals,
+  backup_of, column, convert, download, file_as, open_book, open_draft, open_file, open_return,
+  says_unsaved, sheet, totals,
 }
 import ./rules/book { Book }
 import ./rules/fixtures { yard_with_r_1, yard_with_wheels, yard_with_wheels_and_r_1 }
@@ -47,8 +48,7 @@ fn work_unsaved(count: Int) -> BrowserTab {
 }
 
 fn backup_in_notice(tab: BrowserTab) -> List<u8> {
-  tab.click(css("main [role=alert] button", text: "Download a backup"))
-  tab.downloads()[tab.downloads().size - 1].body
+  download(tab, css("main [role=alert] button", text: "Download a backup")).body
 }
 
 test "with storage full, every screen says so after each change, and a reload asks" {
@@ -146,8 +146,7 @@ fn take_step(tab: BrowserTab, step: Step, number: Int) {
       file_as(tab, "R-{10 + number}")
     }
     :settle => {
-      tab.click("Returns")
-      tab.click("R-1")
+      open_return(tab, "R-1")
       tab.click(css("main header button", showing: "Mark as"))
     }
     :terms => change_holder(tab, "Holder {number}")
@@ -164,10 +163,7 @@ fn take_step(tab: BrowserTab, step: Step, number: Int) {
 // A browser drops downloads that come in a burst, hence the wait.
 fn book_on_show(tab: BrowserTab) -> Book {
   wait(2s)
-  earlier = tab.downloads().size
-  tab.click("Permit")
-  tab.click(css("section button", text: "Download a backup"))
-  json.decode<Book>(tab.downloads()[earlier].body)
+  json.decode<Book>(backup_of(tab).body)
 }
 
 // A book is saved if a new tab opens on it.

@@ -10,7 +10,7 @@ import ./rules/fixtures { carts, send, steel_yard }
 with test_tabs
 
 fn log_ex_1(tab: BrowserTab) {
-  begin_export(tab, "EX-1", 400, "2026-08-10", "2026-08-20")
+  begin_export(tab, "EX-1", 400, made_on: "2026-08-10", date: "2026-08-20")
   tab.click("Log export")
 }
 
@@ -20,7 +20,7 @@ fn begin_ex_2(
   made_on: Str = "2026-07-15",
   date: Str = "2026-09-01",
 ) {
-  begin_export(tab, "EX-2", pieces, made_on, date)
+  begin_export(tab, "EX-2", pieces, made_on: made_on, date: date)
 }
 
 test "goods that were made first get the first lot, though they left last" {
@@ -99,9 +99,9 @@ test "with one lot, the newer goods are left short" {
 
 test "of goods that were made on one day, those that left first draw first" {
   tab = open_book(steel_yard(arrived: ["2026-07-01"]))
-  begin_export(tab, "EX-3", 300, "2026-07-15", "2026-09-01")
+  begin_export(tab, "EX-3", 300, made_on: "2026-07-15", date: "2026-09-01")
   tab.click("Log export")
-  begin_export(tab, "EX-4", 300, "2026-07-15", "2026-08-25")
+  begin_export(tab, "EX-4", 300, made_on: "2026-07-15", date: "2026-08-25")
   tab.click("Log export")
   expect draws(tab) == ["IM-1 250 kg", "No lot for 500 kg of Steel", "IM-1 750 kg"]
 }

@@ -45,7 +45,7 @@ test "a backdated change of the wheels doesn't carry a later cut in the steel ba
     "Steel 2 kg", "Wheels 4 pcs", "Steel 2.5 kg", "Wheels 3 pcs", "Steel 2.5 kg", "Wheels 4 pcs",
   ]
   tab.click("Log")
-  begin_export(tab, "EX-1", 400, "2026-09-01", "2026-09-10")
+  begin_export(tab, "EX-1", 400, made_on: "2026-09-01", date: "2026-09-10")
   expect previewed(tab)[1..]
     == ["From IM-1: 1,000 kg of Steel", "No eligible lot for: 1,200 pcs of Wheels"]
 }

@@ -1,8 +1,8 @@
 import json
 import test_tabs { BrowserTab, css, open_tab, role }
 import ../helpers {
-  begin_export, column, convert, draws, duty, fill_in, open_book, open_draft, file_as, waiting,
-  previewed, retype, sheet, totals,
+  begin_conversion, begin_export, begin_recipe_change, column, convert, draws, duty, file_as,
+  open_book, open_draft, previewed, retype, sheet, totals, waiting,
 }
 import ../rules/entries { Arrival, Outflow }
 import ../rules/fixtures {
@@ -29,7 +29,7 @@ fn stated(tab: BrowserTab, lot: Int) -> List<Text> {
 test "steel goes from kilograms to tonnes, and the duty is as it was" {
   tab = open_book(yard_with_wheels())
   expect duty(tab) == ("$1,420.00", "$100.00", "$580.00")
-  fill_in(tab, "1,000", "1", "t")
+  begin_conversion(tab, "1,000", "1", "t")
   expect previewed(tab) == ["In stock now: 1,400 kg", "If 1,000 kg make 1 t: 1.4 t"]
   tab.click("Convert")
   expect column(tab, 3) == ["1.4 t", "200 pcs"]
@@ -61,10 +61,7 @@ test "one Undo takes a conversion back, and so does converting back after a relo
 }
 
 fn change_cart(tab: BrowserTab, steel_in_each: Str) {
-  tab.click("Recipes")
-  tab.click("Change the recipe for Cart")
-  tab.type("Changed on", "2026-09-01")
-  tab.type("Amount 1", steel_in_each)
+  begin_recipe_change(tab, "2026-09-01", steel_in_each)
   tab.click("Save the change")
 }
 
@@ -72,7 +69,7 @@ test "past recipes and what's unmatched are converted too" {
   tab = open_book(yard_with_wheels())
   change_cart(tab, "2")
   tab.click("Log")
-  begin_export(tab, "EX-2", 100, "2026-09-10", "2026-09-20")
+  begin_export(tab, "EX-2", 100, made_on: "2026-09-10", date: "2026-09-20")
   tab.click("Log export")
   convert(tab, "1", "1000", "g")
   expect recipes(tab) == ["Steel 2,000 g", "Wheels 4 pcs", "Steel 2,500 g", "Wheels 4 pcs"]
@@ -127,7 +124,7 @@ test "the forecast follows" {
 // What the form says as it refuses, which has to leave the saved book as it was.
 fn refusal(tab: BrowserTab, from: Str, to: Str, unit: Str) -> List<Text> {
   before = tab.stored(:unsent, "book")
-  fill_in(tab, from, to, unit)
+  begin_conversion(tab, from, to, unit)
   tab.click("Convert")
   messages = tab.texts(css("dialog :is(.field-error, .form-error)"))
   tab.click("Cancel")
@@ -153,7 +150,7 @@ test "an entry or a recipe that would be rounded is named" {
 
 test "the stock that's shown is never rounded either" {
   tab = open_book(yard_with_wheels())
-  fill_in(tab, "3", "1", "bar")
+  begin_conversion(tab, "3", "1", "bar")
   expect previewed(tab) == ["In stock now: 1,400 kg", "If 3 kg make 1 bar: Not exact"]
 }
 
@@ -208,7 +205,7 @@ test "editing the unit only renames it, and points to Convert" {
 test "numbers that were typed for one unit aren't applied unseen to another tab's" {
   tab = open_book(yard_with_wheels())
   other = open_tab("/")
-  fill_in(tab, "1", "1000", "g")
+  begin_conversion(tab, "1", "1000", "g")
   convert(other, "1000", "1", "t")
   tab.click("Convert")
   expect tab.is_visible(
@@ -224,7 +221,7 @@ test "numbers that were typed for one unit aren't applied unseen to another tab'
 test "nor are those that were typed before another tab changed the unit back" {
   tab = open_book(yard_with_wheels())
   other = open_tab("/")
-  fill_in(tab, "1", "1", "g")
+  begin_conversion(tab, "1", "1", "g")
   convert(other, "1000", "1", "t")
   tab.type("Make this many", "1000000")
   convert(other, "1", "1000", "kg")
@@ -236,7 +233,7 @@ test "a material that another tab removes isn't converted" {
   var book = yard_with_wheels()
   book.save_material(none, Material { name: "Paint", unit: "L", duty_rate: 6 })
   tab = open_book(book)
-  fill_in(tab, "1", "1000", "mL", material: "Paint")
+  begin_conversion(tab, "1", "1000", "mL", material: "Paint")
   open_tab("/recipes").click("Remove Paint")
   tab.click("Convert")
   expect tab.is_visible("Something that this refers to has been removed.")

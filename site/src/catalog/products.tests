@@ -1,14 +1,8 @@
 import test_tabs { BrowserTab, css, open_tab }
-import ../helpers { begin_export, cart_works, open_book, previewed }
+import ../helpers { begin_export, begin_recipe_change, cart_works, open_book, previewed }
 import ../rules/fixtures { steel_yard }
 
 with test_tabs
-
-fn change_steel(tab: BrowserTab, date: Str, kilos: Str) {
-  tab.click("Change the recipe for Cart")
-  tab.type("Changed on", date)
-  tab.type("Amount 1", kilos)
-}
 
 fn steel_drawn(tab: BrowserTab) -> Text {
   tab.click("Log")
@@ -54,14 +48,14 @@ test "rewriting a recipe warns that it reaches goods already made, and adding a 
   tab.type("Amount 1", "2")
   tab.click("Save product")
   tab.click("Log")
-  begin_export(tab, "EX-1", 400, "2026-08-03", "2026-08-20")
+  begin_export(tab, "EX-1", 400, made_on: "2026-08-03", date: "2026-08-20")
   expect previewed(tab) == ["From IM-1: 800 kg of Steel"]
 }
 
 test "the warning shows just when the recipe can be rewritten, as its history comes and goes" {
   tab = open_book(cart_works(), "/recipes")
   other = open_tab("/recipes")
-  change_steel(other, "2027-02-01", "2")
+  begin_recipe_change(other, "2027-02-01", "2")
   other.click("Save the change")
   tab.click("Edit Cart")
   for (screen, button, is_rewritable) in [
@@ -91,7 +85,7 @@ test "a product that has been exported can be renamed, but not rewritten or remo
 // EX-1's 180 carts were made on February 10, and left on the 14th.
 test "a change leaves alone the goods that were made by then, though they left later" {
   tab = open_book(cart_works(), "/recipes")
-  change_steel(tab, "2027-02-10", "2")
+  begin_recipe_change(tab, "2027-02-10", "2")
   expect tab.texts(css(".preview dd")) == ["after Feb 10, 2027", "0"]
   tab.click("Save the change")
   expect tab.texts(css(".version h4 span"))
@@ -102,7 +96,7 @@ test "a change leaves alone the goods that were made by then, though they left l
 
 test "a change from before goods were made redraws them, until it's withdrawn" {
   tab = open_book(cart_works(), "/recipes")
-  change_steel(tab, "2027-02-09", "2")
+  begin_recipe_change(tab, "2027-02-09", "2")
   expect tab.texts(css(".preview dd")) == ["after Feb 9, 2027", "1"]
   tab.click("Save the change")
   expect steel_drawn(tab) == "IM-B 360 kg"
@@ -112,7 +106,7 @@ test "a change from before goods were made redraws them, until it's withdrawn" {
 
 test "an export's preview says which recipe its goods were made by" {
   tab = open_book(cart_works(), "/recipes")
-  change_steel(tab, "2027-02-20", "2")
+  begin_recipe_change(tab, "2027-02-20", "2")
   tab.click("Save the change")
   tab.click("Log")
   tab.click("Export")
@@ -125,9 +119,9 @@ test "an export's preview says which recipe its goods were made by" {
 
 test "a change that's slipped in before another only reaches as far as that one" {
   tab = open_book(cart_works(), "/recipes")
-  change_steel(tab, "2027-02-01", "2")
+  begin_recipe_change(tab, "2027-02-01", "2")
   tab.click("Save the change")
-  change_steel(tab, "2027-01-01", "3")
+  begin_recipe_change(tab, "2027-01-01", "3")
   expect tab.texts(css(".preview dd")) == ["after Jan 1, 2027, until Feb 1, 2027", "0"]
   tab.click("Save the change")
   expect steel_drawn(tab) == "IM-B 360 kg"

@@ -1,19 +1,13 @@
 import test_tabs { BrowserTab, css, open_tab, role }
-import ../helpers { cart_works, column, open_book, totals }
+import ../helpers { begin_arrival, cart_works, column, open_book, totals }
 
 with test_tabs
 
-fn fill_in(tab: BrowserTab) {
-  tab.click("Arrival")
-  tab.type("Declaration number", "IM-E")
-  tab.type("Material", "Wheels")
-  tab.type("Quantity", "2000")
-  tab.type("Customs value", "8000.50")
-}
+fn begin_im_e(tab: BrowserTab) { begin_arrival(tab, "IM-E", "Wheels", "2000", "8000.50") }
 
 test "an arrival takes its material's duty rate, and becomes a lot" {
   tab = open_book(cart_works())
-  fill_in(tab)
+  begin_im_e(tab)
   expect tab.value("Arrived on") == "2027-03-01"
   expect tab.texts(css(".preview dd")) == ["Sep 1, 2027", "$400.03"]
   tab.click("Log arrival")
@@ -26,7 +20,7 @@ test "an arrival takes its material's duty rate, and becomes a lot" {
 
 test "a mistake is explained, and what was typed stays" {
   tab = open_book(cart_works())
-  fill_in(tab)
+  begin_im_e(tab)
   tab.type("Quantity", "0")
   tab.click("Log arrival")
   expect tab.texts(css(".field-error")) == ["Enter more than 0, up to a billion."]
@@ -39,7 +33,7 @@ test "a mistake is explained, and what was typed stays" {
 
 test "a form that's canceled logs nothing, and starts afresh" {
   tab = open_book(cart_works())
-  fill_in(tab)
+  begin_im_e(tab)
   tab.press("escape")
   expect column(tab, 1).size == 4
   tab.click("Arrival")
@@ -94,7 +88,7 @@ test "two tabs that edit one arrival keep both changes" {
 
 test "a quantity that could be read two ways isn't guessed at" {
   tab = open_book(cart_works())
-  fill_in(tab)
+  begin_im_e(tab)
   tab.type("Quantity", "1,500")
   tab.click("Log arrival")
   expect tab.count(css(".field-error")) == 1

@@ -1,7 +1,8 @@
 // What becomes of a change to the book once R-1 has been filed, up to August 31.
 import test_tabs { BrowserTab, css }
 import ../helpers {
-  convert, begin_export, draws, file_as, open_book, open_draft, retype, sheet, waiting,
+  begin_export, convert, download, draws, file_as, open_book, open_draft, open_return, retype,
+  sheet, waiting,
 }
 import ../rules/fixtures { yard_in_august, yard_with_r_1 }
 
@@ -23,17 +24,15 @@ fn save(tab: BrowserTab, entry: Str, field: Str, text: Str) -> Bool {
 }
 
 fn read_return(tab: BrowserTab, reference: Str) -> (List<Text>, Text) {
-  tab.click("Returns")
-  tab.click(reference)
-  tab.click("Download")
-  (tab.texts(css("main")), tab.downloads().last()?.text() else panic("nothing was downloaded"))
+  open_return(tab, reference)
+  (tab.texts(css("main")), download(tab, "Download").text())
 }
 
 test "an export that redraws a reported one warns, and the next return corrects both lots" {
   tab = open_book(yard_with_r_1())
   filed = read_return(tab, "R-1")
   tab.click("Log")
-  begin_export(tab, "EX-2", 300, "2026-09-01", "2026-09-10")
+  begin_export(tab, "EX-2", 300, made_on: "2026-09-01", date: "2026-09-10")
   expect not warns(tab)
   tab.type("Made on", "2026-07-15")
   expect warns(tab)

@@ -1,19 +1,12 @@
-import test_tabs { BrowserTab, css, role }
-import ../helpers { cart_works, column, open_book, previewed, totals }
+import test_tabs { css, role }
+import ../helpers { begin_export, cart_works, column, open_book, previewed, totals }
 import ../rules/fixtures { arrival, carts, loose_steel, receive, send, steel_yard, wheels }
 
 with test_tabs
 
-fn begin_export(tab: BrowserTab, pieces: Str) {
-  tab.click("Export")
-  tab.type("Reference", "EX-2")
-  tab.type("Product", "Cart")
-  tab.type("Pieces", pieces)
-}
-
 test "an export passes over the expired lot, as its preview says it will" {
   tab = open_book(cart_works())
-  begin_export(tab, "70")
+  begin_export(tab, "EX-2", 70)
   expect previewed(tab) == [
     "From IM-B: 150 kg of Steel",
     "From IM-C: 25 kg of Steel",
@@ -26,7 +19,7 @@ test "an export passes over the expired lot, as its preview says it will" {
 
 test "goods only draw on lots that had arrived when they were made" {
   tab = open_book(cart_works())
-  begin_export(tab, "250")
+  begin_export(tab, "EX-2", 250)
   tab.type("Made on", "2026-10-09")
   expect previewed(tab)[..2]
     == ["From IM-B: 600 kg of Steel", "No eligible lot for: 25 kg of Steel"]
@@ -37,7 +30,7 @@ test "goods only draw on lots that had arrived when they were made" {
 
 test "a backdated export warns that it leaves a later one short" {
   tab = open_book(cart_works())
-  begin_export(tab, "10")
+  begin_export(tab, "EX-2", 10)
   tab.type("Date", "2027-01-15")
   expect previewed(tab) == [
     "From IM-A: 25 kg of Steel",
@@ -86,12 +79,12 @@ test "a corrected export doesn't compete with its old self" {
 
 test "an entry isn't logged while it's half filled, or a second time" {
   tab = open_book(cart_works(), "/log")
-  begin_export(tab, "")
+  begin_export(tab, "EX-2", none)
   tab.click("Log export")
   expect tab.is_visible(role(:dialog)) and tab.count(css(".field-error")) == 1
   tab.type("Pieces", "5")
   tab.click("Log export")
-  begin_export(tab, "5")
+  begin_export(tab, "EX-2", 5)
   tab.click("Log export")
   expect tab.is_visible("The log already has an entry that's exactly the same.")
   expect column(tab, 1).size == 9

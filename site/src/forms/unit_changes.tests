@@ -1,6 +1,6 @@
 // What a form does when another tab changes the unit of an amount that it holds.
 import test_tabs { BrowserTab, css, open_tab, role }
-import ../helpers { begin_export, column, convert, draws, duty, open_book, retype }
+import ../helpers { begin_arrival, begin_export, column, convert, draws, duty, open_book, retype }
 import ../rules/book_text { from_text, to_text }
 import ../rules/fixtures { cart, ex_1, steel, yard_with_wheels }
 import ../rules/units { Amount }
@@ -25,19 +25,11 @@ fn expect_saved(tab: BrowserTab, button: Str) {
   expect not tab.is_visible(role(:dialog))
 }
 
-fn begin_arrival(tab: BrowserTab, material: Str, quantity: Str) {
-  tab.click("Arrival")
-  tab.type("Declaration number", "IM-3")
-  tab.type("Material", material)
-  tab.type("Customs value", "5000")
-  if not quantity.is_empty() { tab.type("Quantity", quantity) }
-}
-
 test "500 kg isn't logged as 500 t, and goods are logged at once" {
   tab = open_book(yard_with_wheels(), "/log")
   exporter = open_tab("/log")
-  begin_arrival(tab, "Steel", "500")
-  begin_export(exporter, "EX-2", 10, "2026-09-10", "2026-09-20")
+  begin_arrival(tab, "IM-3", "Steel", "500", "5000")
+  begin_export(exporter, "EX-2", 10, made_on: "2026-09-10", date: "2026-09-20")
   convert_elsewhere("1000", "1", "t")
   expect_stopped(tab, "Log arrival")
   expect tab.value("Quantity") == "500"
@@ -154,7 +146,7 @@ fn saved_steel(tab: BrowserTab, form: Form) -> Amount? {
 
 type Way = converted | there_and_back | renamed | unheard
 
-fn change_steel(tab: BrowserTab, way: Way) {
+fn change_unit_elsewhere(tab: BrowserTab, way: Way) {
   match way {
     :converted => convert_elsewhere("1000", "1", "t")
     :there_and_back => {
@@ -181,7 +173,7 @@ test "however a form got its amount and the unit changed, one press tells and th
   (form, is_typed) = (Form.all[each(0..Form.all.size)], each(true, false))
   if not is_typed and form.name.starts_with("new") { return }
   tab = open_form(form, is_typed)
-  change_steel(tab, Way.all[each(0..Way.all.size)])
+  change_unit_elsewhere(tab, Way.all[each(0..Way.all.size)])
   expect_stopped(tab, form.button)
   shown = tab.value(form.amount)
   if is_typed { expect shown == "7" }

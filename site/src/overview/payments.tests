@@ -1,6 +1,6 @@
 // What the overview says about returns.
 import test_tabs { BrowserTab, css }
-import ../helpers { file_as, open_book, open_draft, retype, sheet, totals, waiting }
+import ../helpers { file_as, open_book, open_draft, open_return, retype, sheet, totals, waiting }
 import ../rules/fixtures { file, im_1, im_2, inv_1, yard_in_august, yard_with_r_1 }
 
 with test_tabs
@@ -12,8 +12,7 @@ fn payments(tab: BrowserTab) -> List<Text> {
 }
 
 fn settle(tab: BrowserTab, reference: Str) {
-  tab.click("Returns")
-  tab.click(reference)
+  open_return(tab, reference)
   tab.click("Mark as settled")
 }
 

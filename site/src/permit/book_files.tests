@@ -1,15 +1,14 @@
 import json
 import test_tabs { BrowserTab, css, open_tab }
-import ../helpers { cart_works, open_book, open_file, totals }
+import ../helpers { backup_of, cart_works, open_book, open_file, totals }
 
 with test_tabs
 
 test "a backup opens in another browser with the same figures" {
-  tab = open_book(cart_works(), "/permit")
-  tab.click("Download a backup")
-  expect tab.downloads()[0].name == "drawdown-2027-03-01.json"
+  backup = backup_of(open_book(cart_works()))
+  expect backup.name == "drawdown-2027-03-01.json"
   other = open_tab("/permit", browser: "laptop")
-  open_file(other, tab.downloads()[0].body)
+  open_file(other, backup.body)
   expect totals(other) == ["$590.00", "$90.00", "$25.00", "$1,350.00", "$1,305.00"]
 }
 

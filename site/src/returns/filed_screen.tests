@@ -1,6 +1,6 @@
 import csv
 import test_tabs { BrowserTab, css, open_tab }
-import ../helpers { file_as, open_book, open_draft, sheet }
+import ../helpers { backup_of, file_as, open_book, open_draft, open_file, open_return, sheet }
 import ../rules/entries { Arrival, Outflow }
 import ../rules/fixtures { arrival, cart, carts, file, receive, send, steel, yard_with_r_1 }
 
@@ -11,11 +11,6 @@ fn open_with_r_2() -> BrowserTab {
   open_draft(tab, "2026-09-30")
   file_as(tab, "R-2")
   tab
-}
-
-fn open_return(tab: BrowserTab, reference: Str) {
-  tab.click("Returns")
-  tab.click(reference)
 }
 
 fn withdraw_shown(tab: BrowserTab) {
@@ -35,11 +30,8 @@ test "only the latest return is withdrawn, while it's unsettled, and Undo and a 
   expect tab.is_visible("The period starts on Sep 1, 2026.") and sheet(tab, "filed").size == 1
 
   tab.click("Undo")
-  tab.click("Permit")
-  tab.click("Download a backup")
   other = open_tab("/permit", browser: "laptop")
-  other.add_file("backup.json", "application/json", tab.downloads()[0].body)
-  other.type(css("input[type=file]"), "backup.json")
+  open_file(other, backup_of(tab).body)
   other.click("Returns")
   expect sheet(other, "filed") == [
     "R-2 | Sep 1, 2026 to Sep 30, 2026 | $0.00 | Unsettled",
