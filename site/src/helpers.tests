@@ -115,6 +115,15 @@ pub fn begin_export(
   if made_on is some(day) { tab.type("Made on", day) }
 }
 
+// `kind` is the button that opens the form, such as "Local sale".
+pub fn begin_loose_steel(tab: BrowserTab, kind: Str, reference: Str, quantity: Str) {
+  tab.click(kind)
+  tab.type("Reference", reference)
+  tab.type("Contents", "Unused material")
+  tab.type("Material", "Steel")
+  tab.type("Quantity", quantity)
+}
+
 pub fn begin_recipe_change(tab: BrowserTab, date: Str, steel_in_each: Str) {
   tab.click("Recipes")
   tab.click("Change the recipe for Cart")
@@ -164,6 +173,11 @@ pub fn open_draft(tab: BrowserTab, last_day: Str) {
 pub fn file_as(tab: BrowserTab, reference: Str) {
   tab.type("Return reference", reference)
   tab.click("File the return")
+}
+
+pub fn file_r_1(tab: BrowserTab) {
+  open_draft(tab, "2026-08-31")
+  file_as(tab, "R-1")
 }
 
 pub fn open_return(tab: BrowserTab, reference: Str) {

@@ -1,18 +1,14 @@
 // Entries that name their lot. IM-1 arrives on July 1, 2026, and is due out on January 1. IM-2 is a
 // month later. Both deadlines have passed, and each kilo carries a dollar of duty.
 import test_tabs { BrowserTab, css }
-import ./helpers { begin_export, draws, duty, open_book, previewed }
+import ./helpers { begin_export, begin_loose_steel, draws, duty, open_book, previewed }
 import ./rules/fixtures { carts, loose_steel, send, steel_yard }
 
 with test_tabs
 
 fn begin_from_im_1(tab: BrowserTab, kind: Str, reference: Str, kilos: Int, date: Str) {
-  tab.click(kind)
-  tab.type("Reference", reference)
+  begin_loose_steel(tab, kind, reference, "{kilos}")
   tab.type("Date", date)
-  tab.type("Contents", "Unused material")
-  tab.type("Material", "Steel")
-  tab.type("Quantity", "{kilos}")
   tab.type("From lot", "IM-1, due Jan 1, 2027")
 }
 

@@ -3,8 +3,8 @@ import json
 import random
 import test_tabs { BrowserTab, css, open_tab, wait }
 import ./helpers {
-  backup_of, column, convert, download, file_as, open_book, open_draft, open_file, open_return,
-  says_unsaved, sheet, totals,
+  backup_of, begin_loose_steel, column, convert, download, duty, file_as, file_r_1, open_book,
+  open_draft, open_file, open_return, says_unsaved, sheet, totals,
 }
 import ./rules/book { Book }
 import ./rules/fixtures { yard_with_r_1, yard_with_wheels, yard_with_wheels_and_r_1 }
@@ -19,21 +19,13 @@ fn reload_asks(tab: BrowserTab) -> Bool {
 
 fn sell_steel(tab: BrowserTab, reference: Str, quantity: Str) {
   tab.click("Overview")
-  tab.click("Local sale")
-  tab.type("Reference", reference)
-  tab.type("Material", "Steel")
-  tab.type("Quantity", quantity)
+  begin_loose_steel(tab, "Local sale", reference, quantity)
   tab.click("Log local sale")
 }
 
 fn dismiss_all(tab: BrowserTab) {
   wait(1m)
   while tab.is_visible("Dismiss") { tab.click("Dismiss") }
-}
-
-fn file_r_1(tab: BrowserTab) {
-  open_draft(tab, "2026-08-31")
-  file_as(tab, "R-1")
 }
 
 // Makes the first `count` of three changes while storage is full.
@@ -235,6 +227,25 @@ test "no toast lets an unsaved change pass for saved" {
   expect tab.is_visible("Filed R-1. This isn't saved yet.")
   change_holder(tab, "Mine")
   expect tab.is_visible("Changed the terms. This isn't saved yet.")
+}
+
+test "a refused change leaves the notice up, and Undo takes it down" {
+  tab = open_book(yard_with_wheels())
+  tab.set_storage_full(true)
+  file_r_1(tab)
+  expect says_unsaved(tab)
+  tab.click("Permit")
+  tab.type("Currency", "JPY")
+  tab.click("Save the terms")
+  expect tab.has_text(css(".field-error"), "while a return is filed") and says_unsaved(tab)
+  tab.click("Undo")
+  expect not says_unsaved(tab)
+
+  tab.set_storage_full(false)
+  tab.click("Save the terms")
+  expect tab.is_visible("Saved the terms.")
+  tab.reload()
+  expect duty(tab).1 == "¥100.00"
 }
 
 test "the notice stays in sight down a long screen" {

@@ -1,6 +1,9 @@
 // What a form does when another tab changes the unit of an amount that it holds.
 import test_tabs { BrowserTab, css, open_tab, role }
-import ../helpers { begin_arrival, begin_export, column, convert, draws, duty, open_book, retype }
+import ../helpers {
+  begin_arrival, begin_conversion, begin_export, begin_loose_steel, column, convert, draws, duty,
+  open_book, retype,
+}
 import ../rules/book_text { from_text, to_text }
 import ../rules/fixtures { cart, ex_1, steel, yard_with_wheels }
 import ../rules/units { Amount }
@@ -81,6 +84,31 @@ test "a new product's 3 kg only become 3 t once the clerk has been told" {
   expect_stopped(tab, "Save product")
   expect_saved(tab, "Save product")
   expect tab.texts(css(".product li"))[2] == "Steel 3 t"
+}
+
+test "one press tells of both a new unit and another tab's edit, and the next keeps that edit" {
+  tab = open_book(yard_with_wheels())
+  retype(tab, "IM-2", "Quantity", "900")
+  other = open_tab("/")
+  convert(other, "1000", "1", "t")
+  retype(other, "IM-2", "Customs value", "20000")
+  other.click("Save changes")
+  expect_stopped(tab, "Save changes")
+  expect tab.value("Quantity") == "900" and tab.value("Customs value") == "20000.00"
+  tab.type("Quantity", "0.9")
+  expect_saved(tab, "Save changes")
+  expect column(tab, 4)[2] == "0.9 t of Steel $20,000.00 at 10%"
+}
+
+test "a new form isn't stopped for the change of unit that stopped a canceled one" {
+  tab = open_book(yard_with_wheels(), "/log")
+  begin_loose_steel(tab, "Local sale", "INV-2", "10")
+  convert_elsewhere("1", "1", "kilos")
+  expect_stopped(tab, "Log local sale")
+  tab.click("Cancel")
+  begin_loose_steel(tab, "Local sale", "INV-2", "10")
+  expect_saved(tab, "Log local sale")
+  expect draws(tab)[0] == "IM-1 10 kilos" and duty(tab).1 == "$110.00"
 }
 
 // Every way in which a form comes to hold an amount of steel. `amount` is its field.
@@ -222,6 +250,29 @@ test "each change of unit is told once, and the form goes on checking what's typ
     == ["That's after today. Log it once it has happened."]
   tab.type("Arrived on", "2027-03-01")
   expect_saved(tab, "Log arrival")
+}
+
+test "a stopped press points out a mistyped amount too, except in a change of recipe" {
+  form = each(Form.new_arrival, :saved_sale, :saved_product, :change_of_recipe)
+  tab = open_form(form, false)
+  tab.type(form.amount, "-1")
+  convert_elsewhere("1000", "1", "t")
+  expect_stopped(tab, form.button)
+  expect tab.has_text(role(:dialog), "Enter more than 0") == (form != :change_of_recipe)
+  tab.click(form.button)
+  expect tab.has_text(role(:dialog), "Enter more than 0")
+}
+
+test "an unfinished conversion is only stopped once it's filled in" {
+  tab = open_book(yard_with_wheels())
+  begin_conversion(tab, "1", "", "g")
+  convert_elsewhere("1000", "1", "t")
+  tab.click("Convert")
+  expect tab.count(css(".field-error")) == 1 and not tab.has_text(role(:dialog), "Another tab")
+  tab.type("Make this many", "1000")
+  tab.click("Convert")
+  expect tab.has_text(role(:dialog), "Another tab has changed this material's unit.")
+  expect_saved(tab, "Convert")
 }
 
 test "a stopped form still asks before it's left" {

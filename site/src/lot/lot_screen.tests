@@ -1,8 +1,10 @@
 import csv
 import test_tabs { css }
-import ../helpers { cart_works, open_book }
+import ../helpers { begin_arrival, begin_loose_steel, cart_works, open_book }
 import ../rules/entries { Goods, Outflow }
-import ../rules/fixtures { arrival, cart, cart_recipe, carts, day, receive, send, wheels }
+import ../rules/fixtures {
+  arrival, cart, cart_recipe, carts, day, receive, send, wheels, yard_with_wheels,
+}
 import ../rules/recipes { Change }
 import ../rules/units { Name }
 
@@ -21,6 +23,20 @@ test "a lot at risk shows where its material and its duty went, and what would c
 
   // With IM-B's 150 kg there's 430 kg to export, of which the pace takes 200.
   expect tab.texts(css(".remedies tbody tr > *")) == ["Cart", "2.5 kg", "172", "92 more"]
+}
+
+test "the odd cent of a lot's duty stays with what remains" {
+  tab = open_book(yard_with_wheels())
+  begin_arrival(tab, "IM-3", "Steel", "3", "1000")
+  tab.click("Log arrival")
+  for (kind, button) in [("Local sale", "Log local sale"), ("Export", "Log export")] {
+    begin_loose_steel(tab, kind, "OUT-1", "1")
+    tab.type("From lot", "IM-3, due Sep 1, 2027")
+    tab.click(button)
+  }
+
+  tab.click("IM-3")
+  expect tab.texts(css(".duty dd")) == ["$33.33", "$33.33", "$0.00", "$33.34", "$100.00"]
 }
 
 test "a lot that's on track says when it clears" {

@@ -1,8 +1,12 @@
 import csv
 import test_tabs { BrowserTab, css, open_tab }
-import ../helpers { backup_of, file_as, open_book, open_draft, open_file, open_return, sheet }
+import ../helpers {
+  backup_of, file_as, file_r_1, open_book, open_draft, open_file, open_return, retype, sheet,
+}
 import ../rules/entries { Arrival, Outflow }
-import ../rules/fixtures { arrival, cart, carts, file, receive, send, steel, yard_with_r_1 }
+import ../rules/fixtures {
+  arrival, cart, carts, file, receive, send, steel, yard_with_r_1, yard_with_wheels,
+}
 
 with test_tabs
 
@@ -114,4 +118,26 @@ test "a printed return fits the paper, with long names and millions in its figur
   tab.set_printing(true)
   expect sheet(tab, "balances").size == 3 and not tab.is_visible("Print")
   expect not tab.overflows_horizontally(css("html"))
+}
+
+test "a return keeps the names that it was filed with, and new ones need no correction" {
+  tab = open_book(yard_with_wheels())
+  file_r_1(tab)
+  tab.click("Recipes")
+  tab.click("Edit Cart")
+  tab.type("Name", "Wagon")
+  tab.click("Save product")
+  retype(tab, "EX-1", "Reference", "EX-9")
+  tab.click("Save changes")
+  tab.reload()
+
+  open_return(tab, "R-1")
+  expect sheet(tab, "movements").filter(line => line.contains("Export")) == [
+    "IM-1 | Aug 20, 2026 | EX-1 | Export of Cart | -500 kg | 500 kg",
+    "IM-W | Aug 20, 2026 | EX-1 | Export of Cart | -800 pcs | 200 pcs",
+  ]
+  tab.visit("/lots/4")
+  expect sheet(tab, "statement")[1] == "Aug 20, 2026 | EX-9 | Export of Wagon | -500 kg | 500 kg"
+  open_draft(tab, "2026-09-30")
+  expect tab.is_visible("There's nothing to correct.")
 }

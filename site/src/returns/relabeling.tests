@@ -1,9 +1,11 @@
 // The currency and the units that filed amounts are in can't be edited into others.
 import json
-import test_tabs { BrowserTab, css }
-import ../helpers { column, convert, open_book, open_draft, sheet }
+import test_tabs { BrowserTab, css, open_tab }
+import ../helpers { column, convert, duty, file_r_1, open_book, open_draft, sheet }
 import ../rules/book { Book }
-import ../rules/fixtures { arrival, im_w, receive, saved_with, wheels, yard_with_wheels_and_r_1 }
+import ../rules/fixtures {
+  arrival, im_w, receive, saved_with, wheels, yard_with_wheels, yard_with_wheels_and_r_1,
+}
 import ../rules/permit { Permit }
 
 with test_tabs
@@ -67,6 +69,25 @@ test "a reported material's unit is only renamed by converting it" {
   tab.type("Duty rate", "6")
   tab.click("Save material")
   expect edit_material(tab, "Paint", "Paint", "gal").is_empty() and column(tab, 3)[1] == "0 gal"
+}
+
+test "a currency that was typed before another tab filed a return is refused" {
+  tab = open_book(yard_with_wheels(), "/permit")
+  other = open_tab("/")
+  tab.type("Currency", "JPY")
+  file_r_1(other)
+  tab.click("Save the terms")
+  expect tab.has_text(css(".field-error"), "while a return is filed")
+  expect duty(other).1 == "$100.00"
+}
+
+test "a unit that was typed before another tab filed a return is refused" {
+  tab = open_book(yard_with_wheels(), "/recipes")
+  tab.click("Edit Steel")
+  tab.type("Unit", "t")
+  file_r_1(open_tab("/"))
+  tab.click("Save material")
+  expect tab.has_text(css(".field-error"), "Use Convert") and column(tab, 3)[0] == "1,400 kg"
 }
 
 test "a unit can be edited while none of the material's lots in the book has been reported" {
