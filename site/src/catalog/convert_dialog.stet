@@ -21,7 +21,8 @@ pub view ConvertDialog(id: MaterialId, on.close) {
   live units = unit_watch([id])
 
   fn save(typed: Typed) {
-    if @units.press() == :stopped { fail calls.invalid(Refusal.unit_altered.message) }
+    // This form holds a ratio and not an amount, so it has its own words for a stopped press.
+    if @units.stops_press() { fail calls.invalid(Refusal.unit_altered.message) }
     (material, shown_unit) = (id, @unit)
     ratio = Ratio { from: typed.from, to: typed.to }
     submit(book => book.convert_material(material, shown_unit, typed.unit, ratio))

@@ -2,12 +2,13 @@
 import calls { Edit }
 import editing { Draft }
 import fields
-import form_state
 import icons { Icon }
 import extra/data_table
 import ../desk
 import ../words
-import ../forms/form_parts { Field, FormButtons, FormDialog, KeepTyping, RowButtons, submit }
+import ../forms/form_parts {
+  Field, FormButtons, FormDialog, KeepTyping, RowButtons, filled_in, submit,
+}
 import ../rules/recipes { Material }
 import ../rules/units { Amount, DutyRate, MaterialId }
 import ./convert_dialog { ConvertDialog }
@@ -102,7 +103,7 @@ view MaterialDialog(id: MaterialId?, on.close) {
   var draft = Draft.of(@saved)
 
   fn save(edited: Edit<Material?>) {
-    material = form_state.typed(edited) else fail calls.invalid("Fill in the form first.")
+    material = filled_in(edited)
     known = id
     submit(book => book.save_material(known, material))
     on.close()

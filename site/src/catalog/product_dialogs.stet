@@ -1,12 +1,11 @@
 // The dialogs that add a product, edit one, and record a change to its recipe.
 import calls { Edit }
 import editing { Draft }
-import form_state
 import locale
 import time
 import ../desk
 import ../forms/form_parts { Field, FormButtons, FormDialog, KeepTyping, submit }
-import ../forms/unit_watch { Press, UnitWarning, unit_watch }
+import ../forms/unit_watch { UnitWarning, unit_watch }
 import ../rules/recipes { Change, Recipe }
 import ../rules/units { Day, Name, ProductId }
 import ./differences { Differences, typed_differences }
@@ -34,10 +33,7 @@ pub view ProductDialog(id: ProductId?, on.close) {
 
   live units = unit_watch(if @is_settled { [] } else { held_in(@draft.lines) })
 
-  fn save_edit(edited: Edit<TypedProduct?>, press: Press, is_rename: Bool) {
-    typed = form_state.typed(edited) else fail calls.invalid("Fill in the form first.")
-    if press != :stopped { save(typed, is_rename) }
-  }
+  fn finish_press(edited: Edit<TypedProduct?>) -> TypedProduct? { @units.finish_press(edited) }
 
   fn save(typed: TypedProduct, is_rename: Bool) {
     (known, recipe) = (id, recipe_of(typed.lines))
@@ -61,12 +57,8 @@ pub view ProductDialog(id: ProductId?, on.close) {
       on.submit={
         // The press may take in another tab's save, so this goes by what the form was showing.
         is_rename = @is_settled
-        press = @units.press()
-        if press == :confirmed and @draft.value() is some(shown) {
-          save(shown, is_rename)
-        } else {
-          save_edit(form, press, is_rename)
-        }
+        to_save = @units.start_press(@draft.value()) else finish_press(form)
+        if to_save is some(typed) { save(typed, is_rename) }
       }
     >
       <KeepTyping form_id="product"/>
@@ -140,7 +132,7 @@ pub view ChangeDialog(id: ProductId, on.close) {
       id="change"
       edits={edit @draft}
       key="change"
-      on.submit={if @units.press() != :stopped { save(form) }}
+      on.submit={if not @units.stops_press() { save(form) }}
     >
       <KeepTyping form_id="change"/>
       <Field label="Changed on">

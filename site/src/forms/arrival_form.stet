@@ -1,7 +1,6 @@
 // The form that logs an arrival, or corrects one.
 import calls { Edit }
 import editing { Draft }
-import form_state
 import locale
 import ../desk
 import ../words
@@ -11,7 +10,7 @@ import ../rules/preview { waiting_with }
 import ../rules/units { Day, LotId }
 import ./corrections_warning { CorrectionsWarning }
 import ./form_parts { Field, FormButtons, KeepTyping, MaterialOptions, held, hide_zeros, submit }
-import ./unit_watch { Press, UnitWarning, unit_watch }
+import ./unit_watch { UnitWarning, unit_watch }
 
 pub view ArrivalForm(id: LotId?, on.close) {
   live saved = if id is some(known) { desk.book.arrivals.get(known) } else { none }
@@ -28,10 +27,7 @@ pub view ArrivalForm(id: LotId?, on.close) {
 
   live units = unit_watch(held(@draft.material, @draft.quantity.text()))
 
-  fn save_edit(edited: Edit<Arrival?>, press: Press) {
-    arrival = form_state.typed(edited) else fail calls.invalid("Fill in the form first.")
-    if press != :stopped { save(arrival) }
-  }
+  fn finish_press(edited: Edit<Arrival?>) -> Arrival? { @units.finish_press(edited) }
 
   fn save(arrival: Arrival) {
     (lot, today) = (id, desk.today)
@@ -44,12 +40,8 @@ pub view ArrivalForm(id: LotId?, on.close) {
     edits={edit @draft}
     key="arrival"
     on.submit={
-      press = @units.press()
-      if press == :confirmed and @draft.value() is some(shown) {
-        save(shown)
-      } else {
-        save_edit(form, press)
-      }
+      to_save = @units.start_press(@draft.value()) else finish_press(form)
+      if to_save is some(arrival) { save(arrival) }
     }
   >
     <KeepTyping form_id="arrival"/>

@@ -1,5 +1,5 @@
 // What the page's forms have in common.
-import calls
+import calls { Edit }
 import editing { Draft }
 import form_state
 import icons { Icon }
@@ -19,6 +19,11 @@ pub fn submit(make_change: pure fn(edit Book) fails Refusal | Misfit) {
       Misfit(misfit) => fail calls.invalid(misfit.message())
     }
   }
+}
+
+// What was typed in a form that either adds a record or edits one.
+pub fn filled_in<T: Copy + Owned>(edited: Edit<T?>) -> T {
+  form_state.typed(edited) else fail calls.invalid("Fill in the form first.")
 }
 
 pub fn without_zeros(number: Str) -> Str {

@@ -1,7 +1,6 @@
 // The form that logs an export, scrap or a local sale, or corrects one.
 import calls { Edit }
 import editing { Draft }
-import form_state
 import locale
 import ../desk
 import ../words
@@ -11,7 +10,7 @@ import ../rules/lots { Lot }
 import ../rules/units { Day, MaterialId, OutflowId, ProductId }
 import ./draw_preview { DrawPreview }
 import ./form_parts { Field, FormButtons, KeepTyping, MaterialOptions, held, hide_zeros, submit }
-import ./unit_watch { Press, UnitWarning, unit_watch }
+import ./unit_watch { UnitWarning, unit_watch }
 
 // A new entry is for today.
 fn suggest(edit new: Draft<Outflow?>, fate: Fate, contents: Contents?) {
@@ -42,10 +41,7 @@ pub view OutflowForm(fate: Fate, id: OutflowId?, suggested: Contents?, on.close)
 
   live units = unit_watch(held_in(@draft.contents.loose))
 
-  fn save_edit(edited: Edit<Outflow?>, press: Press) {
-    outflow = form_state.typed(edited) else fail calls.invalid("Fill in the form first.")
-    if press != :stopped { save(outflow) }
-  }
+  fn finish_press(edited: Edit<Outflow?>) -> Outflow? { @units.finish_press(edited) }
 
   fn save(outflow: Outflow) {
     (known, today) = (id, desk.today)
@@ -58,12 +54,8 @@ pub view OutflowForm(fate: Fate, id: OutflowId?, suggested: Contents?, on.close)
     edits={edit @draft}
     key="outflow"
     on.submit={
-      press = @units.press()
-      if press == :confirmed and @draft.value() is some(shown) {
-        save(shown)
-      } else {
-        save_edit(form, press)
-      }
+      to_save = @units.start_press(@draft.value()) else finish_press(form)
+      if to_save is some(outflow) { save(outflow) }
     }
   >
     <KeepTyping form_id="outflow"/>

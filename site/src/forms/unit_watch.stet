@@ -1,11 +1,12 @@
-// Stops a form from saving an amount unseen in another unit than the one it was entered for.
+// Rule 12: stops a form from saving an amount unseen in another unit than it was entered for.
+//
+// A form that holds an amount has a `unit_watch` and shows its `UnitWarning`. Copy ArrivalForm's
+// `on.submit`, which saves only what `start_press` or `finish_press` gives it. A form that never
+// edits a saved record may just ask `stops_press`.
+import calls { Edit }
 import ../desk
 import ../rules/units { MaterialId }
-
-// The press that tells the clerk is `stopped`, and the one that follows it is `confirmed`. A form
-// that edits a record also asks about other tabs' changes to it, and a conversion is one of those.
-// It does so at the stopped press, and not again at the confirmed one, which saves what's shown.
-pub type Press = usual | stopped | confirmed
+import ./form_parts { filled_in }
 
 // `held` has the materials of which the form has an amount, whether typed or filled in.
 pub helper unit_watch(held: List<MaterialId>) {
@@ -18,6 +19,9 @@ pub helper unit_watch(held: List<MaterialId>) {
   // What `desk.outside_changes` was when a press was last stopped.
   var told_at: Int? = none
   pub var warnings: List<Text> = []
+
+  // Whether the press that has been started is stopped.
+  var is_stopped: Bool? = none
 
   task follow_the_units {
     restart on held, desk.book.materials
@@ -34,8 +38,27 @@ pub helper unit_watch(held: List<MaterialId>) {
     }
   }
 
-  // A form calls this first at each press, and saves nothing if it's stopped.
-  pub fn press() -> Press {
+  // Reading a form ends the press if another tab has changed its record, as a conversion does. So a
+  // stopped press still reads the form, and the clerk is told everything at once. The next press
+  // doesn't read it, since that could end it too, for the same change.
+  //
+  // For that next press, this gives what the form shows. If it gives none, call `finish_press`.
+  pub fn start_press<T: Copy + Owned>(shown: T?) -> T? {
+    @is_stopped = stops_press()
+    if @is_stopped == false and @told_at == desk.outside_changes { shown } else { none }
+  }
+
+  // Gives what was typed, or none if the press is stopped. `form` can't be passed to a generic
+  // function, so each form calls this from one of its own.
+  pub fn finish_press<T: Copy + Owned>(edited: Edit<T?>) -> T? {
+    was_stopped = @is_stopped.take() else panic("a press begins with start_press")
+    typed = filled_in(edited)
+    if was_stopped { none } else { typed }
+  }
+
+  // Whether a held amount's unit has changed since the clerk was last told. Asking counts as
+  // telling, so ask once for each press.
+  pub fn stops_press() -> Bool {
     desk.catch_up()
     note_units()
     @warnings = []
@@ -44,13 +67,10 @@ pub helper unit_watch(held: List<MaterialId>) {
       @warnings.push("{material.name}'s unit has changed, and is now {material.unit}.")
     }
 
-    if @warnings.is_empty() {
-      return if @told_at == desk.outside_changes { :confirmed } else { :usual }
-    }
-
+    if @warnings.is_empty() { return false }
     @told_at = desk.outside_changes
     Window.scroll_into_view("unit-warning")
-    :stopped
+    true
   }
 }
 
