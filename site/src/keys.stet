@@ -1,6 +1,6 @@
 // The page's keyboard shortcuts, for a clerk with a pile of declarations to get through.
 import widgets/shortcuts { Command }
-import ./desk
+import ./desk/history
 import ./forms/entry_dialog { add_entry }
 import ./rules/journal { Kind }
 
@@ -21,8 +21,8 @@ pub fn press(key: KeyEvent) {
   chosen = @listener.press(key, commands) else return
   match chosen {
     :log(kind) => add_entry(kind)
-    :undo => desk.go_back()
-    :redo => desk.go_forward()
+    :undo => history.go_back()
+    :redo => history.go_forward()
   }
 }
 

@@ -6,6 +6,8 @@ import widgets/dialog
 import widgets/toasts
 import widgets/tooltips
 import ./desk
+import ./desk/history
+import ./desk/saving
 import ./forms/entry_dialog { EntryDialog }
 import ./keys
 import ./permit/book_files
@@ -30,8 +32,8 @@ pub view Shell(children: view()) {
           class="ghost icon"
           aria-label="Undo"
           data-tip="Undo"
-          disabled={not desk.can_undo}
-          on.click={desk.go_back()}
+          disabled={not history.can_undo}
+          on.click={history.go_back()}
         >
           <Icon name={icons.undo_2}/>
         </button>
@@ -39,8 +41,8 @@ pub view Shell(children: view()) {
           class="ghost icon"
           aria-label="Redo"
           data-tip="Redo"
-          disabled={not desk.can_redo}
-          on.click={desk.go_forward()}
+          disabled={not history.can_redo}
+          on.click={history.go_forward()}
         >
           <Icon name={icons.redo_2}/>
         </button>
@@ -63,7 +65,7 @@ fn current(screen: Str) -> Literal? {
 }
 
 view UnsavedNotice() {
-  if not desk.is_unsaved { return }
+  if not saving.is_unsaved { return }
 
   <p class="notice unsaved" role="alert">
     <span>
@@ -75,12 +77,12 @@ view UnsavedNotice() {
 }
 
 view BookNotice() {
-  if desk.is_unreadable {
+  if saving.is_unreadable {
     <p class="notice unreadable" role="alert">
       "The book that was saved here can't be read, so what's shown isn't that book. Nothing can be changed until you replace it under Permit. Download it first."
       <button
         class="small"
-        on.click={Files.download(File([desk.saved_text()], "drawdown-damaged.json"))}
+        on.click={Files.download(File([saving.saved_text()], "drawdown-damaged.json"))}
       >
         "Download what was saved"
       </button>

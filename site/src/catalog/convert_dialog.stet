@@ -3,8 +3,9 @@ import calls
 import editing { Draft }
 import locale
 import ../desk
+import ../desk/changes
 import ../words
-import ../forms/form_parts { Field, FormButtons, FormDialog, KeepTyping, submit }
+import ../forms/form_parts { Field, FormButtons, FormDialog, KeepTyping }
 import ../forms/unit_watch { unit_watch }
 import ../rules/ratio { Factor, Ratio }
 import ../rules/refusal { Refusal }
@@ -25,8 +26,8 @@ pub view ConvertDialog(id: MaterialId, on.close) {
     if @units.stops_press() { fail calls.invalid(Refusal.unit_altered.message) }
     (material, shown_unit) = (id, @unit)
     ratio = Ratio { from: typed.from, to: typed.to }
-    submit(book => book.convert_material(material, shown_unit, typed.unit, ratio))
-    desk.announce("Converted {@name} to {typed.unit}.", kind: :success)
+    changes.submit(book => book.convert_material(material, shown_unit, typed.unit, ratio))
+    changes.announce("Converted {@name} to {typed.unit}.", kind: :success)
     on.close()
   }
 

@@ -5,10 +5,9 @@ import fields
 import icons { Icon }
 import extra/data_table
 import ../desk
+import ../desk/changes
 import ../words
-import ../forms/form_parts {
-  Field, FormButtons, FormDialog, KeepTyping, RowButtons, filled_in, submit,
-}
+import ../forms/form_parts { Field, FormButtons, FormDialog, KeepTyping, RowButtons, filled_in }
 import ../rules/recipes { Material }
 import ../rules/units { Amount, DutyRate, MaterialId }
 import ./convert_dialog { ConvertDialog }
@@ -86,7 +85,7 @@ pub view Materials() {
 }
 
 fn remove(id: MaterialId, name: Str) {
-  desk.change_or_explain("Removed {name}.", book => book.remove_material(id))
+  changes.submit_or_explain("Removed {name}.", book => book.remove_material(id))
 }
 
 fn unit_hint(id: MaterialId?) -> Text {
@@ -105,7 +104,7 @@ view MaterialDialog(id: MaterialId?, on.close) {
   fn save(edited: Edit<Material?>) {
     material = filled_in(edited)
     known = id
-    submit(book => book.save_material(known, material))
+    changes.submit(book => book.save_material(known, material))
     on.close()
   }
 

@@ -4,7 +4,9 @@ import editing { Draft }
 import locale
 import time
 import ../desk
-import ../forms/form_parts { Field, FormButtons, FormDialog, KeepTyping, submit }
+import ../desk/calendar
+import ../desk/changes
+import ../forms/form_parts { Field, FormButtons, FormDialog, KeepTyping }
 import ../forms/unit_watch { UnitWarning, unit_watch }
 import ../rules/recipes { Change, Recipe }
 import ../rules/units { Day, Name, ProductId }
@@ -38,9 +40,9 @@ pub view ProductDialog(id: ProductId?, on.close) {
   fn save(typed: TypedProduct, is_rename: Bool) {
     (known, recipe) = (id, recipe_of(typed.lines))
     if known is some(renamed) and is_rename {
-      submit(book => book.rename_product(renamed, typed.name))
+      changes.submit(book => book.rename_product(renamed, typed.name))
     } else {
-      submit(book => book.save_product(known, typed.name, recipe))
+      changes.submit(book => book.save_product(known, typed.name, recipe))
     }
 
     on.close()
@@ -90,9 +92,9 @@ fn recipe_after(id: ProductId, date: time.Date) -> Recipe? {
 pub view ChangeDialog(id: ProductId, on.close) {
   // The lines show this until they're touched. A preset can come back even after that, if the form
   // is as it began, so it reads this and not the book.
-  var followed = recipe_after(id, desk.today)
+  var followed = recipe_after(id, calendar.today)
   var draft = Draft<TypedChange>.blank().preset((edit new) => {
-    if Day.of(desk.today) is some(today) { new.date.set(today) }
+    if Day.of(calendar.today) is some(today) { new.date.set(today) }
     if @followed is some(recipe) { fill_lines(edit new.lines, recipe) }
   })
 
@@ -118,9 +120,9 @@ pub view ChangeDialog(id: ProductId, on.close) {
   live units = unit_watch(held_in(@draft.lines))
 
   fn save(typed: TypedChange) {
-    (product, today) = (id, desk.today)
+    (product, today) = (id, calendar.today)
     change = Change { changed_on: typed.date, recipe: recipe_of(typed.lines) }
-    submit(book => book.change_recipe(product, change, today))
+    changes.submit(book => book.change_recipe(product, change, today))
     on.close()
   }
 

@@ -3,6 +3,7 @@ import icons { Icon }
 import locale
 import time
 import ../desk
+import ../desk/changes
 import ../words
 import ../forms/form_parts { RowButtons }
 import ../rules/recipes { Product, Recipe }
@@ -39,12 +40,12 @@ pub view Products() {
 }
 
 fn remove(id: ProductId, name: Str) {
-  desk.change_or_explain("Removed {name}.", book => book.remove_product(id))
+  changes.submit_or_explain("Removed {name}.", book => book.remove_product(id))
 }
 
 fn withdraw(id: ProductId, changed_on: time.Date) {
   done = "Withdrew the change of {locale.date(changed_on)}."
-  desk.change_or_explain(done, book => book.withdraw_change(id, changed_on))
+  changes.submit_or_explain(done, book => book.withdraw_change(id, changed_on))
 }
 
 view ProductCard(id: ProductId, product: Product, on.begin: Task) {

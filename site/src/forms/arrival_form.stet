@@ -3,19 +3,21 @@ import calls { Edit }
 import editing { Draft }
 import locale
 import ../desk
+import ../desk/calendar
+import ../desk/changes
 import ../words
 import ../rules/duty { duty_on }
 import ../rules/entries { Arrival }
 import ../rules/preview { waiting_with }
 import ../rules/units { Day, LotId }
 import ./corrections_warning { CorrectionsWarning }
-import ./form_parts { Field, FormButtons, KeepTyping, MaterialOptions, held, hide_zeros, submit }
+import ./form_parts { Field, FormButtons, KeepTyping, MaterialOptions, held, hide_zeros }
 import ./unit_watch { UnitWarning, unit_watch }
 
 pub view ArrivalForm(id: LotId?, on.close) {
   live saved = if id is some(known) { desk.book.arrivals.get(known) } else { none }
   var draft = Draft.of(@saved).preset((edit new) => {
-    if @saved is none and Day.of(desk.today) is some(today) { new.date.set(today) }
+    if @saved is none and Day.of(calendar.today) is some(today) { new.date.set(today) }
     hide_zeros(edit new.quantity)
   })
 
@@ -30,8 +32,8 @@ pub view ArrivalForm(id: LotId?, on.close) {
   fn finish_press(edited: Edit<Arrival?>) -> Arrival? { @units.finish_press(edited) }
 
   fn save(arrival: Arrival) {
-    (lot, today) = (id, desk.today)
-    submit(book => book.save_arrival(lot, arrival, today))
+    (lot, today) = (id, calendar.today)
+    changes.submit(book => book.save_arrival(lot, arrival, today))
     on.close()
   }
 
@@ -104,7 +106,7 @@ fn unnamed(take draft: Draft<Arrival?>) -> Arrival? {
 }
 
 view ArrivalWarning(id: LotId?, arrival: Arrival) {
-  live outcome = waiting_with(desk.book, id, arrival, desk.today)
+  live outcome = waiting_with(desk.book, id, arrival, calendar.today)
 
   if @outcome is some(waiting) { <CorrectionsWarning waiting={waiting}/> }
 }

@@ -1,6 +1,7 @@
 // Shows which lots an entry would draw on, and which entries it would move, while it's being typed.
 import locale
 import ../desk
+import ../desk/calendar
 import ../words
 import ../rules/entries { Goods, Outflow }
 import ../rules/preview { Redrawn, preview }
@@ -10,7 +11,7 @@ import ./corrections_warning { CorrectionsWarning }
 const most_named = 5
 
 pub view DrawPreview(id: OutflowId?, outflow: Outflow) {
-  live outcome = preview(desk.book, desk.ledger, id, outflow, desk.today)
+  live outcome = preview(desk.book, desk.ledger, id, outflow, calendar.today)
 
   found = @outcome else return
 

@@ -6,20 +6,7 @@ import icons { Icon }
 import router
 import widgets/dialog
 import ../desk
-import ../rules/book { Book }
-import ../rules/ratio { Misfit }
-import ../rules/refusal { Refusal }
 import ../rules/units { MaterialId, Quantity }
-
-// Makes a change for a form, which shows a refusal beside the field that caused it.
-pub fn submit(make_change: pure fn(edit Book) fails Refusal | Misfit) {
-  desk.change(make_change) catch problem {
-    match problem {
-      Refusal(refusal) => fail calls.invalid(refusal.message, field: refusal.field)
-      Misfit(misfit) => fail calls.invalid(misfit.message())
-    }
-  }
-}
 
 // What was typed in a form that either adds a record or edits one.
 pub fn filled_in<T: Copy + Owned>(edited: Edit<T?>) -> T {

@@ -3,19 +3,21 @@ import calls { Edit }
 import editing { Draft }
 import locale
 import ../desk
+import ../desk/calendar
+import ../desk/changes
 import ../words
 import ../rules/entries { Contents, Fate, Goods, Loose, Outflow }
 import ../rules/journal { kind_of }
 import ../rules/lots { Lot }
 import ../rules/units { Day, MaterialId, OutflowId, ProductId }
 import ./draw_preview { DrawPreview }
-import ./form_parts { Field, FormButtons, KeepTyping, MaterialOptions, held, hide_zeros, submit }
+import ./form_parts { Field, FormButtons, KeepTyping, MaterialOptions, held, hide_zeros }
 import ./unit_watch { UnitWarning, unit_watch }
 
 // A new entry is for today.
 fn suggest(edit new: Draft<Outflow?>, fate: Fate, contents: Contents?) {
   new.fate.set(fate)
-  if Day.of(desk.today) is some(today) { new.date.set(today) }
+  if Day.of(calendar.today) is some(today) { new.date.set(today) }
   if contents is some(given) { return new.contents.set(given) }
 
   // Code can only choose a case by giving it a whole value, so that's given and then cleared.
@@ -44,8 +46,8 @@ pub view OutflowForm(fate: Fate, id: OutflowId?, suggested: Contents?, on.close)
   fn finish_press(edited: Edit<Outflow?>) -> Outflow? { @units.finish_press(edited) }
 
   fn save(outflow: Outflow) {
-    (known, today) = (id, desk.today)
-    submit(book => book.save_outflow(known, outflow, today))
+    (known, today) = (id, calendar.today)
+    changes.submit(book => book.save_outflow(known, outflow, today))
     on.close()
   }
 

@@ -5,6 +5,7 @@
 // edits a saved record may just ask `stops_press`.
 import calls { Edit }
 import ../desk
+import ../desk/saving
 import ../rules/units { MaterialId }
 import ./form_parts { filled_in }
 
@@ -16,7 +17,7 @@ pub helper unit_watch(held: List<MaterialId>) {
   // A unit that has changed back counts too, since an amount may have been typed in between.
   var untold = Set<MaterialId>()
 
-  // What `desk.outside_changes` was when a press was last stopped.
+  // What `saving.outside_changes` was when a press was last stopped.
   var told_at: Int? = none
   pub var warnings: List<Text> = []
 
@@ -45,7 +46,7 @@ pub helper unit_watch(held: List<MaterialId>) {
   // For that next press, this gives what the form shows. If it gives none, call `finish_press`.
   pub fn start_press<T: Copy + Owned>(shown: T?) -> T? {
     @is_stopped = stops_press()
-    if @is_stopped == false and @told_at == desk.outside_changes { shown } else { none }
+    if @is_stopped == false and @told_at == saving.outside_changes { shown } else { none }
   }
 
   // Gives what was typed, or none if the press is stopped. `form` can't be passed to a generic
@@ -59,7 +60,7 @@ pub helper unit_watch(held: List<MaterialId>) {
   // Whether a held amount's unit has changed since the clerk was last told. Asking counts as
   // telling, so ask once for each press.
   pub fn stops_press() -> Bool {
-    desk.catch_up()
+    saving.catch_up()
     note_units()
     @warnings = []
     for id, material in desk.book.materials {
@@ -68,7 +69,7 @@ pub helper unit_watch(held: List<MaterialId>) {
     }
 
     if @warnings.is_empty() { return false }
-    @told_at = desk.outside_changes
+    @told_at = saving.outside_changes
     Window.scroll_into_view("unit-warning")
     true
   }

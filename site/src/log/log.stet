@@ -4,6 +4,7 @@ import locale
 import time
 import extra/data_table { DataTable, FilterOption }
 import ../desk
+import ../desk/changes
 import ../forms/entry_dialog { AddButtons, edit_entry }
 import ../forms/form_parts { RowButtons }
 import ../shell { Shell }
@@ -144,7 +145,7 @@ view EntryLots(id: EntryId) {
 }
 
 fn remove(id: EntryId, reference: Str) {
-  desk.change_or_explain("Removed {reference}.", book => match id {
+  changes.submit_or_explain("Removed {reference}.", book => match id {
     :arrival(lot) => book.remove_arrival(lot)
     :outflow(outflow) => book.remove_outflow(outflow)
   })

@@ -3,6 +3,7 @@ import fields
 import locale
 import extra/data_table
 import ../desk
+import ../desk/calendar
 import ../words
 import ../rules/forecast { Outlook, remedies }
 import ../rules/lots { Lot }
@@ -13,7 +14,7 @@ data RemedyRow { product: Text, per_piece: Amount, outright: Int?, extra: Int }
 RemedyRow is fields.Fields
 
 pub view Remedies(outlook: Outlook) {
-  live rows = remedies(desk.book, desk.outlooks, outlook, desk.pace, desk.today)
+  live rows = remedies(desk.book, desk.outlooks, outlook, desk.pace, calendar.today)
     .map(it => RemedyRow {
       product: desk.book.products[it.product].name,
       per_piece: it.per_piece,
@@ -34,7 +35,7 @@ pub view Remedies(outlook: Outlook) {
     <h2>"What would clear it"</h2>
     <p class="muted">
       "Any one row is enough. Exports draw on the earliest deadline first, so each count includes what the unexpired lots ahead of this one need. It only saves those if it leaves by their deadlines too."
-      if desk.book.products.any((_, it) => it.recipe_for(desk.today) != it.latest_recipe()) {
+      if desk.book.products.any((_, it) => it.recipe_for(calendar.today) != it.latest_recipe()) {
         " A recipe that was changed today applies from tomorrow, so today's pieces go by the one before."
       }
     </p>

@@ -2,7 +2,7 @@
 // HTML, which doesn't. Both are placed in percentages of the box.
 import locale
 import time
-import ../desk
+import ../desk/calendar
 import ../words
 import ../rules/runway { Band, Phase, Point, Runway }
 import ../rules/units { Amount }
@@ -72,8 +72,8 @@ pub view Chart(runway: Runway, label: Str) {
         }
       }
     </svg>
-    for date in @scale.months(desk.today) key date.day_number() {
-      <span class="month" style.left="{@scale.x(time.days_between(desk.today, date))}%">
+    for date in @scale.months(calendar.today) key date.day_number() {
+      <span class="month" style.left="{@scale.x(time.days_between(calendar.today, date))}%">
         if date.month == 1 { "{date.year}" } else { "{locale.month_name(date.month, short: true)}" }
       </span>
     }

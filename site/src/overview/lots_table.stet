@@ -6,6 +6,7 @@ import locale
 import time
 import extra/data_table { DataTable, FilterOption }
 import ../desk
+import ../desk/calendar
 import ../lot_parts { Legend, LotBar, Part, StatusBadge }
 import ../words
 import ../rules/forecast { Outlook, Status, remedies }
@@ -97,7 +98,7 @@ pub view LotsTable(outlooks: List<Outlook>) {
 fn outlook_text(outlooks: [Outlook], outlook: Outlook) -> Text {
   if outlook.clears_on is some(date) { return "Clears by {locale.date(date)}" }
   match outlook.status {
-    :at_risk => match remedies(desk.book, outlooks, outlook, desk.pace, desk.today).first() {
+    :at_risk => match remedies(desk.book, outlooks, outlook, desk.pace, calendar.today).first() {
       some(remedy) => "Needs {words.extra_goods(remedy)}"
       none => "No recipe uses it"
     }
@@ -107,5 +108,7 @@ fn outlook_text(outlooks: [Outlook], outlook: Outlook) -> Text {
 }
 
 fn download_statements() {
-  Files.download(File([statements_csv(desk.book, desk.ledger.lots)], "statements-{desk.today}.csv"))
+  Files.download(
+    File([statements_csv(desk.book, desk.ledger.lots)], "statements-{calendar.today}.csv")
+  )
 }

@@ -1,6 +1,7 @@
 // The first screen, which says how the permit stands today.
 import locale
 import ../desk
+import ../desk/calendar
 import ../forms/entry_dialog { AddButtons }
 import ../shell { Shell }
 import ../words
@@ -23,7 +24,7 @@ view Overview() at "/" in Shell {
       </h1>
       <p>
         if not permit.number.is_blank() { "Permit {permit.number} · " }
-        "{permit.months.with_noun("month", "months")} to export · {locale.date(desk.today, :long)}"
+        "{permit.months.with_noun("month", "months")} to export · {locale.date(calendar.today, :long)}"
       </p>
     </hgroup>
     <AddButtons/>
@@ -47,7 +48,7 @@ view Overview() at "/" in Shell {
 view Standing() {
   var percent: Percent = 100
 
-  live outlooks = forecast(desk.book, desk.ledger.lots, desk.pace, @percent, desk.today)
+  live outlooks = forecast(desk.book, desk.ledger.lots, desk.pace, @percent, calendar.today)
   live short = desk.ledger.short_outflows().size
 
   <Totals outlooks={@outlooks} percent={@percent}/>

@@ -1,12 +1,13 @@
 // The export pace behind the forecast, and a slider that tries another.
 import locale
 import ../desk
+import ../desk/calendar
 import ../words
 import ../rules/forecast { safe_percent }
 import ../rules/pace { Percent }
 
 pub view PacePanel(edit percent: Percent) {
-  live safe = safe_percent(desk.book, desk.ledger.lots, desk.pace, desk.today)
+  live safe = safe_percent(desk.book, desk.ledger.lots, desk.pace, calendar.today)
   live busiest = desk.pace.pieces.map((id, count) => (id, count)).sorted_by(((_, count)) => -count)
 
   <section class="pace">

@@ -1,6 +1,7 @@
 // The chart of each material's stock, with a tab for each.
 import widgets/tabs
 import ../desk
+import ../desk/calendar
 import ../rules/forecast { Outlook, Status }
 import ../rules/pace { Percent }
 import ../rules/recipes { Material }
@@ -38,7 +39,7 @@ pub view StockPanel(outlooks: List<Outlook>, percent: Percent) {
     <tabs.Panel id="stock">
       <Stock
         material={shown}
-        runway={runway(own, desk.pace.rate(desk.book, id, percent), desk.today)}
+        runway={runway(own, desk.pace.rate(desk.book, id, percent), calendar.today)}
       />
     </tabs.Panel>
   </section>

@@ -7,13 +7,16 @@ import uploads
 import widgets/dialog
 import widgets/toasts
 import ../desk
+import ../desk/calendar
+import ../desk/changes
+import ../desk/saving
 import ../rules/book { Book }
 import ../rules/book_text { from_text }
 
 // Nobody is asked about a book that has none of their work in it.
-fn replace_book(next: Book, question: Str) -> Bool {
-  if desk.is_unreadable or (desk.book != desk.example and desk.book != Book()) {
-    detail = if desk.is_unreadable {
+fn ask_and_replace(next: Book, question: Str) -> Bool {
+  if saving.is_unreadable or (desk.book != saving.example and desk.book != Book()) {
+    detail = if saving.is_unreadable {
       "It takes the place of the saved book that can't be read. Download that first, since Undo won't bring it back."
     } else {
       "It takes the place of the book that's open. Download a backup first if you'll need that again."
@@ -29,20 +32,20 @@ fn replace_book(next: Book, question: Str) -> Bool {
     }
   }
 
-  desk.replace_book(next)
+  changes.replace_book(next)
   true
 }
 
 pub action start_new_book() {
   skip if running
 
-  if await replace_book(Book(), "Start an empty book?") { router.push("/") }
+  if await ask_and_replace(Book(), "Start an empty book?") { router.push("/") }
 }
 
 action open_example() {
   skip if running
 
-  if await replace_book(copy desk.example, "Open the example?") { router.push("/") }
+  if await ask_and_replace(copy saving.example, "Open the example?") { router.push("/") }
 }
 
 action restore(file: File) {
@@ -54,11 +57,11 @@ action restore(file: File) {
     kind: :error,
   )
 
-  if await replace_book(backup, "Open this backup?") { router.push("/") }
+  if await ask_and_replace(backup, "Open this backup?") { router.push("/") }
 }
 
 pub fn download_backup() {
-  Files.download(File([json.encode(desk.book)], "drawdown-{desk.today}.json"))
+  Files.download(File([json.encode(desk.book)], "drawdown-{calendar.today}.json"))
 }
 
 pub view BookFiles() {
@@ -69,7 +72,7 @@ pub view BookFiles() {
     </p>
     <div class="stack" style.gap="0.5rem">
       <button
-        disabled={desk.is_unreadable and desk.book == desk.example}
+        disabled={saving.is_unreadable and desk.book == saving.example}
         on.click={download_backup()}
       >
         <Icon name={icons.download}/>"Download a backup"

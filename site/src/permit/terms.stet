@@ -3,7 +3,9 @@ import calls { Edit }
 import editing { Draft }
 import form_state
 import ../desk
-import ../forms/form_parts { Field, KeepTyping, submit }
+import ../desk/changes
+import ../desk/saving
+import ../forms/form_parts { Field, KeepTyping }
 import ../keys { KeyList }
 import ../rules/permit { Permit }
 import ../shell { Shell }
@@ -29,13 +31,16 @@ view TermsForm() {
 
   fn save(edited: Edit<Permit>) {
     permit = form_state.typed(edited)
-    submit(book => {
+    changes.submit(book => {
       // Someone who puts their own name on the example has made it theirs.
       if permit.holder != book.permit.holder { book.is_example = false }
       book.save_permit(permit)
     })
 
-    desk.announce("{if desk.is_unsaved { "Changed" } else { "Saved" }} the terms.", kind: :success)
+    changes.announce(
+      "{if saving.is_unsaved { "Changed" } else { "Saved" }} the terms.",
+      kind: :success,
+    )
   }
 
   <form

@@ -4,6 +4,7 @@ import icons { Icon }
 import router
 import widgets/dialog
 import ../desk
+import ../desk/changes
 import ../shell { Shell }
 import ../words
 import ../rules/return_csv { return_csv }
@@ -51,7 +52,7 @@ fn download(filed: Return) {
 
 fn settle(filed: Return, is_settled: Bool) {
   done = "Marked {filed.reference} as {if is_settled { "settled" } else { "unsettled" }}."
-  desk.change_or_explain(done, book => book.settle_return(filed, is_settled))
+  changes.submit_or_explain(done, book => book.settle_return(filed, is_settled))
 }
 
 action withdraw(filed: Return) {
@@ -63,7 +64,7 @@ action withdraw(filed: Return) {
     accept: "Withdraw the return",
     is_destructive: true,
   ) {
-    desk.change_or_explain("Withdrew {filed.reference}.", book => book.withdraw_return(filed))
+    changes.submit_or_explain("Withdrew {filed.reference}.", book => book.withdraw_return(filed))
     router.push("/returns")
   }
 }

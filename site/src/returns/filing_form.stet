@@ -1,8 +1,10 @@
 // The form that files the draft.
 import calls
 import editing { Draft }
-import ../desk
-import ../forms/form_parts { Field, KeepTyping, submit }
+import ../desk/calendar
+import ../desk/changes
+import ../desk/saving
+import ../forms/form_parts { Field, KeepTyping }
 import ../rules/refusal { Refusal }
 import ../rules/returns { Report }
 import ../rules/units { Name }
@@ -16,20 +18,20 @@ pub view FilingForm(report: Report?, on.filed) {
   // What another tab does to the draft may be out of sight, or come just before the press. So it
   // only counts as seen once a press has been refused for it.
   var seen: Report? = none
-  var changes_heard = desk.outside_changes
+  var changes_heard = saving.outside_changes
 
   task follow_the_draft {
-    restart on report, desk.outside_changes
+    restart on report, saving.outside_changes
 
-    if desk.outside_changes == @changes_heard { @seen = report }
-    @changes_heard = desk.outside_changes
+    if saving.outside_changes == @changes_heard { @seen = report }
+    @changes_heard = saving.outside_changes
   }
 
   fn file(filled: Typed) {
     shown = replace(edit @seen, report) else fail calls.invalid(Refusal.draft_altered.message)
-    today = desk.today
-    submit(book => book.file_return(filled.reference, shown, today))
-    desk.announce("Filed {filled.reference}.", kind: :success)
+    today = calendar.today
+    changes.submit(book => book.file_return(filled.reference, shown, today))
+    changes.announce("Filed {filled.reference}.", kind: :success)
   }
 
   <form

@@ -2,6 +2,7 @@
 import locale
 import time
 import ../desk
+import ../desk/calendar
 import ../forms/form_parts { Field }
 import ../shell { Shell }
 import ../words
@@ -17,7 +18,7 @@ type Drafted = no_day | refused(message: Text) | ready(Report)
 fn draft_to(last_day: time.Date?) -> Drafted {
   date = last_day else return :no_day
   day = Day.of(date) else return :refused("Enter a year from 1990 to 2199.")
-  :ready(draft(desk.book, desk.ledger.lots, day, desk.today) catch refusal {
+  :ready(draft(desk.book, desk.ledger.lots, day, calendar.today) catch refusal {
     return :refused(refusal.message)
   })
 }
