@@ -90,7 +90,7 @@ fn remove(id: MaterialId, name: Str) {
 
 fn unit_hint(id: MaterialId?) -> Text {
   known = id else return "Such as kg, m or pcs."
-  if desk.book.has_reported_lot(known) {
+  if not desk.book.reported_lots(known).is_empty() {
     return "It's in a filed return, so only Convert can change it."
   }
 

@@ -7,10 +7,6 @@
 import json { Json }
 import time
 import unicode
-import ./converting {
-  arrivals_convert, converted_arrivals, converted_outflows, converted_products, outflows_convert,
-  products_convert,
-}
 import ./drafting { draft }
 import ./entries { Arrival, Outflow }
 import ./ledger { replay }

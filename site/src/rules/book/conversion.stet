@@ -1,45 +1,5 @@
-// Converting a material to another unit.
+// Converting a material to another unit. Rules 9 and 10 are proved from what this claims.
 part of book
-
-pub fn Book.conversions_of(self, lot: LotId) -> List<Ratio> { @conversions.get(lot) else [] }
-
-fn add_conversion(edit conversions: Map<LotId, List<Ratio>>, lots: [LotId], ratio: Ratio) {
-  proved require lots.all_distinct(it => it)
-  claim every lot: LotId {
-    (conversions.get(lot) else [])
-      == ((old conversions).get(lot) else []) + if lots.has(lot) { [ratio] } else { [] }
-  }
-
-  for at, lot in lots {
-    invariant every other: LotId {
-      (conversions.get(other) else [])
-        == ((old conversions).get(other) else []) + if lots[..at].has(other) { [ratio] } else { [] }
-    }
-
-    conversions.get_or_insert(lot, []).push(ratio)
-  }
-}
-
-// Even an amount that has since been corrected has to fit, since the correction may be withdrawn.
-fn Book.check_reported(self, material: MaterialId, ratio: Ratio) {
-  claim succeeds == every lot, it in @arrivals {
-    every filed in @returns {
-      if it.material == material and filed.report.rows.get(lot) is some(row) {
-        restated(row, @conversions_of(lot)).fits(ratio)
-      }
-    }
-  }
-
-  for lot, arrival in @arrivals {
-    if arrival.material != material { continue }
-    for filed in @returns {
-      row = filed.report.rows.get(lot) else continue
-      _ = restated(row, @conversions_of(lot)).converted(ratio) catch misfit {
-        fail Misfit { ..misfit, reported_in: filed.reference }
-      }
-    }
-  }
-}
 
 // Whether every amount of a material in the log and the recipes can be converted.
 pub spec fn Book.fits(self, id: MaterialId, ratio: Ratio) -> Bool {
@@ -54,20 +14,6 @@ pub spec fn Book.converts_to(self, now: Book, id: MaterialId, ratio: Ratio) -> B
     and arrivals_convert(@arrivals, now.arrivals, id, ratio)
     and outflows_convert(@outflows, now.outflows, id, ratio)
     and products_convert(@products, now.products, id, ratio)
-}
-
-proof fn needs_no_new_material(
-  materials: Map<MaterialId, Material>,
-  was: Product,
-  now: Product,
-  id: MaterialId,
-  ratio: Ratio,
-) {
-  require was.converts_to(now, id, ratio)
-  require knows_all(materials, was.original)
-    and every change in was.changes { knows_all(materials, change.recipe) }
-  claim knows_all(materials, now.original)
-    and every change in now.changes { knows_all(materials, change.recipe) }
 }
 
 // The ratio is from `shown_unit`, which another tab may since have changed.
@@ -122,4 +68,132 @@ pub fn Book.convert_material(edit self, id: MaterialId, shown_unit: Str, unit: N
   } by {
     needs_no_new_material(@materials, (old @products)[key], product, id, ratio)
   }
+}
+
+proof fn needs_no_new_material(
+  materials: Map<MaterialId, Material>,
+  was: Product,
+  now: Product,
+  id: MaterialId,
+  ratio: Ratio,
+) {
+  require was.converts_to(now, id, ratio)
+  require knows_all(materials, was.original)
+    and every change in was.changes { knows_all(materials, change.recipe) }
+  claim knows_all(materials, now.original)
+    and every change in now.changes { knows_all(materials, change.recipe) }
+}
+
+pub fn Book.conversions_of(self, lot: LotId) -> List<Ratio> { @conversions.get(lot) else [] }
+
+fn add_conversion(edit conversions: Map<LotId, List<Ratio>>, lots: [LotId], ratio: Ratio) {
+  proved require lots.all_distinct(it => it)
+  claim every lot: LotId {
+    (conversions.get(lot) else [])
+      == ((old conversions).get(lot) else []) + if lots.has(lot) { [ratio] } else { [] }
+  }
+
+  for at, lot in lots {
+    invariant every other: LotId {
+      (conversions.get(other) else [])
+        == ((old conversions).get(other) else []) + if lots[..at].has(other) { [ratio] } else { [] }
+    }
+
+    conversions.get_or_insert(lot, []).push(ratio)
+  }
+}
+
+// Even an amount that has since been corrected has to fit, since the correction may be withdrawn.
+fn Book.check_reported(self, material: MaterialId, ratio: Ratio) {
+  claim succeeds == every lot, it in @arrivals {
+    every filed in @returns {
+      if it.material == material and filed.report.rows.get(lot) is some(row) {
+        restated(row, @conversions_of(lot)).fits(ratio)
+      }
+    }
+  }
+
+  for lot, arrival in @arrivals {
+    if arrival.material != material { continue }
+    for filed in @returns {
+      row = filed.report.rows.get(lot) else continue
+      _ = restated(row, @conversions_of(lot)).converted(ratio) catch misfit {
+        fail Misfit { ..misfit, reported_in: filed.reference }
+      }
+    }
+  }
+}
+
+// The rest gives the book's records with the material in its new unit. Each is a copy, so that a
+// refusal partway leaves the book as it was.
+spec fn arrivals_convert(
+  was: Map<LotId, Arrival>,
+  now: Map<LotId, Arrival>,
+  material: MaterialId,
+  ratio: Ratio,
+) -> Bool {
+  every id: LotId {
+    now.has(id) == was.has(id) and if was.has(id) { was[id].converts_to(now[id], material, ratio) }
+  }
+}
+
+fn converted_arrivals(
+  was: Map<LotId, Arrival>,
+  material: MaterialId,
+  ratio: Ratio,
+) -> Map<LotId, Arrival> {
+  claim succeeds == every _, it in was { it.fits(material, ratio) }
+  claim if succeeds { arrivals_convert(was, result, material, ratio) }
+
+  var now = copy was
+  for _, edit it in now { it.convert(material, ratio) }
+  now
+}
+
+spec fn outflows_convert(
+  was: Map<OutflowId, Outflow>,
+  now: Map<OutflowId, Outflow>,
+  material: MaterialId,
+  ratio: Ratio,
+) -> Bool {
+  every id: OutflowId {
+    now.has(id) == was.has(id) and if was.has(id) { was[id].converts_to(now[id], material, ratio) }
+  }
+}
+
+fn converted_outflows(
+  was: Map<OutflowId, Outflow>,
+  material: MaterialId,
+  ratio: Ratio,
+) -> Map<OutflowId, Outflow> {
+  claim succeeds == every _, it in was { it.fits(material, ratio) }
+  claim if succeeds { outflows_convert(was, result, material, ratio) }
+
+  var now = copy was
+  for _, edit it in now { it.convert(material, ratio) }
+  now
+}
+
+spec fn products_convert(
+  was: Map<ProductId, Product>,
+  now: Map<ProductId, Product>,
+  material: MaterialId,
+  ratio: Ratio,
+) -> Bool {
+  every id: ProductId {
+    now.has(id) == was.has(id) and if was.has(id) { was[id].converts_to(now[id], material, ratio) }
+  }
+}
+
+fn converted_products(
+  was: Map<ProductId, Product>,
+  material: MaterialId,
+  ratio: Ratio,
+) -> Map<ProductId, Product> {
+  claim succeeds == every _, it in was { it.fits(material, ratio) }
+  claim if succeeds { products_convert(was, result, material, ratio) }
+
+  var now = copy was
+  for _, edit it in now { it.convert(material, ratio) }
+  now
 }

@@ -28,7 +28,7 @@ pub fn Book.save_material(
 
   if id is some(known) {
     before = @materials.get(known) else fail Refusal.gone
-    if not is_same_name(before.unit, material.unit) and @has_reported_lot(known) {
+    if not is_same_name(before.unit, material.unit) and not @reported_lots(known).is_empty() {
       fail Refusal.unit_is_reported
     }
   }
@@ -60,11 +60,7 @@ pub fn Book.remove_material(edit self, id: MaterialId) {
   @materials.swap_remove(id)
 }
 
-pub fn Book.has_reported_lot(self, material: MaterialId) -> Bool {
-  @arrivals.any((lot, it) => it.material == material and is_reported(@returns, lot))
-}
-
-fn Book.reported_lots(self, material: MaterialId) -> List<LotId> {
+pub fn Book.reported_lots(self, material: MaterialId) -> List<LotId> {
   claim result.all_distinct(it => it)
   claim every lot: LotId {
     result.has(lot)
