@@ -62,13 +62,13 @@ pub type Book {
     filed.report.after == last_filed_day(@returns[..at])
       and if filed.report.after is some(after) { after < filed.report.last_day }
   }
-  // Nothing else touches a filed return, so a method that's added later can't either.
+  // Rule 6: nothing else touches a filed return, so a method that's added later can't either.
   claim every method except [file_return, settle_return, withdraw_return] {
     identical(@returns, old @returns)
   }
   claim every method except [convert_material] { identical(@conversions, old @conversions) }
-  // Drafts and the overview read what was filed in the book's own currency and units. So those stay
-  // as they are, unless a conversion records how to get from one to the other.
+  // Rule 13: drafts and the overview read what was filed in the book's own currency and units. So
+  // those stay as they are, unless a conversion records how to get from one to the other.
   claim every method {
     (old @returns).is_empty() or @permit.currency == (old @permit).currency
   }

@@ -201,7 +201,7 @@ pub fn draft(book: Book, lots: [Lot], last_day: Day, today: time.Date) -> Report
     result.after == last_filed_day(book.returns) and result.last_day == last_day
   }
 
-  // This is rule 7.
+  // Rule 7: the filed returns and this draft together report each unit and each cent once.
   claim if succeeds { are_rows_to(book, lots, last_day, result.rows) }
 
   after = last_filed_day(book.returns)

@@ -1,12 +1,12 @@
 // Replays the book's outflows, each in its turn, to find the lots that they drew on.
 import ./book { Book }
-import ./holds { have_own_ids, honors_holds, keeps_holds }
 import ./lots { Draw, Lot, Need, draw_down, is_drawn_for }
 import ./needs { called_for, is_as_logged, is_for, needed_by, needs_in_order }
-import ./sharing {
-  drawn, has_hold_on, is_by_deadline, is_never_behind, is_sharing, needed, shared, stays_ahead,
+import ./proofs/rule_04_least_unmatched {
+  drawn, has_hold_on, is_by_deadline, is_never_behind, needed, stays_ahead,
 }
-import ./turns { has_had_turns, is_queued, takes_its_turn }
+import ./proofs/rule_04_named_lots { have_own_ids, honors_holds, keeps_holds }
+import ./proofs/turn_order { has_had_turns, is_queued, takes_its_turn }
 import ./units { Amount, LotId, MaterialId, OutflowId }
 
 // The part of a need that no eligible lot could meet.
@@ -45,7 +45,7 @@ pub fn untouched_lots(book: Book) -> List<Lot> {
   lots
 }
 
-spec fn unmatched(shortfalls: [Shortfall], material: MaterialId) -> Int {
+pub spec fn unmatched(shortfalls: [Shortfall], material: MaterialId) -> Int {
   shortfalls.sum(short => if short.need.material == material { short.amount.units } else { 0 })
 }
 
@@ -98,7 +98,8 @@ pub fn replay(book: Book) -> Ledger {
 
   claim every short in result.shortfalls { is_as_logged(book, short.need) }
 
-  // An entry is only short of the lot that it names if all of that went to entries that name it.
+  // Rule 5: an entry is only short of the lot that it names if all of that went to entries that
+  // name it.
   claim every short in result.shortfalls {
     every lot in result.lots {
       if has_hold_on(short.need, lot) {
@@ -169,31 +170,6 @@ pub fn replay(book: Book) -> Ledger {
   Ledger { lots, shortfalls }
 }
 
-// This is the brief's first rule, in terms of the log alone.
-pub proof fn exports_only_draw_on_lots_in_time(book: Book) {
-  claim every lot in replay(book).lots {
-    every draw in lot.draws {
-      book.arrivals.get(lot.id) is some(arrival)
-        and book.outflows.get(draw.need.outflow) is some(outflow)
-        and if outflow.fate == :exported { arrival.date <= outflow.date <= book.deadline(arrival) }
-    }
-  }
-}
-
-// No other way of sharing out the eligible lots leaves less of a material unmatched.
-pub proof fn no_sharing_leaves_less_unmatched(
-  book: Book,
-  material: MaterialId,
-  sharing: List<List<Int>>,
-) {
-  require is_sharing(sharing, material, needs_in_order(book), replay(book).lots)
-  claim unmatched(replay(book).shortfalls, material)
-    <= needed(needs_in_order(book), material) - shared(sharing, book.arrivals.size)
-
-  prove shared(sharing, book.arrivals.size)
-    <= drawn(replay(book).lots, material, book.arrivals.size)
-}
-
 // What one outflow took from one lot.
 pub data Match { lot: LotId, amount: Amount }
 
@@ -248,13 +224,4 @@ pub fn Ledger.short_outflows(self) -> Set<OutflowId> {
   }
 
   Set.of(@shortfalls.map(it => it.need.outflow))
-}
-
-// Filing, settling and withdrawing all claim what this requires, so returns never move a draw.
-pub proof fn returns_move_no_draw(before: Book, after: Book) {
-  require identical(after.permit, before.permit)
-    and identical(after.products, before.products)
-    and identical(after.arrivals, before.arrivals)
-    and identical(after.outflows, before.outflows)
-  claim replay(after) == replay(before)
 }

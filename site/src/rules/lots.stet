@@ -26,7 +26,7 @@ pub type Lot {
   pub readonly remaining: Amount,
   pub readonly draws: List<Draw>,
 }
-  // Every imported unit is exactly one of remaining, exported, scrapped or sold locally.
+  // Rule 2: every imported unit is exactly one of remaining, exported, scrapped or sold locally.
   claim @arrival.quantity
     == @remaining + total(@draws, :exported) + total(@draws, :scrapped) + total(@draws, :sold)
   claim @remaining >= 0 and every draw in @draws { draw.amount > 0 }
@@ -37,7 +37,7 @@ pub type Lot {
       and @arrival.date <= draw.need.date
       and @arrival.date <= draw.need.used_on
   }
-  // An entry that names a lot draws on no other.
+  // Rule 5, in part: an entry that names a lot draws on no other.
   claim every draw in @draws {
     if draw.need.named_lot is some(named) { named == @id }
   }

@@ -2,7 +2,7 @@
 import ./book { Book }
 import ./entries { Outflow }
 import ./lots { Need }
-import ./sharing { is_named_then_by_use }
+import ./proofs/turn_order { is_named_then_by_use }
 import ./units { MaterialId, OutflowId }
 
 // How much of a material an entry's own figures call for, in an Amount's smallest units. Goods go

@@ -1,4 +1,4 @@
-// Filing, settling and withdrawing returns.
+// Filing, settling and withdrawing returns, which are all that rule 6 allows.
 part of book
 
 // `shown` is the draft that the clerk has seen, which another tab may since have altered.

@@ -1,6 +1,7 @@
-// Proves that a lot is held for the entries that name it. Nothing here runs.
-import ./lots { Lot, Need, eligible_stock, is_drawn_for, is_given_in_turn }
-import ./sharing { has_hold_on }
+// A step toward rule 4: a lot gives all that it's asked for by name, unless it runs out. Rule 5 is
+// a claim of `replay` itself.
+import ../lots { Lot, Need, eligible_stock, is_drawn_for, is_given_in_turn }
+import ./rule_04_least_unmatched { has_hold_on }
 
 pub spec fn have_own_ids(lots: [Lot]) -> Bool {
   every later in 0..lots.size {

@@ -1,12 +1,17 @@
-// Proves the brief's third rule of the draws themselves. Nothing here runs.
+// Rule 3: a changed recipe applies only to goods made after the change.
+//
+// Book.change_recipe and Book.withdraw_change claim that of the recipes. This proves it of the
+// draws themselves.
 import time
-import ./book { Book, differs_only_after }
-import ./ledger { replay, untouched_lots }
-import ./lots { Draw, Lot, Need }
-import ./needs { are_needs_of, called_for, goes_before, is_as_logged, needed_by, needs_in_order }
-import ./sharing { is_named_then_by_use }
-import ./turns { has_had_turns, is_settled_by, only_earlier_needs_count, shares_of, settled_by }
-import ./units { MaterialId }
+import ../book { Book, differs_only_after }
+import ../ledger { replay, untouched_lots }
+import ../lots { Draw, Lot, Need }
+import ../needs { are_needs_of, called_for, goes_before, is_as_logged, needed_by, needs_in_order }
+import ../units { MaterialId }
+import ./turn_order {
+  has_had_turns, is_named_then_by_use, is_settled_by, only_earlier_needs_count, settled_by,
+  shares_of,
+}
 
 spec fn settled_draws(lot: Lot, day: time.Date) -> [Draw] {
   lot.draws.filter(draw => is_settled_by(draw.need, day))
@@ -35,13 +40,13 @@ pub proof fn earlier_goods_keep_their_draws(before: Book, after: Book, day: time
   prove every material: MaterialId {
     identical(settled_by(old_needs, material, day), settled_by(new_needs, material, day))
   } by {
-    same_needs(before, after, old_needs, new_needs, material, day)
+    same_settled_needs(before, after, old_needs, new_needs, material, day)
   }
 
-  same_draws(queue, old_needs, new_needs, old_lots, new_lots, day)
+  same_settled_draws(queue, old_needs, new_needs, old_lots, new_lots, day)
 }
 
-proof fn same_draws(
+proof fn same_settled_draws(
   queue: [Lot],
   old_needs: [Need],
   new_needs: [Need],
@@ -104,7 +109,7 @@ proof fn is_in_both(before: Book, after: Book, need: Need, day: time.Date) {
     == called_for(before, need.outflow, need.material)
 }
 
-proof fn same_needs(
+proof fn same_settled_needs(
   before: Book,
   after: Book,
   old_needs: [Need],

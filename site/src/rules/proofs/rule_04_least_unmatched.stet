@@ -1,19 +1,32 @@
-// Proves that no way of sharing out the lots matches more than the ledger does. Nothing here runs.
+// Rule 4: no other way of sharing out the eligible lots would leave less of a material unmatched.
 //
 // The idea is that, after each need, the ledger has drawn at least as much as any rival has from
-// the first lot, from the first two lots, and so on up to all of them.
-import ./holds { asked_of, honors_holds }
-import ./lots { Lot, Need }
-import ./units { MaterialId }
+// the first lot, from the first two lots, and so on up to all of them. `replay` keeps that true by
+// `stays_ahead`.
+import ../book { Book }
+import ../ledger { replay, unmatched }
+import ../lots { Lot, Need }
+import ../needs { needs_in_order }
+import ../units { MaterialId }
+import ./rule_04_named_lots { asked_of, honors_holds }
+import ./turn_order { is_named_then_by_use }
+
+pub proof fn no_sharing_leaves_less_unmatched(
+  book: Book,
+  material: MaterialId,
+  sharing: List<List<Int>>,
+) {
+  require is_sharing(sharing, material, needs_in_order(book), replay(book).lots)
+  claim unmatched(replay(book).shortfalls, material)
+    <= needed(needs_in_order(book), material) - shared(sharing, book.arrivals.size)
+
+  prove shared(sharing, book.arrivals.size)
+    <= drawn(replay(book).lots, material, book.arrivals.size)
+}
 
 // A sharing is any way of meeting the needs for one material, in part or whole, from the eligible
 // lots. It has a row for each need and a column for each lot, in an Amount's smallest units.
-pub spec fn is_sharing(
-  sharing: [List<Int>],
-  material: MaterialId,
-  needs: [Need],
-  lots: [Lot],
-) -> Bool {
+spec fn is_sharing(sharing: [List<Int>], material: MaterialId, needs: [Need], lots: [Lot]) -> Bool {
   sharing.size == needs.size
     and (every i, row in sharing { is_share(row, material, needs[i], lots) })
     and every at, lot in lots { column(sharing, at) <= lot.arrival.quantity.units }
@@ -40,9 +53,7 @@ pub spec fn has_hold_on(need: Need, lot: Lot) -> Bool {
 spec fn column(sharing: [List<Int>], at: Int) -> Int { sharing.sum(row => row[at]) }
 
 // What a sharing takes from the first `count` lots.
-pub spec fn shared(sharing: [List<Int>], count: Int) -> Int {
-  sharing.sum(row => row[..count].sum())
-}
+spec fn shared(sharing: [List<Int>], count: Int) -> Int { sharing.sum(row => row[..count].sum()) }
 
 // What has been drawn of a material from the first `count` lots.
 pub spec fn drawn(lots: [Lot], material: MaterialId, count: Int) -> Int {
@@ -62,16 +73,6 @@ pub spec fn is_never_behind(needs: [Need], lots: [Lot]) -> Bool {
     every sharing: List<List<Int>> {
       if is_sharing(sharing, material, needs, lots) {
         every count in 0..=lots.size { shared(sharing, count) <= drawn(lots, material, count) }
-      }
-    }
-  }
-}
-
-pub spec fn is_named_then_by_use(needs: [Need]) -> Bool {
-  every later in 0..needs.size {
-    every earlier in 0..later {
-      if needs[earlier].named_lot is none {
-        needs[later].named_lot is none and needs[earlier].used_on <= needs[later].used_on
       }
     }
   }

@@ -1,8 +1,8 @@
-// Proves that converting straight back gives the amounts that the book had. Nothing here runs.
-import ./book { Book }
-import ./ratio { Ratio }
-import ./recipes { Product, Recipe, recipe_converts }
-import ./units { MaterialId }
+// Rule 10: converting straight back gives the amounts that the book had.
+import ../book { Book }
+import ../ratio { Ratio }
+import ../recipes { Product, Recipe, recipe_converts }
+import ../units { MaterialId }
 
 spec fn reversed(ratio: Ratio) -> Ratio { Ratio { from: ratio.to, to: ratio.from } }
 

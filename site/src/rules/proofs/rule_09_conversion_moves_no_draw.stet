@@ -1,16 +1,17 @@
-// Proves that converting a material moves no draw. Nothing here runs.
+// Rule 9: converting a material moves no draw.
 //
 // Both replays have the same lots and needs in the same order, with each material's amounts in one
 // ratio. A need's share of a lot is made of sums, differences and the lesser of two amounts, all of
-// which keep that ratio.
-import ./book { Book }
-import ./converted_order { calls_for_as_much, same_needs, same_queue }
-import ./converted_shares { is_drawn_alike, same_draws }
-import ./ledger { drawn_by, replay, unmatched_for, untouched_lots }
-import ./lots { Draw, Lot }
-import ./needs { needs_in_order }
-import ./ratio { Ratio }
-import ./units { MaterialId, OutflowId }
+// which keep that ratio. rule_09_same_order.stet and rule_09_same_shares.stet prove those two
+// steps.
+import ../book { Book }
+import ../ledger { drawn_by, replay, unmatched_for, untouched_lots }
+import ../lots { Draw, Lot }
+import ../needs { needs_in_order }
+import ../ratio { Ratio }
+import ../units { MaterialId, OutflowId }
+import ./rule_09_same_order { calls_for_as_much, needs_keep_the_ratio, same_queue }
+import ./rule_09_same_shares { draws_keep_the_ratio, is_drawn_alike }
 
 // Book.convert_material claims what this requires.
 pub proof fn converting_moves_no_draw(before: Book, after: Book, id: MaterialId, ratio: Ratio) {
@@ -43,8 +44,8 @@ pub proof fn converting_moves_no_draw(before: Book, after: Book, id: MaterialId,
   } by {
     material = lot.arrival.material
     own = ratio.only_if(material == id)
-    same_needs(before, after, old_needs, new_needs, id, ratio, material)
-    same_draws(old_queue, new_queue, old_needs, new_needs, old_lots, new_lots, own, at)
+    needs_keep_the_ratio(before, after, old_needs, new_needs, id, ratio, material)
+    draws_keep_the_ratio(old_queue, new_queue, old_needs, new_needs, old_lots, new_lots, own, at)
   }
 
   prove every entry: OutflowId {

@@ -1,12 +1,12 @@
-// Proves that if a material's lots and needs are all in one ratio to those of another replay, so
-// are its draws. Nothing here runs.
-import ./converted_order { are_needs_alike, needs_for, place_of, turn_of }
-import ./lots { Lot, Need }
-import ./ratio { Ratio }
-import ./turns {
+// The second step toward rule 9: if a material's lots and needs are all in one ratio to those of
+// another replay, so are its draws.
+import ../lots { Lot, Need }
+import ../ratio { Ratio }
+import ../units { MaterialId }
+import ./rule_09_same_order { are_needs_alike, needs_for, place_of, turn_of }
+import ./turn_order {
   Share, due, has_had_turns, offered, offers_the_same, share, shares_of, stock_after,
 }
-import ./units { MaterialId }
 
 // Whether it's the same lot, from which the same entries drew as much material as before.
 pub spec fn is_drawn_alike(was: Lot, now: Lot, ratio: Ratio) -> Bool {
@@ -196,7 +196,7 @@ proof fn only_its_material_counts(queue: [Lot], needs: [Need], material: Materia
   }
 }
 
-pub proof fn same_draws(
+pub proof fn draws_keep_the_ratio(
   old_queue: [Lot],
   new_queue: [Lot],
   old_needs: [Need],

@@ -1,12 +1,11 @@
 // Says exactly what each need is due from each lot, and proves that the ledger draws that.
-// Nothing here runs.
+// The proofs of rules 3 and 9 start from this.
 //
 // Quantities are in an Amount's smallest units. `queue` is the lots in their order, and only their
 // ids, arrivals and deadlines are read.
 import time
-import ./lots { Draw, Lot, Need, eligible_stock, is_drawn_for, is_given_in_turn }
-import ./sharing { is_named_then_by_use }
-import ./units { MaterialId }
+import ../lots { Draw, Lot, Need, eligible_stock, is_drawn_for, is_given_in_turn }
+import ../units { MaterialId }
 
 pub spec data Share { need: Need, units: Int }
 
@@ -21,6 +20,16 @@ spec fn is_ahead(a: Lot, b: Lot) -> Bool {
   if a.deadline != b.deadline { return a.deadline < b.deadline }
   if a.arrival.date != b.arrival.date { return a.arrival.date < b.arrival.date }
   Int(a.id) < Int(b.id)
+}
+
+pub spec fn is_named_then_by_use(needs: [Need]) -> Bool {
+  every later in 0..needs.size {
+    every earlier in 0..later {
+      if needs[earlier].named_lot is none {
+        needs[later].named_lot is none and needs[earlier].used_on <= needs[later].used_on
+      }
+    }
+  }
 }
 
 // This is worded afresh from the rules, so that it doesn't share a slip with Lot.is_eligible.

@@ -1,13 +1,13 @@
-// Proves that a converted book has the same lots and needs as before, in the same order. Nothing
-// here runs.
+// The first step toward rule 9: a converted book has the same lots and needs as before, in the same
+// order.
 import time
-import ./book { Book }
-import ./lots { Lot, Need }
-import ./needs { are_needs_of, called_for, goes_before, is_as_logged, needed_by }
-import ./ratio { Ratio }
-import ./recipes { Product, recipe_converts }
-import ./turns { is_queued }
-import ./units { MaterialId, OutflowId }
+import ../book { Book }
+import ../lots { Lot, Need }
+import ../needs { are_needs_of, called_for, goes_before, is_as_logged, needed_by }
+import ../ratio { Ratio }
+import ../recipes { Product, recipe_converts }
+import ../units { MaterialId, OutflowId }
+import ./turn_order { is_queued }
 
 pub spec data Place { deadline: time.Date, arrived_on: time.Date, id: Int }
 
@@ -142,7 +142,7 @@ proof fn same_turn(before: Book, after: Book, id: MaterialId, ratio: Ratio, was:
   claim turn_of(was) == turn_of(now)
 }
 
-pub proof fn same_needs(
+pub proof fn needs_keep_the_ratio(
   before: Book,
   after: Book,
   old_needs: [Need],
