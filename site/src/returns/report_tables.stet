@@ -1,5 +1,5 @@
 // The tables of a draft or a filed return. They're plain ones, since they have to print whole and
-// in one order. They read nothing from the book, whose names and currency may since have changed.
+// in one order. They read nothing from the book, which may since have been edited or converted.
 import locale
 import ../words
 import ../rules/journal { Kind }

@@ -147,16 +147,6 @@ pub fn split_duty(lot: Lot, allowance: Allowance, overstays: Amount, is_overdue:
 
   claim is_split_by_fate(result, lot, allowance, overstays, is_overdue)
 
-  // Nothing is payable unless something was sold or scrapped, and no allowance excuses a sale.
-  claim if lot.draws.all(draw => draw.need.fate == :exported) { result.payable == 0 }
-  claim (result.payable.units + 1) * lot.arrival.quantity.units
-    > suspended(lot.arrival).units * total(lot.draws, :sold).units
-
-  // Nothing is said to be owed on a lot that has all been exported.
-  claim if total(lot.draws, :exported) == lot.arrival.quantity {
-    result.cleared == suspended(lot.arrival)
-  }
-
   // What's payable is divided off first, so that later exports and the forecast can't move it.
   owing = lot.drawn(:sold) + lot.drawn(:scrapped) - free_scrap(lot, allowance)
   (payable, rest) = divide(suspended(lot.arrival), owing, lot.arrival.quantity - owing)

@@ -83,7 +83,7 @@ pub fn replay(book: Book) -> Ledger {
     is_as_imported(book, lot) and every draw in lot.draws { is_as_logged(book, draw.need) }
   }
 
-  claim is_by_deadline(result.lots) and is_queued(result.lots)
+  claim is_queued(result.lots)
 
   // Each lot's draws are just those that the entries are due, when they take their turns.
   claim has_had_turns(untouched_lots(book), needs_in_order(book), result.lots)

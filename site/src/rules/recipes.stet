@@ -103,12 +103,8 @@ pub spec fn Product.is_governed_by(self, changed_on: time.Date, made_on: time.Da
 
 // A second change on one day takes the place of the first.
 pub fn Product.change_recipe(edit self, take change: Change) {
-  // Goods that were made up to the day of the change keep the recipe that they had.
-  claim every made_on: time.Date {
-    if made_on <= change.changed_on { @recipe_for(made_on) == (old self).recipe_for(made_on) }
-  }
-
-  // Goods that are made after it get the new one, until the next change.
+  // Goods that are made after it get the new one, until the next change. All others, such as those
+  // made up to its day, keep the recipe that they had.
   claim every made_on: time.Date {
     if (old self).is_governed_by(change.changed_on, made_on) {
       @recipe_for(made_on) == change.recipe

@@ -12,8 +12,8 @@ pub data LotLabel {
   arrived_on: time.Date,
   material: Text,
   unit: Text,
-  // How many of the lot's conversions led to this unit. A unit's name can't tell, since it may be
-  // edited.
+  // How many of the lot's conversions led to this unit. A unit's name can't tell, since a later
+  // conversion may come back to that name by another ratio.
   conversions: Size = 0,
 }
 
