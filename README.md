@@ -30,7 +30,8 @@ It opens on an example. Press **Start your own book** when you've had a look.
 - **Overview** has the duty, a chart of each material's stock, a slider that tries another pace, and
   the lots. A lot's own screen says what would clear it, and prints as its statement.
 - **Log** lists every entry with its lots. Any entry can be edited or removed, and the last 50
-  changes can be undone until the page is reloaded or another tab saves.
+  changes can be undone until the page is reloaded or another tab saves. That includes replacing the
+  book.
 - **Returns** drafts the return for customs up to the last day that you pick, and files it. A filed
   return has its own screen, where it's printed, downloaded, marked settled or withdrawn. If the book
   drifts from what was reported, the overview says so and the next return carries the corrections.
@@ -111,7 +112,8 @@ The brief leaves these open, and this is what the page does.
   mended, and there's no list while the date is blank. It counts the logged entries whose recipe would
   differ, which is none while the list has no material.
 - **Shortfalls.** An entry that the eligible lots can't cover is still logged, since goods may hold
-  local material too. The rest is flagged as unmatched, and clears no duty.
+  local material too. The rest is flagged as unmatched, and neither clears nor owes any duty. So a
+  local sale that names a lot it isn't eligible for owes nothing, and no return mentions it.
 - **Expired lots** still count as remaining, and are shown as overdue. Only scrap, a local sale or an
   extension resolves one.
 - **Duty** is the customs value times the rate, shared out by quantity. It's payable on local sales,
@@ -132,7 +134,8 @@ The brief leaves these open, and this is what the page does.
 - Nothing can be dated after today, and an entry that's the same as another in every field is refused.
   References that differ only in case, or in the spaces round them, count as the same.
 - **A backup** with dates after today, or with repeated entries, opens all the same, since refusing it
-  would lock out a clerk whose clock or time zone is behind. They count as they stand, so a lot can be
+  would lock out a clerk whose clock or time zone is behind. They aren't pointed out and count as they
+  stand, so a lot can be
   forecast to clear before it arrives.
 - **A damaged book's** message doesn't name the entry at fault. It only offers the saved text.
 
@@ -164,7 +167,10 @@ The brief leaves these open, and this is what the page does.
   credit.
 - **Only the latest return can be withdrawn,** and only while it's unsettled. That frees its reference.
 - **A return's download** is one CSV file of four tables: its heading, lots, corrections, and arrivals
-  and draws. It doesn't say whether the return is settled.
+  and draws. It doesn't say whether the return is settled. On screen and in print, "Arrivals and draws"
+  doesn't name the material, so two lots of one declaration can look alike. The CSV does name it.
+- **In print,** a return can be wider than A4 once its figures near a billion, and only its first sheet
+  names it. A lot's "Statement" heading can be left on the sheet before its table.
 
 ### Converting a material
 
@@ -172,16 +178,17 @@ The brief leaves these open, and this is what the page does.
   1 t". It converts the material's amount in every arrival, every entry of unused material and every
   recipe, past ones included. It's one change, for Undo.
 - **The new unit** can't be blank or the present one. As with names, case and the spaces round it
-  don't count.
+  don't count, so Mg can't be converted straight to mg.
 - **Nothing is rounded.** If an amount would need more than four decimals, or be over the limit of its
   own form, nothing changes, and the form names one such entry or product.
 - **The forecast and the scrap allowance** work to four decimals of the new unit. Where that rounds
   them differently the duty follows, and on a reported lot a change in what's payable is a correction.
+  The form doesn't warn of that.
 - **Filed returns** keep their figures and their units, by rule 6. For rule 7, later drafts take what
   was reported in the new unit. So a lot that closed at 400 kg opens at 0.4 t, with no correction.
 - **What was reported has to convert too,** to four decimals and at most a billion, or the refusal
   names the entry and its return. That's so even if a later return has corrected the amount, since
-  that one may be withdrawn.
+  that one may be withdrawn. The ways out are to withdraw the returns or to remove the lot.
 - **A removed lot** isn't converted. Drafts give it in the unit in which it was last filed.
 - **If another tab changes the unit** while the Convert form is open, the next press only says so.
 - **If a unit changes while another form holds an amount of that material,** typed or filled in, the
@@ -355,7 +362,8 @@ A lot's printed screen, and a return's with figures in the millions, are tested 
 paper, but not how they break into sheets. Speed was measured by hand, with 500 lots and 4,000 exports
 of three materials each. With 24 returns filed, the overview, a month's draft, a form's preview, a save
 and a conversion each took under a quarter of a second. One draft of that whole book took two and a half
-seconds.
+seconds. With 300 materials, 60 to a recipe, 3,000 lots and 2,000 exports, a key in the export form took
+about two seconds, and filing about four.
 
 ## Stet's parts
 
